@@ -1,0 +1,84 @@
+// One zone: which names exist in it, and the records that each has.
+import ./names { Name }
+import ./records { Kind, Record }
+
+pub type Zone {
+  pub readonly apex: Name,
+  // A name that exists only because names lie beneath it has an empty list. So do the names above
+  // the apex.
+  pub readonly nodes: Map<Name, List<Record>>,
+}
+  // The names that are kept are exactly those that exist.
+  claim every name: Name { @nodes.has(name) == exists_in(@nodes, name) }
+
+// A name exists if it, or any name beneath it, has a record (RFC 4592, 2.2).
+pub spec fn exists_in(nodes: Map<Name, List<Record>>, name: Name) -> Bool {
+  any owner: Name { held_by(nodes, owner).size > 0 and is_under(owner, name) }
+}
+
+pub spec fn held_by(nodes: Map<Name, List<Record>>, name: Name) -> [Record] {
+  held = nodes.get(name) else return []
+  held
+}
+
+pub spec fn is_under(name: Name, top: Name) -> Bool {
+  top.labels.size <= name.labels.size and name.labels[..top.labels.size] == top.labels
+}
+
+pub fn Zone.new(take apex: Name) -> Zone { Zone { apex, nodes: Map() } }
+
+pub fn Zone.records_at(self, name: Name) -> [Record] {
+  from self
+
+  @nodes.get(name) else return []
+}
+
+pub fn Zone.records_of(self, name: Name, kind: Kind) -> List<Record> {
+  @records_at(name).filter(record => record.kind() == kind)
+}
+
+pub fn Zone.add(edit self, owner: Name, take record: Record) {
+  claim @records_at(owner) == (old self).records_at(owner) + [record]
+  claim every other: Name {
+    other == owner or @records_at(other) == (old self).records_at(other)
+  }
+
+  spec before = @nodes
+  add_ancestors(edit @nodes, owner)
+  @nodes.get_or_insert(owner, []).push(record)
+
+  prove every name: Name {
+    @nodes.has(name) == (before.has(name) or is_under(owner, name))
+  }
+
+  prove every name: Name {
+    if is_under(owner, name) { exists_in(@nodes, name) }
+  }
+
+  prove every name: Name {
+    if exists_in(before, name) { exists_in(@nodes, name) }
+  }
+
+  prove every name: Name {
+    if exists_in(@nodes, name) { exists_in(before, name) or is_under(owner, name) }
+  }
+}
+
+fn add_ancestors(edit nodes: Map<Name, List<Record>>, owner: Name) {
+  claim every name: Name {
+    nodes.has(name) == ((old nodes).has(name) or is_under(owner, name))
+  }
+
+  claim every name: Name { held_by(nodes, name) == held_by(old nodes, name) }
+
+  for depth in 0..owner.depth() + 1 {
+    invariant every name: Name {
+      nodes.has(name)
+        == ((old nodes).has(name) or (is_under(owner, name) and name.labels.size < depth))
+    }
+
+    invariant every name: Name { held_by(nodes, name) == held_by(old nodes, name) }
+
+    _ = nodes.get_or_insert(owner.ancestor(depth), [])
+  }
+}
