@@ -10,6 +10,7 @@ pub type Zone {
 }
   // The names that are kept are exactly those that exist.
   claim every name: Name { @nodes.has(name) == exists_in(@nodes, name) }
+  claim @nodes.has(@apex)
 
 // A name exists if it, or any name beneath it, has a record (RFC 4592, 2.2).
 pub spec fn exists_in(nodes: Map<Name, List<Record>>, name: Name) -> Bool {
@@ -25,7 +26,11 @@ pub spec fn is_under(name: Name, top: Name) -> Bool {
   top.labels.size <= name.labels.size and name.labels[..top.labels.size] == top.labels
 }
 
-pub fn Zone.new(take apex: Name) -> Zone { Zone { apex, nodes: Map() } }
+pub fn Zone.new(apex: Name, take soa: Record) -> Zone {
+  var nodes = Map<Name, List<Record>>()
+  insert(edit nodes, apex, soa)
+  Zone { apex, nodes }
+}
 
 pub fn Zone.records_at(self, name: Name) -> [Record] {
   from self
@@ -43,24 +48,40 @@ pub fn Zone.add(edit self, owner: Name, take record: Record) {
     other == owner or @records_at(other) == (old self).records_at(other)
   }
 
-  spec before = @nodes
-  add_ancestors(edit @nodes, owner)
-  @nodes.get_or_insert(owner, []).push(record)
+  insert(edit @nodes, owner, record)
+}
+
+fn insert(edit nodes: Map<Name, List<Record>>, owner: Name, take record: Record) {
+  proved require every name: Name { nodes.has(name) == exists_in(nodes, name) }
+
+  claim every name: Name { nodes.has(name) == exists_in(nodes, name) }
+  claim every name: Name {
+    nodes.has(name) == ((old nodes).has(name) or is_under(owner, name))
+  }
+
+  claim held_by(nodes, owner) == held_by(old nodes, owner) + [record]
+  claim every other: Name {
+    other == owner or held_by(nodes, other) == held_by(old nodes, other)
+  }
+
+  spec before = nodes
+  add_ancestors(edit nodes, owner)
+  nodes.get_or_insert(owner, []).push(record)
 
   prove every name: Name {
-    @nodes.has(name) == (before.has(name) or is_under(owner, name))
+    nodes.has(name) == (before.has(name) or is_under(owner, name))
   }
 
   prove every name: Name {
-    if is_under(owner, name) { exists_in(@nodes, name) }
+    if is_under(owner, name) { exists_in(nodes, name) }
   }
 
   prove every name: Name {
-    if exists_in(before, name) { exists_in(@nodes, name) }
+    if exists_in(before, name) { exists_in(nodes, name) }
   }
 
   prove every name: Name {
-    if exists_in(@nodes, name) { exists_in(before, name) or is_under(owner, name) }
+    if exists_in(nodes, name) { exists_in(before, name) or is_under(owner, name) }
   }
 }
 
