@@ -1,0 +1,79 @@
+// Splits a zone file into entries and their words (RFC 1035, 5.1). An entry is one line, or several
+// if it has parentheses.
+
+// An indented entry has no owner of its own. A word keeps its quotes and backslashes.
+pub data Entry { line: Int, is_indented: Bool, words: List<[u8]> }
+
+pub data Mistake { line: Int, message: Text }
+
+pub type Reader { bytes: [u8], at: Int = 0, line: Int = 1 }
+
+const byte_order_mark = "\u{feff}"
+const word_ends = ascii_set(" \t\r\n;()")
+
+pub fn Reader.new(bytes: [u8]) -> Reader {
+  Reader { bytes: bytes.strip_prefix(byte_order_mark) else bytes }
+}
+
+// Returns the next entry that has any words, or none at the end of the file.
+pub fn Reader.next_entry(edit self) -> Entry? {
+  while @at < @bytes.size {
+    entry = @read_entry()
+    if not entry.words.is_empty() { return entry }
+  }
+
+  none
+}
+
+fn Reader.read_entry(edit self) -> Entry {
+  var entry = Entry { line: @line, is_indented: @bytes[@at] is ' ' | '\t', words: [] }
+  var open_count = 0
+  while @at < @bytes.size {
+    byte = @bytes[@at]
+    if not word_ends.has(byte) {
+      entry.words.push(@read_word())
+      continue
+    }
+
+    @at += 1
+    match byte {
+      ';' => @at += @bytes[@at..].find_or_end('\n')
+      '(' => open_count += 1
+      ')' if open_count == 0 => fail Mistake { line: @line, message: "a ) has no ( before it" }
+      ')' => open_count -= 1
+      '\n' => {
+        @line += 1
+        if open_count == 0 { break }
+      }
+      else => {}
+    }
+  }
+
+  if open_count > 0 {
+    fail Mistake { line: entry.line, message: "a ( is never closed" }
+  }
+
+  entry
+}
+
+fn Reader.read_word(edit self) -> [u8] {
+  start = @at
+  var is_quoted = false
+  while @bytes.get(@at) is some(byte) and byte != '\n' and (is_quoted or not word_ends.has(byte)) {
+    if byte == '"' { is_quoted = not is_quoted }
+    if byte == '\\' {
+      @at += 1
+      if @bytes.get(@at) is none | some('\r' | '\n') {
+        fail Mistake { line: @line, message: "the line ends in a backslash" }
+      }
+    }
+
+    @at += 1
+  }
+
+  if is_quoted {
+    fail Mistake { line: @line, message: "a quote is never closed" }
+  }
+
+  @bytes[start..@at]
+}
