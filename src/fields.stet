@@ -1,0 +1,114 @@
+// Reads the words that follow a record's type.
+import addr
+import ./names { Name }
+import ./records { Data, Kind }
+
+pub data BadField { message: Text }
+
+type Field = name | number | serial | period | text
+
+// The fields of the types that have names in them, which have to be completed by the origin. Other
+// types are kept as they're written.
+fn layout_of(kind: Kind) -> List<Field>? {
+  match kind.mnemonic() {
+    "PTR" => [:name]
+    "MX" | "KX" | "RT" | "AFSDB" => [:number, :name]
+    "SRV" => [:number, :number, :number, :name]
+    "NAPTR" => [:number, :number, :text, :text, :text, :name]
+    "RP" => [:name, :name]
+    "SOA" => [:name, :name, :serial, :period, :period, :period, :period]
+    else => none
+  }
+}
+
+pub fn read_data(kind: Kind, words: [[u8]], read_name: fn([u8]) -> Name fails BadField) -> Data {
+  if words.is_empty() {
+    fail BadField { message: "the {kind.mnemonic()} record has no data" }
+  }
+
+  is_generic = words[0] == `\#`
+  if kind == records.a or kind == records.aaaa { return read_address(kind, only_word(kind, words)) }
+  if kind == records.ns { return :server(read_name(only_word(kind, words))) }
+  if kind == records.cname { return :alias(read_name(only_word(kind, words))) }
+  if kind == records.dname { return :redirect(read_name(only_word(kind, words))) }
+  if is_generic { return :other(kind, as_written(words)) }
+
+  layout = layout_of(kind) else return :other(kind, as_written(words))
+  check_count(kind, words, layout.size)
+  var values = List<Text>()
+  for at, word in words {
+    values.push(match layout[at] {
+      :name => "{read_name(word)}"
+      :number => "{u16.of(read_number(word)) else fail bad(word, "is more than 65535")}"
+      :serial => "{u32.of(read_number(word)) else fail bad(word, "doesn't fit in 32 bits")}"
+      :period => "{read_period(word)}"
+      :text => word.utf8_lossy()
+    })
+  }
+
+  :other(kind, values.join(" "))
+}
+
+fn as_written(words: [[u8]]) -> Text { words.map(word => word.utf8_lossy()).join(" ") }
+
+fn only_word(kind: Kind, words: [[u8]]) -> [u8] {
+  if words[0] == `\#` {
+    fail bad(words[0], "data isn't supported for {kind.mnemonic()} records")
+  }
+
+  check_count(kind, words, 1)
+  words[0]
+}
+
+fn check_count(kind: Kind, words: [[u8]], count: Int) {
+  if words.size != count {
+    wanted = count.with_noun("field", "fields")
+    fail BadField { message: "{kind.mnemonic()} takes {wanted}, and this has {words.size}" }
+  }
+}
+
+fn read_address(kind: Kind, word: [u8]) -> Data {
+  wants_v4 = kind == records.a
+  if addr.parse(word) is some(address) and (address is :v4(_)) == wants_v4 {
+    return :address(address)
+  }
+
+  fail bad(word, "isn't an IPv{if wants_v4 { 4 } else { 6 }} address")
+}
+
+fn read_number(word: [u8]) -> u64 { word.to_u64() else fail bad(word, "isn't a number") }
+
+table seconds_in(unit: u8) -> u32? {
+  's'  => 1
+  'm'  => 60
+  'h'  => 3600
+  'd'  => 86_400
+  'w'  => 604_800
+  else => none
+}
+
+const digits = ascii_set("0123456789")
+
+// Reads a number of seconds, such as 5400 or 1h30m.
+pub fn read_period(word: [u8]) -> u32 {
+  period_of(word) else fail bad(word, "isn't a time such as 3600 or 1h that fits in 32 bits")
+}
+
+fn period_of(word: [u8]) -> u32? {
+  if word.skip(0, digits) == word.size { return u32.of(try word.to_u64()) }
+
+  var total: u32 = 0, at = 0
+  while at < word.size {
+    end = word.skip(at, digits)
+    count = try u32.of(try word[at..end].to_u64())
+    unit = try seconds_in((try word.get(end)).lower_ascii())
+    total = try total.checked_add(try count.checked_mul(unit))
+    at = end + 1
+  }
+
+  total
+}
+
+pub fn bad(word: [u8], complaint: Str) -> BadField {
+  BadField { message: "\"{word.utf8_lossy()}\" {complaint}" }
+}
