@@ -14,6 +14,7 @@ pub const dname = Kind(39)
 pub const ds = Kind(43)
 pub const rrsig = Kind(46)
 pub const nsec = Kind(47)
+pub const nsec3 = Kind(50)
 
 const mnemonics: List<(Str, u16)> = [
   ("A", 1),

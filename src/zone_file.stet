@@ -1,0 +1,167 @@
+// Reads a whole zone file. Like a name server, it refuses a file that has any mistake, since a zone
+// with a record left out would give wrong answers.
+import ./entries { Entry, Mistake }
+import ./fields { BadField, bad }
+import ./names { Name }
+import ./records { Data, Record }
+import ./zone { Zone }
+
+// `remarks` tell the user what was guessed or left out.
+pub data ZoneFile { zone: Zone, record_count: Int, remarks: List<Text> }
+
+data Row { line: Int, owner: Name, record: Record }
+
+// What one entry leaves for those after it.
+type Context {
+  file_name: Text,
+  origin: Name? = none,
+  owner: Name? = none,
+  default_ttl: u32? = none,
+  last_ttl: u32? = none,
+  remarks: List<Text> = [],
+}
+
+pub fn parse(file_name: Str, bytes: [u8]) -> ZoneFile {
+  var reader = entries.Reader.new(bytes), context = Context { file_name }, rows = List<Row>()
+  while reader.next_entry() is some(entry) {
+    row = context.read_entry(entry) catch e {
+      fail Mistake { line: entry.line, message: e.message }
+    }
+
+    if row is some(found) { rows.push(found) }
+  }
+
+  assemble(rows, take context.remarks)
+}
+
+fn Context.read_entry(edit self, entry: Entry) -> Row? {
+  if entry.words[0].starts_with("$") {
+    @obey(entry.words)
+    return none
+  }
+
+  after_owner = entry.words[if entry.is_indented { 0 } else { 1 }..]
+  (ttl, used) = @read_ttl_and_class(after_owner)
+  words = after_owner[used..]
+  kind_word = words.first() else fail BadField { message: "the record has no type" }
+  kind = records.parse_kind(kind_word) else fail bad(kind_word, "isn't a type of record")
+
+  if not entry.is_indented { @owner = @read_name(entry.words[0]) }
+  owner = @owner else fail BadField { message: "the first record is indented, so it has no name" }
+  if kind == records.soa and @origin is none { @origin = owner }
+
+  data = fields.read_data(kind, words[1..], word => @read_name(word))
+  Row { line: entry.line, owner, record: Record { data, ttl } }
+}
+
+fn Context.obey(edit self, words: [[u8]]) {
+  directive = words[0].upper_ascii()
+  if directive != "$ORIGIN" and directive != "$TTL" {
+    fail bad(words[0], "isn't supported: save the zone with its records written out")
+  }
+
+  [_, value] = words else fail bad(words[0], "takes one value")
+  if directive == "$TTL" {
+    @default_ttl = fields.read_period(value)
+  } else {
+    @origin = @read_name(value)
+  }
+}
+
+// Both are optional, and either may be first. Returns the record's TTL, and how many words they
+// took.
+fn Context.read_ttl_and_class(edit self, words: [[u8]]) -> (u32?, Int) {
+  var ttl: u32? = none, has_class = false, used = 0
+  for word in words {
+    upper = word.upper_ascii()
+    if word[0].is_digit() and ttl is none {
+      ttl = fields.read_period(word)
+      @last_ttl = ttl
+    } else if (upper == "IN" or upper == "CLASS1") and not has_class {
+      has_class = true
+    } else if upper == "CH" or upper == "HS" or upper == "CS" {
+      fail bad(word, "isn't the Internet class, IN")
+    } else {
+      break
+    }
+
+    used += 1
+  }
+
+  (ttl else @default_ttl else @last_ttl, used)
+}
+
+fn Context.read_name(edit self, word: [u8]) -> Name {
+  if word.starts_with("\"") { fail bad(word, "is in quotes, where a name should be") }
+  names.parse_with(word, () => @current_origin()) catch names.BadName(problem) {
+    fail bad(word, "isn't a name: {problem.message}")
+  }
+}
+
+fn Context.current_origin(edit self) -> Name {
+  if @origin is some(origin) { return origin }
+
+  guess = origin_from(@file_name) else fail BadField { message: "this needs an $ORIGIN above it" }
+  @remarks.push("It has no $ORIGIN, so {guess} was taken from the file's name.")
+  @origin = guess
+  guess
+}
+
+// A server is told each file's origin by its configuration, but files are usually named after it.
+fn origin_from(file_name: Str) -> Name? {
+  stem = file_name.strip_suffix(".zone")
+    else file_name.strip_suffix(".db")
+    else file_name.strip_suffix(".txt")
+    else file_name.strip_prefix("db.")
+    else file_name
+
+  if stem == "root" { return names.root() }
+  names.parse(stem) catch _ { none }
+}
+
+fn assemble(take rows: List<Row>, take remarks: List<Text>) -> ZoneFile {
+  soa = rows.first_where(row => row.record.kind() == records.soa)
+    else fail Mistake { line: 1, message: "there's no SOA record, so this isn't a zone" }
+
+  var zone = Zone.new(soa.owner, soa.record)
+  var seen = Set<(Name, Data)>()
+  seen.add((soa.owner, soa.record.data))
+
+  // Aliases go last, so that each can be checked against all else that its name has.
+  rows.sort_by(row => row.record.data is :alias(_) | :redirect(_))
+  for row in take rows {
+    if not row.owner.is_within(zone.apex) {
+      remarks.push("Line {row.line} is ignored, because {row.owner} is outside the zone.")
+    } else if not is_hashed(row.record) and seen.add((row.owner, row.record.data)) {
+      if conflict(zone, row) is some(message) { fail Mistake { line: row.line, message } }
+      zone.add(row.owner, row.record)
+    }
+  }
+
+  ZoneFile { zone, record_count: seen.size, remarks }
+}
+
+// The owner of an NSEC3 record is a hash, and not a name that exists (RFC 5155, 7.2.8).
+fn is_hashed(record: Record) -> Bool {
+  :other(kind, text) = record.data else return false
+  kind == records.nsec3
+    or (kind == records.rrsig and records.parse_kind(text.cut(' ').0) == records.nsec3)
+}
+
+// Says why a name server would refuse to add this record to the zone.
+fn conflict(zone: Zone, row: Row) -> Text? {
+  held = zone.records_at(row.owner)
+  match row.record.data {
+    :alias(_) if not held.all(record => is_dnssec(record)) =>
+      "{row.owner} has a CNAME record, so it can't have any other"
+    :redirect(_) if held.any(record => record.data is :redirect(_) | :alias(_)) =>
+      "{row.owner} has a DNAME record, so it can't have another alias"
+    :server(_) if row.owner.is_wildcard() => "a wildcard can't have an NS record"
+    :other(kind, _) if kind == records.soa => "a zone can't have a second SOA record"
+    else => none
+  }
+}
+
+fn is_dnssec(record: Record) -> Bool {
+  record.kind() == records.rrsig or record.kind() == records.nsec
+}

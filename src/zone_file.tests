@@ -1,0 +1,102 @@
+const head = "$ORIGIN example.\n@ SOA ns admin 1 2 3 4 5\n"
+
+// Lists every record but the SOA.
+fn listing(text: Str, file_name: Str = "any") -> List<Text> {
+  var lines = List<Text>()
+  for owner, held in parse(file_name, text).zone.nodes {
+    for record in held {
+      ttl = if record.ttl is some(seconds) { "{seconds}" } else { "-" }
+      if record.kind() != records.soa {
+        lines.push("{owner} {ttl} {record.kind().mnemonic()} {record.value()}")
+      }
+    }
+  }
+
+  lines
+}
+
+test "an entry inherits its owner, origin and TTL" {
+  text = """
+    $ORIGIN Example.
+    @ NS ns
+    @ 60 IN SOA ns admin ( 1 ; serial
+       2 3 4 5 )
+    ns A 192.0.2.1
+    $TTL 1h
+       IN 5 AAAA 2001:db8::1
+    $origin lab
+    * txt "a;b"
+    www.example. CNAME @
+    """
+
+  expect listing(text) == [
+    "example. - NS ns.example.",
+    "ns.example. 60 A 192.0.2.1",
+    "ns.example. 5 AAAA 2001:db8::1",
+    `*.lab.example. 3600 TXT "a;b"`,
+    "www.example. 3600 CNAME lab.example.",
+  ]
+}
+
+test "with no $ORIGIN, the SOA's name is the origin, or else the file's is" {
+  expect listing("a.test. SOA ns admin 1 2 3 4 5\nwww NS ns") == ["www.a.test. - NS ns.a.test."]
+
+  bare = "@ SOA ns admin 1 2 3 4 5"
+  read = parse(each("a.test", "a.test.zone", "db.a.test", "a.test.db"), bare)
+  expect "{read.zone.apex}" == "a.test."
+  expect read.remarks == ["It has no $ORIGIN, so a.test. was taken from the file's name."]
+  expect parse("root.zone", bare).zone.apex == names.root()
+  expect parse("a..b", bare) fails Mistake { line: 1, message: "this needs an $ORIGIN above it" }
+}
+
+test "a repeated record counts once, as the SOA does at the end of a transfer" {
+  text = "{head}a CNAME b\nA 9 CNAME B\n{head}"
+  expect listing(text) == ["a.example. - CNAME b.example."]
+  expect parse("any", text).record_count == 2
+}
+
+test "a record outside the zone is ignored, with a remark" {
+  text = "{head}www.other. A 192.0.2.1"
+  expect listing(text).is_empty()
+  expect parse("any", text).remarks
+    == ["Line 3 is ignored, because www.other. is outside the zone."]
+}
+
+test "a signed zone may sign its aliases, and its hashes aren't names" {
+  text = "{head}a CNAME b\na RRSIG CNAME 13\na NSEC b\nx NSEC3 1 0 0 -\nx RRSIG NSEC3 13"
+  expect listing(text).size == 3 and listing(text).all(line => line.starts_with("a.example."))
+}
+
+test "one bad line refuses the whole file" {
+  line = each(
+    "www CNAM a",
+    "www 60 IN",
+    "www 60 60 A 192.0.2.1",
+    "www CH A 192.0.2.1",
+    "www A 192.0.2",
+    "a..b A 192.0.2.1",
+    "www CNAME \"a\"",
+    "$INCLUDE other",
+    "$GENERATE 1-9 h$ A 192.0.2.$",
+    "$TTL",
+    "@ SOA ns admin 2 2 3 4 5",
+    "sub SOA ns admin 1 2 3 4 5",
+    "@ CNAME a",
+    "mail CNAME a",
+    "* NS ns",
+  )
+
+  expect parse("any", "{head}{line}\nmail A 192.0.2.1") fails Mistake { line: 3, .. }
+}
+
+test "a name can have only one alias" {
+  text = "{head}a {each("CNAME", "DNAME")} b\na {each("CNAME", "DNAME")} c"
+  expect parse("any", text) fails Mistake { line: 4, .. }
+}
+
+test "a file that isn't a zone is refused" {
+  expect parse("any", each("", "www. A 192.0.2.1", "  SOA a. b. 1 2 3 4 5")) fails Mistake {
+    line: 1,
+    ..,
+  }
+}
