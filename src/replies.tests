@@ -1,6 +1,4 @@
-fn name(written: Str) -> Name {
-  names.parse(written) catch _ { panic("a test misspelled a name") }
-}
+import ./helpers { name }
 
 const text = Kind(16)
 const note = Record { data: :other(text, "hello") }

@@ -1,0 +1,21 @@
+// Builds names and zones for the tests.
+import ./names { Name }
+import ./zone_file
+import ./zones { Zones }
+
+pub fn name(written: Str) -> Name {
+  names.parse(written) catch e { panic("a test misspelled {written}: {e.message}") }
+}
+
+// Each zone is written as its apex, and then its records, with a bar before each.
+pub fn zones_of(written: [Str]) -> Zones {
+  var loaded = Zones.new()
+  for each in written {
+    (apex, rest) = each.cut('|')
+    text = "$ORIGIN {apex}\n@ SOA ns admin 1 2 3 4 5\n{(rest else "").replace("|", "\n")}"
+    file = zone_file.parse("test", text) catch e { panic("a test's zone is wrong: {e.message}") }
+    loaded.add(file.zone)
+  }
+
+  loaded
+}
