@@ -1,0 +1,130 @@
+// Looks a name up, starting again from the top after each alias.
+import ./names { Name }
+import ./records { Kind, Record }
+import ./zone { exists_in }
+import ./zones { Descent, Zones, is_true_visit, leads_out }
+
+// CNAME records can only lead to as many names as there are records, so they need no limit. But a
+// hundred DNAME records can rewrite a name 2^99 times without repeating it.
+pub const max_rewrites_in_a_row = 256
+
+pub type Outcome =
+  | records(List<Record>)
+  | no_type
+  | no_name
+  | unknown
+  | alias_loop(Name)  // the name that came round again
+  | too_long          // a DNAME made a name of more than 255 bytes
+  | too_many_rewrites
+
+// There's a descent for the name, and one for each alias's target. `ending` is how the last one
+// ended, which supposes that any gaps lead on to the zones beneath them.
+pub data Trace { kind: Kind, descents: List<Descent>, ending: Outcome }
+
+pub fn Trace.outcome(self) -> Outcome {
+  if @descents.all(descent => descent.gap is none) { @ending } else { :unknown }
+}
+
+pub type Step = done(Outcome) | alias(Name) | rewrite(Name)
+
+// Says what comes of a descent.
+pub fn step_after(descent: Descent, kind: Kind) -> Step {
+  last = descent.visits.last() else return :done(:unknown)
+  match last.reply {
+    :handoff(_) => :done(:unknown)
+    :no_name(_) => :done(:no_name)
+    :found(_, :no_type) => :done(:no_type)
+    :found(_, :records(found)) => :done(:records(found))
+    :found(_, :alias(target)) => :alias(target)
+    :redirect(owner, target) => {
+      renamed = descent.name.moved(owner, target) else return :done(:too_long)
+
+      // A server makes up a CNAME record for the name, which is the answer if that was asked for.
+      if kind == records.cname {
+        :done(:records([Record { data: :alias(renamed) }]))
+      } else {
+        :rewrite(renamed)
+      }
+    }
+  }
+}
+
+pub fn look_up(loaded: Zones, name: Name, kind: Kind) -> Trace {
+  claim result.descents.size > 0 and result.descents[0].name == name
+  claim follows_aliases(result.descents, kind)
+
+  // There's no answer but unknown once a zone hands off to one that isn't loaded.
+  claim result.outcome() is :unknown or every descent in result.descents {
+    every visit in descent.visits { not leads_out(loaded, visit) }
+  }
+
+  // The last name is said to be missing only if the loaded zone that was reached doesn't have it,
+  // and to lack the type only if that zone has it or a wildcard for it.
+  claim if result.ending is :no_name {
+    result.descents.last() is some(descent)
+      and descent.visits.last() is some(visit)
+      and loaded.by_apex.get(visit.apex) is some(asked)
+      and not exists_in(asked.nodes, descent.name)
+  }
+
+  claim if result.ending is :no_type {
+    result.descents.last() is some(descent)
+      and descent.visits.last() is some(visit)
+      and loaded.by_apex.get(visit.apex) is some(asked)
+      and visit.reply is :found(source, _)
+      and exists_in(asked.nodes, source)
+      and every record in asked.records_at(source) { record.kind() != kind }
+  }
+
+  // A loop is reported only if the last alias leads to a name that was already looked up.
+  claim if result.ending is :alias_loop(again) {
+    result.descents.last() is some(last)
+      and leads_to(last, kind, again)
+      and any descent in result.descents { descent.name == again }
+  }
+
+  var descents = List<Descent>(), seen = Set<Name>(), current = name, rewrites = 0
+  loop {
+    invariant follows_aliases(descents, kind)
+    invariant if descents.last() is some(last) {
+      descents[0].name == name and leads_to(last, kind, current)
+    } else {
+      current == name
+    }
+
+    invariant every descent in descents {
+      (descent.gap is none) == every visit in descent.visits { not leads_out(loaded, visit) }
+    }
+
+    invariant every earlier in seen {
+      any descent in descents { descent.name == earlier }
+    }
+
+    descent = loaded.descend(current, kind)
+    step = step_after(descent, kind)
+    descents.push(descent)
+    seen.add(current)
+
+    match step {
+      :done(ending) => return Trace { kind, descents, ending }
+      :alias(target) => (current, rewrites) = (target, 0)
+      :rewrite(target) => (current, rewrites) = (target, rewrites + 1)
+    }
+
+    if seen.has(current) {
+      return Trace { kind, descents, ending: :alias_loop(current) }
+    }
+
+    if rewrites > max_rewrites_in_a_row {
+      return Trace { kind, descents, ending: :too_many_rewrites }
+    }
+  }
+}
+
+spec fn leads_to(descent: Descent, kind: Kind, next: Name) -> Bool {
+  step_after(descent, kind) is :alias(target) | :rewrite(target) and target == next
+}
+
+spec fn follows_aliases(descents: [Descent], kind: Kind) -> Bool {
+  every at in 1..descents.size { leads_to(descents[at - 1], kind, descents[at].name) }
+}
