@@ -1,4 +1,5 @@
 // Builds names and zones for the tests.
+import ./model { World, dotted }
 import ./names { Name }
 import ./zone_file
 import ./zones { Zones }
@@ -14,6 +15,19 @@ pub fn zones_of(written: [Str]) -> Zones {
     (apex, rest) = each.cut('|')
     text = "$ORIGIN {apex}\n@ SOA ns admin 1 2 3 4 5\n{(rest else "").replace("|", "\n")}"
     file = zone_file.parse("test", text) catch e { panic("a test's zone is wrong: {e.message}") }
+    loaded.add(file.zone)
+  }
+
+  loaded
+}
+
+pub fn zones_in(world: World) -> Zones {
+  var loaded = Zones.new()
+  for apex in world.apexes {
+    file = zone_file.parse("test", world.file(apex)) catch e {
+      panic("{dotted(apex)}: {e.message}")
+    }
+
     loaded.add(file.zone)
   }
 

@@ -1,4 +1,5 @@
-import ./helpers { name, zones_of }
+import ./helpers { name, zones_in, zones_of }
+import ./model
 
 fn trace_of(loaded: [Str], written: Str, kind: Kind = records.a) -> Trace {
   look_up(zones_of(loaded), name(written), kind)
@@ -68,4 +69,37 @@ test "DNAME records can't keep a lookup going" {
   for at in 0..40 { doubling.add("|n{at + 1} DNAME n{at}.n{at}") }
   expect trace_of([doubling], "x.n40.com").outcome() == :too_many_rewrites
   expect trace_of([doubling], "x.n7.com").outcome() == :no_name
+}
+
+fn as_model_says(outcome: Outcome) -> Text {
+  match outcome {
+    :records(_) => "records {values(outcome).join(" ")}"
+    :no_type => "no_type"
+    :no_name => "no_name"
+    :unknown => "unknown"
+    :alias_loop(_) => "alias_loop"
+    :too_long | :too_many_rewrites => "too_long"
+  }
+}
+
+test "every name gets the answer that the plain resolver gives" (seed: u32) {
+  world = model.random_world(seed)
+  loaded = zones_in(world)
+  for written in model.all_names() {
+    for kind in [records.a, records.ns, records.cname, records.ds] {
+      trace = look_up(loaded, name(model.dotted(written)), kind)
+      expect as_model_says(trace.outcome()) == world.resolve(written, kind.mnemonic(), false)
+      expect as_model_says(trace.ending) == world.resolve(written, kind.mnemonic(), true)
+    }
+  }
+}
+
+test "the random worlds reach every outcome" {
+  var reached = Set<Text>()
+  for seed in 0..60 {
+    world = model.random_world(u32(seed))
+    for written in model.all_names() { reached.add(world.resolve(written, "A", false).cut(' ').0) }
+  }
+
+  expect reached.size == 6
 }

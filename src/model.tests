@@ -1,0 +1,139 @@
+// Small random worlds, and a slow, plain resolver for them. It works on one flat list of strings,
+// and calls nothing of the program's.
+import random
+
+// Names are written as usual, but every label ends in a dot, so the root is "".
+pub data Fact { apex: Text, owner: Text, kind: Text, value: Text }
+pub data World { apexes: List<Text>, facts: List<Fact> }
+
+const possible_apexes = ["", "a.", "b.", "a.a.", "b.a.", "a.b.a."]
+const possible_labels = ["a.", "b.", "a.", "b.", "*."]
+const possible_kinds = ["A", "A", "A", "AAAA", "NS", "NS", "CNAME", "CNAME", "DNAME", "DS"]
+
+fn random_name(edit rng: random.Rng, top: Str, max_labels: Int) -> Text {
+  var name: Text = top
+  for _ in 0..rng.below(max_labels + 1) { name = "{possible_labels[rng.below(5)]}{name}" }
+  name
+}
+
+pub fn random_world(seed: u32) -> World {
+  var rng = random.new(seed), world = World { apexes: [], facts: [] }
+  for apex in possible_apexes {
+    if rng.below(2) == 0 { continue }
+
+    world.apexes.push(apex)
+    world.facts.push(Fact { apex, owner: apex, kind: "SOA", value: ". . 1 2 3 4 5" })
+    for _ in 0..rng.below(10) {
+      kind = possible_kinds[rng.below(possible_kinds.size)]
+      value = match kind {
+        "A" => "192.0.2.{rng.below(2)}"
+        "AAAA" => "2001:db8::1"
+        "DS" => "1"
+        else => "{possible_labels[rng.below(2)]}{random_name(edit rng, "", 2)}"
+      }
+
+      fact = Fact { apex, owner: random_name(edit rng, apex, 2), kind, value }
+      if world.allows(fact) { world.facts.push(fact) }
+    }
+  }
+
+  world
+}
+
+// Leaves out what a zone file can't have.
+fn World.allows(self, fact: Fact) -> Bool {
+  if fact.kind == "NS" and fact.owner.starts_with("*") { return false }
+
+  @facts.all(
+    other => other.apex != fact.apex
+      or other.owner != fact.owner
+      or not (other == fact
+        or other.kind == "CNAME"
+        or fact.kind == "CNAME"
+        or (other.kind == "DNAME" and fact.kind == "DNAME"))
+  )
+}
+
+pub fn dotted(name: Str) -> Str {
+  if name.is_empty() { "." } else { name }
+}
+
+pub fn World.file(self, apex: Str) -> Text {
+  own = @facts.filter(fact => fact.apex == apex)
+  own.map(fact => "{dotted(fact.owner)} {fact.kind} {fact.value}").join("\n")
+}
+
+// Every name of up to three labels, with one label that no world has.
+pub fn all_names() -> List<Text> {
+  var found: List<Text> = [""]
+  for at in 0..21 {
+    for label in ["a.", "b.", "c.", "*."] { found.push("{label}{found[at]}") }
+  }
+
+  found
+}
+
+pub fn above(name: Str) -> Str { name.cut('.').1 else "" }
+
+pub fn World.values(self, apex: Str, owner: Str, kind: Str) -> List<Text> {
+  @facts
+    .filter(fact => fact.apex == apex and fact.owner == owner and fact.kind == kind)
+    .map(fact => fact.value)
+}
+
+fn World.exists(self, apex: Str, name: Str) -> Bool {
+  @facts.any(fact => fact.apex == apex and fact.owner.ends_with(name))
+}
+
+// "next NAME" is an alias, and "cut NAME" a handoff.
+pub fn World.ask(self, apex: Str, name: Str, kind: Str) -> Text {
+  diversion = @facts
+    .filter(
+      fact => fact.apex == apex
+        and name.ends_with(fact.owner)
+        and ((fact.kind == "NS"
+            and fact.owner != apex
+            and not (fact.owner == name and kind == "DS"))
+          or (fact.kind == "DNAME" and fact.owner != name))
+    )
+    .sorted_by(fact => (fact.owner.size, fact.kind != "NS"))
+
+  if diversion.first() is some(fact) {
+    if fact.kind == "NS" { return "cut {fact.owner}" }
+
+    renamed = "{name.trim_suffix(fact.owner)}{fact.value}"
+    if renamed.size >= 255 { return "too_long" }
+    return if kind == "CNAME" { "records {renamed}" } else { "next {renamed}" }
+  }
+
+  var encloser = name
+  while not @exists(apex, encloser) { encloser = above(encloser) }
+  source: Text = if encloser == name { name } else { "*.{encloser}" }
+  if not @exists(apex, source) { return "no_name" }
+
+  found = @values(apex, source, kind)
+  if not found.is_empty() { return "records {found.join(" ")}" }
+  if @values(apex, source, "CNAME") is [target] { "next {target}" } else { "no_type" }
+}
+
+// With `crosses_gaps`, a zone that wasn't loaded is supposed to hand off to those beneath it.
+pub fn World.resolve(self, name: Str, kind: Str, crosses_gaps: Bool) -> Text {
+  var current: Text = name, seen = Set<Text>()
+  while seen.add(current) {
+    var reply = "unknown", reached = ""
+    for apex in @apexes {
+      if not current.ends_with(apex) or not apex.ends_with(reached) { continue }
+      if kind == "DS" and apex == current and apex != "" { continue }
+
+      reply = @ask(apex, current, kind)
+      cut = reply.strip_prefix("cut ") else break
+      if not crosses_gaps and not @apexes.has(cut) { return "unknown" }
+      reached = cut
+    }
+
+    if reply.starts_with("cut ") { return "unknown" }
+    current = reply.strip_prefix("next ") else return reply
+  }
+
+  "alias_loop"
+}
