@@ -132,6 +132,11 @@ pub fn Record.value(self) -> Text {
   }
 }
 
+// Names each type among these records, once.
+pub fn mnemonics_of(held: [Record]) -> List<Text> {
+  Set.of(held.map(record => record.kind())).map(kind => kind.mnemonic())
+}
+
 expect parse_kind(each("mx", "MX", "type15")) == Kind(15)
 expect parse_kind(each("", "CNAM", "ANY", "TYPE", "TYPE255", "TYPE65536")) is none
 expect Kind(65280).mnemonic() == "TYPE65280"

@@ -1,4 +1,5 @@
 // One zone: which names exist in it, and the records that each has.
+import addr { Addr }
 import ./names { Name }
 import ./records { Kind, Record }
 
@@ -40,6 +41,15 @@ pub fn Zone.records_at(self, name: Name) -> [Record] {
 
 pub fn Zone.records_of(self, name: Name, kind: Kind) -> List<Record> {
   @records_at(name).filter(record => record.kind() == kind)
+}
+
+// Returns the names in the NS records at this name.
+pub fn Zone.servers_at(self, name: Name) -> List<Name> {
+  @records_at(name).filter_map(record => if record.data is :server(server) { server } else { none })
+}
+
+pub fn Zone.addresses_at(self, name: Name) -> List<Addr> {
+  @records_at(name).filter_map(record => if record.data is :address(found) { found } else { none })
 }
 
 pub fn Zone.add(edit self, owner: Name, take record: Record) {

@@ -23,6 +23,17 @@ pub fn Zones.loaded(self, apex: Name) -> read Zone {
   @by_apex.get(apex) else panic("the zone is loaded")
 }
 
+// Returns the apex of each loaded zone that's at or above the name, from the top down.
+pub fn Zones.around(self, name: Name) -> List<Name> {
+  var apexes = List<Name>()
+  for depth in 0..=name.depth() {
+    apex = name.ancestor(depth)
+    if @by_apex.has(apex) { apexes.push(apex) }
+  }
+
+  apexes
+}
+
 pub data Visit { apex: Name, reply: Reply }
 
 // `gap` is the first zone that was handed off to but isn't loaded. Any visits after that are to

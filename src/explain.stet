@@ -1,0 +1,174 @@
+// Puts a lookup into words: the answer first, and then the way to it.
+import ./lookup { Trace }
+import ./names { Name }
+import ./records { Kind, Record }
+import ./replies { Holding, Reply }
+import ./zone { Zone }
+import ./zones { Descent, Zones }
+
+pub type Tone = plain | muted | heading | good | bad | unsure
+
+pub data Line { indent: Size = 0, tone: Tone = :plain, text: Text = "" }
+
+pub type Page { pub readonly lines: List<Line> = [] }
+
+pub fn Page.new() -> Page { Page {} }
+
+pub fn Page.say(edit self, indent: Size, tone: Tone, take text: Text) {
+  @lines.push(Line { indent, tone, text })
+}
+
+fn Page.begin_section(edit self, take title: Text) {
+  @lines.push(Line {})
+  @say(0, :heading, title)
+}
+
+pub fn explain(loaded: Zones, name: Name, kind: Kind) -> Page {
+  trace = lookup.look_up(loaded, name, kind)
+  var page = Page.new()
+  page.add_verdict(loaded, trace)
+  for at, descent in trace.descents {
+    page.begin_section("{if at == 0 { "Down to" } else { "Then from the top to" }} {descent.name}")
+    page.add_descent(loaded, descent, kind)
+  }
+
+  page.add_published(loaded, name)
+  page
+}
+
+fn Page.add_verdict(edit self, loaded: Zones, trace: Trace) {
+  gap = trace.descents.filter_map(descent => descent.gap).first()
+    else return @add_ending(loaded, trace, 0)
+
+  @say(0, :unsure, "UNKNOWN: the zone {gap} wasn't loaded.")
+  if trace.ending is not :unknown {
+    @say(0, :muted, "If the missing zones hand off to the loaded ones beneath them, it would be:")
+    @add_ending(loaded, trace, 2)
+  }
+}
+
+fn Page.add_ending(edit self, loaded: Zones, trace: Trace, indent: Size) {
+  name = trace.descents[trace.descents.size - 1].name
+  kind = trace.kind.mnemonic()
+  match trace.ending {
+    :records(found) => {
+      @say(indent, :good, "ANSWER: {name} has {found.size.with_noun("record", "records")}.")
+      for record in found { @say(indent + 2, :plain, describe(record)) }
+    }
+    :no_type => @say(indent, :unsure, "NO SUCH TYPE (NODATA): {name} has no {kind} record.")
+    :no_name => @say(indent, :bad, "NO SUCH NAME (NXDOMAIN): {name} doesn't exist.")
+    :unknown if loaded.by_apex.has(name) => @say(
+      indent,
+      :unsure,
+      "UNKNOWN: {name} has its {kind} records in its parent, which wasn't loaded.",
+    )
+    :unknown => @say(indent, :unsure, "UNKNOWN: no zone that holds {name} was loaded.")
+    :alias_loop(again) => @say(indent, :bad, "ALIAS LOOP: the aliases come back to {again}")
+    :too_long => @say(indent, :bad, "NAME TOO LONG (YXDOMAIN): a DNAME takes it past 255 bytes.")
+    :too_many_rewrites =>
+      @say(indent, :bad, "GAVE UP: over {lookup.max_rewrites_in_a_row} DNAME rewrites in a row.")
+  }
+}
+
+fn Page.add_descent(edit self, loaded: Zones, descent: Descent, kind: Kind) {
+  first = descent.visits.first() else return @say(1, :unsure, "There's no loaded zone to ask.")
+  if first.apex != names.root() {
+    @say(1, :muted, "No zone above {first.apex} was loaded, so the way to it is taken on trust.")
+  }
+
+  for visit in descent.visits {
+    asked = loaded.loaded(visit.apex)
+    @say(1, :plain, "In the zone {visit.apex}")
+    @add_reply(asked, descent.name, kind, visit.reply)
+    if visit.reply is :handoff(cut) and not loaded.by_apex.has(cut) {
+      @say(1, :unsure, "The zone {cut} wasn't loaded.")
+    }
+  }
+}
+
+fn Page.add_reply(edit self, asked: Zone, name: Name, kind: Kind, reply: Reply) {
+  match reply {
+    :handoff(cut) => {
+      @add_labels(asked, cut, "is handed off to")
+      for server in asked.servers_at(cut) {
+        addresses = asked.addresses_at(server).map(address => "  {address}")
+        @say(5, :plain, "{server}{addresses.join("")}")
+      }
+    }
+    :redirect(owner, target) => {
+      @add_labels(asked, owner, "has a DNAME, so names beneath it move to {target}")
+    }
+    :found(source, holding) if source == name => {
+      @add_labels(asked, name, describe_holding(asked, source, kind, holding))
+    }
+    :found(source, holding) => {
+      @add_labels(asked, name.ancestor(source.depth()), "doesn't exist")
+      @say(
+        5,
+        :plain,
+        "The wildcard {source} stands in, and {describe_holding(asked, source, kind, holding)}",
+      )
+    }
+    :no_name(encloser) => {
+      @add_labels(asked, name.ancestor(encloser.depth() + 1), "doesn't exist")
+      @say(5, :plain, "There's no wildcard {encloser.wildcard()} to stand in.")
+      if blocked_wildcard(asked, encloser) is some(wildcard) {
+        @say(5, :plain, "{wildcard} doesn't reach past a name that exists.")
+      }
+    }
+  }
+}
+
+// Adds a line for each label from the apex down to `stop`, and says `news` of the last.
+fn Page.add_labels(edit self, asked: Zone, stop: Name, news: Str) {
+  if stop == asked.apex { return @say(3, :plain, "• its apex {news}") }
+
+  for depth in asked.apex.depth() + 1..stop.depth() {
+    why = if asked.records_at(stop.ancestor(depth)).is_empty() {
+      ", only because names lie beneath it"
+    } else {
+      ""
+    }
+
+    @say(3, :plain, "↓ {stop.labels[depth - 1]} exists{why}")
+  }
+
+  @say(3, :plain, "↓ {stop.labels[stop.depth() - 1]} {news}")
+}
+
+fn describe_holding(asked: Zone, source: Name, kind: Kind, holding: Holding) -> Text {
+  held = asked.records_at(source)
+  match holding {
+    :records(found) =>
+      "has {found.size} {kind.mnemonic()} {if found.size == 1 { "record" } else { "records" }}"
+    :alias(target) => "is an alias (CNAME) for {target}"
+    :no_type if held.is_empty() => "exists only because names lie beneath it"
+    :no_type => "has no {kind.mnemonic()}, only {records.mnemonics_of(held).join(", ")}"
+  }
+}
+
+// Finds a wildcard higher up, which the user may have expected to answer.
+fn blocked_wildcard(asked: Zone, encloser: Name) -> Name? {
+  for depth in reverse asked.apex.depth()..encloser.depth() {
+    wildcard = encloser.ancestor(depth).wildcard()
+    if asked.nodes.has(wildcard) { return wildcard }
+  }
+
+  none
+}
+
+// Lists what every file has at this name, whether or not a lookup would get there.
+fn Page.add_published(edit self, loaded: Zones, name: Name) {
+  for apex in loaded.around(name) {
+    held = loaded.loaded(apex).records_at(name)
+    if held.is_empty() { continue }
+
+    @begin_section("Listed at this name in the zone {apex}")
+    for record in held { @say(1, :plain, describe(record)) }
+  }
+}
+
+fn describe(record: Record) -> Text {
+  ttl = if record.ttl is some(seconds) { "  (TTL {seconds})" } else { "" }
+  "{record.kind().mnemonic().pad_end(5)} {record.value()}{ttl}"
+}

@@ -1,0 +1,102 @@
+import ./helpers { name, zones_in, zones_of }
+import ./model
+
+fn page_for(loaded: [Str], written: Str, kind: Kind = records.a) -> Text {
+  page = explain(zones_of(loaded), name(written), kind)
+  page.lines.map(line => "{" ".repeat(line.indent)}{line.text}").join("\n")
+}
+
+test "the answer comes first, and then each handoff, alias and wildcard" {
+  loaded: List<Str> = [
+    ".|com NS ns.com.|ns.com A 192.0.2.1",
+    "com.|www.shop CNAME a.cdn|*.cdn 60 A 192.0.2.2",
+  ]
+
+  expect page_for(loaded, "www.shop.com") == """
+    ANSWER: a.cdn.com. has 1 record.
+      A     192.0.2.2  (TTL 60)
+
+    Down to www.shop.com.
+     In the zone .
+       ↓ com is handed off to
+         ns.com.  192.0.2.1
+     In the zone com.
+       ↓ shop exists, only because names lie beneath it
+       ↓ www is an alias (CNAME) for a.cdn.com.
+
+    Then from the top to a.cdn.com.
+     In the zone .
+       ↓ com is handed off to
+         ns.com.  192.0.2.1
+     In the zone com.
+       ↓ cdn exists, only because names lie beneath it
+       ↓ a doesn't exist
+         The wildcard *.cdn.com. stands in, and has 1 A record
+
+    Listed at this name in the zone com.
+     CNAME a.cdn.com.
+    """
+}
+
+test "a missing name and a missing type read differently" {
+  loaded: List<Str> = ["com.|* A 192.0.2.1|a.b TXT hi"]
+  expect page_for(loaded, "a.b.com").starts_with("NO SUCH TYPE (NODATA): a.b.com. has no A record.")
+  expect page_for(loaded, "a.b.com").contains("↓ a has no A, only TXT")
+  expect page_for(loaded, "b.com").contains("↓ b exists only because names lie beneath it")
+  expect page_for(loaded, "x.y.b.com") == """
+    NO SUCH NAME (NXDOMAIN): x.y.b.com. doesn't exist.
+
+    Down to x.y.b.com.
+     No zone above com. was loaded, so the way to it is taken on trust.
+     In the zone com.
+       ↓ b exists, only because names lie beneath it
+       ↓ y doesn't exist
+         There's no wildcard *.b.com. to stand in.
+         *.com. doesn't reach past a name that exists.
+    """
+}
+
+test "an unknown answer says which zone is needed" {
+  loaded: List<Str> = ["com.|shop NS ns.org."]
+  expect page_for(loaded, "x.shop.com")
+    .starts_with("UNKNOWN: the zone shop.com. wasn't loaded.\n\n")
+  expect page_for(loaded, "org").starts_with("UNKNOWN: no zone that holds org. was loaded.")
+  expect page_for(loaded, "com", records.ds)
+    .starts_with("UNKNOWN: com. has its DS records in its parent")
+}
+
+test "an answer from beyond a gap is only a condition" {
+  page = page_for([".|com NS ns.org.", "shop.com.|@ A 192.0.2.1"], "shop.com")
+  expect page.starts_with("UNKNOWN: the zone com. wasn't loaded.\nIf the missing zones")
+  expect page.contains("  ANSWER: shop.com. has 1 record.")
+    and page.contains("• its apex has 1 A record")
+}
+
+test "aliases that never end say how" {
+  loaded: List<Str> = ["com.|a CNAME a|b DNAME x.b"]
+  expect page_for(loaded, "a.com").starts_with("ALIAS LOOP: the aliases come back to a.com.")
+  expect page_for(loaded, "y.b.com").starts_with("NAME TOO LONG")
+  expect page_for(loaded, "y.b.com")
+    .contains("↓ b has a DNAME, so names beneath it move to x.b.com.")
+}
+
+table headline(outcome: Str) -> Str {
+  "records"    => "ANSWER"
+  "no_type"    => "NO SUCH TYPE"
+  "no_name"    => "NO SUCH NAME"
+  "unknown"    => "UNKNOWN"
+  "alias_loop" => "ALIAS LOOP"
+  else         => "NAME TOO LONG"
+}
+
+test "the headline is the plain resolver's answer" (seed: u32) {
+  world = model.random_world(seed)
+  loaded = zones_in(world)
+  for written in model.all_names() {
+    for kind in [records.a, records.ds] {
+      expected = world.resolve(written, kind.mnemonic(), false)
+      page = explain(loaded, name(model.dotted(written)), kind)
+      expect page.lines[0].text.starts_with(headline(expected.cut(' ').0))
+    }
+  }
+}
