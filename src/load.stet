@@ -1,0 +1,59 @@
+// Loads the zone files that the user named. One that can't be used is left out and reported, so its
+// zone is unknown and the rest can still be browsed.
+import io
+import ./names { Name }
+import ./zone_file
+import ./zones { Zones }
+
+pub data Summary { apex: Name, record_count: Int, remarks: List<Text> }
+pub type Status = loaded(Summary) | refused(Text)
+pub data Source { path: Text, status: Status }
+
+pub type Loader { pub readonly zones: Zones = Zones.new(), pub readonly sources: List<Source> = [] }
+
+pub fn Loader.new() -> Loader { Loader {} }
+
+// Loads a file, or each file that's directly in a folder and isn't hidden.
+pub fn Loader.add_path(edit self, path: Path) {
+  details = io.stat(path) catch e { return @refuse(path.display(), "{e.reason}") }
+  if details?.kind != :folder { return @add_file(path) }
+
+  listed = io.list_names(path) catch e { return @refuse(path.display(), "{e.reason}") }
+  for file_name in listed {
+    if file_name.starts_with(".") { continue }
+
+    inner: Path = "{path}/{file_name}"
+    found = io.stat(inner) catch e {
+      @refuse(inner.display(), "{e.reason}")
+      continue
+    }
+
+    // A broken link is tried too, so that it's reported.
+    if found?.kind is none | some(:file) { @add_file(inner) }
+  }
+}
+
+fn Loader.add_file(edit self, path: Path) {
+  bytes = io.read(path) catch e { return @refuse(path.display(), "{e.reason}") }
+  @add_contents(path.display(), bytes)
+}
+
+pub fn Loader.add_contents(edit self, path: Str, bytes: [u8]) {
+  file_name = path.cut_last('/').1 else path
+  file = zone_file.parse(file_name, bytes) catch e {
+    return @refuse(path, "line {e.line}: {e.message}")
+  }
+
+  apex = file.zone.apex
+  if @zones.by_apex.has(apex) {
+    return @refuse(path, "an earlier file already has the zone {apex}")
+  }
+
+  summary = Summary { apex, record_count: file.record_count, remarks: file.remarks }
+  @sources.push(Source { path, status: :loaded(summary) })
+  @zones.add(take file.zone)
+}
+
+fn Loader.refuse(edit self, path: Str, take reason: Text) {
+  @sources.push(Source { path, status: :refused(reason) })
+}
