@@ -37,8 +37,11 @@ pub fn Name.parent(self) -> Name? {
   if @labels.is_empty() { none } else { @ancestor(@labels.size - 1) }
 }
 
+// `label` has to be in the form that a Name keeps.
+pub fn Name.child(self, take label: Text) -> Name { Name { labels: @labels + [label] } }
+
 // Returns the wildcard directly beneath this name.
-pub fn Name.wildcard(self) -> Name { Name { labels: @labels + ["*"] } }
+pub fn Name.wildcard(self) -> Name { @child("*") }
 
 pub fn Name.is_wildcard(self) -> Bool { @labels.last() == "*" }
 

@@ -1,0 +1,50 @@
+// All that was loaded, and what's worked out from it once. It doesn't change while the user
+// browses.
+import ./load { Loader, Source }
+import ./names { Name }
+import ./records
+import ./zones { Zones }
+
+pub type Atlas {
+  pub readonly zones: Zones,
+  pub readonly sources: List<Source>,
+  // The labels beneath each name in any zone, sorted. A name with none isn't here.
+  children: Map<Name, List<Text>>,
+}
+
+pub fn Atlas.new(take loader: Loader) -> Atlas {
+  children = children_in(loader.zones)
+  Atlas { zones: loader.zones, sources: loader.sources, children }
+}
+
+fn children_in(loaded: Zones) -> Map<Name, List<Text>> {
+  var children = Map<Name, List<Text>>()
+  for _, zone in loaded.by_apex {
+    for name, _ in zone.nodes {
+      parent = name.parent() else continue
+      children.get_or_insert(parent, []).push(name.labels[parent.depth()])
+    }
+  }
+
+  for _, edit labels in children {
+    labels.sort()
+    labels.dedup()
+  }
+
+  children
+}
+
+pub fn Atlas.labels_beneath(self, name: Name) -> [Text] {
+  from self
+
+  @children.get(name) else return []
+}
+
+// Says in a few words what the files have at this name.
+pub fn Atlas.badge(self, name: Name) -> Text {
+  if @zones.by_apex.has(name) { return "zone" }
+
+  held =
+    @zones.around(name).flat_map(apex => records.mnemonics_of(@zones.loaded(apex).records_at(name)))
+  if held.has("NS") { "not loaded" } else { Set.of(held).keys().join(" ") }
+}
