@@ -2,19 +2,33 @@
 // browses.
 import ./load { Loader, Source }
 import ./names { Name }
-import ./records
+import ./records { Kind }
 import ./zones { Zones }
 
 pub type Atlas {
   pub readonly zones: Zones,
   pub readonly sources: List<Source>,
+  // The types to step through: the common ones, and then any others that the zones have.
+  pub readonly kinds: List<Kind>,
   // The labels beneath each name in any zone, sorted. A name with none isn't here.
   children: Map<Name, List<Text>>,
 }
 
 pub fn Atlas.new(take loader: Loader) -> Atlas {
   children = children_in(loader.zones)
-  Atlas { zones: loader.zones, sources: loader.sources, children }
+  kinds = kinds_in(loader.zones)
+  Atlas { zones: loader.zones, sources: loader.sources, kinds, children }
+}
+
+fn kinds_in(loaded: Zones) -> List<Kind> {
+  var kinds = Set.of([records.a, records.aaaa, records.cname, records.mx, records.txt, records.ns])
+  for _, zone in loaded.by_apex {
+    for _, held in zone.nodes {
+      for record in held { kinds.add(record.kind()) }
+    }
+  }
+
+  kinds.keys()
 }
 
 fn children_in(loaded: Zones) -> Map<Name, List<Text>> {
@@ -38,6 +52,12 @@ pub fn Atlas.labels_beneath(self, name: Name) -> [Text] {
   from self
 
   @children.get(name) else return []
+}
+
+// Returns where a name comes among the labels beneath its parent, if any zone has it.
+pub fn Atlas.position(self, name: Name) -> Size? {
+  parent = try name.parent()
+  @labels_beneath(parent).find(name.labels[parent.depth()])
 }
 
 // Says in a few words what the files have at this name.

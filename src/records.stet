@@ -9,6 +9,8 @@ pub const a = Kind(1)
 pub const ns = Kind(2)
 pub const cname = Kind(5)
 pub const soa = Kind(6)
+pub const mx = Kind(15)
+pub const txt = Kind(16)
 pub const aaaa = Kind(28)
 pub const dname = Kind(39)
 pub const ds = Kind(43)

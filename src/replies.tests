@@ -1,7 +1,6 @@
 import ./helpers { name }
 
-const text = Kind(16)
-const note = Record { data: :other(text, "hello") }
+const note = Record { data: :other(records.txt, "hello") }
 
 // This has the names of the example in RFC 4592, 2.2.1, and some aliases.
 fn example() -> Zone {
@@ -18,7 +17,7 @@ fn example() -> Zone {
   zone
 }
 
-fn ask(written: Str, kind: Kind = text) -> Reply { reply(example(), name(written), kind) }
+fn ask(written: Str, kind: Kind = records.txt) -> Reply { reply(example(), name(written), kind) }
 
 test "a wildcard answers for names that don't exist, at any depth" {
   asked = each("host3.example", "foo.bar.example")

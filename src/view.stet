@@ -1,7 +1,7 @@
 // What the screen shows, and what each key does.
 import extra/term_ui as ui
 import extra/tui { Style }
-import ./app { App }
+import ./app { App, Prompt }
 import ./atlas { Atlas }
 import ./explain { Line, Tone }
 
@@ -24,8 +24,25 @@ pub fn show(atlas: Atlas, edit app: App) {
   })
 
   refusal_warning(atlas)
-  ui.label("↑↓ select  → down  ← up  Tab other pane  q quit", style: muted)
+  ui.label("↑↓ select  → down  ← up  / any name  t type  Tab other pane  q quit", style: muted)
+  if ui.is_pressed(:char('/')) { app.prompt = Prompt {} }
+  if ui.is_pressed(:char('t')) { app.step_kind(atlas, 1) }
+  if ui.is_pressed(:char('T')) { app.step_kind(atlas, -1) }
   if ui.is_pressed(:char('q')) { ui.quit() }
+  if app.prompt is not none { prompt_dialog(atlas, edit app) }
+}
+
+fn prompt_dialog(atlas: Atlas, edit app: App) {
+  ui.dialog("prompt", "Look up a name", width: :fixed(64), () => {
+    edit prompt = app.prompt else return
+    is_entered =
+      ui.text_input("name", edit prompt.typed, placeholder: "www.example.com, or example.com MX")
+    if not prompt.complaint.is_empty() { ui.text(prompt.complaint, style: style_of(:bad)) }
+    ui.label("Enter look up  Esc cancel", style: muted)
+
+    if is_entered { app.submit_prompt(atlas) }
+    if ui.is_pressed(:escape) { app.prompt = none }
+  })
 }
 
 fn name_list(atlas: Atlas, edit app: App) {

@@ -1,5 +1,6 @@
 // A Session runs the view with no terminal.
 import ./load { Loader }
+import ./records
 
 const sample = embed "../sample/"
 
@@ -46,6 +47,31 @@ test "the selected name is explained on the way down, and on the way back" {
   expect rig.press(right).contains("help.shop.test. A")
   expect rig.press(left).contains("shop.test. A") and rig.app.row == 4
   expect rig.press("hhh").contains("NODATA): . has no A record")
+}
+
+test "a typed name is explained, and the list moves as near to it as it can" {
+  var rig = Rig.new()
+  expect rig.press("/WWW.shop.test\r").contains("203.0.113.80")
+  expect "{rig.app.name_in_row(rig.atlas, rig.app.row)}" == "www.shop.test."
+
+  expect rig.press("/q.eu.shop.test\r").contains("NO SUCH NAME") and not rig.session.has_quit()
+  expect "{rig.app.name_in_row(rig.atlas, rig.app.row)}" == "eu.shop.test."
+
+  expect rig.press("/nowhere\r").contains("nowhere. doesn't exist") and rig.app.row == 0
+}
+
+test "a mistake in the prompt can be mended or canceled" {
+  var rig = Rig.new()
+  expect rig.press("/shop.test mxx\r").contains("\"mxx\" isn't a type")
+  expect rig.press("\x7f\r").contains("MX    10 mail.shop.test.")
+  expect not rig.press("/abc\x1b").contains("Look up a name") and rig.app.kind == records.mx
+}
+
+test "t steps through the types, and keeps the name" {
+  var rig = Rig.new()
+  expect rig.press("/any.shop.test\rt").contains("any.shop.test. has no AAAA record")
+  expect rig.press("TT").contains("any.shop.test. DNAME")
+  expect rig.press("/any.shop.test caa\rt").contains("any.shop.test. A ")
 }
 
 test "a long explanation scrolls, and the next starts at its top" {
