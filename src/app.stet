@@ -1,64 +1,91 @@
 // Where the user is, and what she can do there. This module knows nothing about the screen.
 import ./atlas { Atlas }
 import ./explain { Page }
+import ./faults { Filter }
 import ./names { Name }
 import ./question { Question }
 import ./records { Kind }
+
+pub type Tab = names | filter(Filter)
 
 // `complaint` says what was wrong with the last thing that was entered.
 pub data Prompt { typed: Text = "", complaint: Text = "" }
 
 pub type App {
   pub prompt: Prompt? = none,
-  // The list shows `place` in row 0, and then the names directly beneath it.
+  pub readonly tab: Tab = :names,
+  // The selected row of each tab that has been used.
+  rows: Map<Tab, Size> = Map(),
+  // The list of names shows `place` in row 0, and then the names directly beneath it.
   pub readonly place: Name = names.root(),
-  pub readonly row: Size = 0,
-  // The question that `page` answers.
+  // The question that's explained beside that list.
   pub readonly asked: Name = names.root(),
   pub readonly kind: Kind = records.a,
   // This is shared because the App is copied at each key.
-  pub readonly page: Frozen<Page> = Frozen.of(Page.new()),
+  pub readonly page: Frozen<Page> = Frozen.of(Page.new("")),
 }
 
 pub fn App.new(atlas: Atlas) -> App {
   var app = App {}
-  app.select(atlas, 0)
+  app.refresh(atlas)
   app
 }
 
-pub fn App.row_count(self, atlas: Atlas) -> Size { atlas.labels_beneath(@place).size + 1 }
+pub fn App.row(self) -> Size { @rows.get(@tab) else 0 }
+
+pub fn App.row_count(self, atlas: Atlas) -> Size {
+  match @tab {
+    :names => atlas.labels_beneath(@place).size + 1
+    :filter(filter) => atlas.faults_in(filter).size
+  }
+}
 
 pub fn App.name_in_row(self, atlas: Atlas, row: Size) -> Name {
   if row == 0 { @place } else { @place.child(atlas.labels_beneath(@place)[row - 1]) }
 }
 
-pub fn App.select(edit self, atlas: Atlas, row: Size) {
-  @row = row
-  @asked = @name_in_row(atlas, row)
+pub fn App.switch_to(edit self, atlas: Atlas, tab: Tab) {
+  @tab = tab
   @refresh(atlas)
 }
 
-// Goes down into the selected name, if any names lie beneath it, and selects the first of them.
-pub fn App.go_down(edit self, atlas: Atlas) {
-  name = @name_in_row(atlas, @row)
-  if atlas.labels_beneath(name).is_empty() { return }
-
-  @place = name
-  @select(atlas, 1)
+pub fn App.select(edit self, atlas: Atlas, row: Size) {
+  @rows[@tab] = row
+  if @tab is :names { @asked = @name_in_row(atlas, row) }
+  @refresh(atlas)
 }
 
-pub fn App.go_up(edit self, atlas: Atlas) { @open(atlas, Question { name: @place, kind: @kind }) }
+// Goes down into the selected name, if any names lie beneath it, or to the selected fault's name.
+pub fn App.enter(edit self, atlas: Atlas) {
+  match @tab {
+    :names => {
+      name = @name_in_row(atlas, @row())
+      if atlas.labels_beneath(name).is_empty() { return }
+
+      @place = name
+      @select(atlas, 1)
+    }
+    :filter(filter) => {
+      fault = atlas.faults_in(filter).get(@row()) else return
+      @open(atlas, Question { name: fault.subject, kind: fault.evidence.kind })
+    }
+  }
+}
+
+pub fn App.go_up(edit self, atlas: Atlas) {
+  if @tab is :names { @open(atlas, Question { name: @place, kind: @kind }) }
+}
 
 // Explains any name, and selects it in the list, or else the nearest name above it that's there.
 pub fn App.open(edit self, atlas: Atlas, take wanted: Question) {
-  (@place, @row) = (names.root(), 0)
+  (@place, @rows[:names]) = (names.root(), 0)
   for depth in 1..=wanted.name.depth() {
     position = atlas.position(wanted.name.ancestor(depth)) else break
-    (@place, @row) = (wanted.name.ancestor(depth - 1), position + 1)
+    (@place, @rows[:names]) = (wanted.name.ancestor(depth - 1), position + 1)
   }
 
   (@asked, @kind) = (wanted.name, wanted.kind)
-  @refresh(atlas)
+  @switch_to(atlas, :names)
 }
 
 pub fn App.submit_prompt(edit self, atlas: Atlas) {
@@ -85,5 +112,30 @@ pub fn App.step_kind(edit self, atlas: Atlas, step: Int) {
 }
 
 fn App.refresh(edit self, atlas: Atlas) {
-  @page = Frozen.of(explain.explain(atlas.zones, @asked, @kind))
+  @page = Frozen.of(match @tab {
+    :names => name_page(atlas, @asked, @kind)
+    :filter(filter) => fault_page(atlas, filter, @row())
+  })
+}
+
+fn name_page(atlas: Atlas, name: Name, kind: Kind) -> Page {
+  var page = Page.new("{name} {kind.mnemonic()}")
+  page.explain(atlas.zones, name, kind)
+  page
+}
+
+fn fault_page(atlas: Atlas, filter: Filter, row: Size) -> Page {
+  found = atlas.faults_in(filter)
+  if found.is_empty() {
+    var page = Page.new(filter.title)
+    page.say(0, :good, "None were found in the zones that are loaded.")
+    return page
+  }
+
+  fault = found[row]
+  var page = Page.new("{row + 1} of {found.size}: {fault.subject}")
+  page.say(0, :bad, fault.sentence)
+  page.begin_section("Looking up {fault.evidence.name} {fault.evidence.kind.mnemonic()}")
+  page.explain(atlas.zones, fault.evidence.name, fault.evidence.kind)
+  page
 }

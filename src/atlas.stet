@@ -1,5 +1,7 @@
 // All that was loaded, and what's worked out from it once. It doesn't change while the user
 // browses.
+import ./alias_loops
+import ./faults { Fault, Filter }
 import ./load { Loader, Source }
 import ./names { Name }
 import ./records { Kind }
@@ -12,13 +14,26 @@ pub type Atlas {
   pub readonly kinds: List<Kind>,
   // The labels beneath each name in any zone, sorted. A name with none isn't here.
   children: Map<Name, List<Text>>,
+  faults: Map<Filter, List<Fault>>,
 }
 
 pub fn Atlas.new(take loader: Loader) -> Atlas {
   children = children_in(loader.zones)
   kinds = kinds_in(loader.zones)
-  Atlas { zones: loader.zones, sources: loader.sources, kinds, children }
+  faults = Map.of(Filter.all, filter => (filter, gather(loader.zones, filter)))
+  Atlas { zones: loader.zones, sources: loader.sources, kinds, children, faults }
 }
+
+fn gather(loaded: Zones, filter: Filter) -> List<Fault> {
+  var found = match filter {
+    :alias_loops => alias_loops.find(loaded)
+  }
+
+  found.sort_with((first, second) => first.subject < second.subject)
+  found
+}
+
+pub fn Atlas.faults_in(self, filter: Filter) -> [Fault] { @faults[filter] }
 
 fn kinds_in(loaded: Zones) -> List<Kind> {
   var kinds = Set.of([records.a, records.aaaa, records.cname, records.mx, records.txt, records.ns])

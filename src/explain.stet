@@ -10,30 +10,28 @@ pub type Tone = plain | muted | heading | good | bad | unsure
 
 pub data Line { indent: Size = 0, tone: Tone = :plain, text: Text = "" }
 
-pub type Page { pub readonly lines: List<Line> = [] }
+pub type Page { pub readonly title: Text, pub readonly lines: List<Line> = [] }
 
-pub fn Page.new() -> Page { Page {} }
+pub fn Page.new(take title: Text) -> Page { Page { title } }
 
 pub fn Page.say(edit self, indent: Size, tone: Tone, take text: Text) {
   @lines.push(Line { indent, tone, text })
 }
 
-fn Page.begin_section(edit self, take title: Text) {
+pub fn Page.begin_section(edit self, take title: Text) {
   @lines.push(Line {})
   @say(0, :heading, title)
 }
 
-pub fn explain(loaded: Zones, name: Name, kind: Kind) -> Page {
+pub fn Page.explain(edit self, loaded: Zones, name: Name, kind: Kind) {
   trace = lookup.look_up(loaded, name, kind)
-  var page = Page.new()
-  page.add_verdict(loaded, trace)
+  @add_verdict(loaded, trace)
   for at, descent in trace.descents {
-    page.begin_section("{if at == 0 { "Down to" } else { "Then from the top to" }} {descent.name}")
-    page.add_descent(loaded, descent, kind)
+    @begin_section("{if at == 0 { "Down to" } else { "Then from the top to" }} {descent.name}")
+    @add_descent(loaded, descent, kind)
   }
 
-  page.add_published(loaded, name)
-  page
+  @add_published(loaded, name)
 }
 
 fn Page.add_verdict(edit self, loaded: Zones, trace: Trace) {

@@ -1,6 +1,12 @@
 import ./helpers { name, zones_in, zones_of }
 import ./model
 
+fn explain(loaded: Zones, asked: Name, kind: Kind) -> Page {
+  var page = Page.new("")
+  page.explain(loaded, asked, kind)
+  page
+}
+
 fn page_for(loaded: [Str], written: Str, kind: Kind = records.a) -> Text {
   page = explain(zones_of(loaded), name(written), kind)
   page.lines.map(line => "{" ".repeat(line.indent)}{line.text}").join("\n")

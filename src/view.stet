@@ -1,11 +1,13 @@
 // What the screen shows, and what each key does.
 import extra/term_ui as ui
 import extra/tui { Style }
-import ./app { App, Prompt }
+import ./app { App, Prompt, Tab }
 import ./atlas { Atlas }
 import ./explain { Line, Tone }
+import ./faults { Filter }
 
 const muted = Style { dim: true }
+const tabs: List<Tab> = [Tab.names] + Filter.all.map(filter => Tab.filter(filter))
 
 table style_of(tone: Tone) -> Style {
   :plain   => Style {}
@@ -18,18 +20,44 @@ table style_of(tone: Tone) -> Style {
 
 // This runs again after every key, so it changes the state only inside a handler.
 pub fn show(atlas: Atlas, edit app: App) {
+  tab_bar(atlas, edit app)
   ui.row(height: :fill, () => {
-    name_list(atlas, edit app)
+    list_panel(atlas, edit app)
     page_panel(app)
   })
 
   refusal_warning(atlas)
-  ui.label("↑↓ select  → down  ← up  / any name  t type  Tab other pane  q quit", style: muted)
+  ui.label(key_help(app.tab), style: muted)
   if ui.is_pressed(:char('/')) { app.prompt = Prompt {} }
-  if ui.is_pressed(:char('t')) { app.step_kind(atlas, 1) }
-  if ui.is_pressed(:char('T')) { app.step_kind(atlas, -1) }
+  if app.tab is :names and ui.is_pressed(:char('t')) { app.step_kind(atlas, 1) }
+  if app.tab is :names and ui.is_pressed(:char('T')) { app.step_kind(atlas, -1) }
   if ui.is_pressed(:char('q')) { ui.quit() }
   if app.prompt is not none { prompt_dialog(atlas, edit app) }
+}
+
+table key_help(tab: Tab) -> Str {
+  :names     => "↑↓ select  → down  ← up  / any name  t record type  Tab other pane  q quit"
+  :filter(_) => "↑↓ select  Enter go to the name  / any name  Tab other pane  q quit"
+}
+
+fn tab_bar(atlas: Atlas, edit app: App) {
+  ui.row(() => {
+    for at, tab in tabs {
+      (title, is_alarming) = match tab {
+        :names => ("Names", false)
+        :filter(filter) => {
+          count = atlas.faults_in(filter).size
+          ("{filter.tab_title} ({count})", count > 0)
+        }
+      }
+
+      style = Style { reverse: tab == app.tab, color: if is_alarming { :red } else { :usual } }
+      ui.row(() => {
+        ui.label(" {at + 1} {title} ", style: style)
+        if ui.is_clicked() or ui.is_pressed(:char(Char(u8(at) + '1'))) { app.switch_to(atlas, tab) }
+      })
+    }
+  })
 }
 
 fn prompt_dialog(atlas: Atlas, edit app: App) {
@@ -45,14 +73,27 @@ fn prompt_dialog(atlas: Atlas, edit app: App) {
   })
 }
 
-fn name_list(atlas: Atlas, edit app: App) {
-  ui.panel("Names", width: :percent(35), height: :fill, () => {
-    row = selectable_list(app.row_count(atlas), app.row, at => name_row(atlas, app, at))
-    if row != app.row { app.select(atlas, row) }
+fn list_panel(atlas: Atlas, edit app: App) {
+  title = match app.tab {
+    :names => "Names"
+    :filter(filter) => filter.title
+  }
+
+  ui.panel(title, width: :percent(35), height: :fill, () => {
+    row = selectable_list(app.row_count(atlas), app.row(), at => match app.tab {
+      :names => name_row(atlas, app, at)
+      :filter(filter) => {
+        fault = atlas.faults_in(filter)[at]
+        ui.label("{fault.subject}")
+        ui.label("  {fault.label}", style: muted)
+      }
+    })
+
+    if row != app.row() { app.select(atlas, row) }
   })
 
   if ui.is_pressed(:right) or ui.is_pressed(:char('l')) or ui.is_pressed(:enter) {
-    app.go_down(atlas)
+    app.enter(atlas)
   }
 
   if ui.is_pressed(:left) or ui.is_pressed(:char('h')) or ui.is_pressed(:backspace) {
@@ -82,14 +123,13 @@ fn name_row(atlas: Atlas, app: App, row: Size) {
 }
 
 fn page_panel(app: App) {
-  title = "{app.asked} {app.kind.mnemonic()}"
-  ui.panel(title, width: :fill, height: :fill, padding: (1, 0), () => {
+  ui.panel(app.page.title, width: :fill, height: :fill, padding: (1, 0), () => {
     ui.scroll_list("page", app.page.lines.size, at => page_line(app.page.lines[at]))
     if ui.is_pressed(:char('j')) { ui.scroll_by("page", 1) }
     if ui.is_pressed(:char('k')) { ui.scroll_by("page", -1) }
   })
 
-  if ui.has_changed("question", title) { ui.scroll_to("page", 0) }
+  if ui.has_changed("title", app.page.title) { ui.scroll_to("page", 0) }
 }
 
 fn page_line(line: Line) {

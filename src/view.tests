@@ -45,19 +45,19 @@ test "the selected name is explained on the way down, and on the way back" {
 
   // Nothing lies beneath this name.
   expect rig.press(right).contains("help.shop.test. A")
-  expect rig.press(left).contains("shop.test. A") and rig.app.row == 4
+  expect rig.press(left).contains("shop.test. A") and rig.app.row() == 4
   expect rig.press("hhh").contains("NODATA): . has no A record")
 }
 
 test "a typed name is explained, and the list moves as near to it as it can" {
   var rig = Rig.new()
   expect rig.press("/WWW.shop.test\r").contains("203.0.113.80")
-  expect "{rig.app.name_in_row(rig.atlas, rig.app.row)}" == "www.shop.test."
+  expect "{rig.app.name_in_row(rig.atlas, rig.app.row())}" == "www.shop.test."
 
   expect rig.press("/q.eu.shop.test\r").contains("NO SUCH NAME") and not rig.session.has_quit()
-  expect "{rig.app.name_in_row(rig.atlas, rig.app.row)}" == "eu.shop.test."
+  expect "{rig.app.name_in_row(rig.atlas, rig.app.row())}" == "eu.shop.test."
 
-  expect rig.press("/nowhere\r").contains("nowhere. doesn't exist") and rig.app.row == 0
+  expect rig.press("/nowhere\r").contains("nowhere. doesn't exist") and rig.app.row() == 0
 }
 
 test "a mistake in the prompt can be mended or canceled" {
@@ -72,6 +72,22 @@ test "t steps through the types, and keeps the name" {
   expect rig.press("/any.shop.test\rt").contains("any.shop.test. has no AAAA record")
   expect rig.press("TT").contains("any.shop.test. DNAME")
   expect rig.press("/any.shop.test caa\rt").contains("any.shop.test. A ")
+}
+
+test "a filter lists its faults, and Enter goes to one" {
+  var rig = Rig.new()
+  expect rig.press("").contains("2 Loops (2)")
+  expect rig.press("2j").contains("The aliases from support.shop.test. never reach an answer.")
+  expect rig.press("1").contains("▸ test  zone")
+  expect rig.press("2\r").contains("ALIAS LOOP") and rig.app.tab == :names
+  expect "{rig.app.name_in_row(rig.atlas, rig.app.row())}" == "support.shop.test."
+}
+
+test "an empty filter says so" {
+  var loader = Loader.new()
+  loader.add_contents("com.zone", "@ SOA ns admin 1 2 3 4 5")
+  var rig = Rig.new(loader)
+  expect rig.press("2jk\r").contains("None were found")
 }
 
 test "a long explanation scrolls, and the next starts at its top" {
@@ -98,6 +114,6 @@ test "no keys or clicks can break the screen, at any size" (
     events = rig.session.active_events()
     rig.session.send_event(events[choice % events.size])
     _ = rig.press("")
-    expect rig.app.row < rig.app.row_count(rig.atlas)
+    expect rig.app.row() < max(rig.app.row_count(rig.atlas), 1)  // A filter may be empty.
   }
 }

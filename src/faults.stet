@@ -1,0 +1,10 @@
+// What the filters gather.
+import ./names { Name }
+import ./question { Question }
+
+pub table Filter | title: Str    | tab_title: Str {
+  alias_loops    | "Alias loops" | "Loops"
+}
+
+// A fault is listed under `subject`, and `evidence` is the lookup that shows it.
+pub data Fault { subject: Name, label: Text, sentence: Text, evidence: Question }
