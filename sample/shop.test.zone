@@ -4,7 +4,7 @@ $TTL 1h
                   2027010901  ; serial
                   30m 15m 1w 5m )
             NS    ns1
-            NS    ns3
+            NS    ns3.cdn.test.
             A     198.51.100.10
             MX    10 mail
             TXT   "v=spf1 mx -all"

@@ -5,6 +5,7 @@ import ./faults { Fault, Filter }
 import ./load { Loader, Source }
 import ./names { Name }
 import ./records { Kind }
+import ./server_addresses
 import ./zones { Zones }
 
 pub type Atlas {
@@ -27,6 +28,7 @@ pub fn Atlas.new(take loader: Loader) -> Atlas {
 fn gather(loaded: Zones, filter: Filter) -> List<Fault> {
   var found = match filter {
     :alias_loops => alias_loops.find(loaded)
+    :server_addresses => server_addresses.find(loaded)
   }
 
   found.sort_with((first, second) => first.subject < second.subject)

@@ -2,8 +2,9 @@
 import ./names { Name }
 import ./question { Question }
 
-pub table Filter | title: Str    | tab_title: Str {
-  alias_loops    | "Alias loops" | "Loops"
+pub table Filter   | title: Str                 | tab_title: Str {
+  alias_loops      | "Alias loops"              | "Loops"
+  server_addresses | "Missing server addresses" | "Addresses"
 }
 
 // A fault is listed under `subject`, and `evidence` is the lookup that shows it.

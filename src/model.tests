@@ -81,6 +81,10 @@ pub fn World.values(self, apex: Str, owner: Str, kind: Str) -> List<Text> {
     .map(fact => fact.value)
 }
 
+pub fn World.addresses(self, apex: Str, owner: Str) -> List<Text> {
+  @values(apex, owner, "A") + @values(apex, owner, "AAAA")
+}
+
 fn World.exists(self, apex: Str, name: Str) -> Bool {
   @facts.any(fact => fact.apex == apex and fact.owner.ends_with(name))
 }

@@ -83,6 +83,12 @@ test "a filter lists its faults, and Enter goes to one" {
   expect "{rig.app.name_in_row(rig.atlas, rig.app.row())}" == "support.shop.test."
 }
 
+test "missing addresses have a filter, which looks the server up" {
+  var rig = Rig.new()
+  expect rig.press("3").contains("no glue: ns.bakery.test.")
+  expect rig.press("j").contains("NO SUCH NAME (NXDOMAIN): ns3.cdn.test.")
+}
+
 test "an empty filter says so" {
   var loader = Loader.new()
   loader.add_contents("com.zone", "@ SOA ns admin 1 2 3 4 5")

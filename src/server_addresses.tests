@@ -1,0 +1,61 @@
+import ./helpers { zones_in, zones_of }
+import ./model { World, dotted }
+
+fn listing(loaded: Zones) -> List<Text> {
+  find(loaded).map(fault => "{fault.subject} {fault.label}").sorted()
+}
+
+test "a server inside the zone that it serves needs glue, of either family" {
+  loaded =
+    zones_of(["com.|a NS ns.a|b NS ns.b|ns.b AAAA ::1|c NS ns.org.", "a.com.|ns A 192.0.2.1"])
+  expect listing(loaded) == ["a.com. no glue: ns.a.com."]
+}
+
+test "a server's own zone has to give it an address, whatever the glue says" {
+  loaded = zones_of([
+    "com.|a NS gone.a|gone.a A 192.0.2.1",
+    "a.com.|@ NS gone|@ NS bare|@ NS alias|@ NS x.wild|bare TXT hi|alias CNAME x.wild|*.wild AAAA ::1",
+  ])
+
+  expect listing(loaded) == [
+    "a.com. an alias: alias.a.com.",
+    "a.com. no address: bare.a.com.",
+    "a.com. no such name: gone.a.com.",
+  ]
+}
+
+test "a server in a zone that wasn't loaded isn't blamed, nor one that's never used" {
+  loaded = zones_of(["com.|@ NS ns.org.|a NS ns.a|ns.a A 192.0.2.1|x.a NS ns.x.a"])
+  expect listing(loaded).is_empty()
+}
+
+fn expected_in(world: World) -> List<Text> {
+  var expected = Set<Text>()
+  for fact in world.facts {
+    (zone, server) = (dotted(fact.owner), fact.value)
+    is_apex = fact.owner == fact.apex
+    if fact.kind != "NS" { continue }
+    if not is_apex and world.ask(fact.apex, fact.owner, "NS") != "cut {fact.owner}" { continue }
+
+    if not is_apex
+        and server.ends_with(fact.owner)
+        and world.addresses(fact.apex, server).is_empty() {
+      expected.add("{zone} no glue: {server}")
+    }
+
+    if world.resolve(server, "CNAME", true).starts_with("records") {
+      expected.add("{zone} an alias: {server}")
+    } else if world.resolve(server, "A", true) == "no_name" {
+      expected.add("{zone} no such name: {server}")
+    } else if ["A", "AAAA"].all(kind => world.resolve(server, kind, true) == "no_type") {
+      expected.add("{zone} no address: {server}")
+    }
+  }
+
+  expected.keys().sorted()
+}
+
+test "the filter agrees with the plain resolver" (seed: u32) {
+  world = model.random_world(seed)
+  expect listing(zones_in(world)) == expected_in(world)
+}
