@@ -1,5 +1,6 @@
 // Finds the name servers whose addresses a resolver couldn't get.
 import ./faults { Fault }
+import ./glueless { Handoff }
 import ./lookup
 import ./names { Name }
 import ./question { Question }
@@ -13,13 +14,16 @@ table Lack   | label: Str     | predicate: Str {
   no_name    | "no such name" | "doesn't exist"
   no_address | "no address"   | "has no A or AAAA record"
   alias      | "an alias"     | "is an alias, which resolvers don't follow for a server"
+  cut_off    | "out of reach" | "has no glue, and lies in a zone whose own servers can't be reached"
 }
 
 pub fn find(loaded: Zones) -> List<Fault> {
   // A parent and its child usually list the same servers, and many zones share one.
   var found = Set<(Name, Name, Lack)>(), lacks = Map<Name, Lack?>()
+  var handoffs = List<Handoff>()
   for _, zone in loaded.by_apex {
     for owner in served_names(zone) {
+      if owner != zone.apex { handoffs.push(Handoff { parent: zone.apex, cut: owner }) }
       for server in zone.servers_at(owner) {
         needs_glue = owner != zone.apex and server.is_within(owner)
         if needs_glue and zone.addresses_at(server).is_empty() {
@@ -29,6 +33,13 @@ pub fn find(loaded: Zones) -> List<Fault> {
         if not lacks.has(server) { lacks[server] = lack_of(loaded, server) }
         if lacks[server] is some(lack) { found.add((owner, server, lack)) }
       }
+    }
+  }
+
+  for handoff in glueless.dead_ends(loaded, handoffs) {
+    for server in loaded.loaded(handoff.parent).servers_at(handoff.cut) {
+      // One that's inside the zone is already listed for its glue.
+      if not server.is_within(handoff.cut) { found.add((handoff.cut, server, :cut_off)) }
     }
   }
 

@@ -29,6 +29,37 @@ test "a server in a zone that wasn't loaded isn't blamed, nor one that's never u
   expect listing(loaded).is_empty()
 }
 
+test "zones whose servers are named in each other need glue somewhere" {
+  circle = "com.|a NS ns.b|b NS ns.a|c NS ns.a"
+  expect listing(zones_of([circle])) == [
+    "a.com. out of reach: ns.b.com.",
+    "b.com. out of reach: ns.a.com.",
+    "c.com. out of reach: ns.a.com.",
+  ]
+
+  way_in = each("ns.a A 192.0.2.1", "ns.b A 192.0.2.1", "a NS ns.org.", "b NS ns.org.")
+  expect listing(zones_of(["{circle}|{way_in}"])).is_empty()
+}
+
+// A resolver can follow a handoff if it has glue, or can fetch an address without going in a
+// circle.
+fn can_follow(world: World, parent: Str, cut: Str, patience: Int) -> Bool {
+  patience > 0 and world.values(parent, cut, "NS").any(server => {
+    if not world.addresses(parent, server).is_empty() { return true }
+
+    var reached = ""
+    for apex in world.apexes {
+      if not server.ends_with(apex) or not apex.ends_with(reached) { continue }
+
+      reply = world.ask(apex, server, "A")
+      reached = reply.strip_prefix("cut ") else break
+      if not can_follow(world, apex, reached, patience - 1) { return false }
+    }
+
+    true
+  })
+}
+
 fn expected_in(world: World) -> List<Text> {
   var expected = Set<Text>()
   for fact in world.facts {
@@ -41,6 +72,12 @@ fn expected_in(world: World) -> List<Text> {
         and server.ends_with(fact.owner)
         and world.addresses(fact.apex, server).is_empty() {
       expected.add("{zone} no glue: {server}")
+    }
+
+    if not is_apex
+        and not server.ends_with(fact.owner)
+        and not can_follow(world, fact.apex, fact.owner, 8) {
+      expected.add("{zone} out of reach: {server}")
     }
 
     if world.resolve(server, "CNAME", true).starts_with("records") {
