@@ -1,6 +1,7 @@
 // All that was loaded, and what's worked out from it once. It doesn't change while the user
 // browses.
 import ./alias_loops
+import ./disagreements
 import ./faults { Fault, Filter }
 import ./load { Loader, Source }
 import ./names { Name }
@@ -29,6 +30,7 @@ fn gather(loaded: Zones, filter: Filter) -> List<Fault> {
   var found = match filter {
     :alias_loops => alias_loops.find(loaded)
     :server_addresses => server_addresses.find(loaded)
+    :disagreements => disagreements.find(loaded)
   }
 
   found.sort_with((first, second) => first.subject < second.subject)

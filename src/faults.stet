@@ -5,6 +5,7 @@ import ./question { Question }
 pub table Filter   | title: Str                 | tab_title: Str {
   alias_loops      | "Alias loops"              | "Loops"
   server_addresses | "Missing server addresses" | "Addresses"
+  disagreements    | "Parent against child"     | "Disagreements"
 }
 
 // A fault is listed under `subject`, and `evidence` is the lookup that shows it.

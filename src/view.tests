@@ -89,6 +89,14 @@ test "missing addresses have a filter, which looks the server up" {
   expect rig.press("j").contains("NO SUCH NAME (NXDOMAIN): ns3.cdn.test.")
 }
 
+test "disagreements have a filter, which shows both sides" {
+  var rig = Rig.new()
+  screen = rig.press("4")
+  expect screen.contains("4 Disagreements (3)") and screen.contains("glue differs: ns1.shop.test.")
+  expect screen.contains("NS    ns2.shop.test.") and screen.contains("NS    ns3.cdn.test.")
+  expect rig.press("j").contains("test. has the glue 198.51.100.1 for ns1.shop.test.")
+}
+
 test "an empty filter says so" {
   var loader = Loader.new()
   loader.add_contents("com.zone", "@ SOA ns admin 1 2 3 4 5")
