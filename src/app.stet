@@ -120,7 +120,7 @@ fn App.refresh(edit self, atlas: Atlas) {
 
 fn name_page(atlas: Atlas, name: Name, kind: Kind) -> Page {
   var page = Page.new("{name} {kind.mnemonic()}")
-  page.explain(atlas.zones, name, kind)
+  page.explain(atlas.zones, name, kind, atlas.warnings)
   page
 }
 

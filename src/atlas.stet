@@ -14,6 +14,8 @@ pub type Atlas {
   pub readonly sources: List<Source>,
   // The types to step through: the common ones, and then any others that the zones have.
   pub readonly kinds: List<Kind>,
+  // The faults in each zone's servers or its handoff, by its apex.
+  pub readonly warnings: Map<Name, List<Text>>,
   // The labels beneath each name in any zone, sorted. A name with none isn't here.
   children: Map<Name, List<Text>>,
   faults: Map<Filter, List<Fault>>,
@@ -23,7 +25,15 @@ pub fn Atlas.new(take loader: Loader) -> Atlas {
   children = children_in(loader.zones)
   kinds = kinds_in(loader.zones)
   faults = Map.of(Filter.all, filter => (filter, gather(loader.zones, filter)))
-  Atlas { zones: loader.zones, sources: loader.sources, kinds, children, faults }
+
+  var warnings = Map<Name, List<Text>>()
+  for filter in [Filter.server_addresses, Filter.disagreements] {
+    for fault in faults[filter] {
+      warnings.get_or_insert(fault.subject, []).push(fault.sentence)
+    }
+  }
+
+  Atlas { zones: loader.zones, sources: loader.sources, kinds, warnings, children, faults }
 }
 
 fn gather(loaded: Zones, filter: Filter) -> List<Fault> {

@@ -6,7 +6,7 @@ import ./replies { Holding, Reply }
 import ./zone { Zone }
 import ./zones { Descent, Zones }
 
-pub type Tone = plain | muted | heading | good | bad | unsure
+pub type Tone = plain | muted | heading | good | bad | unsure | warning
 
 pub data Line { indent: Size = 0, tone: Tone = :plain, text: Text = "" }
 
@@ -23,9 +23,17 @@ pub fn Page.begin_section(edit self, take title: Text) {
   @say(0, :heading, title)
 }
 
-pub fn Page.explain(edit self, loaded: Zones, name: Name, kind: Kind) {
+// `warnings` has what's wrong with each zone's servers or its handoff, by the zone's apex.
+pub fn Page.explain(
+  edit self,
+  loaded: Zones,
+  name: Name,
+  kind: Kind,
+  warnings: Map<Name, List<Text>> = Map(),
+) {
   trace = lookup.look_up(loaded, name, kind)
   @add_verdict(loaded, trace)
+  @add_warnings(trace, warnings)
   for at, descent in trace.descents {
     @begin_section("{if at == 0 { "Down to" } else { "Then from the top to" }} {descent.name}")
     @add_descent(loaded, descent, kind)
@@ -65,6 +73,22 @@ fn Page.add_ending(edit self, loaded: Zones, trace: Trace, indent: Size) {
     :too_long => @say(indent, :bad, "NAME TOO LONG (YXDOMAIN): a DNAME takes it past 255 bytes.")
     :too_many_rewrites =>
       @say(indent, :bad, "GAVE UP: over {lookup.max_rewrites_in_a_row} DNAME rewrites in a row.")
+  }
+}
+
+// The records may imply an answer that a resolver would never get to, so these follow it at once.
+fn Page.add_warnings(edit self, trace: Trace, warnings: Map<Name, List<Text>>) {
+  var troubled = Set<Name>()
+  for descent in trace.descents {
+    for depth in 0..=descent.name.depth() {
+      above = descent.name.ancestor(depth)
+      if warnings.has(above) { troubled.add(above) }
+    }
+  }
+
+  if not troubled.is_empty() { @begin_section("Faults on the way") }
+  for apex in troubled {
+    for sentence in warnings[apex] { @say(1, :warning, "! {sentence}") }
   }
 }
 

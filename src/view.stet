@@ -16,6 +16,7 @@ table style_of(tone: Tone) -> Style {
   :good    => Style { color: :green, bold: true }
   :bad     => Style { color: :red, bold: true }
   :unsure  => Style { color: :yellow, bold: true }
+  :warning => Style { color: :yellow }
 }
 
 // This runs again after every key, so it changes the state only inside a handler.

@@ -97,6 +97,14 @@ test "disagreements have a filter, which shows both sides" {
   expect rig.press("j").contains("test. has the glue 198.51.100.1 for ns1.shop.test.")
 }
 
+test "a name's page warns of the faults in the zones on its way, and of no others" {
+  var rig = Rig.new()
+  screen = rig.press("/www.bakery.test\r")
+  expect screen.contains("! ns.bakery.test., a name server") and not screen.contains("disagree on")
+  expect rig.press("/www.shop.test\r").contains("! test. and shop.test. disagree")
+  expect not rig.press("/ns.cdn.test\r").contains("Faults on the way")
+}
+
 test "an empty filter says so" {
   var loader = Loader.new()
   loader.add_contents("com.zone", "@ SOA ns admin 1 2 3 4 5")
