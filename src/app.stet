@@ -2,11 +2,12 @@
 import ./atlas { Atlas }
 import ./explain { Page }
 import ./faults { Filter }
+import ./load { Source }
 import ./names { Name }
 import ./question { Question }
 import ./records { Kind }
 
-pub type Tab = names | filter(Filter)
+pub type Tab = names | filter(Filter) | files
 
 // `complaint` says what was wrong with the last thing that was entered.
 pub data Prompt { typed: Text = "", complaint: Text = "" }
@@ -26,6 +27,8 @@ pub type App {
 }
 
 pub fn App.new(atlas: Atlas) -> App {
+  require not atlas.sources.is_empty()
+
   var app = App {}
   app.refresh(atlas)
   app
@@ -37,6 +40,7 @@ pub fn App.row_count(self, atlas: Atlas) -> Size {
   match @tab {
     :names => atlas.labels_beneath(@place).size + 1
     :filter(filter) => atlas.faults_in(filter).size
+    :files => atlas.sources.size
   }
 }
 
@@ -55,7 +59,7 @@ pub fn App.select(edit self, atlas: Atlas, row: Size) {
   @refresh(atlas)
 }
 
-// Goes down into the selected name, if any names lie beneath it, or to the selected fault's name.
+// Goes down into the selected name, if any names lie beneath it, or to a fault's or a file's.
 pub fn App.enter(edit self, atlas: Atlas) {
   match @tab {
     :names => {
@@ -68,6 +72,10 @@ pub fn App.enter(edit self, atlas: Atlas) {
     :filter(filter) => {
       fault = atlas.faults_in(filter).get(@row()) else return
       @open(atlas, Question { name: fault.subject, kind: fault.evidence.kind })
+    }
+    :files => {
+      :loaded(summary) = atlas.sources[@row()].status else return
+      @open(atlas, Question { name: summary.apex, kind: @kind })
     }
   }
 }
@@ -115,6 +123,7 @@ fn App.refresh(edit self, atlas: Atlas) {
   @page = Frozen.of(match @tab {
     :names => name_page(atlas, @asked, @kind)
     :filter(filter) => fault_page(atlas, filter, @row())
+    :files => file_page(atlas.sources[@row()])
   })
 }
 
@@ -137,5 +146,22 @@ fn fault_page(atlas: Atlas, filter: Filter, row: Size) -> Page {
   page.say(0, :bad, fault.sentence)
   page.begin_section("Looking up {fault.evidence.name} {fault.evidence.kind.mnemonic()}")
   page.explain(atlas.zones, fault.evidence.name, fault.evidence.kind)
+  page
+}
+
+fn file_page(source: Source) -> Page {
+  var page = Page.new(source.path)
+  match source.status {
+    :loaded(summary) => {
+      count = summary.record_count.with_noun("record", "records")
+      page.say(0, :good, "LOADED: {count} of the zone {summary.apex}")
+      for remark in summary.remarks { page.say(0, :warning, remark) }
+    }
+    :refused(reason) => {
+      page.say(0, :bad, "NOT LOADED: {reason}")
+      page.say(0, :plain, "Nothing in this file is used for any answer.")
+    }
+  }
+
   page
 }

@@ -11,6 +11,7 @@ import ./zones { Zones }
 
 pub type Atlas {
   pub readonly zones: Zones,
+  // The files that were refused come first.
   pub readonly sources: List<Source>,
   // The types to step through: the common ones, and then any others that the zones have.
   pub readonly kinds: List<Kind>,
@@ -33,7 +34,8 @@ pub fn Atlas.new(take loader: Loader) -> Atlas {
     }
   }
 
-  Atlas { zones: loader.zones, sources: loader.sources, kinds, warnings, children, faults }
+  sources = loader.sources.sorted_by(source => source.status is :loaded(_))
+  Atlas { zones: loader.zones, sources, kinds, warnings, children, faults }
 }
 
 fn gather(loaded: Zones, filter: Filter) -> List<Fault> {
@@ -76,6 +78,8 @@ fn children_in(loaded: Zones) -> Map<Name, List<Text>> {
 
   children
 }
+
+pub fn Atlas.refused_count(self) -> Size { @sources.count(source => source.status is :refused(_)) }
 
 pub fn Atlas.labels_beneath(self, name: Name) -> [Text] {
   from self

@@ -5,9 +5,10 @@ import ./app { App, Prompt, Tab }
 import ./atlas { Atlas }
 import ./explain { Line, Tone }
 import ./faults { Filter }
+import ./load { Source }
 
 const muted = Style { dim: true }
-const tabs: List<Tab> = [Tab.names] + Filter.all.map(filter => Tab.filter(filter))
+const tabs: List<Tab> = [Tab.names] + Filter.all.map(filter => Tab.filter(filter)) + [Tab.files]
 
 table style_of(tone: Tone) -> Style {
   :plain   => Style {}
@@ -39,6 +40,7 @@ pub fn show(atlas: Atlas, edit app: App) {
 table key_help(tab: Tab) -> Str {
   :names     => "↑↓ select  → down  ← up  / any name  t record type  Tab other pane  q quit"
   :filter(_) => "↑↓ select  Enter go to the name  / any name  Tab other pane  q quit"
+  :files     => "↑↓ select  Enter go to the zone  / any name  Tab other pane  q quit"
 }
 
 fn tab_bar(atlas: Atlas, edit app: App) {
@@ -50,6 +52,7 @@ fn tab_bar(atlas: Atlas, edit app: App) {
           count = atlas.faults_in(filter).size
           ("{filter.tab_title} ({count})", count > 0)
         }
+        :files => ("Files ({atlas.sources.size})", atlas.refused_count() > 0)
       }
 
       style = Style { reverse: tab == app.tab, color: if is_alarming { :red } else { :usual } }
@@ -78,6 +81,7 @@ fn list_panel(atlas: Atlas, edit app: App) {
   title = match app.tab {
     :names => "Names"
     :filter(filter) => filter.title
+    :files => "Files"
   }
 
   ui.panel(title, width: :percent(35), height: :fill, () => {
@@ -88,6 +92,7 @@ fn list_panel(atlas: Atlas, edit app: App) {
         ui.label("{fault.subject}")
         ui.label("  {fault.label}", style: muted)
       }
+      :files => file_row(atlas.sources[at])
     })
 
     if row != app.row() { app.select(atlas, row) }
@@ -123,6 +128,15 @@ fn name_row(atlas: Atlas, app: App, row: Size) {
   )
 }
 
+fn file_row(source: Source) {
+  ui.label(source.path.cut_last('/').1 else source.path)
+  match source.status {
+    :refused(_) => ui.label("  not loaded", style: style_of(:bad))
+    :loaded(summary) if summary.remarks.is_empty() => ui.label("  {summary.apex}", style: muted)
+    :loaded(summary) => ui.label("  {summary.apex} (see remarks)", style: style_of(:warning))
+  }
+}
+
 fn page_panel(app: App) {
   ui.panel(app.page.title, width: :fill, height: :fill, padding: (1, 0), () => {
     ui.scroll_list("page", app.page.lines.size, at => page_line(app.page.lines[at]))
@@ -141,8 +155,11 @@ fn page_line(line: Line) {
 }
 
 fn refusal_warning(atlas: Atlas) {
-  count = atlas.sources.count(source => source.status is :refused(_))
+  count = atlas.refused_count()
   if count > 0 {
-    ui.label("{count.with_noun("file", "files")} couldn't be loaded.", style: style_of(:bad))
+    ui.label(
+      "{count.with_noun("file", "files")} couldn't be loaded. Press {tabs.size} to see why.",
+      style: style_of(:bad),
+    )
   }
 }

@@ -122,7 +122,16 @@ test "a file that was refused is never out of sight" {
   var loader = sample_loader()
   loader.add_contents("bad.zone", "oops")
   var rig = Rig.new(loader)
-  expect rig.press("").contains("1 file couldn't be loaded")
+  expect rig.press("").contains("1 file couldn't be loaded. Press 5")
+  expect rig.press("5\r").contains("NOT LOADED: line 1: the record has no type")
+}
+
+test "a loaded file shows what was guessed, and Enter goes to its zone" {
+  var loader = Loader.new()
+  loader.add_contents("saved/db.com", "@ SOA ns admin 1 2 3 4 5")
+  var rig = Rig.new(loader)
+  expect rig.press("5").contains("so com. was taken from the file's name")
+  expect rig.press("\r").contains("com. A") and rig.app.tab == :names
 }
 
 test "no keys or clicks can break the screen, at any size" (
