@@ -1,8 +1,9 @@
 // Looks a name up, starting again from the top after each alias.
 import ./names { Name }
 import ./records { Kind, Record }
+import ./replies
 import ./zone { exists_in }
-import ./zones { Descent, Zones, is_true_visit, leads_out }
+import ./zones { Descent, Zones, is_outside, leads_out }
 
 // CNAME records can only lead to as many names as there are records, so they need no limit. But a
 // hundred DNAME records can rewrite a name 2^99 times without repeating it.
@@ -29,6 +30,18 @@ pub type Step = done(Outcome) | alias(Name) | rewrite(Name)
 
 // Says what comes of a descent.
 pub fn step_after(descent: Descent, kind: Kind) -> Step {
+  claim if result is :alias(next) {
+    descent.visits.last() is some(visit)
+      and visit.reply is :found(_, :alias(target))
+      and next == target
+  }
+
+  claim if result is :rewrite(next) {
+    descent.visits.last() is some(visit)
+      and visit.reply is :redirect(owner, target)
+      and next.labels == target.labels + descent.name.labels[owner.labels.size..]
+  }
+
   last = descent.visits.last() else return :done(:unknown)
   match last.reply {
     :handoff(_) => :done(:unknown)
@@ -56,6 +69,29 @@ pub fn look_up(loaded: Zones, name: Name, kind: Kind) -> Trace {
   // There's no answer but unknown once a zone hands off to one that isn't loaded.
   claim result.outcome() is :unknown or every descent in result.descents {
     every visit in descent.visits { not leads_out(loaded, visit) }
+  }
+
+  // And it's unknown only then, or if no loaded zone holds one of the names.
+  claim if result.outcome() is :unknown {
+    any descent in result.descents {
+      is_outside(loaded, descent.name, kind)
+        or any visit in descent.visits { leads_out(loaded, visit) }
+    }
+  }
+
+  // Records come from the last name itself if it exists, and never from beneath a handoff. The
+  // CNAME that's made up for a DNAME is in no zone.
+  claim if result.ending is :records(found) {
+    result.descents.last() is some(descent)
+      and descent.visits.last() is some(visit)
+      and loaded.by_apex.get(visit.apex) is some(asked)
+      and match visit.reply {
+        :found(source, _) => found == asked.records_of(source, kind)
+          and (source == descent.name or not exists_in(asked.nodes, descent.name))
+          and every cut: Name { not replies.is_handed_off(asked, cut, descent.name, kind) }
+        :redirect(_, _) => kind == records.cname
+        else => false
+      }
   }
 
   // The last name is said to be missing only if the loaded zone that was reached doesn't have it,

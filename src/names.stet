@@ -41,7 +41,11 @@ pub fn Name.parent(self) -> Name? {
 pub fn Name.child(self, take label: Text) -> Name { Name { labels: @labels + [label] } }
 
 // Returns the wildcard directly beneath this name.
-pub fn Name.wildcard(self) -> Name { @child("*") }
+pub fn Name.wildcard(self) -> Name {
+  claim result.labels == @labels + ["*"]
+
+  @child("*")
+}
 
 pub fn Name.is_wildcard(self) -> Bool { @labels.last() == "*" }
 

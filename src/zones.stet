@@ -2,7 +2,7 @@
 import ./names { Name }
 import ./records { Kind }
 import ./replies { Reply }
-import ./zone { Zone }
+import ./zone { Zone, is_under }
 
 pub type Zones { pub readonly by_apex: Map<Name, Zone> = Map() }
   claim every apex, zone in @by_apex { zone.apex == apex }
@@ -47,11 +47,24 @@ pub fn Zones.descend(self, name: Name, kind: Kind) -> Descent {
   claim (result.gap is none) == every visit in result.visits { not leads_out(self, visit) }
   claim is_chain(self, result.visits)
 
+  // It only stops short of an answer for want of a zone.
+  claim if result.visits.last() is some(last) and last.reply is :handoff(_) {
+    result.gap is not none
+  }
+
+  claim if result.visits.is_empty() { is_outside(self, name, kind) }
+
   var visits = List<Visit>(), gap: Name? = none, next_depth = 0
   for depth in 0..name.depth() + 1 {
     invariant every visit in visits { is_true_visit(self, visit, name, kind) }
     invariant (gap is none) == every visit in visits { not leads_out(self, visit) }
     invariant is_chain(self, visits)
+    invariant if visits.is_empty() {
+      next_depth == 0 and every top: Name {
+        if top.labels.size < depth and may_answer(top, name, kind) { not @by_apex.has(top) }
+      }
+    }
+
     invariant if visits.last() is some(last) {
       last.reply is :handoff(cut)
         and next_depth == cut.labels.size
@@ -74,7 +87,7 @@ pub fn Zones.descend(self, name: Name, kind: Kind) -> Descent {
   Descent { name, visits, gap }
 }
 
-pub spec fn is_true_visit(zones: Zones, visit: Visit, name: Name, kind: Kind) -> Bool {
+spec fn is_true_visit(zones: Zones, visit: Visit, name: Name, kind: Kind) -> Bool {
   zones.by_apex.get(visit.apex) is some(asked)
     and name.is_within(asked.apex)
     and visit.reply == replies.reply(asked, name, kind)
@@ -89,4 +102,15 @@ spec fn is_chain(zones: Zones, visits: [Visit]) -> Bool {
   every at in 1..visits.size {
     visits[at - 1].reply is :handoff(cut) and (visits[at].apex == cut or not zones.by_apex.has(cut))
   }
+}
+
+// No loaded zone could answer for this name.
+pub spec fn is_outside(zones: Zones, name: Name, kind: Kind) -> Bool {
+  every top: Name {
+    if may_answer(top, name, kind) { not zones.by_apex.has(top) }
+  }
+}
+
+spec fn may_answer(apex: Name, name: Name, kind: Kind) -> Bool {
+  is_under(name, apex) and not (kind == records.ds and apex == name and name.labels.size > 0)
 }
