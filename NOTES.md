@@ -13,9 +13,44 @@
    beneath it.
 2. I'm told that a name is missing only if it is. If it's there without the type that I asked for,
    I'm told that instead.
-3. If the way to an answer leads into a zone that I didn't load, the answer is unknown. What a parent
-   holds beneath a handoff is never passed off as the answer.
+3. If the way to an answer leads into a zone that I didn't load, the answer is unknown. What a
+   parent holds beneath a handoff is never passed off as the answer.
 4. Every lookup ends, and I'm told of an alias loop only if a name really comes round again.
 5. The filters list every fault of their kind, and never blame a zone that I didn't load.
 6. A zone file is used whole or not at all, so a line that couldn't be read never makes a name look
    missing.
+
+## Other rules
+**Files**
+- A folder gives the files directly in it, apart from hidden ones.
+- A file that's refused is listed with its reason, and the rest are still used. If no zone loads,
+  the program prints the reasons and exits with 1.
+- A file is refused for what a server would refuse: a malformed line, no SOA or two, a CNAME beside
+  other data, two DNAMEs at a name, or an NS at a wildcard. So is one with a class other than IN, or
+  with `\#` data in an A, AAAA, NS, CNAME or DNAME record.
+- Of two files for one zone, the first is used.
+- With no `$ORIGIN`, the origin is the SOA's name if that's absolute. Otherwise it's the file's
+  name, less `.zone`, `.db`, `.txt` or a leading `db.`, with `root` for the root, and the list of
+  files says so.
+- As on a server, a record outside its zone is ignored (with a remark), a repeated record counts
+  once, and NSEC3 hashes aren't names. DNSSEC isn't validated.
+- The data of a type that doesn't steer a lookup is shown as written, apart from the common ones
+  that hold names, such as MX and SRV, which are checked and completed by the origin.
+
+**Lookups**
+- A typed name is always absolute, and case doesn't matter. An international one has to be in its
+  xn-- form.
+- A loaded zone that its loaded parent doesn't hand off to is never asked.
+- A DS record is asked of the parent. A question for a CNAME doesn't follow it.
+- CNAME chains have no limit. A lookup gives up, and says so, after 256 DNAME rewrites in a row.
+- The answer supposes that each zone's servers can be reached. Faults that say otherwise are shown
+  under it.
+
+**Filters**
+- Alias loops has every alias that never reaches an answer, including one that only leads into a
+  loop, and a DNAME that makes names too long. A DNAME is listed as `*.` and its name.
+- A server's address is missing if it lacks needed glue, doesn't exist, has no A or AAAA, is an
+  alias, or can only be fetched from zones that can't themselves be reached.
+- A parent and child disagree if their NS names differ, if glue isn't exactly the child's addresses,
+  or if the parent doesn't hand off to the child. TTLs aren't compared.
+- Filters use loaded zones that lie beyond one that wasn't, as if it handed off to them.

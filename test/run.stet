@@ -1,6 +1,7 @@
 // Types into the built program, PROGRAM, on a terminal of its own, and checks what it draws.
 //
-// Keep this to starting, a key or two and quitting. Test whole screens with a ui.Session.
+// The zone has 200,000 records, in the shapes that would make a careless filter take quadratic
+// time.
 import exec
 import io
 import net
@@ -8,10 +9,26 @@ import settings
 import tasks
 import extra/tui
 
-// Plays the program's output on `screen`, which is a terminal emulator, until that shows `text`.
-fn wait_for(terminal: net.Conn, edit screen: tui.Pane, text: Str) {
+const count = 50_000
+
+// One loop of aliases, one chain of zones that each need the next, many hosts, and one crowded
+// name.
+fn large_zone() -> Text {
+  var text = "@ SOA ns admin 1 2 3 4 5\nd{count} NS ns.d0\n"
+  for at in 0..count {
+    text.add("c{at} CNAME c{(at + 1) % count}\nd{at} NS ns.d{at + 1}\n")
+    text.add("h{at} A 10.0.{at / 256}.{at % 256}\nmany TXT t{at}\n")
+  }
+
+  text
+}
+
+// Types the keys, and plays the program's output on `screen`, which is a terminal emulator, until
+// that shows `text`.
+fn press(terminal: net.Conn, edit screen: tui.Pane, keys: Str, text: Str) {
+  terminal.add(keys.bytes)
   while not screen.frame(0).text().contains(text) {
-    output = tasks.limit_waits(10s, () => terminal.next()) catch _ { none }
+    output = tasks.limit_waits(30s, () => terminal.next()) catch _ { none }
     _ = screen.push(output else panic("it didn't show {text}, but {screen.frame(0).text()}"))
   }
 }
@@ -22,17 +39,20 @@ fn main() {
     input: :terminal,
     output: :terminal,
     rows: 24,
-    columns: 80,
+    columns: 100,
     input_permit: exec.any_input(),
   }
 
-  io.save("com.zone", "@ SOA ns admin 1 2 3 4 5\nwww A 192.0.2.1\n")
+  io.save("com.zone", large_zone())
   :started(child) = exec.start("{program} com.zone", options) else panic("it didn't start")
   terminal = Exec.stream(child, :input) else panic("it has no terminal")
-  var screen = tui.Pane.new(80, 24, 0)
-  wait_for(terminal, edit screen, "UNKNOWN")
-  terminal.add("jl".bytes)
-  wait_for(terminal, edit screen, "192.0.2.1")
+  var screen = tui.Pane.new(100, 24, 0)
+  press(terminal, edit screen, "", "Loops (50000)  3 Addresses (50001)  4 Disagreements (0)")
+  press(terminal, edit screen, "jl", "ALIAS LOOP: the aliases come back to c0.com.")
+  press(terminal, edit screen, "/h49999.com\r", "10.0.195.79")
+  press(terminal, edit screen, "/many.com txt\r", "has 50,000 records")
+  press(terminal, edit screen, "3j", "out of reach: ns.d2.com.")
+  press(terminal, edit screen, "5", "LOADED: 200,002 records")
   terminal.add("q".bytes)
 
   // Read to the end, since it can't end while the terminal's buffer is full.
