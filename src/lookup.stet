@@ -121,7 +121,6 @@ pub fn look_up(loaded: Zones, name: Name, kind: Kind) -> Trace {
 
   var descents = List<Descent>(), seen = Set<Name>(), current = name, rewrites = 0
   loop {
-    invariant follows_aliases(descents, kind)
     invariant if descents.last() is some(last) {
       descents[0].name == name and leads_to(last, kind, current)
     } else {

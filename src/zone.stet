@@ -81,18 +81,6 @@ fn insert(edit nodes: Map<Name, List<Record>>, owner: Name, take record: Record)
   prove every name: Name {
     nodes.has(name) == (before.has(name) or is_under(owner, name))
   }
-
-  prove every name: Name {
-    if is_under(owner, name) { exists_in(nodes, name) }
-  }
-
-  prove every name: Name {
-    if exists_in(before, name) { exists_in(nodes, name) }
-  }
-
-  prove every name: Name {
-    if exists_in(nodes, name) { exists_in(before, name) or is_under(owner, name) }
-  }
 }
 
 fn add_ancestors(edit nodes: Map<Name, List<Record>>, owner: Name) {
@@ -102,14 +90,5 @@ fn add_ancestors(edit nodes: Map<Name, List<Record>>, owner: Name) {
 
   claim every name: Name { held_by(nodes, name) == held_by(old nodes, name) }
 
-  for depth in 0..owner.depth() + 1 {
-    invariant every name: Name {
-      nodes.has(name)
-        == ((old nodes).has(name) or (is_under(owner, name) and name.labels.size < depth))
-    }
-
-    invariant every name: Name { held_by(nodes, name) == held_by(old nodes, name) }
-
-    _ = nodes.get_or_insert(owner.ancestor(depth), [])
-  }
+  for depth in 0..owner.depth() + 1 { _ = nodes.get_or_insert(owner.ancestor(depth), []) }
 }

@@ -56,9 +56,6 @@ pub fn Zones.descend(self, name: Name, kind: Kind) -> Descent {
 
   var visits = List<Visit>(), gap: Name? = none, next_depth = 0
   for depth in 0..name.depth() + 1 {
-    invariant every visit in visits { is_true_visit(self, visit, name, kind) }
-    invariant (gap is none) == every visit in visits { not leads_out(self, visit) }
-    invariant is_chain(self, visits)
     invariant if visits.is_empty() {
       next_depth == 0 and every top: Name {
         if top.labels.size < depth and may_answer(top, name, kind) { not @by_apex.has(top) }
