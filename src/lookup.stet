@@ -2,7 +2,7 @@
 import ./names { Name }
 import ./records { Kind, Record }
 import ./replies
-import ./zone { exists_in }
+import ./zone { Zone, exists_in }
 import ./zones { Descent, Zones, is_outside, leads_out }
 
 // CNAME records can only lead to as many names as there are records, so they need no limit. But a
@@ -87,20 +87,23 @@ pub fn look_up(loaded: Zones, name: Name, kind: Kind) -> Trace {
       and loaded.by_apex.get(visit.apex) is some(asked)
       and match visit.reply {
         :found(source, _) => found == asked.records_of(source, kind)
-          and (source == descent.name or not exists_in(asked.nodes, descent.name))
+          and speaks_for(asked, source, descent.name)
           and every cut: Name { not replies.is_handed_off(asked, cut, descent.name, kind) }
         :redirect(_, _) => kind == records.cname
         else => false
       }
   }
 
-  // The last name is said to be missing only if the loaded zone that was reached doesn't have it,
-  // and to lack the type only if that zone has it or a wildcard for it.
+  // The last name is said to be missing only if the loaded zone that was reached has neither it nor
+  // a wildcard for it, and to lack the type only if that zone has one of them.
   claim if result.ending is :no_name {
     result.descents.last() is some(descent)
       and descent.visits.last() is some(visit)
       and loaded.by_apex.get(visit.apex) is some(asked)
       and not exists_in(asked.nodes, descent.name)
+      and visit.reply is :no_name(top)
+      and replies.encloses(asked, top, descent.name)
+      and not exists_in(asked.nodes, top.wildcard())
   }
 
   claim if result.ending is :no_type {
@@ -108,7 +111,7 @@ pub fn look_up(loaded: Zones, name: Name, kind: Kind) -> Trace {
       and descent.visits.last() is some(visit)
       and loaded.by_apex.get(visit.apex) is some(asked)
       and visit.reply is :found(source, _)
-      and exists_in(asked.nodes, source)
+      and speaks_for(asked, source, descent.name)
       and every record in asked.records_at(source) { record.kind() != kind }
   }
 
@@ -154,6 +157,19 @@ pub fn look_up(loaded: Zones, name: Name, kind: Kind) -> Trace {
       return Trace { kind, descents, ending: :too_many_rewrites }
     }
   }
+}
+
+// `source` is the name itself, or if that doesn't exist, the wildcard at its closest encloser.
+spec fn speaks_for(asked: Zone, source: Name, name: Name) -> Bool {
+  exists_in(asked.nodes, source)
+    and if exists_in(asked.nodes, name) {
+      source == name
+    } else {
+      source.labels.size > 0
+        and source.labels[source.labels.size - 1] == "*"
+        and source.parent() is some(top)
+        and replies.encloses(asked, top, name)
+    }
 }
 
 spec fn leads_to(descent: Descent, kind: Kind, next: Name) -> Bool {

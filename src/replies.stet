@@ -108,7 +108,7 @@ pub fn holding_of(held: [Record], kind: Kind) -> Holding {
 }
 
 // `top` is the closest encloser of `name`: it exists, and nothing between the two does, nor `name`.
-spec fn encloses(zone: Zone, top: Name, name: Name) -> Bool {
+pub spec fn encloses(zone: Zone, top: Name, name: Name) -> Bool {
   is_under(name, top) and top != name and exists_in(zone.nodes, top) and every lower: Name {
     if is_under(name, lower) and lower.labels.size > top.labels.size {
       not exists_in(zone.nodes, lower)
