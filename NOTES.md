@@ -22,7 +22,8 @@
 
 ## Other rules
 **Files**
-- A folder gives the files directly in it, apart from hidden ones.
+- A folder gives the files directly in it, apart from hidden ones. A link that leads out of it is
+  refused, so name that file itself.
 - A file that's refused is listed with its reason, and the rest are still used. If no zone loads,
   the program prints the reasons and exits with 1.
 - A file is refused for what a server would refuse: a malformed line, no SOA or two, a CNAME beside

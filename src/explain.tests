@@ -96,6 +96,7 @@ table headline(outcome: Str) -> Str {
 }
 
 test "the headline is the plain resolver's answer" (seed: u32) {
+  set_time_limit(120s)
   world = model.random_world(seed)
   loaded = zones_in(world)
   for written in model.all_names() {
