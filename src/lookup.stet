@@ -3,7 +3,7 @@ import ./names { Name }
 import ./records { Kind, Record }
 import ./replies
 import ./zone { Zone, exists_in }
-import ./zones { Descent, Zones, is_outside, leads_out }
+import ./zones { Descent, Zones, is_descent, is_outside, leads_out }
 
 // CNAME records can only lead to as many names as there are records, so they need no limit. But a
 // hundred DNAME records can rewrite a name 2^99 times without repeating it.
@@ -65,6 +65,9 @@ pub fn step_after(descent: Descent, kind: Kind) -> Step {
 pub fn look_up(loaded: Zones, name: Name, kind: Kind) -> Trace {
   claim result.descents.size > 0 and result.descents[0].name == name
   claim follows_aliases(result.descents, kind)
+
+  // Each name is asked first of the highest loaded zone that holds it, and then down the handoffs.
+  claim every descent in result.descents { is_descent(loaded, descent, kind) }
 
   // There's no answer but unknown once a zone hands off to one that isn't loaded.
   claim result.outcome() is :unknown or every descent in result.descents {
@@ -130,9 +133,7 @@ pub fn look_up(loaded: Zones, name: Name, kind: Kind) -> Trace {
       current == name
     }
 
-    invariant every descent in descents {
-      (descent.gap is none) == every visit in descent.visits { not leads_out(loaded, visit) }
-    }
+    invariant every descent in descents { is_descent(loaded, descent, kind) }
 
     invariant every earlier in seen {
       any descent in descents { descent.name == earlier }

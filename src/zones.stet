@@ -42,25 +42,14 @@ pub data Descent { name: Name, visits: List<Visit>, gap: Name? }
 
 // Asks the highest loaded zone that holds the name, and follows its handoffs.
 pub fn Zones.descend(self, name: Name, kind: Kind) -> Descent {
-  claim result.name == name
-  claim every visit in result.visits { is_true_visit(self, visit, name, kind) }
-  claim (result.gap is none) == every visit in result.visits { not leads_out(self, visit) }
-  claim is_chain(self, result.visits)
-
-  // It only stops short of an answer for want of a zone.
-  claim if result.visits.last() is some(last) and last.reply is :handoff(_) {
-    result.gap is not none
-  }
-
-  claim if result.visits.is_empty() { is_outside(self, name, kind) }
+  claim result.name == name and is_descent(self, result, kind)
 
   var visits = List<Visit>(), gap: Name? = none, next_depth = 0
   for depth in 0..name.depth() + 1 {
-    invariant if visits.is_empty() {
-      next_depth == 0 and every top: Name {
-        if top.labels.size < depth and may_answer(top, name, kind) { not @by_apex.has(top) }
-      }
-    }
+    invariant if visits.is_empty() { next_depth == 0 }
+    invariant is_outside_between(self, name, kind, next_depth, depth)
+    invariant skips_no_zone(self, visits, name, kind)
+    invariant is_first_gap(self, visits, gap)
 
     invariant if visits.last() is some(last) {
       last.reply is :handoff(cut)
@@ -84,6 +73,27 @@ pub fn Zones.descend(self, name: Name, kind: Kind) -> Descent {
   Descent { name, visits, gap }
 }
 
+pub spec fn is_descent(zones: Zones, descent: Descent, kind: Kind) -> Bool {
+  (every visit in descent.visits { is_true_visit(zones, visit, descent.name, kind) })
+    and is_chain(zones, descent.visits)
+    and skips_no_zone(zones, descent.visits, descent.name, kind)
+    and is_first_gap(zones, descent.visits, descent.gap)
+    and match descent.visits.last() {
+      // It only stops short of an answer for want of a zone.
+      none => is_outside(zones, descent.name, kind)
+      some(last) => if last.reply is :handoff(cut) {
+        leads_out(zones, last)
+          and is_outside_between(
+            zones,
+            descent.name,
+            kind,
+            cut.labels.size,
+            descent.name.labels.size + 1,
+          )
+      }
+    }
+}
+
 spec fn is_true_visit(zones: Zones, visit: Visit, name: Name, kind: Kind) -> Bool {
   zones.by_apex.get(visit.apex) is some(asked)
     and name.is_within(asked.apex)
@@ -98,6 +108,34 @@ pub spec fn leads_out(zones: Zones, visit: Visit) -> Bool {
 spec fn is_chain(zones: Zones, visits: [Visit]) -> Bool {
   every at in 1..visits.size {
     visits[at - 1].reply is :handoff(cut) and (visits[at].apex == cut or not zones.by_apex.has(cut))
+  }
+}
+
+// The first visit is to the highest loaded zone that can answer, and each later one is to the
+// highest from the handoff down.
+spec fn skips_no_zone(zones: Zones, visits: [Visit], name: Name, kind: Kind) -> Bool {
+  every at, visit in visits {
+    spec top = if at > 0 and visits[at - 1].reply is :handoff(cut) { cut.labels.size } else { 0 }
+    may_answer(visit.apex, name, kind)
+      and top <= visit.apex.labels.size
+      and is_outside_between(zones, name, kind, top, visit.apex.labels.size)
+  }
+}
+
+spec fn is_first_gap(zones: Zones, visits: [Visit], gap: Name?) -> Bool {
+  match gap {
+    none => every visit in visits { not leads_out(zones, visit) }
+    some(cut) => not zones.by_apex.has(cut) and any at, visit in visits {
+      visit.reply == :handoff(cut)
+        and every earlier in 0..at { not leads_out(zones, visits[earlier]) }
+    }
+  }
+}
+
+// No loaded zone whose apex has a depth in `from..to` could answer for this name.
+spec fn is_outside_between(zones: Zones, name: Name, kind: Kind, from: Int, to: Int) -> Bool {
+  every top: Name {
+    if from <= top.labels.size < to and may_answer(top, name, kind) { not zones.by_apex.has(top) }
   }
 }
 

@@ -26,6 +26,10 @@ test "a handoff to a zone that isn't loaded is a gap" {
   expect route([root, shop], "ns.shop.com") == ". shop.com., without com."
 }
 
+test "of two gaps, the higher is the one that's named" {
+  expect route([root, "shop.com.|eu NS ns.org."], "x.eu.shop.com") == ". shop.com., without com."
+}
+
 test "a zone that its parent doesn't hand off to is never asked" {
   expect route(["com.", shop], "ns.shop.com") == "com."
 }
