@@ -3,6 +3,7 @@ import ./atlas { Atlas }
 import ./explain { Page }
 import ./faults { Filter }
 import ./load { Source }
+import ./lookup
 import ./names { Name }
 import ./question { Question }
 import ./records { Kind }
@@ -128,6 +129,9 @@ fn App.refresh(edit self, atlas: Atlas) {
 }
 
 fn name_page(atlas: Atlas, name: Name, kind: Kind) -> Page {
+  claim result.lines.first() is some(first)
+    and explain.announces(first.text, lookup.look_up(atlas.zones, name, kind).outcome())
+
   var page = Page.new("{name} {kind.mnemonic()}")
   page.explain(atlas.zones, name, kind, atlas.warnings)
   page

@@ -1,5 +1,5 @@
 // Puts a lookup into words: the answer first, and then the way to it.
-import ./lookup { Trace }
+import ./lookup { Outcome, Trace }
 import ./names { Name }
 import ./records { Kind, Record }
 import ./replies { Holding, Reply }
@@ -31,6 +31,12 @@ pub fn Page.explain(
   kind: Kind,
   warnings: Map<Name, List<Text>> = Map(),
 ) {
+  claim (old @lines).is_prefix_of(@lines)
+
+  // The first thing that's said is the outcome of this very lookup.
+  claim @lines.get((old @lines).size) is some(first)
+    and announces(first.text, lookup.look_up(loaded, name, kind).outcome())
+
   trace = lookup.look_up(loaded, name, kind)
   @add_verdict(loaded, trace)
   @add_warnings(trace, warnings)
@@ -43,36 +49,53 @@ pub fn Page.explain(
 }
 
 fn Page.add_verdict(edit self, loaded: Zones, trace: Trace) {
-  gap = trace.descents.filter_map(descent => descent.gap).first()
-    else return @add_ending(loaded, trace, 0)
-
-  @say(0, :unsure, "UNKNOWN: the zone {gap} wasn't loaded.")
-  if trace.ending is not :unknown {
+  outcome = trace.outcome()
+  @add_outcome(loaded, trace, outcome, 0)
+  if outcome is :unknown(_) and trace.ending is not :unknown(_) {
     @say(0, :muted, "If the missing zones hand off to the loaded ones beneath them, it would be:")
-    @add_ending(loaded, trace, 2)
+    @add_outcome(loaded, trace, trace.ending, 2)
   }
 }
 
-fn Page.add_ending(edit self, loaded: Zones, trace: Trace, indent: Size) {
-  name = trace.descents[trace.descents.size - 1].name
-  kind = trace.kind.mnemonic()
-  match trace.ending {
-    :records(found) => {
-      @say(indent, :good, "ANSWER: {name} has {found.size.with_noun("record", "records")}.")
-      for record in found { @say(indent + 2, :plain, describe(record)) }
-    }
-    :no_type => @say(indent, :unsure, "NO SUCH TYPE (NODATA): {name} has no {kind} record.")
-    :no_name => @say(indent, :bad, "NO SUCH NAME (NXDOMAIN): {name} doesn't exist.")
-    :unknown if loaded.by_apex.has(name) => @say(
-      indent,
+fn Page.add_outcome(edit self, loaded: Zones, trace: Trace, outcome: Outcome, indent: Size) {
+  (tone, text) = headline(loaded, trace.last_name(), trace.kind, outcome)
+  @say(indent, tone, text)
+  if outcome is :records(found) {
+    for record in found { @say(indent + 2, :plain, describe(record)) }
+  }
+}
+
+fn headline(loaded: Zones, name: Name, kind: Kind, outcome: Outcome) -> (Tone, Text) {
+  claim announces(result.1, outcome)
+
+  match outcome {
+    :records(found) => (:good, "ANSWER: {name} has {found.size.with_noun("record", "records")}.")
+    :no_type => (:unsure, "NO SUCH TYPE (NODATA): {name} has no {kind.mnemonic()} record.")
+    :no_name => (:bad, "NO SUCH NAME (NXDOMAIN): {name} doesn't exist.")
+    :unknown(some(gap)) => (:unsure, "UNKNOWN: the zone {gap} wasn't loaded.")
+    :unknown(none) if loaded.by_apex.has(name) => (
       :unsure,
-      "UNKNOWN: {name} has its {kind} records in its parent, which wasn't loaded.",
+      "UNKNOWN: {name} has its {kind.mnemonic()} records in its parent, which wasn't loaded.",
     )
-    :unknown => @say(indent, :unsure, "UNKNOWN: no zone that holds {name} was loaded.")
-    :alias_loop(again) => @say(indent, :bad, "ALIAS LOOP: the aliases come back to {again}")
-    :too_long => @say(indent, :bad, "NAME TOO LONG (YXDOMAIN): a DNAME takes it past 255 bytes.")
+    :unknown(none) => (:unsure, "UNKNOWN: no zone that holds {name} was loaded.")
+    :alias_loop(again) => (:bad, "ALIAS LOOP: the aliases come back to {again}")
+    :too_long => (:bad, "NAME TOO LONG (YXDOMAIN): a DNAME takes it past 255 bytes.")
     :too_many_rewrites =>
-      @say(indent, :bad, "GAVE UP: over {lookup.max_rewrites_in_a_row} DNAME rewrites in a row.")
+      (:bad, "GAVE UP: over {lookup.max_rewrites_in_a_row} DNAME rewrites in a row.")
+  }
+}
+
+// Each kind of outcome begins with words of its own, so that none can be read as another.
+pub spec fn announces(text: Str, outcome: Outcome) -> Bool {
+  match outcome {
+    :records(_) => text.starts_with("ANSWER")
+    :no_type => text.starts_with("NO SUCH TYPE")
+    :no_name => text.starts_with("NO SUCH NAME")
+    :unknown(some(gap)) => text == "UNKNOWN: the zone {gap} wasn't loaded."
+    :unknown(none) => text.starts_with("UNKNOWN")
+    :alias_loop(again) => text == "ALIAS LOOP: the aliases come back to {again}"
+    :too_long => text.starts_with("NAME TOO LONG")
+    :too_many_rewrites => text.starts_with("GAVE UP")
   }
 }
 

@@ -78,6 +78,16 @@ test "an answer from beyond a gap is only a condition" {
     and page.contains("• its apex has 1 A record")
 }
 
+test "of several missing zones, the first on the way is named" {
+  loaded: List<Str> = [
+    ".|com NS ns.|org NS ns.|net NS ns.",
+    "shop.com.|a CNAME a.cdn.org.|b CNAME net.",
+    "cdn.org.|a A 192.0.2.1",
+  ]
+  expect page_for(loaded, each("a.shop.com", "b.shop.com"))
+    .starts_with("UNKNOWN: the zone com. wasn't loaded.\n")
+}
+
 test "aliases that never end say how" {
   loaded: List<Str> = ["com.|a CNAME a|b DNAME x.b"]
   expect page_for(loaded, "a.com").starts_with("ALIAS LOOP: the aliases come back to a.com.")
@@ -86,7 +96,7 @@ test "aliases that never end say how" {
     .contains("↓ b has a DNAME, so names beneath it move to x.b.com.")
 }
 
-table headline(outcome: Str) -> Str {
+table first_words(outcome: Str) -> Str {
   "records"    => "ANSWER"
   "no_type"    => "NO SUCH TYPE"
   "no_name"    => "NO SUCH NAME"
@@ -103,7 +113,7 @@ test "the headline is the plain resolver's answer" (seed: u32) {
     for kind in [records.a, records.ds] {
       expected = world.resolve(written, kind.mnemonic(), false)
       page = explain(loaded, name(model.dotted(written)), kind)
-      expect page.lines[0].text.starts_with(headline(expected.cut(' ').0))
+      expect page.lines[0].text.starts_with(first_words(expected.cut(' ').0))
     }
   }
 }

@@ -13,7 +13,7 @@ pub type Outcome =
   | records(List<Record>)
   | no_type
   | no_name
-  | unknown
+  | unknown(Name?)    // the zone that was handed off to, or none if no loaded zone could be asked
   | alias_loop(Name)  // the name that came round again
   | too_long          // a DNAME made a name of more than 255 bytes
   | too_many_rewrites
@@ -22,9 +22,17 @@ pub type Outcome =
 // ended, which supposes that any gaps lead on to the zones beneath them.
 pub data Trace { kind: Kind, descents: List<Descent>, ending: Outcome }
 
+// This is the verdict that the user reads.
 pub fn Trace.outcome(self) -> Outcome {
-  if @descents.all(descent => descent.gap is none) { @ending } else { :unknown }
+  for descent in @descents {
+    if descent.gap is some(gap) { return :unknown(gap) }
+  }
+
+  @ending
 }
+
+// Returns the name that the aliases led to, which is the one that `ending` is about.
+pub fn Trace.last_name(self) -> Name { @descents[@descents.size - 1].name }
 
 pub type Step = done(Outcome) | alias(Name) | rewrite(Name)
 
@@ -42,9 +50,9 @@ pub fn step_after(descent: Descent, kind: Kind) -> Step {
       and next.labels == target.labels + descent.name.labels[owner.labels.size..]
   }
 
-  last = descent.visits.last() else return :done(:unknown)
+  last = descent.visits.last() else return :done(:unknown(none))
   match last.reply {
-    :handoff(_) => :done(:unknown)
+    :handoff(cut) => :done(:unknown(cut))
     :no_name(_) => :done(:no_name)
     :found(_, :no_type) => :done(:no_type)
     :found(_, :records(found)) => :done(:records(found))
@@ -63,23 +71,25 @@ pub fn step_after(descent: Descent, kind: Kind) -> Step {
 }
 
 pub fn look_up(loaded: Zones, name: Name, kind: Kind) -> Trace {
-  claim result.descents.size > 0 and result.descents[0].name == name
+  claim result.kind == kind and result.descents.size > 0 and result.descents[0].name == name
   claim follows_aliases(result.descents, kind)
 
   // Each name is asked first of the highest loaded zone that holds it, and then down the handoffs.
   claim every descent in result.descents { is_descent(loaded, descent, kind) }
 
   // There's no answer but unknown once a zone hands off to one that isn't loaded.
-  claim result.outcome() is :unknown or every descent in result.descents {
+  claim result.outcome() is :unknown(some(_)) or every descent in result.descents {
     every visit in descent.visits { not leads_out(loaded, visit) }
   }
 
-  // And it's unknown only then, or if no loaded zone holds one of the names.
-  claim if result.outcome() is :unknown {
-    any descent in result.descents {
-      is_outside(loaded, descent.name, kind)
-        or any visit in descent.visits { leads_out(loaded, visit) }
+  // And it's unknown only then, when it names the first such zone, or if no loaded zone holds the
+  // last name.
+  claim match result.outcome() {
+    :unknown(some(gap)) => any at, descent in result.descents {
+      descent.gap == gap and every earlier in 0..at { result.descents[earlier].gap is none }
     }
+    else => result.outcome() == result.ending
+      and (result.ending is :unknown(_)) == is_outside(loaded, result.last_name(), kind)
   }
 
   // Records come from the last name itself if it exists, and never from beneath a handoff. The

@@ -27,7 +27,7 @@ test "the last name in a chain decides the outcome" {
   loaded: List<Str> = ["com.|a CNAME gone|b CNAME @|c CNAME x.org."]
   expect trace_of(loaded, "a.com").outcome() == :no_name
   expect trace_of(loaded, "b.com").outcome() == :no_type
-  expect trace_of(loaded, "c.com").outcome() == :unknown
+  expect trace_of(loaded, "c.com").outcome() == :unknown(none)
 }
 
 test "a question for a CNAME isn't followed" {
@@ -38,13 +38,15 @@ test "a question for a CNAME isn't followed" {
 
 test "glue and wildcards don't answer for a zone that wasn't loaded" {
   loaded: List<Str> = ["com.|shop NS ns.shop|ns.shop A 192.0.2.1|* A 192.0.2.2"]
-  expect trace_of(loaded, each("shop.com", "ns.shop.com", "x.shop.com", ".")).outcome() == :unknown
+  expect trace_of(loaded, each("shop.com", "ns.shop.com", "x.shop.com")).outcome()
+    == :unknown(name("shop.com"))
+  expect trace_of(loaded, ".").outcome() == :unknown(none)
 }
 
 test "an answer from beyond a gap is unknown, even if an alias leads back out" {
   loaded: List<Str> = [".|com NS ns.|ns A 192.0.2.1", "shop.com.|www CNAME ns."]
   trace = trace_of(loaded, "www.shop.com")
-  expect trace.outcome() == :unknown and values(trace.ending) == ["192.0.2.1"]
+  expect trace.outcome() == :unknown(name("com")) and values(trace.ending) == ["192.0.2.1"]
 }
 
 test "a loop is reported at the name that comes round again" {
@@ -76,7 +78,7 @@ fn as_model_says(outcome: Outcome) -> Text {
     :records(_) => "records {values(outcome).join(" ")}"
     :no_type => "no_type"
     :no_name => "no_name"
-    :unknown => "unknown"
+    :unknown(_) => "unknown"
     :alias_loop(_) => "alias_loop"
     :too_long | :too_many_rewrites => "too_long"
   }

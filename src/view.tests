@@ -146,5 +146,12 @@ test "no keys or clicks can break the screen, at any size" (
     rig.session.send_event(events[choice % events.size])
     _ = rig.press("")
     expect rig.app.row() < max(rig.app.row_count(rig.atlas), 1)  // A filter may be empty.
+
+    // No key leaves the answer to an earlier question on the screen.
+    if rig.app.tab is :names {
+      var fresh = explain.Page.new("{rig.app.asked} {rig.app.kind.mnemonic()}")
+      fresh.explain(rig.atlas.zones, rig.app.asked, rig.app.kind, rig.atlas.warnings)
+      expect rig.app.page.title == fresh.title and rig.app.page.lines == fresh.lines
+    }
   }
 }
