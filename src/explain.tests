@@ -1,4 +1,4 @@
-import ./helpers { name, zones_in, zones_of }
+import ./helpers { dname_chain, name, zones_in, zones_of }
 import ./model
 
 fn explain(loaded: Zones, asked: Name, kind: Kind) -> Page {
@@ -94,6 +94,12 @@ test "aliases that never end say how" {
   expect page_for(loaded, "y.b.com").starts_with("NAME TOO LONG")
   expect page_for(loaded, "y.b.com")
     .contains("↓ b has a DNAME, so names beneath it move to x.b.com.")
+}
+
+test "a lookup that gave up isn't called a loop" {
+  page = page_for(["com.|{dname_chain("n", 257)}"], "x.n0.com")
+  expect page.starts_with("GAVE UP: over 256 DNAME rewrites in a row.\n")
+  expect not page.lower_ascii().contains("loop")
 }
 
 table first_words(outcome: Str) -> Str {

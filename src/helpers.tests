@@ -21,6 +21,11 @@ pub fn zones_of(written: [Str]) -> Zones {
   loaded
 }
 
+// Returns records by which x.{prefix}0 is rewritten `count` times, to x.{prefix}{count}.
+pub fn dname_chain(prefix: Str, count: Int) -> Text {
+  List.filled_by(count, at => "{prefix}{at} DNAME {prefix}{at + 1}").join("|")
+}
+
 pub fn zones_in(world: World) -> Zones {
   var loaded = Zones.new()
   for apex in world.apexes {

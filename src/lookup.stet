@@ -50,6 +50,9 @@ pub fn step_after(descent: Descent, kind: Kind) -> Step {
       and next.labels == target.labels + descent.name.labels[owner.labels.size..]
   }
 
+  // A name is too long exactly when a DNAME would take it past 255 bytes.
+  claim (result is :done(:too_long)) == overflows(descent)
+
   last = descent.visits.last() else return :done(:unknown(none))
   match last.reply {
     :handoff(cut) => :done(:unknown(cut))
@@ -135,6 +138,15 @@ pub fn look_up(loaded: Zones, name: Name, kind: Kind) -> Trace {
       and any descent in result.descents { descent.name == again }
   }
 
+  // It says that a name is too long exactly when the last DNAME makes one.
+  claim result.descents.last() is some(last) and (result.ending is :too_long) == overflows(last)
+
+  // It gives up only after more than 256 rewrites in a row, and never goes on after that many.
+  claim if result.ending is :too_many_rewrites { rewrites_at_end(result.descents, kind) > 256 }
+  claim every count in 0..result.descents.size {
+    rewrites_at_end(result.descents[..count], kind) <= 256
+  }
+
   var descents = List<Descent>(), seen = Set<Name>(), current = name, rewrites = 0
   loop {
     invariant if descents.last() is some(last) {
@@ -148,6 +160,9 @@ pub fn look_up(loaded: Zones, name: Name, kind: Kind) -> Trace {
     invariant every earlier in seen {
       any descent in descents { descent.name == earlier }
     }
+
+    invariant rewrites == rewrites_at_end(descents, kind) and rewrites <= 256
+    invariant every count in 0..descents.size { rewrites_at_end(descents[..count], kind) <= 256 }
 
     descent = loaded.descend(current, kind)
     step = step_after(descent, kind)
@@ -189,4 +204,20 @@ spec fn leads_to(descent: Descent, kind: Kind, next: Name) -> Bool {
 
 spec fn follows_aliases(descents: [Descent], kind: Kind) -> Bool {
   every at in 1..descents.size { leads_to(descents[at - 1], kind, descents[at].name) }
+}
+
+spec fn overflows(descent: Descent) -> Bool {
+  descent.visits.last() is some(visit)
+    and visit.reply is :redirect(owner, target)
+    and owner.labels.size <= descent.name.labels.size
+    and names.bytes_sent(target.labels + descent.name.labels[owner.labels.size..]) > 255
+}
+
+// Counts the DNAME rewrites since the last CNAME, or since the start.
+spec fn rewrites_at_end(descents: [Descent], kind: Kind) -> Int {
+  claim result >= 0
+
+  last = descents.last() else return 0
+  if step_after(last, kind) is not :rewrite(_) { return 0 }
+  rewrites_at_end(descents[..descents.size - 1], kind) + 1
 }

@@ -1,4 +1,4 @@
-import ./helpers { name, zones_in, zones_of }
+import ./helpers { dname_chain, name, zones_in, zones_of }
 import ./model
 
 fn trace_of(loaded: [Str], written: Str, kind: Kind = records.a) -> Trace {
@@ -71,6 +71,24 @@ test "DNAME records can't keep a lookup going" {
   for at in 0..40 { doubling.add("|n{at + 1} DNAME n{at}.n{at}") }
   expect trace_of([doubling], "x.n40.com").outcome() == :too_many_rewrites
   expect trace_of([doubling], "x.n7.com").outcome() == :no_name
+}
+
+test "a lookup follows 256 rewrites in a row, and gives up at the next" {
+  text = "com.|{dname_chain("n", 257)}|x.n257 A 192.0.2.1"
+  expect values(trace_of([text], "x.n1.com").outcome()) == ["192.0.2.1"]
+  expect trace_of([text], "x.n0.com").outcome() == :too_many_rewrites
+}
+
+test "a CNAME starts the count of rewrites again" {
+  text = "com.|{dname_chain("m", 256)}|x.m256 CNAME x.n0|{dname_chain("n", 256)}|x.n256 A 192.0.2.1"
+  expect values(trace_of([text], "x.m0.com").outcome()) == ["192.0.2.1"]
+}
+
+test "a DNAME may make a name of 255 bytes, and no longer" {
+  text = "com.|a DNAME {"{"t".repeat(63)}.".repeat(3)}"
+  expect trace_of([text], "{"x".repeat(61)}.a.com").outcome() == :unknown(none)
+  expect trace_of([text], "{"x".repeat(62)}.a.com", each(records.a, records.cname)).outcome()
+    == :too_long
 }
 
 fn as_model_says(outcome: Outcome) -> Text {

@@ -63,7 +63,16 @@ pub fn Name.moved(self, owner: Name, target: Name) -> Name? {
   if renamed.fits() { renamed } else { none }
 }
 
-pub fn Name.fits(self) -> Bool { @labels.sum(label => byte_count(label) + 1) < max_name_bytes }
+pub fn Name.fits(self) -> Bool {
+  claim result == (bytes_sent(@labels) <= 255)
+
+  @labels.sum(label => byte_count(label) + 1) < max_name_bytes
+}
+
+// Each label is sent with its length, and a zero ends the name.
+pub spec fn bytes_sent(labels: [Text]) -> Int {
+  1 + labels.sum(label => 1 + label.size - 3 * label.bytes.count(byte => byte == '\\'))
+}
 
 // Each escape takes four characters for one byte.
 fn byte_count(label: Str) -> Int { label.size - 3 * label.bytes.count(byte => byte == '\\') }
