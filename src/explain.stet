@@ -31,6 +31,7 @@ pub fn Page.explain(
   kind: Kind,
   warnings: Map<Name, List<Text>> = Map(),
 ) {
+  claim terminates
   claim (old @lines).is_prefix_of(@lines)
 
   // The first thing that's said is the outcome of this very lookup.

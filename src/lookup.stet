@@ -1,4 +1,6 @@
 // Looks a name up, starting again from the top after each alias.
+part proofs/lookup
+
 import ./names { Name }
 import ./records { Kind, Record }
 import ./replies
@@ -74,6 +76,7 @@ pub fn step_after(descent: Descent, kind: Kind) -> Step {
 }
 
 pub fn look_up(loaded: Zones, name: Name, kind: Kind) -> Trace {
+  claim terminates
   claim result.kind == kind and result.descents.size > 0 and result.descents[0].name == name
   claim follows_aliases(result.descents, kind)
 
@@ -149,6 +152,9 @@ pub fn look_up(loaded: Zones, name: Name, kind: Kind) -> Trace {
 
   var descents = List<Descent>(), seen = Set<Name>(), current = name, rewrites = 0
   loop {
+    // A CNAME uses up one of the names that CNAME records lead to, and a DNAME one of its rewrites.
+    decreases (unseen_count(alias_targets(loaded), seen, current), 256 - rewrites)
+
     invariant if descents.last() is some(last) {
       descents[0].name == name and leads_to(last, kind, current)
     } else {
@@ -166,6 +172,9 @@ pub fn look_up(loaded: Zones, name: Name, kind: Kind) -> Trace {
 
     descent = loaded.descend(current, kind)
     step = step_after(descent, kind)
+    proof if step is :alias(target) { target_is_listed(loaded, descent, kind, target) }
+    spec seen_before = seen
+    spec name_before = current
     descents.push(descent)
     seen.add(current)
 
@@ -174,6 +183,8 @@ pub fn look_up(loaded: Zones, name: Name, kind: Kind) -> Trace {
       :alias(target) => (current, rewrites) = (target, 0)
       :rewrite(target) => (current, rewrites) = (target, rewrites + 1)
     }
+
+    proof fewer_are_unseen(alias_targets(loaded), seen_before, seen, name_before, current)
 
     if seen.has(current) {
       return Trace { kind, descents, ending: :alias_loop(current) }
