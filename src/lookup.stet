@@ -76,7 +76,10 @@ pub fn step_after(descent: Descent, kind: Kind) -> Step {
 }
 
 pub fn look_up(loaded: Zones, name: Name, kind: Kind) -> Trace {
+  // The only sum is of a name's bytes, which can't overflow in any name that memory could hold.
   claim terminates
+  claim never panics except [prelude.Slice.sum]
+
   claim result.kind == kind and result.descents.size > 0 and result.descents[0].name == name
   claim follows_aliases(result.descents, kind)
 
