@@ -3,7 +3,7 @@ import ./lookup { Outcome, Trace }
 import ./names { Name }
 import ./records { Kind, Record }
 import ./replies { Holding, Reply }
-import ./zone { Zone }
+import ./zone { Zone, is_under }
 import ./zones { Descent, Zones }
 
 pub type Tone = plain | muted | heading | good | bad | unsure | warning
@@ -37,6 +37,8 @@ pub fn Page.explain(
   // The first thing that's said is the outcome of this very lookup.
   claim @lines.get((old @lines).size) is some(first)
     and announces(first.text, lookup.look_up(loaded, name, kind).outcome())
+
+  claim warns_of(@lines, lookup.look_up(loaded, name, kind), warnings)
 
   trace = lookup.look_up(loaded, name, kind)
   @add_verdict(loaded, trace)
@@ -102,18 +104,48 @@ pub spec fn announces(text: Str, outcome: Outcome) -> Bool {
 
 // The records may imply an answer that a resolver would never get to, so these follow it at once.
 fn Page.add_warnings(edit self, trace: Trace, warnings: Map<Name, List<Text>>) {
+  claim (old @lines).is_prefix_of(@lines) and warns_of(@lines, trace, warnings)
+
+  sentences = troubled_zones(trace, warnings).keys().flat_map(apex => warnings[apex])
+  if not sentences.is_empty() { @begin_section("Faults on the way") }
+  for at, sentence in sentences {
+    invariant every said in sentences[..at] { has_warning(@lines, said) }
+
+    @say(1, :warning, "! {sentence}")
+  }
+}
+
+fn troubled_zones(trace: Trace, warnings: Map<Name, List<Text>>) -> Set<Name> {
+  claim every apex: Name {
+    result.has(apex) == (warnings.has(apex) and is_on_the_way(apex, trace))
+  }
+
   var troubled = Set<Name>()
   for descent in trace.descents {
-    for depth in 0..=descent.name.depth() {
+    for depth in 0..descent.name.depth() + 1 {
       above = descent.name.ancestor(depth)
       if warnings.has(above) { troubled.add(above) }
     }
   }
 
-  if not troubled.is_empty() { @begin_section("Faults on the way") }
-  for apex in troubled {
-    for sentence in warnings[apex] { @say(1, :warning, "! {sentence}") }
+  troubled
+}
+
+// The zone is at or above the name that was asked, or one that an alias led to.
+spec fn is_on_the_way(apex: Name, trace: Trace) -> Bool {
+  any descent in trace.descents { is_under(descent.name, apex) }
+}
+
+pub spec fn warns_of(lines: [Line], trace: Trace, warnings: Map<Name, List<Text>>) -> Bool {
+  every apex, sentences in warnings {
+    if is_on_the_way(apex, trace) {
+      every sentence in sentences { has_warning(lines, sentence) }
+    }
   }
+}
+
+spec fn has_warning(lines: [Line], sentence: Text) -> Bool {
+  any line in lines { line.text == "! {sentence}" }
 }
 
 fn Page.add_descent(edit self, loaded: Zones, descent: Descent, kind: Kind) {

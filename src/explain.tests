@@ -120,6 +120,25 @@ test "the headline is the plain resolver's answer" (seed: u32) {
       expected = world.resolve(written, kind.mnemonic(), false)
       page = explain(loaded, name(model.dotted(written)), kind)
       expect page.lines[0].text.starts_with(first_words(expected.cut(' ').0))
+      if expected.strip_prefix("unknown ") is some(gap) {
+        expect page.lines[0].text == "UNKNOWN: the zone {gap} wasn't loaded."
+      }
     }
+  }
+}
+
+test "a page warns of each zone above any name on its way, once, and of no other" (seed: u32) {
+  set_time_limit(120s)
+  world = model.random_world(seed)
+  loaded = zones_in(world)
+  warnings = Map.of(world.apexes, apex => (name(model.dotted(apex)), List.filled(1, "at {apex}")))
+  for written in model.all_names() {
+    var page = Page.new("")
+    page.explain(loaded, name(model.dotted(written)), records.a, warnings)
+
+    passed = world.follow(written, "A", true).names
+    expected = world.apexes.filter(apex => passed.any(each => each.ends_with(apex)))
+    expect page.lines.filter(line => line.tone is :warning).map(line => line.text).sorted()
+      == expected.map(apex => "! at {apex}").sorted()
   }
 }

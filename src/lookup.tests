@@ -96,7 +96,8 @@ fn as_model_says(outcome: Outcome) -> Text {
     :records(_) => "records {values(outcome).join(" ")}"
     :no_type => "no_type"
     :no_name => "no_name"
-    :unknown(_) => "unknown"
+    :unknown(none) => "unknown"
+    :unknown(some(gap)) => "unknown {gap}"
     :alias_loop(_) => "alias_loop"
     :too_long | :too_many_rewrites => "too_long"
   }

@@ -120,10 +120,14 @@ pub fn World.ask(self, apex: Str, name: Str, kind: Str) -> Text {
   if @values(apex, source, "CNAME") is [target] { "next {target}" } else { "no_type" }
 }
 
-// With `crosses_gaps`, a zone that wasn't loaded is supposed to hand off to those beneath it.
-pub fn World.resolve(self, name: Str, kind: Str, crosses_gaps: Bool) -> Text {
-  var current: Text = name, seen = Set<Text>()
-  while seen.add(current) {
+// `names` has the name that was asked, and each that an alias led to.
+pub data Way { names: Set<Text>, answer: Text }
+
+// With `crosses_gaps`, a zone that wasn't loaded is supposed to hand off to those beneath it. An
+// unknown answer is followed by the zone that it lacks, if one was handed off to.
+pub fn World.follow(self, name: Str, kind: Str, crosses_gaps: Bool) -> Way {
+  var current: Text = name, names = Set<Text>()
+  while names.add(current) {
     var reply = "unknown", reached = ""
     for apex in @apexes {
       if not current.ends_with(apex) or not apex.ends_with(reached) { continue }
@@ -131,13 +135,17 @@ pub fn World.resolve(self, name: Str, kind: Str, crosses_gaps: Bool) -> Text {
 
       reply = @ask(apex, current, kind)
       cut = reply.strip_prefix("cut ") else break
-      if not crosses_gaps and not @apexes.has(cut) { return "unknown" }
+      if not crosses_gaps and not @apexes.has(cut) { break }
       reached = cut
     }
 
-    if reply.starts_with("cut ") { return "unknown" }
-    current = reply.strip_prefix("next ") else return reply
+    current = reply.strip_prefix("next ")
+      else return Way { names, answer: reply.replace("cut ", "unknown ") }
   }
 
-  "alias_loop"
+  Way { names, answer: "alias_loop" }
+}
+
+pub fn World.resolve(self, name: Str, kind: Str, crosses_gaps: Bool) -> Text {
+  @follow(name, kind, crosses_gaps).answer
 }

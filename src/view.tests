@@ -105,6 +105,13 @@ test "a name's page warns of the faults in the zones on its way, and of no other
   expect not rig.press("/ns.cdn.test\r").contains("Faults on the way")
 }
 
+test "a page warns of the faults in a zone that an alias leads into" {
+  var loader = sample_loader()
+  loader.add_contents("example.zone", "@ SOA ns admin 1 2 3 4 5\nwww CNAME www.bakery.test.")
+  var rig = Rig.new(loader)
+  expect rig.press("/www.example\r").contains("! ns.bakery.test., a name server")
+}
+
 test "an empty filter says so" {
   var loader = Loader.new()
   loader.add_contents("com.zone", "@ SOA ns admin 1 2 3 4 5")
