@@ -23,6 +23,10 @@ test "names in the data are completed by the origin" {
   expect reread("CNAME @") == "CNAME example."
   expect reread("DNAME new.") == "DNAME new."
   expect reread("MX 10 mail.example") == "MX 10 mail.example.example."
+  expect reread("PTR host") == "PTR host.example."
+  expect reread("SRV 1 2 443 host") == "SRV 1 2 443 host.example."
+  expect reread("RP admin @") == "RP admin.example. example."
+  expect reread(`NAPTR 1 2 "s" "SIP" "" sip`) == `NAPTR 1 2 "s" "SIP" "" sip.example.`
   expect reread("SOA ns admin 7 1h 10m 1w 60")
     == "SOA ns.example. admin.example. 7 3600 600 604800 60"
 }

@@ -1,18 +1,23 @@
+import ./model
+import ./scribe
+
 const head = "$ORIGIN example.\n@ SOA ns admin 1 2 3 4 5\n"
 
-// Lists every record but the SOA.
-fn listing(text: Str, file_name: Str = "any") -> List<Text> {
+fn full_listing(text: Str) -> List<Text> {
   var lines = List<Text>()
-  for owner, held in parse(file_name, text).zone.nodes {
+  for owner, held in parse("any", text).zone.nodes {
     for record in held {
       ttl = if record.ttl is some(seconds) { "{seconds}" } else { "-" }
-      if record.kind() != records.soa {
-        lines.push("{owner} {ttl} {record.kind().mnemonic()} {record.value()}")
-      }
+      lines.push("{owner} {ttl} {record.kind().mnemonic()} {record.value()}")
     }
   }
 
   lines
+}
+
+// Lists every record but the SOA.
+fn listing(text: Str) -> List<Text> {
+  full_listing(text).filter(line => not line.contains(" SOA "))
 }
 
 test "an entry inherits its owner, origin and TTL" {
@@ -42,7 +47,7 @@ test "with no $ORIGIN, the SOA's name is the origin, or else the file's is" {
   expect listing("a.test. SOA ns admin 1 2 3 4 5\nwww NS ns") == ["www.a.test. - NS ns.a.test."]
 
   bare = "@ SOA ns admin 1 2 3 4 5"
-  read = parse(each("a.test", "a.test.zone", "db.a.test", "a.test.db"), bare)
+  read = parse(each("a.test", "a.test.zone", "db.a.test", "a.test.db", "a.test.txt"), bare)
   expect "{read.zone.apex}" == "a.test."
   expect read.remarks == ["It has no $ORIGIN, so a.test. was taken from the file's name."]
   expect parse("root.zone", bare).zone.apex == names.root()
@@ -99,4 +104,39 @@ test "a file that isn't a zone is refused" {
     line: 1,
     ..,
   }
+}
+
+test "however a zone is written, it reads back with just its records" (seed: u32) {
+  world = model.random_world(seed)
+  for apex in world.apexes {
+    draft = scribe.draft_of(world, apex, seed)
+    expect full_listing(draft.entries.join("")).sorted() == draft.listing.sorted()
+  }
+}
+
+test "a bad line anywhere refuses the file, and is the one that's blamed" (seed: u32) {
+  world = model.random_world(seed)
+  for apex in world.apexes {
+    written = scribe.draft_of(world, apex, seed).entries
+    for at in 0..=written.size {
+      before = written[..at].join("")
+      for bad_line in ["a. A 192.0.2", "a. TXT \"open", "a. TXT )", "a. 60", "$INCLUDE other"] {
+        text = "{before}{bad_line}\n{written[at..].join("")}"
+        expect parse("any", text) fails Mistake { line, .. } and line == before.count("\n") + 1
+      }
+    }
+  }
+}
+
+test "a backslash lets a label hold any byte" {
+  byte = u8(each(0..256))
+  var text = concat([head, `x\`, Int(byte).zero_pad(3), " A 192.0.2.1\n"])
+  if not byte.is_digit() and byte is not '\r' | '\n' {
+    text.extend(concat([`X\`, [byte], " A 192.0.2.1\n"]))
+  }
+
+  // Both spellings are one name, directly beneath the apex.
+  read = parse("any", text)
+  expect read.record_count == 2 and read.remarks.is_empty()
+  expect read.zone.nodes.keys().map(name => name.depth()) == [0, 1, 2]
 }

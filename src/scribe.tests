@@ -1,0 +1,126 @@
+// Writes a random world's zone as a person might, choosing at random among the ways to spell each
+// part. Like the model, it calls nothing of the program's.
+import random
+import ./model { Fact, World, above, dotted }
+
+// An entry may take several lines. `listing` has each record's owner, TTL, type and data in full.
+pub data Draft { entries: List<Text> = [], listing: List<Text> = [] }
+
+type Scribe {
+  rng: random.Rng,
+  draft: Draft = Draft {},
+  origin: Text? = none,
+  owner: Text? = none,
+  default_ttl: Int? = none,
+  last_ttl: Int? = none,
+}
+
+pub fn draft_of(world: World, apex: Str, seed: u32) -> Draft {
+  var scribe = Scribe { rng: random.new(seed) }
+  var facts = world.facts.filter(fact => fact.apex == apex)
+  scribe.rng.shuffle(edit facts)
+  for fact in facts {
+    if scribe.one_in(3) { scribe.set_origin(fact) }
+    if scribe.one_in(8) { scribe.set_ttl() }
+    if scribe.one_in(5) {
+      scribe.add(scribe.pick(["", " \t", "; a. A 192.0.2.9 (", "  ; \""]))
+    }
+
+    scribe.add_record(fact)
+  }
+
+  scribe.draft
+}
+
+fn Scribe.one_in(edit self, count: Int) -> Bool { @rng.below(count) == 0 }
+
+fn Scribe.pick(edit self, choices: [Str]) -> Text { choices[@rng.below(choices.size)] }
+
+fn Scribe.add(edit self, entry: Str) {
+  ending = @pick(["\n", "\n", "\r\n", " ; ) b. NS a.\n", ";\r\n"])
+  @draft.entries.push("{entry}{ending}")
+}
+
+fn Scribe.set_origin(edit self, fact: Fact) {
+  origin = @pick([fact.apex, fact.owner, above(fact.owner), "", "b."])
+  @add("{@pick(["$ORIGIN", "$origin"])} {@spell_name(origin)}")
+  @origin = origin
+}
+
+fn Scribe.set_ttl(edit self) {
+  minutes = @rng.below(9)
+  @add("$TTL {@spell_minutes(minutes)}")
+  @default_ttl = minutes * 60
+}
+
+fn Scribe.add_record(edit self, fact: Fact) {
+  owner = if @owner == fact.owner and not @one_in(4) { "" } else { @spell_name(fact.owner) }
+  @owner = fact.owner
+  if fact.kind == "SOA" and @origin is none { @origin = fact.owner }
+
+  var words = List<Text>(), ttl = @default_ttl else @last_ttl
+  if @one_in(2) { words.push(@pick(["IN", "in", "CLASS1"])) }
+  if @one_in(3) {
+    minutes = @rng.below(9)
+    words.push(@spell_minutes(minutes))
+    (ttl, @last_ttl) = (minutes * 60, minutes * 60)
+  }
+
+  @rng.shuffle(edit words)
+  words.push(@pick([fact.kind, fact.kind.lower_ascii(), "TYPE{number_of(fact.kind)}"]))
+  for word in fact.value.words() {
+    words.push(if word.ends_with(".") { @spell_name(word.trim_prefix(".")) } else { word })
+  }
+
+  @add("{owner}{@lay_out(words)}")
+  shown_ttl = if ttl is some(seconds) { "{seconds}" } else { "-" }
+  @draft.listing.push("{dotted(fact.owner)} {shown_ttl} {fact.kind} {fact.value}")
+}
+
+table number_of(kind: Str) -> Int {
+  "A"     => 1
+  "NS"    => 2
+  "CNAME" => 5
+  "SOA"   => 6
+  "AAAA"  => 28
+  "DNAME" => 39
+  else    => 43
+}
+
+// Puts a space before each word, and often parentheses around the last few.
+fn Scribe.lay_out(edit self, words: [Text]) -> Text {
+  open_at = @rng.below(2 * words.size)
+  var text = ""
+  for at, word in words {
+    text.add(@pick([" ", "\t", "  "]))
+    if at == open_at { text.add("(") }
+    if at >= open_at { text.add(@pick(["", "\n", "\r\n\t", " ; a )\n\n"])) }
+    text.add(word)
+  }
+
+  if open_at < words.size { text.add(@pick([")", " )", "\n)"])) }
+  text
+}
+
+fn Scribe.spell_minutes(edit self, minutes: Int) -> Text {
+  @pick(["{minutes * 60}", "{minutes * 60}s", "{minutes}m", "0H{minutes}M"])
+}
+
+fn Scribe.spell_name(edit self, name: Str) -> Text {
+  var short: Text = dotted(name)
+  if not @one_in(4) and @origin is some(origin) and name.ends_with(origin) {
+    short = if name == origin { "@" } else { name.trim_suffix(origin).trim_suffix(".") }
+  }
+
+  var spelled = ""
+  for byte in short.bytes {
+    spelled.add(match byte {
+      'a' => @pick(["a", "a", "A", `\a`, `\097`, `\065`])
+      'b' => @pick(["b", "b", "B", `\B`, `\098`])
+      '*' => @pick(["*", "*", `\*`, `\042`])
+      else => "{Char(byte)}"
+    })
+  }
+
+  spelled
+}
