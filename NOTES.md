@@ -28,7 +28,8 @@
   the program prints the reasons and exits with 1.
 - A file is refused for what a server would refuse: a malformed line, no SOA or two, a CNAME beside
   other data, two DNAMEs at a name, or an NS at a wildcard. So is one with a class other than IN, or
-  with `\#` data in an A, AAAA, NS, CNAME or DNAME record.
+  with `\#` data in an A, AAAA, NS, CNAME or DNAME record, or with a carriage return in the middle
+  of a line, outside quotes.
 - Of two files for one zone, the first is used.
 - With no `$ORIGIN`, the origin is the SOA's name if that's absolute. Otherwise it's the file's
   name, less `.zone`, `.db`, `.txt` or a leading `db.`, with `root` for the root, and the list of

@@ -9,6 +9,7 @@ pub data Mistake { line: Int, message: Text }
 pub type Reader { bytes: [u8], at: Int = 0, line: Int = 1 }
 
 const byte_order_mark = "\u{feff}"
+const line_ends = ascii_set("\r\n")
 const word_ends = ascii_set(" \t\r\n;()")
 
 pub fn Reader.new(bytes: [u8]) -> Reader {
@@ -37,7 +38,13 @@ fn Reader.read_entry(edit self) -> Entry {
 
     @at += 1
     match byte {
-      ';' => @at += @bytes[@at..].find_or_end('\n')
+      ';' => @at += @bytes[@at..].find_in_or_end(line_ends)
+      // Some programs end a line here. Taken for a space, it would turn the next record into this
+      // one's data, or into a comment.
+      '\r' if @bytes.get(@at) is some(next) and not line_ends.has(next) => fail Mistake {
+        line: @line,
+        message: "a carriage return has no line feed after it",
+      }
       '(' => open_count += 1
       ')' if open_count == 0 => fail Mistake { line: @line, message: "a ) has no ( before it" }
       ')' => open_count -= 1

@@ -15,6 +15,11 @@ test "comments and blank lines are skipped" {
   expect outline("").is_empty()
 }
 
+test "a carriage return may only come at the end of a line" {
+  expect outline("a\r\r\nb ; note\r\nc\r") == ["1 a", "2 b", "3 c"]
+  expect outline(each("a\nb\rc", "a\n; b\r c", "a (\nb\r\rc )")) fails Mistake { line: 2, .. }
+}
+
 test "parentheses join lines" {
   expect outline("@ SOA (1 ; serial )\n 2\n)\nwww A") == ["1 @|SOA|1|2", "4 www|A"]
 }

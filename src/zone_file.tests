@@ -94,6 +94,11 @@ test "one bad line refuses the whole file" {
   expect parse("any", "{head}{line}\nmail A 192.0.2.1") fails Mistake { line: 3, .. }
 }
 
+test "a lone carriage return can't hide the record after it" {
+  text = "{head}a {each("TXT hello", "A 192.0.2.1 ; note")}\rwww A 192.0.2.2\n"
+  expect parse("any", text) fails Mistake { line: 3, .. }
+}
+
 test "a name can have only one alias" {
   text = "{head}a {each("CNAME", "DNAME")} b\na {each("CNAME", "DNAME")} c"
   expect parse("any", text) fails Mistake { line: 4, .. }
