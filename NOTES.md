@@ -34,8 +34,8 @@
 - With no `$ORIGIN`, the origin is the SOA's name if that's absolute. Otherwise it's the file's
   name, less `.zone`, `.db`, `.txt` or a leading `db.`, with `root` for the root, and the list of
   files says so.
-- As on a server, a record outside its zone is ignored (with a remark), a repeated record counts
-  once, and NSEC3 hashes aren't names. DNSSEC isn't validated.
+- As on a server, a record outside its zone is ignored (with a remark, and unless it's an SOA), a
+  repeated record counts once, and NSEC3 hashes aren't names. DNSSEC isn't validated.
 - The data of a type that doesn't steer a lookup is shown as written, apart from the common ones
   that hold names, such as MX and SRV, which are checked and completed by the origin.
 

@@ -130,7 +130,8 @@ fn assemble(take rows: List<Row>, take remarks: List<Text>) -> ZoneFile {
   // Aliases go last, so that each can be checked against all else that its name has.
   rows.sort_by(row => row.record.data is :alias(_) | :redirect(_))
   for row in take rows {
-    if not row.owner.is_within(zone.apex) {
+    // A second SOA outside the zone isn't ignored, since it means that the file has another zone.
+    if not row.owner.is_within(zone.apex) and row.record.kind() != records.soa {
       remarks.push("Line {row.line} is ignored, because {row.owner} is outside the zone.")
     } else if not is_hashed(row.record) and seen.add((row.owner, row.record.data)) {
       if conflict(zone, row) is some(message) { fail Mistake { line: row.line, message } }

@@ -86,6 +86,7 @@ test "one bad line refuses the whole file" {
     "$TTL",
     "@ SOA ns admin 2 2 3 4 5",
     "sub SOA ns admin 1 2 3 4 5",
+    "other. SOA ns admin 1 2 3 4 5",
     "@ CNAME a",
     "mail CNAME a",
     "* NS ns",
