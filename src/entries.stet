@@ -18,6 +18,8 @@ pub fn Reader.new(bytes: [u8]) -> Reader {
 
 // Returns the next entry that has any words, or none at the end of the file.
 pub fn Reader.next_entry(edit self) -> Entry? {
+  claim if succeeds and result is none { @at >= @bytes.size }
+
   while @at < @bytes.size {
     entry = @read_entry()
     if not entry.words.is_empty() { return entry }

@@ -39,8 +39,23 @@ fn Loader.add_file(edit self, path: Path) {
 }
 
 pub fn Loader.add_contents(edit self, path: Str, bytes: [u8]) {
-  file_name = path.cut_last('/').1 else path
-  file = zone_file.parse(file_name, bytes) catch e {
+  // The file is listed. If it's a zone that isn't loaded yet, all of it is added, and otherwise
+  // nothing is.
+  claim (old @sources).is_prefix_of(@sources) and @sources.size == (old @sources).size + 1
+  claim if zone_file.parse(file_name_in(path), bytes) returns file
+      and not (old @zones).by_apex.has(file.zone.apex) {
+    @sources[@sources.size - 1].status is :loaded(_)
+      and @zones.by_apex.get(file.zone.apex) is some(added)
+      and identical(added, file.zone)
+      and every other: Name {
+        other == file.zone.apex
+          or identical(@zones.by_apex.get(other), (old @zones).by_apex.get(other))
+      }
+  } else {
+    @sources[@sources.size - 1].status is :refused(_) and identical(@zones, old @zones)
+  }
+
+  file = zone_file.parse(file_name_in(path), bytes) catch e {
     return @refuse(path, "line {e.line}: {e.message}")
   }
 
@@ -57,3 +72,5 @@ pub fn Loader.add_contents(edit self, path: Str, bytes: [u8]) {
 fn Loader.refuse(edit self, path: Str, take reason: Text) {
   @sources.push(Source { path, status: :refused(reason) })
 }
+
+fn file_name_in(path: Str) -> Str { path.cut_last('/').1 else path }

@@ -28,6 +28,9 @@ pub spec fn is_under(name: Name, top: Name) -> Bool {
 }
 
 pub fn Zone.new(apex: Name, take soa: Record) -> Zone {
+  claim result.apex == apex and held_by(result.nodes, apex) == [soa]
+  claim every other: Name { other == apex or held_by(result.nodes, other).size == 0 }
+
   var nodes = Map<Name, List<Record>>()
   insert(edit nodes, apex, soa)
   Zone { apex, nodes }

@@ -4,7 +4,7 @@ import ./entries { Entry, Mistake }
 import ./fields { BadField, bad }
 import ./names { Name }
 import ./records { Data, Record }
-import ./zone { Zone }
+import ./zone { Zone, held_by, is_under }
 
 // `remarks` tell the user what was guessed or left out.
 pub data ZoneFile { zone: Zone, record_count: Int, remarks: List<Text> }
@@ -22,8 +22,30 @@ type Context {
 }
 
 pub fn parse(file_name: Str, bytes: [u8]) -> ZoneFile {
+  // A file is accepted only if it was read to its end, and each of its entries was understood.
+  claim if succeeds {
+    last entries.Reader.next_entry returned none
+      and entries.Reader.next_entry never failed
+      and Context.read_entry never failed
+  }
+
+  claim after entries.Reader.next_entry returned some(entry) {
+    Context.read_entry(entry: entry) called
+  }
+
+  // The zone then has every record that was read.
+  claim if succeeds {
+    every Context.read_entry returned read {
+      if read is some(row) { is_accounted_for(row, result.zone, result.remarks) }
+    }
+  }
+
   var reader = entries.Reader.new(bytes), context = Context { file_name }, rows = List<Row>()
   while reader.next_entry() is some(entry) {
+    invariant every Context.read_entry returned read {
+      if read is some(row) { rows.has(row) }
+    }
+
     row = context.read_entry(entry) catch e {
       fail Mistake { line: entry.line, message: e.message }
     }
@@ -35,6 +57,9 @@ pub fn parse(file_name: Str, bytes: [u8]) -> ZoneFile {
 }
 
 fn Context.read_entry(edit self, entry: Entry) -> Row? {
+  // Only a directive gives no record.
+  claim if succeeds { (result is none) == entry.words[0].starts_with("$") }
+
   if entry.words[0].starts_with("$") {
     @obey(entry.words)
     return none
@@ -120,6 +145,12 @@ fn origin_from(file_name: Str) -> Name? {
 }
 
 fn assemble(take rows: List<Row>, take remarks: List<Text>) -> ZoneFile {
+  claim if succeeds {
+    every row in old rows { is_accounted_for(row, result.zone, result.remarks) }
+  }
+
+  claim if succeeds { comes_from(result.zone, old rows) }
+
   soa = rows.first_where(row => row.record.kind() == records.soa)
     else fail Mistake { line: 1, message: "there's no SOA record, so this isn't a zone" }
 
@@ -129,10 +160,15 @@ fn assemble(take rows: List<Row>, take remarks: List<Text>) -> ZoneFile {
 
   // Aliases go last, so that each can be checked against all else that its name has.
   rows.sort_by(row => row.record.data is :alias(_) | :redirect(_))
-  for row in take rows {
+  spec sorted = rows
+  for at, row in take rows {
+    invariant every done in sorted[..at] { is_accounted_for(done, zone, remarks) }
+    invariant every pair in seen { holds(zone, pair.0, pair.1) and is_under(pair.0, zone.apex) }
+    invariant comes_from(zone, old rows)
+
     // A second SOA outside the zone isn't ignored, since it means that the file has another zone.
     if not row.owner.is_within(zone.apex) and row.record.kind() != records.soa {
-      remarks.push("Line {row.line} is ignored, because {row.owner} is outside the zone.")
+      remarks.push(outside_remark(row))
     } else if not is_hashed(row.record) and seen.add((row.owner, row.record.data)) {
       if conflict(zone, row) is some(message) { fail Mistake { line: row.line, message } }
       zone.add(row.owner, row.record)
@@ -140,6 +176,32 @@ fn assemble(take rows: List<Row>, take remarks: List<Text>) -> ZoneFile {
   }
 
   ZoneFile { zone, record_count: seen.size, remarks }
+}
+
+// The record is in the zone, unless it's a hash, or it's outside the zone and the user is told so.
+spec fn is_accounted_for(row: Row, zone: Zone, remarks: [Text]) -> Bool {
+  if is_under(row.owner, zone.apex) {
+    is_hashed(row.record) or holds(zone, row.owner, row.record.data)
+  } else {
+    remarks.has(outside_remark(row))
+  }
+}
+
+// Nothing in the zone is made up.
+spec fn comes_from(zone: Zone, rows: [Row]) -> Bool {
+  every owner: Name {
+    every record in held_by(zone.nodes, owner) {
+      any row in rows { row.owner == owner and row.record == record }
+    }
+  }
+}
+
+spec fn holds(zone: Zone, owner: Name, data: Data) -> Bool {
+  any record in held_by(zone.nodes, owner) { record.data == data }
+}
+
+fn outside_remark(row: Row) -> Text {
+  "Line {row.line} is ignored, because {row.owner} is outside the zone."
 }
 
 // The owner of an NSEC3 record is a hash, and not a name that exists (RFC 5155, 7.2.8).
