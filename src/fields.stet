@@ -22,6 +22,13 @@ fn layout_of(kind: Kind) -> List<Field>? {
 }
 
 pub fn read_data(kind: Kind, words: [[u8]], read_name: fn([u8]) -> Name fails BadField) -> Data {
+  // The data has the type that was written. A lookup would overlook a handoff or an alias that was
+  // only kept as text.
+  claim if succeeds { records.Record { data: result }.kind() == kind }
+  claim if succeeds and result is :other(_, _) {
+    not [records.a, records.aaaa, records.ns, records.cname, records.dname].has(kind)
+  }
+
   if words.is_empty() {
     fail BadField { message: "the {kind.mnemonic()} record has no data" }
   }

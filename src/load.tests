@@ -1,3 +1,4 @@
+import sim
 import system { FakeDisk }
 
 with Fs, Disk, FileInfo, FileControl = FakeDisk.new()
@@ -41,4 +42,24 @@ test "a file that can't be used is reported, and none of it is loaded" {
   ]
 
   expect loader.zones.by_apex.keys() == [names.parse("a")]
+}
+
+test "whatever the disk does, a file is loaded whole or else reported" {
+  for path in ["saved/a.zone", "saved/b.zone"] { write(path, zone_text) }
+
+  var loader = Loader.new()
+  simulate(() => loader.add_path("saved"))
+
+  for apex in ["a", "b"] {
+    is_reported = loader.sources.any(
+      source => source.status is :refused(_)
+        and (source.path == "saved" or source.path == "saved/{apex}.zone")
+    )
+
+    loaded = loader.zones.by_apex.get(names.parse(apex))
+    expect is_reported == (loaded is none)
+    if loaded is some(zone) {
+      expect zone.addresses_at(names.parse("www.{apex}")).size == 1
+    }
+  }
 }
