@@ -49,8 +49,9 @@
   under it.
 
 **Filters**
-- Alias loops has every alias that never reaches an answer, including one that only leads into a
-  loop, and a DNAME that makes names too long. A DNAME is listed as `*.` and its name.
+- Alias loops has every alias that a lookup can't follow to an answer. That includes one that only
+  leads into a loop, makes a name too long or is given up on, and its page says which. A DNAME is
+  listed as `*.` and its name.
 - A server's address is missing if it lacks needed glue, doesn't exist, has no A or AAAA, is an
   alias, or can only be fetched from zones that can't themselves be reached.
 - A parent and child disagree if their NS names differ, if glue isn't exactly the child's addresses,

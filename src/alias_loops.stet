@@ -1,4 +1,4 @@
-// Finds the aliases that never lead to an answer.
+// Finds the aliases that a lookup can't follow to an answer.
 import ./faults { Fault }
 import ./lookup
 import ./names { Name }
@@ -13,8 +13,9 @@ pub fn find(loaded: Zones) -> List<Fault> {
 
     found.push(Fault {
       subject: start,
-      label: "never ends",
-      sentence: "The aliases from {start} never reach an answer.",
+      // This has to be true of a chain that's given up on too, which may have an end.
+      label: "no answer",
+      sentence: "A lookup can't follow the aliases from {start} to an answer.",
       evidence: Question { name: start, kind: records.a },
     })
   }

@@ -1,4 +1,4 @@
-import ./helpers { zones_in, zones_of }
+import ./helpers { dname_chain, zones_in, zones_of }
 import ./model
 
 fn subjects(loaded: Zones) -> List<Text> { find(loaded).map(fault => "{fault.subject}").sorted() }
@@ -16,6 +16,13 @@ test "wildcards and DNAME records can loop too" {
 
 test "an alias that a handoff hides doesn't loop" {
   expect subjects(zones_of(["com.|sub NS ns.org.|a.sub CNAME a.sub"])).is_empty()
+}
+
+test "a chain is listed just when a lookup gives up on it, and isn't said to be endless" {
+  text =
+    "com.|a CNAME x.n0|b CNAME x.n1|{dname_chain("n", 257)}|x.n257 CNAME x.m0|{dname_chain("m", 2)}"
+  expect subjects(zones_of([text])) == ["*.n0.com.", "a.com."]
+  expect find(zones_of([text])).all(fault => not "{fault.label} {fault.sentence}".contains("never"))
 }
 
 test "the filter agrees with the plain resolver" (seed: u32) {

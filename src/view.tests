@@ -77,7 +77,8 @@ test "t steps through the types, and keeps the name" {
 test "a filter lists its faults, and Enter goes to one" {
   var rig = Rig.new()
   expect rig.press("").contains("2 Loops (2)")
-  expect rig.press("2j").contains("The aliases from support.shop.test. never reach an answer.")
+  expect rig.press("2j")
+    .contains("A lookup can't follow the aliases from support.shop.test. to an answer.")
   expect rig.press("1").contains("▸ test  zone")
   expect rig.press("2\r").contains("ALIAS LOOP") and rig.app.tab == :names
   expect "{rig.app.name_in_row(rig.atlas, rig.app.row())}" == "support.shop.test."
