@@ -70,7 +70,7 @@ fn skip_rewrites(loaded: Zones, name: Name) -> lookup.Step {
   var step: lookup.Step = :rewrite(name)
   for _ in 0..=lookup.max_rewrites_in_a_row {
     :rewrite(current) = step else break
-    step = lookup.step_after(loaded.descend(current, records.a), records.a)
+    step = lookup.step_from(loaded, current, records.a)
   }
 
   step

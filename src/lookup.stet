@@ -1,6 +1,7 @@
 // Looks a name up, starting again from the top after each alias.
 part proofs/lookup
 
+import ./chains { is_answered }
 import ./names { Name }
 import ./records { Kind, Record }
 import ./replies
@@ -73,6 +74,10 @@ pub fn step_after(descent: Descent, kind: Kind) -> Step {
       }
     }
   }
+}
+
+pub fn step_from(loaded: Zones, name: Name, kind: Kind) -> Step {
+  step_after(loaded.descend(name, kind), kind)
 }
 
 pub fn look_up(loaded: Zones, name: Name, kind: Kind) -> Trace {
@@ -153,6 +158,10 @@ pub fn look_up(loaded: Zones, name: Name, kind: Kind) -> Trace {
     rewrites_at_end(result.descents[..count], kind) <= 256
   }
 
+  // So it gets to an answer whenever the aliases lead to one within those limits.
+  claim (result.ending is :alias_loop(_) | :too_long | :too_many_rewrites)
+    == not is_answered(loaded, name, kind, 0)
+
   var descents = List<Descent>(), seen = Set<Name>(), current = name, rewrites = 0
   loop {
     // A CNAME uses up one of the names that CNAME records lead to, and a DNAME one of its rewrites.
@@ -173,6 +182,10 @@ pub fn look_up(loaded: Zones, name: Name, kind: Kind) -> Trace {
     invariant rewrites == rewrites_at_end(descents, kind) and rewrites <= 256
     invariant every count in 0..descents.size { rewrites_at_end(descents[..count], kind) <= 256 }
 
+    invariant is_answered(loaded, name, kind, 0) == is_answered(loaded, current, kind, rewrites)
+    invariant chains.leads_only_to(loaded, seen, current, kind)
+
+    proof chains.take_step(loaded, current, kind, rewrites)
     descent = loaded.descend(current, kind)
     step = step_after(descent, kind)
     proof if step is :alias(target) { target_is_listed(loaded, descent, kind, target) }
@@ -190,6 +203,7 @@ pub fn look_up(loaded: Zones, name: Name, kind: Kind) -> Trace {
     proof fewer_are_unseen(alias_targets(loaded), seen_before, seen, name_before, current)
 
     if seen.has(current) {
+      proof chains.circle_has_no_answer(loaded, seen, current, kind, rewrites)
       return Trace { kind, descents, ending: :alias_loop(current) }
     }
 

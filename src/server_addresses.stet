@@ -65,7 +65,7 @@ fn served_names(zone: Zone) -> List<Name> {
 // Returns none if the server has an address, or may have one in a zone that wasn't loaded.
 fn lack_of(loaded: Zones, server: Name) -> Lack? {
   for kind in [records.a, records.aaaa] {
-    match lookup.step_after(loaded.descend(server, kind), kind) {
+    match lookup.step_from(loaded, server, kind) {
       :done(:no_type) => {}
       :done(:no_name) => return :no_name
       :alias(_) | :rewrite(_) | :done(:too_long) => return :alias

@@ -1,0 +1,125 @@
+// What it means for a chain of aliases to reach an answer. Only claims use this. It keeps no record
+// of the names that it has seen, so it shares no shortcut with a lookup or with the filter of
+// loops.
+import ./lookup { Step }
+import ./names { Name }
+import ./records { Kind }
+import ./zones { Zones }
+
+pub spec data Steps { count: Int }
+
+// A missing name, a missing type and an unknown count as answers. `rewrites` is how many there have
+// been in a row before this name.
+pub spec fn is_answered(loaded: Zones, name: Name, kind: Kind, rewrites: Int) -> Bool {
+  opaque
+  any steps: Steps { answers_within(loaded, name, kind, rewrites, steps.count) }
+}
+
+pub spec fn answers_within(
+  loaded: Zones,
+  name: Name,
+  kind: Kind,
+  rewrites: Int,
+  steps: Int,
+) -> Bool {
+  steps > 0 and match lookup.step_from(loaded, name, kind) {
+    :done(ending) => ending is not :too_long
+    :alias(next) => answers_within(loaded, next, kind, 0, steps - 1)
+    :rewrite(next) => rewrites < 256 and answers_within(loaded, next, kind, rewrites + 1, steps - 1)
+  }
+}
+
+pub proof fn take_step(loaded: Zones, name: Name, kind: Kind, rewrites: Int) {
+  claim is_answered(loaded, name, kind, rewrites) == match lookup.step_from(loaded, name, kind) {
+    :done(ending) => ending is not :too_long
+    :alias(next) => is_answered(loaded, next, kind, 0)
+    :rewrite(next) => rewrites < 256 and is_answered(loaded, next, kind, rewrites + 1)
+  }
+
+  found_within(loaded, name, kind, rewrites, 1)
+  prove every steps: Steps {
+    if answers_within(loaded, name, kind, rewrites, steps.count + 1) {
+      is_answered(loaded, name, kind, rewrites)
+    }
+  } by {
+    found_within(loaded, name, kind, rewrites, steps.count + 1)
+  }
+
+  if lookup.step_from(loaded, name, kind) is :alias(next) {
+    prove every steps: Steps {
+      if answers_within(loaded, next, kind, 0, steps.count - 1) {
+        is_answered(loaded, next, kind, 0)
+      }
+    } by {
+      found_within(loaded, next, kind, 0, steps.count - 1)
+    }
+  }
+
+  if lookup.step_from(loaded, name, kind) is :rewrite(next) {
+    prove every steps: Steps {
+      if answers_within(loaded, next, kind, rewrites + 1, steps.count - 1) {
+        is_answered(loaded, next, kind, rewrites + 1)
+      }
+    } by {
+      found_within(loaded, next, kind, rewrites + 1, steps.count - 1)
+    }
+  }
+}
+
+proof fn found_within(loaded: Zones, name: Name, kind: Kind, rewrites: Int, count: Int) {
+  claim if answers_within(loaded, name, kind, rewrites, count) {
+    is_answered(loaded, name, kind, rewrites)
+  }
+
+  spec steps = Steps { count }
+  prove answers_within(loaded, name, kind, rewrites, steps.count)
+    == answers_within(loaded, name, kind, rewrites, count)
+}
+
+// If each of some names is an alias for another of them, none is ever answered.
+pub proof fn circle_has_no_answer(
+  loaded: Zones,
+  circle: Set<Name>,
+  name: Name,
+  kind: Kind,
+  rewrites: Int,
+) {
+  require circle.has(name) and leads_only_to(loaded, circle, name, kind)
+
+  claim not is_answered(loaded, name, kind, rewrites)
+
+  prove every steps: Steps {
+    not answers_within(loaded, name, kind, rewrites, steps.count)
+  } by {
+    stays_in_circle(loaded, circle, name, kind, rewrites, steps.count)
+  }
+}
+
+// Each of `passed` is an alias for another of them, or for `last`.
+pub spec fn leads_only_to(loaded: Zones, passed: Set<Name>, last: Name, kind: Kind) -> Bool {
+  every name in passed {
+    lookup.step_from(loaded, name, kind) is :alias(next) | :rewrite(next)
+      and (next == last or passed.has(next))
+  }
+}
+
+proof fn stays_in_circle(
+  loaded: Zones,
+  circle: Set<Name>,
+  name: Name,
+  kind: Kind,
+  rewrites: Int,
+  steps: Int,
+) {
+  require circle.has(name) and leads_only_to(loaded, circle, name, kind)
+
+  claim not answers_within(loaded, name, kind, rewrites, steps)
+
+  if steps > 0 {
+    match lookup.step_from(loaded, name, kind) {
+      :alias(next) => stays_in_circle(loaded, circle, next, kind, 0, steps - 1)
+      :rewrite(next) => stays_in_circle(loaded, circle, next, kind, rewrites + 1, steps - 1)
+      :done(_) => {}
+    }
+  }
+}
