@@ -123,3 +123,89 @@ proof fn stays_in_circle(
     }
   }
 }
+
+// The chain from `first` comes to `later` after at least one step, with `rewrites` in a row. So
+// they have the same fate, and any answer is nearer to `later`.
+pub spec fn comes_to(loaded: Zones, first: Name, later: Name, kind: Kind, rewrites: Int) -> Bool {
+  is_answered(loaded, first, kind, 0) == is_answered(loaded, later, kind, rewrites)
+    and every steps: Steps {
+      if answers_within(loaded, first, kind, 0, steps.count) {
+        answers_within(loaded, later, kind, rewrites, steps.count - 1)
+      }
+    }
+}
+
+proof fn one_more_step(loaded: Zones, name: Name, kind: Kind, rewrites: Int, steps: Int) {
+  claim if answers_within(loaded, name, kind, rewrites, steps - 1) {
+    answers_within(loaded, name, kind, rewrites, steps)
+  }
+
+  if steps > 0 {
+    match lookup.step_from(loaded, name, kind) {
+      :alias(next) => one_more_step(loaded, next, kind, 0, steps - 1)
+      :rewrite(next) => one_more_step(loaded, next, kind, rewrites + 1, steps - 1)
+      :done(_) => {}
+    }
+  }
+}
+
+// A chain that has come to `name`, or starts there, comes to the name after it too.
+pub proof fn comes_further(loaded: Zones, first: Name, name: Name, kind: Kind, rewrites: Int) {
+  require (first == name and rewrites == 0) or comes_to(loaded, first, name, kind, rewrites)
+
+  claim match lookup.step_from(loaded, name, kind) {
+    :done(ending) => is_answered(loaded, first, kind, 0) == (ending is not :too_long)
+    :alias(next) => comes_to(loaded, first, next, kind, 0)
+    :rewrite(next) => if rewrites < 256 {
+      comes_to(loaded, first, next, kind, rewrites + 1)
+    } else {
+      not is_answered(loaded, first, kind, 0)
+    }
+  }
+
+  take_step(loaded, name, kind, rewrites)
+  prove every steps: Steps {
+    if answers_within(loaded, first, kind, 0, steps.count) {
+      answers_within(loaded, name, kind, rewrites, steps.count)
+    }
+  } by {
+    one_more_step(loaded, name, kind, rewrites, steps.count)
+  }
+}
+
+pub proof fn comes_through(loaded: Zones, first: Name, middle: Name, last: Name, kind: Kind) {
+  claim if comes_to(loaded, first, middle, kind, 0) and comes_to(loaded, middle, last, kind, 0) {
+    comes_to(loaded, first, last, kind, 0)
+  }
+
+  prove every steps: Steps {
+    if answers_within(loaded, middle, kind, 0, steps.count - 1) {
+      answers_within(loaded, middle, kind, 0, steps.count)
+    }
+  } by {
+    one_more_step(loaded, middle, kind, 0, steps.count)
+  }
+}
+
+pub proof fn return_has_no_answer(loaded: Zones, name: Name, kind: Kind) {
+  claim if comes_to(loaded, name, name, kind, 0) { not is_answered(loaded, name, kind, 0) }
+
+  prove every steps: Steps {
+    if comes_to(loaded, name, name, kind, 0) {
+      not answers_within(loaded, name, kind, 0, steps.count)
+    }
+  } by {
+    keeps_returning(loaded, name, kind, steps)
+  }
+}
+
+proof fn keeps_returning(loaded: Zones, name: Name, kind: Kind, steps: Steps) {
+  require comes_to(loaded, name, name, kind, 0)
+  decreases max(steps.count, 0)
+
+  claim not answers_within(loaded, name, kind, 0, steps.count)
+
+  if steps.count > 0 {
+    keeps_returning(loaded, name, kind, Steps { count: steps.count - 1 })
+  }
+}
