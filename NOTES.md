@@ -53,7 +53,9 @@
   leads into a loop, makes a name too long or is given up on, and its page says which. A DNAME is
   listed as `*.` and its name.
 - A server's address is missing if it lacks needed glue, doesn't exist, has no A or AAAA, is an
-  alias, or can only be fetched from zones that can't themselves be reached.
+  alias, or can only be fetched from zones that can't themselves be reached. A zone can't be
+  reached if its handoff has no glue, and every server that it names has a missing address. Only a
+  parent's list of servers is checked for glue and reach.
 - A parent and child disagree if their NS names differ, if glue isn't exactly the child's addresses,
   or if the parent doesn't hand off to the child. TTLs aren't compared.
 - Filters use loaded zones that lie beyond one that wasn't, as if it handed off to them.

@@ -6,9 +6,9 @@ import ./zones { Zones }
 
 pub data Handoff { parent: Name, cut: Name }
 
-// Returns those of `handoffs` that have no server whose address can be fetched. A zone that wasn't
-// loaded is given the benefit of the doubt.
-pub fn dead_ends(loaded: Zones, handoffs: [Handoff]) -> Set<Handoff> {
+// Returns those of `handoffs` that have no server whose address can be fetched. The `unusable`
+// servers have none to fetch. A zone that wasn't loaded is given the benefit of the doubt.
+pub fn dead_ends(loaded: Zones, handoffs: [Handoff], unusable: Set<Name>) -> Set<Handoff> {
   var stuck = Set<Handoff>(), to_try = List<(Handoff, Name)>()
   for handoff in handoffs {
     parent = loaded.loaded(handoff.parent)
@@ -16,7 +16,9 @@ pub fn dead_ends(loaded: Zones, handoffs: [Handoff]) -> Set<Handoff> {
     if servers.any(server => not parent.addresses_at(server).is_empty()) { continue }
 
     stuck.add(handoff)
-    for server in servers { to_try.push((handoff, server)) }
+    for server in servers {
+      if not unusable.has(server) { to_try.push((handoff, server)) }
+    }
   }
 
   // A server waits for one stuck handoff on the way to it, and is tried again if that's freed.
@@ -33,6 +35,18 @@ pub fn dead_ends(loaded: Zones, handoffs: [Handoff]) -> Set<Handoff> {
   }
 
   stuck
+}
+
+// Returns those of `servers` that can only be looked up through one of the `stuck` handoffs.
+pub fn servers_behind(loaded: Zones, servers: Set<Name>, stuck: Set<Handoff>) -> Set<Name> {
+  var behind = Set<Name>()
+  if stuck.is_empty() { return behind }
+
+  for server in servers {
+    if way_to(loaded, server).any(step => stuck.has(step)) { behind.add(server) }
+  }
+
+  behind
 }
 
 fn way_to(loaded: Zones, server: Name) -> List<Handoff> {

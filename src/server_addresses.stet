@@ -17,38 +17,96 @@ table Lack   | label: Str     | predicate: Str {
   cut_off    | "out of reach" | "has no glue, and lies in a zone whose own servers can't be reached"
 }
 
-pub fn find(loaded: Zones) -> List<Fault> {
-  // A parent and its child usually list the same servers, and many zones share one.
-  var found = Set<(Name, Name, Lack)>(), lacks = Map<Name, Lack?>()
-  var handoffs = List<Handoff>()
-  for _, zone in loaded.by_apex {
-    for owner in served_names(zone) {
-      if owner != zone.apex { handoffs.push(Handoff { parent: zone.apex, cut: owner }) }
-      for server in zone.servers_at(owner) {
-        needs_glue = owner != zone.apex and server.is_within(owner)
-        if needs_glue and zone.addresses_at(server).is_empty() {
-          found.add((owner, server, :no_glue))
-        }
+// `server` is a name server for `owner`.
+data Missing { owner: Name, server: Name, lack: Lack }
 
-        if not lacks.has(server) { lacks[server] = lack_of(loaded, server) }
-        if lacks[server] is some(lack) { found.add((owner, server, lack)) }
+// The zone at `apex` uses the NS records at `owner`, which is the apex itself or a handoff.
+data Served { apex: Name, owner: Name }
+
+pub fn find(loaded: Zones) -> List<Fault> {
+  missing_addresses(loaded).keys().map(missing => fault_for(missing))
+}
+
+fn fault_for(missing: Missing) -> Fault {
+  Fault {
+    subject: missing.owner,
+    label: "{missing.lack.label}: {missing.server}",
+    sentence: "{missing.server}, a name server for {missing.owner}, {missing.lack.predicate}.",
+    evidence: Question { name: missing.server, kind: records.a },
+  }
+}
+
+fn missing_addresses(loaded: Zones) -> Set<Missing> {
+  served = served_in(loaded)
+
+  // Many zones share a server, so each is looked up once.
+  servers = servers_of(loaded, served)
+  lacks = lacks_of(loaded, servers)
+  stuck = glueless.dead_ends(loaded, handoffs_in(served), Set.of(lacks.keys()))
+  cut_off = glueless.servers_behind(loaded, servers, stuck)
+
+  // A parent and its child usually list the same servers.
+  var found = Set<Missing>()
+  for each in served {
+    add_missing(edit found, loaded.loaded(each.apex), each.owner, lacks, cut_off)
+  }
+
+  found
+}
+
+fn add_missing(
+  edit found: Set<Missing>,
+  zone: Zone,
+  owner: Name,
+  lacks: Map<Name, Lack>,
+  cut_off: Set<Name>,
+) {
+  for server in zone.servers_at(owner) {
+    if owner != zone.apex and zone.addresses_at(server).is_empty() {
+      if server.is_within(owner) {
+        found.add(Missing { owner: copy owner, server, lack: :no_glue })
+      } else if cut_off.has(server) {
+        found.add(Missing { owner: copy owner, server, lack: :cut_off })
       }
     }
+
+    if lacks.get(server) is some(lack) { found.add(Missing { owner: copy owner, server, lack }) }
+  }
+}
+
+fn served_in(loaded: Zones) -> List<Served> {
+  var served = List<Served>()
+  for apex, zone in loaded.by_apex {
+    served.append(served_names(zone).map(owner => Served { apex, owner }))
   }
 
-  for handoff in glueless.dead_ends(loaded, handoffs) {
-    for server in loaded.loaded(handoff.parent).servers_at(handoff.cut) {
-      // One that's inside the zone is already listed for its glue.
-      if not server.is_within(handoff.cut) { found.add((handoff.cut, server, :cut_off)) }
-    }
-  }
+  served
+}
 
-  found.map(((owner, server, lack)) => Fault {
-    subject: owner,
-    label: "{lack.label}: {server}",
-    sentence: "{server}, a name server for {owner}, {lack.predicate}.",
-    evidence: Question { name: server, kind: records.a },
+fn handoffs_in(served: [Served]) -> List<Handoff> {
+  served.filter_map(each => if each.owner == each.apex {
+    none
+  } else {
+    Handoff { parent: each.apex, cut: each.owner }
   })
+}
+
+fn servers_of(loaded: Zones, served: [Served]) -> Set<Name> {
+  var servers = Set<Name>()
+  for each in served {
+    servers.extend(loaded.loaded(each.apex).servers_at(each.owner))
+  }
+
+  servers
+}
+
+fn lacks_of(loaded: Zones, servers: Set<Name>) -> Map<Name, Lack> {
+  var lacks = Map<Name, Lack>()
+  for server in servers {
+    if lack_of(loaded, server) is some(lack) { lacks[server] = lack }
+  }
+
+  lacks
 }
 
 // Returns the apex, and each name that the zone hands off. An NS record that's hidden beneath

@@ -41,23 +41,48 @@ test "zones whose servers are named in each other need glue somewhere" {
   expect listing(zones_of(["{circle}|{way_in}"])).is_empty()
 }
 
+test "a zone whose servers have no address puts the servers inside it out of reach" {
+  lack = each("", "|ns TXT hi", "|ns CNAME ns.org.")
+  faults = listing(zones_of(["com.|a NS ns|b NS ns.a{lack}", "a.com.|ns A 192.0.2.1"]))
+  expect faults.size == 2 and faults[1] == "b.com. out of reach: ns.a.com."
+}
+
+test "a server that's out of reach is listed even if its zone has another" {
+  expect listing(zones_of(["com.|a NS ns.a|b NS ns.a|b NS ns.org."]))
+    == ["a.com. no glue: ns.a.com.", "b.com. out of reach: ns.a.com."]
+}
+
+fn lack_in(world: World, server: Str) -> Str? {
+  if world.resolve(server, "CNAME", true).starts_with("records") { return "an alias" }
+  if world.resolve(server, "A", true) == "no_name" { return "no such name" }
+  if ["A", "AAAA"].all(kind => world.resolve(server, kind, true) == "no_type") {
+    "no address"
+  } else {
+    none
+  }
+}
+
 // A resolver can follow a handoff if it has glue, or can fetch an address without going in a
 // circle.
 fn can_follow(world: World, parent: Str, cut: Str, patience: Int) -> Bool {
-  patience > 0 and world.values(parent, cut, "NS").any(server => {
-    if not world.addresses(parent, server).is_empty() { return true }
+  patience > 0
+    and world.values(parent, cut, "NS").any(
+      server => not world.addresses(parent, server).is_empty()
+        or (lack_in(world, server) is none and can_get_to(world, server, patience - 1))
+    )
+}
 
-    var reached = ""
-    for apex in world.apexes {
-      if not server.ends_with(apex) or not apex.ends_with(reached) { continue }
+fn can_get_to(world: World, server: Str, patience: Int) -> Bool {
+  var reached = ""
+  for apex in world.apexes {
+    if not server.ends_with(apex) or not apex.ends_with(reached) { continue }
 
-      reply = world.ask(apex, server, "A")
-      reached = reply.strip_prefix("cut ") else break
-      if not can_follow(world, apex, reached, patience - 1) { return false }
-    }
+    reply = world.ask(apex, server, "A")
+    reached = reply.strip_prefix("cut ") else break
+    if not can_follow(world, apex, reached, patience) { return false }
+  }
 
-    true
-  })
+  true
 }
 
 fn expected_in(world: World) -> List<Text> {
@@ -68,25 +93,15 @@ fn expected_in(world: World) -> List<Text> {
     if fact.kind != "NS" { continue }
     if not is_apex and world.ask(fact.apex, fact.owner, "NS") != "cut {fact.owner}" { continue }
 
-    if not is_apex
-        and server.ends_with(fact.owner)
-        and world.addresses(fact.apex, server).is_empty() {
-      expected.add("{zone} no glue: {server}")
+    if not is_apex and world.addresses(fact.apex, server).is_empty() {
+      if server.ends_with(fact.owner) {
+        expected.add("{zone} no glue: {server}")
+      } else if not can_get_to(world, server, 8) {
+        expected.add("{zone} out of reach: {server}")
+      }
     }
 
-    if not is_apex
-        and not server.ends_with(fact.owner)
-        and not can_follow(world, fact.apex, fact.owner, 8) {
-      expected.add("{zone} out of reach: {server}")
-    }
-
-    if world.resolve(server, "CNAME", true).starts_with("records") {
-      expected.add("{zone} an alias: {server}")
-    } else if world.resolve(server, "A", true) == "no_name" {
-      expected.add("{zone} no such name: {server}")
-    } else if ["A", "AAAA"].all(kind => world.resolve(server, kind, true) == "no_type") {
-      expected.add("{zone} no address: {server}")
-    }
+    if lack_in(world, server) is some(lack) { expected.add("{zone} {lack}: {server}") }
   }
 
   expected.keys().sorted()
