@@ -79,8 +79,19 @@ fn expected_in(world: World) -> List<Text> {
   expected.sorted()
 }
 
+fn listing(world: World) -> List<Text> {
+  find(zones_in(world)).map(fault => "{fault.subject} {fault.label}").sorted()
+}
+
 test "the filter agrees with the plain resolver" (seed: u32) {
-  world = model.random_world(seed)
-  expect find(zones_in(world)).map(fault => "{fault.subject} {fault.label}").sorted()
-    == expected_in(world)
+  for world in [model.random_world(seed), model.served_world(seed)] {
+    expect listing(world) == expected_in(world)
+  }
+}
+
+test "the served worlds have plenty of each disagreement" {
+  listed = List.filled_by(50, seed => seed).flat_map(seed => listing(model.served_world(u32(seed))))
+  for label in ["not handed off", "servers differ", "glue differs"] {
+    expect listed.count(line => line.contains(label)) >= 10
+  }
 }

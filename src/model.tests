@@ -32,12 +32,47 @@ pub fn random_world(seed: u32) -> World {
         else => "{possible_labels[rng.below(2)]}{random_name(edit rng, "", 2)}"
       }
 
-      fact = Fact { apex, owner: random_name(edit rng, apex, 2), kind, value }
-      if world.allows(fact) { world.facts.push(fact) }
+      world.try_adding(Fact { apex, owner: random_name(edit rng, apex, 2), kind, value })
     }
   }
 
   world
+}
+
+// A random world seldom has glue, or a server that's named in another zone. Here most zones are
+// handed off to, and a few servers are shared among them all.
+pub fn served_world(seed: u32) -> World {
+  var rng = random.new(seed), world = World { apexes: [], facts: [] }
+  for apex in possible_apexes {
+    if rng.below(4) == 0 { continue }
+
+    world.apexes.push(apex)
+    world.facts.push(Fact { apex, owner: apex, kind: "SOA", value: ". . 1 2 3 4 5" })
+    for owner in possible_apexes.filter(each => each.ends_with(apex)) {
+      is_near = owner == apex or above(owner) == apex
+      for _ in 0..if is_near { rng.below(3) } else { rng.below(6) / 5 } {
+        server = "b.{possible_apexes[rng.below(possible_apexes.size)]}"
+        world.try_adding(Fact { apex, owner, kind: "NS", value: server })
+      }
+
+      for _ in 0..rng.below(if owner == apex { 4 } else { 2 }) {
+        (kind, value) = match rng.below(8) {
+          0 => ("AAAA", "2001:db8::1")
+          1 => ("CNAME", "a.")
+          else => ("A", "192.0.2.{rng.below(2)}")
+        }
+
+        label = if rng.below(4) == 0 { "*." } else { "b." }
+        world.try_adding(Fact { apex, owner: "{label}{owner}", kind, value })
+      }
+    }
+  }
+
+  world
+}
+
+fn World.try_adding(edit self, take fact: Fact) {
+  if @allows(fact) { @facts.push(fact) }
 }
 
 // Leaves out what a zone file can't have.

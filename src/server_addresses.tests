@@ -108,6 +108,14 @@ fn expected_in(world: World) -> List<Text> {
 }
 
 test "the filter agrees with the plain resolver" (seed: u32) {
-  world = model.random_world(seed)
-  expect listing(zones_in(world)) == expected_in(world)
+  for world in [model.random_world(seed), model.served_world(seed)] {
+    expect listing(zones_in(world)) == expected_in(world)
+  }
+}
+
+test "the served worlds have plenty of each fault" {
+  listed = List
+    .filled_by(50, seed => seed)
+    .flat_map(seed => listing(zones_in(model.served_world(u32(seed)))))
+  for lack in Lack.all { expect listed.count(line => line.contains(lack.label)) >= 10 }
 }
