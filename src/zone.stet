@@ -48,11 +48,28 @@ pub fn Zone.records_of(self, name: Name, kind: Kind) -> List<Record> {
 
 // Returns the names in the NS records at this name.
 pub fn Zone.servers_at(self, name: Name) -> List<Name> {
+  claim every server: Name { result.has(server) == @lists_server(name, server) }
+
   @records_at(name).filter_map(record => if record.data is :server(server) { server } else { none })
 }
 
 pub fn Zone.addresses_at(self, name: Name) -> List<Addr> {
+  claim every address: Addr { result.has(address) == @lists_address(name, address) }
+  claim result.is_empty() != @has_address(name)
+
   @records_at(name).filter_map(record => if record.data is :address(found) { found } else { none })
+}
+
+pub spec fn Zone.lists_server(self, name: Name, server: Name) -> Bool {
+  any record in held_by(@nodes, name) { record.data == :server(server) }
+}
+
+pub spec fn Zone.lists_address(self, name: Name, address: Addr) -> Bool {
+  any record in held_by(@nodes, name) { record.data == :address(address) }
+}
+
+pub spec fn Zone.has_address(self, name: Name) -> Bool {
+  any record in held_by(@nodes, name) { record.data is :address(_) }
 }
 
 pub fn Zone.add(edit self, owner: Name, take record: Record) {
