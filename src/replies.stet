@@ -116,6 +116,11 @@ pub spec fn encloses(zone: Zone, top: Name, name: Name) -> Bool {
   }
 }
 
+// The zone hands this very name off, and nothing above it diverts the way there.
+pub spec fn hands_off(zone: Zone, cut: Name) -> Bool {
+  cut.is_within(zone.apex) and reply(zone, cut, records.ns) == :handoff(cut)
+}
+
 pub spec fn is_handed_off(zone: Zone, cut: Name, name: Name, kind: Kind) -> Bool {
   is_under(name, cut)
     and cut.labels.size > zone.apex.labels.size
