@@ -25,8 +25,14 @@ pub fn Zones.loaded(self, apex: Name) -> read Zone {
 
 // Returns the apex of each loaded zone that's at or above the name, from the top down.
 pub fn Zones.around(self, name: Name) -> List<Name> {
+  claim every apex: Name {
+    result.has(apex) == (@by_apex.has(apex) and is_under(name, apex))
+  }
+
+  claim every apex in result { apex.labels.size <= result[result.size - 1].labels.size }
+
   var apexes = List<Name>()
-  for depth in 0..=name.depth() {
+  for depth in 0..name.depth() + 1 {
     apex = name.ancestor(depth)
     if @by_apex.has(apex) { apexes.push(apex) }
   }
