@@ -131,6 +131,7 @@ fn App.refresh(edit self, atlas: Atlas) {
 fn name_page(atlas: Atlas, name: Name, kind: Kind) -> Page {
   claim result.lines.first() is some(first)
     and explain.announces(first.text, lookup.look_up(atlas.zones, name, kind).outcome())
+  claim explain.warns_of(result.lines, lookup.look_up(atlas.zones, name, kind), atlas.warnings)
 
   var page = Page.new("{name} {kind.mnemonic()}")
   page.explain(atlas.zones, name, kind, atlas.warnings)

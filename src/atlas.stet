@@ -23,30 +23,60 @@ pub type Atlas {
 }
 
 pub fn Atlas.new(take loader: Loader) -> Atlas {
+  // Each filter's list has all that it found, and each fault of a zone is among its warnings.
+  claim identical(result.zones, (old loader).zones)
+  claim every filter: Filter {
+    is_permutation(result.faults_in(filter), find(result.zones, filter))
+  }
+
+  claim has_warnings_for(result.warnings, result.faults_in(:server_addresses))
+  claim has_warnings_for(result.warnings, result.faults_in(:disagreements))
+
   children = children_in(loader.zones)
   kinds = kinds_in(loader.zones)
   faults = Map.of(Filter.all, filter => (filter, gather(loader.zones, filter)))
 
   var warnings = Map<Name, List<Text>>()
-  for filter in [Filter.server_addresses, Filter.disagreements] {
-    for fault in faults[filter] {
-      warnings.get_or_insert(fault.subject, []).push(fault.sentence)
-    }
-  }
+  add_warnings(edit warnings, faults[:server_addresses])
+  add_warnings(edit warnings, faults[:disagreements])
 
   sources = loader.sources.sorted_by(source => source.status is :loaded(_))
   Atlas { zones: loader.zones, sources, kinds, warnings, children, faults }
 }
 
-fn gather(loaded: Zones, filter: Filter) -> List<Fault> {
-  var found = match filter {
+fn find(loaded: Zones, filter: Filter) -> List<Fault> {
+  match filter {
     :alias_loops => alias_loops.find(loaded)
     :server_addresses => server_addresses.find(loaded)
     :disagreements => disagreements.find(loaded)
   }
+}
 
+fn gather(loaded: Zones, filter: Filter) -> List<Fault> {
+  claim is_permutation(result, find(loaded, filter))
+
+  var found = find(loaded, filter)
   found.sort_with((first, second) => first.subject < second.subject)
   found
+}
+
+fn add_warnings(edit warnings: Map<Name, List<Text>>, found: [Fault]) {
+  claim has_warnings_for(warnings, found)
+  claim every fault: Fault {
+    if has_warning_for(old warnings, fault) { has_warning_for(warnings, fault) }
+  }
+
+  for fault in found {
+    warnings.get_or_insert(fault.subject, []).push(fault.sentence)
+  }
+}
+
+pub spec fn has_warnings_for(warnings: Map<Name, List<Text>>, found: [Fault]) -> Bool {
+  every fault in found { has_warning_for(warnings, fault) }
+}
+
+spec fn has_warning_for(warnings: Map<Name, List<Text>>, fault: Fault) -> Bool {
+  warnings.get(fault.subject) is some(sentences) and sentences.has(fault.sentence)
 }
 
 pub fn Atlas.faults_in(self, filter: Filter) -> [Fault] { @faults[filter] }
