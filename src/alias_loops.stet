@@ -9,6 +9,8 @@ import ./zone { Zone }
 import ./zones { Zones }
 
 pub fn find(loaded: Zones) -> List<Fault> {
+  claim terminates
+
   // An alias is listed exactly when a lookup of it gets no answer, which `look_up` claims in the
   // same words.
   claim every name: Name {
@@ -91,6 +93,10 @@ fn is_endless(loaded: Zones, start: Name, edit known: Map<Name, Bool>) -> Bool {
 
   var path = List<Name>(), current = start, verdict = true
   loop {
+    // Each name after the first is a CNAME's target, and isn't known until it has been passed.
+    decreases unknown_count(lookup.alias_targets(loaded), known) + Int(path.is_empty())
+
+    invariant path.is_empty() or lookup.alias_targets(loaded).has(current)
     invariant verdict
       and is_answered(loaded, start, records.a, 0) == is_answered(loaded, current, records.a, 0)
     invariant every name in path { comes_to(loaded, name, current, records.a, 0) }
@@ -105,7 +111,9 @@ fn is_endless(loaded: Zones, start: Name, edit known: Map<Name, Bool>) -> Bool {
     }
 
     // If the path comes back to this name, it's a loop.
+    spec known_before = known
     known[current] = true
+    proof fewer_are_unknown(lookup.alias_targets(loaded), known_before, known, current)
     path.push(current)
     match skip_rewrites(loaded, current) {
       :alias(target) => {
@@ -137,13 +145,15 @@ fn is_endless(loaded: Zones, start: Name, edit known: Map<Name, Bool>) -> Bool {
 // Follows DNAME records from a name. It returns a rewrite only where a lookup would give up.
 fn skip_rewrites(loaded: Zones, name: Name) -> lookup.Step {
   claim match result {
-    :alias(target) => comes_to(loaded, name, target, records.a, 0)
+    :alias(target) =>
+      comes_to(loaded, name, target, records.a, 0) and lookup.alias_targets(loaded).has(target)
     :rewrite(_) | :done(:too_long) => not is_answered(loaded, name, records.a, 0)
     :done(_) => is_answered(loaded, name, records.a, 0)
   }
 
   var current = name, rewrites = 0
   loop {
+    decreases 256 - rewrites
     invariant 0 <= rewrites <= 256
     invariant (current == name and rewrites == 0)
       or comes_to(loaded, name, current, records.a, rewrites)
@@ -153,5 +163,25 @@ fn skip_rewrites(loaded: Zones, name: Name) -> lookup.Step {
     :rewrite(next) = step else return step
     if rewrites == lookup.max_rewrites_in_a_row { return step }
     (current, rewrites) = (next, rewrites + 1)
+  }
+}
+
+spec fn unknown_count(targets: [Name], known: Map<Name, Bool>) -> Int {
+  targets.count(target => not known.has(target))
+}
+
+proof fn fewer_are_unknown(
+  targets: [Name],
+  before: Map<Name, Bool>,
+  after: Map<Name, Bool>,
+  added: Name,
+) {
+  require not before.has(added)
+    and every name: Name { after.has(name) == (before.has(name) or name == added) }
+
+  claim unknown_count(targets, after) + Int(targets.has(added)) <= unknown_count(targets, before)
+
+  if targets.size > 0 {
+    fewer_are_unknown(targets[..targets.size - 1], before, after, added)
   }
 }

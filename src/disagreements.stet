@@ -15,6 +15,8 @@ type Disagreement =
   | glue(Name, Name, Name)  // and the server
 
 pub fn find(loaded: Zones) -> List<Fault> {
+  claim terminates
+
   claim every each: Disagreement {
     if is_real(loaded, each) { result.has(fault_for(loaded, each)) }
   }
@@ -155,6 +157,7 @@ fn home_of(loaded: Zones, start: Name, name: Name) -> Name? {
 
   var apex = start
   while replies.reply(loaded.loaded(apex), name, records.a) is :handoff(cut) {
+    decreases max(name.labels.size - apex.labels.size, 0)
     invariant end_of_handoffs(loaded, apex, name) == end_of_handoffs(loaded, start, name)
 
     if not loaded.by_apex.has(cut) { return none }

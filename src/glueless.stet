@@ -20,6 +20,7 @@ pub fn dead_ends(loaded: Zones, handoffs: [Handoff], unusable: Set<Name>) -> Set
   // A server waits for one stuck handoff on the way to it, and is tried again if that's freed.
   var waiting = Map<Handoff, Tries>()
   while to_try.pop() is some((handoff, server)) {
+    decreases (stuck.size, to_try.size)
     invariant every each in stuck { handoffs.has(each) and not has_glue(loaded, each) }
     invariant holds_every_trap(loaded, handoffs, unusable, stuck)
     invariant every attempt in to_try { is_worth_trying(loaded, unusable, attempt.0, attempt.1) }

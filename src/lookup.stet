@@ -77,7 +77,12 @@ pub fn step_after(descent: Descent, kind: Kind) -> Step {
 }
 
 pub fn step_from(loaded: Zones, name: Name, kind: Kind) -> Step {
-  step_after(loaded.descend(name, kind), kind)
+  claim if result is :alias(target) { alias_targets(loaded).has(target) }
+
+  descent = loaded.descend(name, kind)
+  step = step_after(descent, kind)
+  proof if step is :alias(target) { target_is_listed(loaded, descent, kind, target) }
+  step
 }
 
 pub fn look_up(loaded: Zones, name: Name, kind: Kind) -> Trace {

@@ -24,6 +24,8 @@ data Missing { owner: Name, server: Name, lack: Lack }
 data Served { apex: Name, owner: Name }
 
 pub fn find(loaded: Zones) -> List<Fault> {
+  claim terminates
+
   claim every missing: Missing {
     if is_missing(loaded, missing) { result.has(fault_for(missing)) }
   }

@@ -1,7 +1,7 @@
 // Why every lookup ends: there are only so many names that a CNAME can lead to.
 part of lookup
 
-spec fn alias_targets(loaded: Zones) -> [Name] {
+pub spec fn alias_targets(loaded: Zones) -> [Name] {
   loaded.by_apex.values().flat_map(zone => targets_in_zone(zone))
 }
 
