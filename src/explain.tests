@@ -142,3 +142,24 @@ test "a page warns of each zone above any name on its way, once, and of no other
       == expected.map(apex => "! at {apex}").sorted()
   }
 }
+
+test "the verdict has the plain resolver's last name and records, if only as a condition" (
+  seed: u32,
+) {
+  set_time_limit(120s)
+  world = model.random_world(seed)
+  loaded = zones_in(world)
+  for written in model.all_names() {
+    way = world.follow(written, "A", true)
+    if way.answer.cut(' ').0 is not "records" | "no_type" | "no_name" { continue }
+
+    lines = explain(loaded, name(model.dotted(written)), records.a).lines.map(line => line.text)
+    verdict = lines[
+      if world.resolve(written, "A", false) == way.answer { 0 } else { 2 }..lines.find("") else 0
+    ]
+    last_name = model.dotted(way.names.keys()[way.names.size - 1])
+    expect verdict[0].starts_with(first_words(way.answer.cut(' ').0))
+      and verdict[0].contains(": {last_name} ")
+    expect verdict[1..] == (way.answer.cut(' ').1 else "").words().map(address => "A     {address}")
+  }
+}
