@@ -131,9 +131,10 @@ fn is_endless(loaded: Zones, start: Name, edit known: Map<Name, Bool>) -> Bool {
     }
   }
 
-  for at, name in path {
+  spec passed = path
+  for at, name in take path {
     invariant every other, earlier in known {
-      path[at..].has(other) or earlier != is_answered(loaded, other, records.a, 0)
+      passed[at..].has(other) or earlier != is_answered(loaded, other, records.a, 0)
     }
 
     known[name] = verdict

@@ -129,7 +129,10 @@ fn servers_in(zone: Zone) -> Set<Name> {
   claim every server: Name { result.has(server) == is_listed(zone, server) }
 
   var servers = Set<Name>()
-  for owner, _ in zone.nodes { servers.extend(zone.servers_at(owner)) }
+  for owner, held in zone.nodes {
+    if held.any(record => record.data is :server(_)) { servers.extend(zone.servers_at(owner)) }
+  }
+
   servers
 }
 

@@ -20,9 +20,6 @@ table Lack   | label: Str     | predicate: Str {
 // `server` is a name server for `owner`.
 data Missing { owner: Name, server: Name, lack: Lack }
 
-// The zone at `apex` uses the NS records at `owner`, which is the apex itself or a handoff.
-data Served { apex: Name, owner: Name }
-
 pub fn find(loaded: Zones) -> List<Fault> {
   claim terminates
 
@@ -34,7 +31,7 @@ pub fn find(loaded: Zones) -> List<Fault> {
     any missing: Missing { is_missing(loaded, missing) and fault == fault_for(missing) }
   }
 
-  missing_addresses(loaded).keys().map(missing => fault_for(missing))
+  missing_addresses(loaded).map(missing => fault_for(missing))
 }
 
 fn fault_for(missing: Missing) -> Fault {
@@ -49,24 +46,44 @@ fn fault_for(missing: Missing) -> Fault {
 fn missing_addresses(loaded: Zones) -> Set<Missing> {
   claim every missing: Missing { result.has(missing) == is_missing(loaded, missing) }
 
-  served = served_in(loaded)
-
   // Many zones share a server, so each is looked up once.
-  servers = servers_of(loaded, served)
+  handoffs = handoffs_in(loaded)
+  servers = servers_of(loaded, handoffs)
   lacks = lacks_of(loaded, servers)
   unusable = Set.of(lacks.keys())
   prove every server in servers { unusable.has(server) == is_unusable(loaded, server) }
-  cut_off = out_of_reach(loaded, handoffs_in(served), servers, unusable)
+  cut_off = out_of_reach(loaded, handoffs, servers, unusable)
 
   // A parent and its child usually list the same servers.
   var found = Set<Missing>()
-  for at, each in served {
+  for at, handoff in handoffs {
     invariant every missing: Missing {
-      found.has(missing) == any done in served[..at] { is_missing_at(loaded, done, missing) }
+      found.has(missing)
+        == any done in handoffs[..at] { is_missing_at(loaded, done.parent, done.cut, missing) }
     }
 
-    here = missing_at(loaded.loaded(each.apex), each.owner, lacks, cut_off)
-    prove every missing: Missing { here.has(missing) == is_missing_at(loaded, each, missing) }
+    here = missing_at(loaded.loaded(handoff.parent), handoff.cut, lacks, cut_off)
+    prove every missing: Missing {
+      here.has(missing) == is_missing_at(loaded, handoff.parent, handoff.cut, missing)
+    }
+
+    found.extend(here)
+  }
+
+  spec at_handoffs = found
+  for apex, zone in loaded.by_apex {
+    invariant every missing: Missing {
+      found.has(missing)
+        == (at_handoffs.has(missing)
+          or (not _rest.has(missing.owner)
+            and is_missing_at(loaded, missing.owner, missing.owner, missing)))
+    }
+
+    here = missing_at(zone, apex, lacks, cut_off)
+    prove every missing: Missing {
+      here.has(missing) == is_missing_at(loaded, apex, apex, missing)
+    }
+
     found.extend(here)
   }
 
@@ -117,12 +134,9 @@ fn missing_for(
   }
 
   var found = List<Missing>()
-  if owner != zone.apex and zone.addresses_at(server).is_empty() {
-    if server.is_within(owner) {
-      found.push(Missing { owner, server, lack: :no_glue })
-    } else if is_cut_off {
-      found.push(Missing { owner, server, lack: :cut_off })
-    }
+  is_inside = server.is_within(owner)
+  if owner != zone.apex and (is_inside or is_cut_off) and zone.addresses_at(server).is_empty() {
+    found.push(Missing { owner, server, lack: if is_inside { :no_glue } else { :cut_off } })
   }
 
   if lack is some(own) { found.push(Missing { owner, server, lack: own }) }
@@ -147,49 +161,53 @@ fn missing_at(
     .flat_map(server => missing_for(zone, owner, server, lacks.get(server), cut_off.has(server)))
 }
 
-fn served_in(loaded: Zones) -> List<Served> {
-  claim every each: Served { result.has(each) == is_in_use(loaded, each.apex, each.owner) }
+fn handoffs_in(loaded: Zones) -> List<Handoff> {
+  claim every handoff: Handoff { result.has(handoff) == is_handoff(loaded, handoff) }
 
-  var served = List<Served>()
-  for apex, zone in loaded.by_apex {
-    invariant every each: Served {
-      served.has(each) == (not _rest.has(each.apex) and is_in_use(loaded, each.apex, each.owner))
+  var handoffs = List<Handoff>()
+  for _, zone in loaded.by_apex {
+    invariant every handoff: Handoff {
+      handoffs.has(handoff) == (not _rest.has(handoff.parent) and is_handoff(loaded, handoff))
     }
 
-    served.append(served_names(zone).map(owner => Served { apex, owner }))
+    handoffs.append(handoffs_from(zone))
   }
 
-  served
+  handoffs
 }
 
-fn handoffs_in(served: [Served]) -> List<Handoff> {
+// An NS record that's hidden beneath another handoff is never used.
+fn handoffs_from(zone: Zone) -> List<Handoff> {
   claim every handoff: Handoff {
-    result.has(handoff)
-      == (handoff.parent != handoff.cut
-        and served.has(Served { apex: handoff.parent, owner: handoff.cut }))
+    result.has(handoff) == (handoff.parent == zone.apex and is_cut(zone, handoff.cut))
   }
 
-  served.filter_map(each => if each.owner == each.apex {
-    none
-  } else {
-    Handoff { parent: each.apex, cut: each.owner }
+  zone.nodes.filter_map((name, held) => {
+    is_used = held.any(record => record.data is :server(_))
+      and replies.reply(zone, name, records.ns) == :handoff(name)
+    if is_used { Handoff { parent: zone.apex, cut: name } } else { none }
   })
 }
 
-fn servers_of(loaded: Zones, served: [Served]) -> Set<Name> {
-  claim every each in served {
+fn servers_of(loaded: Zones, handoffs: [Handoff]) -> Set<Name> {
+  claim every handoff in handoffs {
     every server: Name {
-      if loaded.by_apex.get(each.apex) is some(zone) and zone.lists_server(each.owner, server) {
-        result.has(server)
-      }
+      if glueless.is_served_by(loaded, handoff, server) { result.has(server) }
+    }
+  }
+
+  claim every apex, zone in loaded.by_apex {
+    every server: Name {
+      if zone.lists_server(apex, server) { result.has(server) }
     }
   }
 
   var servers = Set<Name>()
-  for each in served {
-    servers.extend(loaded.loaded(each.apex).servers_at(each.owner))
+  for handoff in handoffs {
+    servers.extend(loaded.loaded(handoff.parent).servers_at(handoff.cut))
   }
 
+  for apex, zone in loaded.by_apex { servers.extend(zone.servers_at(apex)) }
   servers
 }
 
@@ -202,19 +220,6 @@ fn lacks_of(loaded: Zones, servers: Set<Name>) -> Map<Name, Lack> {
   }
 
   lacks
-}
-
-// Returns the apex, and each name that the zone hands off. An NS record that's hidden beneath
-// another handoff is never used.
-fn served_names(zone: Zone) -> List<Name> {
-  claim every owner: Name { result.has(owner) == uses_servers_at(zone, owner) }
-
-  zone.nodes.filter_map((name, held) => {
-    is_served = held.any(record => record.data is :server(_))
-      and (name == zone.apex or replies.reply(zone, name, records.ns) == :handoff(name))
-
-    if is_served { name } else { none }
-  })
 }
 
 // Returns none if the server has an address, or may have one in a zone that wasn't loaded.
@@ -242,16 +247,17 @@ fn lack_of(loaded: Zones, server: Name) -> Lack? {
 
 // A loaded zone uses the server, and it has this lack.
 spec fn is_missing(loaded: Zones, missing: Missing) -> Bool {
-  any served: Served {
-    is_in_use(loaded, served.apex, served.owner) and is_missing_at(loaded, served, missing)
+  is_missing_at(loaded, missing.owner, missing.owner, missing) or any handoff: Handoff {
+    is_handoff(loaded, handoff) and is_missing_at(loaded, handoff.parent, handoff.cut, missing)
   }
 }
 
-spec fn is_missing_at(loaded: Zones, served: Served, missing: Missing) -> Bool {
+// It's one of the servers that the zone at `apex` lists at `owner`.
+spec fn is_missing_at(loaded: Zones, apex: Name, owner: Name, missing: Missing) -> Bool {
   opaque
-  loaded.by_apex.get(served.apex) is some(zone)
-    and missing.owner == served.owner
-    and zone.lists_server(missing.owner, missing.server)
+  loaded.by_apex.get(apex) is some(zone)
+    and missing.owner == owner
+    and zone.lists_server(owner, missing.server)
     and (expected_lack(loaded, missing.server) == missing.lack
       or lacks_glue(zone, missing, is_out_of_reach(loaded, missing.server)))
 }
@@ -303,15 +309,11 @@ spec fn has_no_way_in(loaded: Zones, trap: Set<Handoff>) -> Bool {
 }
 
 spec fn is_handoff(loaded: Zones, handoff: Handoff) -> Bool {
-  handoff.parent != handoff.cut and is_in_use(loaded, handoff.parent, handoff.cut)
+  loaded.by_apex.get(handoff.parent) is some(parent) and is_cut(parent, handoff.cut)
 }
 
-spec fn is_in_use(loaded: Zones, apex: Name, owner: Name) -> Bool {
-  loaded.by_apex.get(apex) is some(zone) and uses_servers_at(zone, owner)
-}
-
-spec fn uses_servers_at(zone: Zone, owner: Name) -> Bool {
+spec fn is_cut(zone: Zone, name: Name) -> Bool {
   opaque
-  (any record in held_by(zone.nodes, owner) { record.data is :server(_) })
-    and (owner == zone.apex or replies.hands_off(zone, owner))
+  (any record in held_by(zone.nodes, name) { record.data is :server(_) })
+    and replies.hands_off(zone, name)
 }
