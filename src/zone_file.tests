@@ -126,7 +126,9 @@ test "a bad line anywhere refuses the file, and is the one that's blamed" (seed:
     written = scribe.draft_of(world, apex, seed).entries
     for at in 0..=written.size {
       before = written[..at].join("")
-      for bad_line in ["a. A 192.0.2", "a. TXT \"open", "a. TXT )", "a. 60", "$INCLUDE other"] {
+      for bad_line in [
+        "a. A 192.0.2", "\tA 192.0.2", "a. TXT \"open", "a. TXT )", "a. 60", "$INCLUDE other",
+      ] {
         text = "{before}{bad_line}\n{written[at..].join("")}"
         expect parse("any", text) fails Mistake { line, .. } and line == before.count("\n") + 1
       }
