@@ -121,13 +121,16 @@ pub fn look_up(loaded: Zones, name: Name, kind: Kind) -> Trace {
         :found(source, _) => found == asked.records_of(source, kind)
           and speaks_for(asked, source, descent.name)
           and every cut: Name { not replies.is_handed_off(asked, cut, descent.name, kind) }
-        :redirect(_, _) => kind == records.cname
+        :redirect(owner, target) => kind == records.cname
+          and found is [made_up]
+          and made_up.data is :alias(renamed)
+          and renamed.labels == target.labels + descent.name.labels[owner.labels.size..]
         else => false
       }
   }
 
   // The last name is said to be missing only if the loaded zone that was reached has neither it nor
-  // a wildcard for it, and to lack the type only if that zone has one of them.
+  // a wildcard for it, and to lack the type only if that zone has one of them, with no CNAME.
   claim if result.ending is :no_name {
     result.descents.last() is some(descent)
       and descent.visits.last() is some(visit)
@@ -144,7 +147,9 @@ pub fn look_up(loaded: Zones, name: Name, kind: Kind) -> Trace {
       and loaded.by_apex.get(visit.apex) is some(asked)
       and visit.reply is :found(source, _)
       and speaks_for(asked, source, descent.name)
-      and every record in asked.records_at(source) { record.kind() != kind }
+      and every record in asked.records_at(source) {
+        record.kind() != kind and record.data is not :alias(_)
+      }
   }
 
   // A loop is reported only if the last alias leads to a name that was already looked up.
