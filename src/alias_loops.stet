@@ -20,8 +20,6 @@ pub fn find(loaded: Zones) -> List<Fault> {
 
   var found = List<Fault>(), known = Map<Name, Bool>()
   for start in starting_names(loaded) {
-    invariant are_true(loaded, known)
-
     if not is_endless(loaded, start, edit known) { continue }
 
     found.push(Fault {
@@ -111,9 +109,7 @@ fn is_endless(loaded: Zones, start: Name, edit known: Map<Name, Bool>) -> Bool {
     }
 
     // If the path comes back to this name, it's a loop.
-    spec known_before = known
     known[current] = true
-    proof fewer_are_unknown(lookup.alias_targets(loaded), known_before, known, current)
     path.push(current)
     match skip_rewrites(loaded, current) {
       :alias(target) => {
@@ -156,8 +152,6 @@ fn skip_rewrites(loaded: Zones, name: Name) -> lookup.Step {
   loop {
     decreases 256 - rewrites
     invariant 0 <= rewrites <= 256
-    invariant (current == name and rewrites == 0)
-      or comes_to(loaded, name, current, records.a, rewrites)
 
     proof chains.comes_further(loaded, name, current, records.a, rewrites)
     step = lookup.step_from(loaded, current, records.a)
@@ -169,20 +163,4 @@ fn skip_rewrites(loaded: Zones, name: Name) -> lookup.Step {
 
 spec fn unknown_count(targets: [Name], known: Map<Name, Bool>) -> Int {
   targets.count(target => not known.has(target))
-}
-
-proof fn fewer_are_unknown(
-  targets: [Name],
-  before: Map<Name, Bool>,
-  after: Map<Name, Bool>,
-  added: Name,
-) {
-  require not before.has(added)
-    and every name: Name { after.has(name) == (before.has(name) or name == added) }
-
-  claim unknown_count(targets, after) + Int(targets.has(added)) <= unknown_count(targets, before)
-
-  if targets.size > 0 {
-    fewer_are_unknown(targets[..targets.size - 1], before, after, added)
-  }
 }

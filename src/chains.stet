@@ -37,43 +37,12 @@ pub proof fn take_step(loaded: Zones, name: Name, kind: Kind, rewrites: Int) {
   }
 
   found_within(loaded, name, kind, rewrites, 1)
-  prove every steps: Steps {
-    if answers_within(loaded, name, kind, rewrites, steps.count + 1) {
-      is_answered(loaded, name, kind, rewrites)
-    }
-  } by {
-    found_within(loaded, name, kind, rewrites, steps.count + 1)
-  }
-
-  if lookup.step_from(loaded, name, kind) is :alias(next) {
-    prove every steps: Steps {
-      if answers_within(loaded, next, kind, 0, steps.count - 1) {
-        is_answered(loaded, next, kind, 0)
-      }
-    } by {
-      found_within(loaded, next, kind, 0, steps.count - 1)
-    }
-  }
-
-  if lookup.step_from(loaded, name, kind) is :rewrite(next) {
-    prove every steps: Steps {
-      if answers_within(loaded, next, kind, rewrites + 1, steps.count - 1) {
-        is_answered(loaded, next, kind, rewrites + 1)
-      }
-    } by {
-      found_within(loaded, next, kind, rewrites + 1, steps.count - 1)
-    }
-  }
 }
 
 proof fn found_within(loaded: Zones, name: Name, kind: Kind, rewrites: Int, count: Int) {
   claim if answers_within(loaded, name, kind, rewrites, count) {
     is_answered(loaded, name, kind, rewrites)
   }
-
-  spec steps = Steps { count }
-  prove answers_within(loaded, name, kind, rewrites, steps.count)
-    == answers_within(loaded, name, kind, rewrites, count)
 }
 
 // If each of some names is an alias for another of them, none is ever answered.

@@ -31,6 +31,7 @@ pub fn dead_ends(loaded: Zones, handoffs: [Handoff], unusable: Set<Name>) -> Set
       }
     }
 
+    // No server of a stuck handoff is forgotten, so when none is left to try, each is waiting.
     invariant every each in stuck {
       every name: Name {
         if is_worth_trying(loaded, unusable, each, name) {

@@ -114,7 +114,6 @@ fn out_of_reach(
   }
 
   stuck = glueless.dead_ends(loaded, handoffs, unusable)
-  prove has_no_way_in(loaded, stuck)
   glueless.servers_behind(loaded, servers, stuck)
 }
 

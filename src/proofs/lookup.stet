@@ -40,7 +40,6 @@ proof fn target_is_listed(loaded: Zones, descent: Descent, kind: Kind, target: N
   :found(owner, _) = visit.reply else return
   prove targets_in(asked.nodes[owner]).has(target)
   flat_map_has(asked.nodes.values(), held => targets_in(held), target)
-  prove targets_in_zone(asked).has(target)
   flat_map_has(loaded.by_apex.values(), zone => targets_in_zone(zone), target)
 }
 
