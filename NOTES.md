@@ -44,7 +44,9 @@
   xn-- form.
 - A loaded zone that its loaded parent doesn't hand off to is never asked.
 - A DS record is asked of the parent. A question for a CNAME doesn't follow it.
-- CNAME chains have no limit. A lookup gives up, and says so, after 256 DNAME rewrites in a row.
+- CNAME chains have no limit. A lookup follows up to 256 DNAME rewrites in a row, counting again
+  after each CNAME. At one more it gives up, and says so.
+- If several zones on the way weren't loaded, the first is named.
 - The answer supposes that each zone's servers can be reached. Faults that say otherwise are shown
   under it.
 
@@ -58,4 +60,5 @@
   parent's list of servers is checked for glue and reach.
 - A parent and child disagree if their NS names differ, if glue isn't exactly the child's addresses,
   or if the parent doesn't hand off to the child. TTLs aren't compared.
-- Filters use loaded zones that lie beyond one that wasn't, as if it handed off to them.
+- Filters use loaded zones that lie beyond one that wasn't, as if it handed off to them. But glue
+  isn't compared with a zone that lies beyond one.

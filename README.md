@@ -29,19 +29,57 @@ Files are in the usual format of RFC 1035, as BIND reads it and `dig AXFR` print
 and 800 MB.
 
 ## What's proved
-These hold for every lookup that returns, whatever zones are loaded:
+These hold whatever zones are loaded, unless memory runs out.
+
+**A lookup**
+- It always ends, and never by a crash. The proof leaves out one sum, of the bytes in a name, which
+  is checked for overflow as it runs.
+- It starts at the highest loaded zone that holds the name, and follows the handoffs down. What a
+  parent holds beneath a handoff is never the answer.
 - A wildcard never answers for a name that exists, even one that exists only because names lie
   beneath it. Only the wildcard under the nearest existing name can stand in.
-- A name is reported missing only if the zone that was reached has neither it, nor anything beneath it,
-  nor that wildcard. A type is reported missing only if the name or its wildcard is there without it.
+- A name is reported missing only if the zone that was reached has neither it, nor anything beneath
+  it, nor that wildcard. A type is reported missing only if the name or its wildcard is there with
+  neither that type nor a CNAME.
 - The answer is unknown exactly when a handoff leads to a zone that wasn't loaded, or no loaded zone
-  holds the name or an alias's target.
-- What a parent holds beneath a handoff is never the answer.
-- An alias loop is reported only if a name really comes round again.
+  holds the name or an alias's target. The zone that's named is the first that was lacking.
+- An alias loop is reported only if a name really comes round again, and a name is too long only if
+  a DNAME takes it past 255 bytes. A lookup gives up only after more than 256 DNAME rewrites in a row.
+  Within those limits, it follows the aliases to their end.
+
+**A name's page**
+- Its first line announces that lookup's outcome: ANSWER, NO SUCH TYPE, NO SUCH NAME, UNKNOWN, ALIAS
+  LOOP, NAME TOO LONG or GAVE UP. The missing zone that it names is the right one, and so is the name
+  that comes round again.
+- It warns of every missing address and disagreement of a zone at or above the name, or above any name
+  that an alias leads to.
+
+**The filters.** Each search ends, and if it returns, it lists every fault of its kind, as NOTES.md
+defines them, and nothing else.
+- Alias loops lists exactly the aliases whose lookup for an A record loops, makes a name too long or
+  gives up.
+- A server is said not to exist, to have no address or to be an alias only on the word of a loaded
+  zone. Missing glue, and a server that's out of reach, are judged from the loaded parents' handoffs.
+- A disagreement is only ever between two loaded zones.
+
+**A file**
+- It's accepted only if it was read to its end, and no entry in it had a mistake. Its zone then has
+  every record that was read and no others, apart from NSEC3 hashes, and from records outside the
+  zone, each of which gets a remark. A record keeps the type that was written.
+- A file that's accepted is added whole, unless its zone is already loaded. Any other changes no zone,
+  and is listed as refused.
 
 ## What's only tested
-- That every lookup ends, and starts at the highest loaded zone. Whole lookups and the three filters
-  are compared with a plain resolver, in random worlds of zones.
-- Reading names and zone files, and refusing a bad file whole.
-- The wording of an explanation, the screen and the keys. A script drives the built program through
-  200,000 records.
+- What a file's text means: splitting it into entries and words, reading names and data, `$ORIGIN`,
+  inherited owners and TTLs, and which mistakes refuse it. Random zones are written in many styles and
+  read back, and again with a bad line at each place. Finding and reading the files is tested on a disk
+  that fails.
+- The rest of a page: the other names in its first line, the records under it, the way down, and that
+  it has no warning from elsewhere. So is the wording of each fault, and that each filter is under its
+  own tab.
+- That the screen shows the page for the question that was asked, and what the keys do.
+- That nothing but a lookup crashes. Elsewhere, indexes and arithmetic are checked as the program runs.
+- Speed. A script drives the built program through 200,000 records.
+
+Whole lookups and the three filters are also compared with a plain resolver, in random worlds of zones.
+Nothing has been compared with a real name server.
