@@ -78,7 +78,7 @@ defines them, and nothing else.
   it has no warning from elsewhere. So is the wording of each fault, and that each filter is under its
   own tab.
 - That the screen shows the page for the question that was asked, and what the keys do.
-- That nothing but a lookup crashes. Elsewhere, indexes and arithmetic are checked as the program runs.
+- That the rest of the program doesn't crash. Its indexes and arithmetic are checked as it runs.
 - Speed. A script drives the built program through 200,000 records.
 
 Whole lookups and the three filters are also compared with a plain resolver, in random worlds of zones.

@@ -40,10 +40,23 @@ pub fn parse(file_name: Str, bytes: [u8]) -> ZoneFile {
     }
   }
 
+  // And it has no other.
+  claim if succeeds {
+    every owner: Name {
+      every record in held_by(result.zone.nodes, owner) {
+        any Context.read_entry returned some(row) { row.owner == owner and row.record == record }
+      }
+    }
+  }
+
   var reader = entries.Reader.new(bytes), context = Context { file_name }, rows = List<Row>()
   while reader.next_entry() is some(entry) {
     invariant every Context.read_entry returned read {
       if read is some(row) { rows.has(row) }
+    }
+
+    invariant every kept in rows {
+      any Context.read_entry returned some(row) { row == kept }
     }
 
     row = context.read_entry(entry) catch e {
