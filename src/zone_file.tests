@@ -54,6 +54,13 @@ test "with no $ORIGIN, the SOA's name is the origin, or else the file's is" {
   expect parse("a..b", bare) fails Mistake { line: 1, message: "this needs an $ORIGIN above it" }
 }
 
+test "the SOA's name is the origin of the records above it too" {
+  soa = each("a.test. SOA ns admin 1 2 3 4 5", "$ORIGIN test.\na SOA ns admin 1 2 3 4 5")
+  read = parse("export.txt", "www NS ns\n{soa}")
+  expect read.zone.servers_at(names.parse("www.a.test")) == [names.parse("ns.a.test")]
+  expect read.remarks.is_empty()
+}
+
 test "a repeated record counts once, as the SOA does at the end of a transfer" {
   text = "{head}a CNAME b\nA 9 CNAME B\n{head}"
   expect listing(text) == ["a.example. - CNAME b.example."]
