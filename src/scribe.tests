@@ -9,14 +9,17 @@ pub data Draft { entries: List<Text> = [], listing: List<Text> = [] }
 type Scribe {
   rng: random.Rng,
   draft: Draft = Draft {},
-  origin: Text? = none,
+  origin: Text,
   owner: Text? = none,
+  // The first origin is the zone's own name, which the SOA has to state without relying on that.
+  is_origin_stated: Bool = false,
+  is_owner_stated: Bool = false,
   default_ttl: Int? = none,
   last_ttl: Int? = none,
 }
 
 pub fn draft_of(world: World, apex: Str, seed: u32) -> Draft {
-  var scribe = Scribe { rng: random.new(seed) }
+  var scribe = Scribe { rng: random.new(seed), origin: apex }
   var facts = world.facts.filter(fact => fact.apex == apex)
   scribe.rng.shuffle(edit facts)
   for fact in facts {
@@ -43,8 +46,14 @@ fn Scribe.add(edit self, entry: Str) {
 
 fn Scribe.set_origin(edit self, fact: Fact) {
   origin = @pick([fact.apex, fact.owner, above(fact.owner), "", "b."])
-  @add("{@pick(["$ORIGIN", "$origin"])} {@spell_name(origin)}")
-  @origin = origin
+  spelled = @spell_name(origin)
+  @add("{@pick(["$ORIGIN", "$origin"])} {spelled}")
+  (@origin, @is_origin_stated) = (origin, @is_stated(spelled))
+}
+
+// An empty spelling stands for the last owner.
+fn Scribe.is_stated(self, spelled: Str) -> Bool {
+  if spelled.is_empty() { @is_owner_stated } else { spelled.ends_with(".") or @is_origin_stated }
 }
 
 fn Scribe.set_ttl(edit self) {
@@ -54,9 +63,9 @@ fn Scribe.set_ttl(edit self) {
 }
 
 fn Scribe.add_record(edit self, fact: Fact) {
-  owner = if @owner == fact.owner and not @one_in(4) { "" } else { @spell_name(fact.owner) }
-  @owner = fact.owner
-  if fact.kind == "SOA" and @origin is none { @origin = fact.owner }
+  var owner = if @owner == fact.owner and not @one_in(4) { "" } else { @spell_name(fact.owner) }
+  if fact.kind == "SOA" and not @is_stated(owner) { owner = dotted(fact.owner) }
+  (@owner, @is_owner_stated) = (fact.owner, @is_stated(owner))
 
   var words = List<Text>(), ttl = @default_ttl else @last_ttl
   if @one_in(2) { words.push(@pick(["IN", "in", "CLASS1"])) }
@@ -108,8 +117,8 @@ fn Scribe.spell_minutes(edit self, minutes: Int) -> Text {
 
 fn Scribe.spell_name(edit self, name: Str) -> Text {
   var short: Text = dotted(name)
-  if not @one_in(4) and @origin is some(origin) and name.ends_with(origin) {
-    short = if name == origin { "@" } else { name.trim_suffix(origin).trim_suffix(".") }
+  if not @one_in(4) and name.ends_with(@origin) {
+    short = if name == @origin { "@" } else { name.trim_suffix(@origin).trim_suffix(".") }
   }
 
   var spelled = ""
