@@ -31,9 +31,9 @@
   with `\#` data in an A, AAAA, NS, CNAME or DNAME record, or with a carriage return in the middle
   of a line, outside quotes.
 - Of two files for one zone, the first is used.
-- With no `$ORIGIN`, the origin is the SOA's name if that's absolute. Otherwise it's the file's
-  name, less `.zone`, `.db`, `.txt` or a leading `db.`, with `root` for the root, and the list of
-  files says so.
+- Until the first `$ORIGIN`, the origin is the SOA's name, wherever in the file that is. If that
+  name needs an origin itself, it's the file's name, less `.zone`, `.db`, `.txt` or a leading `db.`,
+  with `root` for the root, and the list of files says so.
 - As on a server, a record outside its zone is ignored (with a remark, and unless it's an SOA), a
   repeated record counts once, and NSEC3 hashes aren't names. DNSSEC isn't validated.
 - The data of a type that doesn't steer a lookup is shown as written, apart from the common ones

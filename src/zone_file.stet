@@ -22,6 +22,30 @@ type Context {
 }
 
 pub fn parse(file_name: Str, bytes: [u8]) -> ZoneFile {
+  // So the claims of `read_zone` are about this file and this answer.
+  claim if succeeds {
+    any read_zone(_, read) returned file { read == bytes and identical(file, result) }
+  }
+
+  read_zone(Context { file_name, origin: stated_apex(bytes) }, bytes)
+}
+
+// Looks ahead for the SOA's name, since that's the origin of the entries above it too. Returns none
+// if the name needs an origin that the file doesn't give, or at a mistake, which is reported when
+// the file is read in earnest.
+fn stated_apex(bytes: [u8]) -> Name? {
+  unstated = names.root().child("")  // No file can spell this.
+  var reader = entries.Reader.new(bytes), context = Context { file_name: "", origin: unstated }
+  loop {
+    entry = try (reader.next_entry() catch _ { none })
+    read = context.read_entry(entry) catch _ { return none }
+    if read is some(row) and row.record.kind() == records.soa {
+      return if row.owner.is_within(unstated) { none } else { row.owner }
+    }
+  }
+}
+
+fn read_zone(take context: Context, bytes: [u8]) -> ZoneFile {
   // A file is accepted only if it was read to its end, and each of its entries was understood.
   claim if succeeds {
     last entries.Reader.next_entry returned none
@@ -49,7 +73,7 @@ pub fn parse(file_name: Str, bytes: [u8]) -> ZoneFile {
     }
   }
 
-  var reader = entries.Reader.new(bytes), context = Context { file_name }, rows = List<Row>()
+  var reader = entries.Reader.new(bytes), rows = List<Row>()
   while reader.next_entry() is some(entry) {
     invariant every Context.read_entry returned read {
       if read is some(row) { rows.has(row) }
@@ -86,7 +110,6 @@ fn Context.read_entry(edit self, entry: Entry) -> Row? {
 
   if not entry.is_indented { @owner = @read_name(entry.words[0]) }
   owner = @owner else fail BadField { message: "the first record is indented, so it has no name" }
-  if kind == records.soa and @origin is none { @origin = owner }
 
   data = fields.read_data(kind, words[1..], word => @read_name(word))
   Row { line: entry.line, owner, record: Record { data, ttl } }
