@@ -113,6 +113,22 @@ test "a page warns of the faults in a zone that an alias leads into" {
   expect rig.press("/www.example\r").contains("! ns.bakery.test., a name server")
 }
 
+test "a page warns of stale glue for its zone's server, though that's named in another zone" {
+  var loader = Loader.new()
+  soa = "@ SOA ns admin 1 2 3 4 5"
+  loader.add_contents("com", "{soa}\na NS ns.a\nb NS ns.a\nns.a A 192.0.2.1")
+  loader.add_contents("a.com", "{soa}\n@ NS ns\nns A 192.0.2.2")
+  loader.add_contents(
+    "b.com",
+    "{soa}\n@ NS ns.a.com.\nwww CNAME @\n@ A 192.0.2.80\nto CNAME a.com.",
+  )
+
+  var rig = Rig.new(loader)
+  screen = rig.press("/{each("www.b.com", "a.com", "to.b.com")}\r")
+  expect screen.count("! com. has the glue 192.0.2.1 for ns.a.com.") == 1
+  expect not rig.press("/com\r").contains("Faults on the way")
+}
+
 test "an empty filter says so" {
   var loader = Loader.new()
   loader.add_contents("com.zone", "@ SOA ns admin 1 2 3 4 5")
