@@ -32,6 +32,11 @@ pub fn Atlas.new(take loader: Loader) -> Atlas {
   claim has_warnings_for(result.warnings, result.faults_in(:server_addresses))
   claim has_warnings_for(result.warnings, result.faults_in(:disagreements))
 
+  // So is the stale glue of any server that it's handed off to, wherever that server is named.
+  claim every warning: Fault {
+    if disagreements.misleads(result.zones, warning) { has_warning_for(result.warnings, warning) }
+  }
+
   children = children_in(loader.zones)
   kinds = kinds_in(loader.zones)
   faults = Map.of(Filter.all, filter => (filter, gather(loader.zones, filter)))

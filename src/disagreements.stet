@@ -237,6 +237,17 @@ spec fn is_real(loaded: Zones, disagreement: Disagreement) -> Bool {
   }
 }
 
+// A parent hands the fault's subject off to a server with stale glue, and the fault says so.
+pub spec fn misleads(loaded: Zones, fault: Fault) -> Bool {
+  any each: Disagreement {
+    each is :glue(top, _, server)
+      and is_real(loaded, each)
+      and replies.hands_off(loaded.by_apex[top], fault.subject)
+      and loaded.by_apex[top].lists_server(fault.subject, server)
+      and fault == Fault { ..fault_for(loaded, each), subject: fault.subject }
+  }
+}
+
 spec fn agree_on_servers(parent: Zone, child: Zone) -> Bool {
   every server: Name {
     parent.lists_server(child.apex, server) == child.lists_server(child.apex, server)

@@ -56,21 +56,7 @@ fn expected_in(world: World) -> List<Text> {
       world.facts.filter(fact => fact.apex == parent and fact.kind == "NS").map(fact => fact.value)
     )
     for server in servers {
-      var home: Text = parent
-      while world.apexes.has(home)
-          and world.ask(home, server, "A").strip_prefix("cut ") is some(cut) {
-        home = cut
-      }
-
-      glue = world.addresses(parent, server)
-      if glue.is_empty() or home == parent or not world.apexes.has(home) { continue }
-
-      published = ["A", "AAAA"].flat_map(kind => {
-        (world.ask(home, server, kind).strip_prefix("records ") else "").words()
-          .map(word => "{word}")
-      })
-
-      if glue.sorted() != published.sorted() {
+      if world.home_against_glue(parent, server) is some(home) {
         expected.push("{dotted(home)} glue differs: {server}")
       }
     }

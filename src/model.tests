@@ -184,3 +184,20 @@ pub fn World.follow(self, name: Str, kind: Str, crosses_gaps: Bool) -> Way {
 pub fn World.resolve(self, name: Str, kind: Str, crosses_gaps: Bool) -> Text {
   @follow(name, kind, crosses_gaps).answer
 }
+
+// Returns the server's own zone, if that's loaded and has other addresses than the parent's glue.
+pub fn World.home_against_glue(self, parent: Str, server: Str) -> Text? {
+  var home: Text = parent
+  while @apexes.has(home) and @ask(home, server, "A").strip_prefix("cut ") is some(cut) {
+    home = cut
+  }
+
+  glue = @addresses(parent, server)
+  if glue.is_empty() or home == parent or not @apexes.has(home) { return none }
+
+  published = ["A", "AAAA"].flat_map(kind => {
+    (@ask(home, server, kind).strip_prefix("records ") else "").words().map(word => "{word}")
+  })
+
+  if glue.sorted() == published.sorted() { none } else { home }
+}
