@@ -59,6 +59,7 @@
   reached if its handoff has no glue, and every server that it names has a missing address. Only a
   parent's list of servers is checked for glue and reach.
 - A parent and child disagree if their NS names differ, if glue isn't exactly the child's addresses,
-  or if the parent doesn't hand off to the child. TTLs aren't compared.
+  or if the parent doesn't hand off to the child. TTLs aren't compared. Glue that differs is listed
+  once, under the zone that holds the server's name.
 - Filters use loaded zones that lie beyond one that wasn't, as if it handed off to them. But glue
   isn't compared with a zone that lies beyond one.

@@ -52,7 +52,8 @@ These hold whatever zones are loaded, unless memory runs out.
   LOOP, NAME TOO LONG or GAVE UP. The missing zone that it names is the right one, and so is the name
   that comes round again.
 - It warns of every missing address and disagreement of a zone at or above the name, or above any name
-  that an alias leads to.
+  that an alias leads to. That includes stale glue for such a zone's server, wherever the server is
+  named.
 
 **The filters.** Each search ends, and if it returns, it lists every fault of its kind, as NOTES.md
 defines them, and nothing else.

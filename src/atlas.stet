@@ -44,6 +44,7 @@ pub fn Atlas.new(take loader: Loader) -> Atlas {
   var warnings = Map<Name, List<Text>>()
   add_warnings(edit warnings, faults[:server_addresses])
   add_warnings(edit warnings, faults[:disagreements])
+  add_warnings(edit warnings, disagreements.misled_zones(loader.zones))
 
   sources = loader.sources.sorted_by(source => source.status is :loaded(_))
   Atlas { zones: loader.zones, sources, kinds, warnings, children, faults }

@@ -14,6 +14,9 @@ type Disagreement =
   | no_handoff(Name, Name)
   | glue(Name, Name, Name)  // and the server
 
+// `parent` hands `cut` off to `server`, with glue that isn't what the zone at `home` has.
+data Misled { parent: Name, cut: Name, server: Name, home: Name }
+
 pub fn find(loaded: Zones) -> List<Fault> {
   claim terminates
 
@@ -29,6 +32,71 @@ pub fn find(loaded: Zones) -> List<Fault> {
   claim every fault in result { loaded.by_apex.has(fault.subject) }
 
   disagreements_in(loaded).map(each => fault_for(loaded, each))
+}
+
+// Stale glue is listed once, under the server's own zone. This repeats it under each zone that's
+// handed off to that server, since those are the ones that a resolver may not get into.
+pub fn misled_zones(loaded: Zones) -> List<Fault> {
+  claim every fault: Fault {
+    if misleads(loaded, fault) { result.has(fault) }
+  }
+
+  misled_in(loaded).map(misled => warning_for(loaded, misled))
+}
+
+fn misled_in(loaded: Zones) -> List<Misled> {
+  claim every misled: Misled {
+    if is_misled(loaded, misled) { result.has(misled) }
+  }
+
+  var found = List<Misled>()
+  for _, parent in loaded.by_apex {
+    invariant every misled: Misled {
+      if is_misled(loaded, misled) and not _rest.has(misled.parent) { found.has(misled) }
+    }
+
+    found.append(misled_by(loaded, parent))
+  }
+
+  found
+}
+
+fn misled_by(loaded: Zones, parent: Zone) -> List<Misled> {
+  claim every misled: Misled {
+    if is_misled_by(loaded, parent, misled) { result.has(misled) }
+  }
+
+  var found = List<Misled>()
+  for cut, held in parent.nodes {
+    invariant every misled: Misled {
+      if is_misled_by(loaded, parent, misled) and not _rest.has(misled.cut) { found.has(misled) }
+    }
+
+    if held.any(record => record.data is :server(_)) {
+      found.append(misled_at(loaded, parent, cut))
+    }
+  }
+
+  found
+}
+
+fn misled_at(loaded: Zones, parent: Zone, cut: Name) -> List<Misled> {
+  claim every misled: Misled {
+    if is_misled_by(loaded, parent, misled) and misled.cut == cut { result.has(misled) }
+  }
+
+  parent.servers_at(cut).filter_map(server => {
+    home = try stale_glue_for(loaded, parent, server)
+    is_used = replies.reply(parent, cut, records.ns) is :handoff(first) and first == cut
+    if is_used { Misled { parent: parent.apex, cut, server, home } } else { none }
+  })
+}
+
+fn warning_for(loaded: Zones, misled: Misled) -> Fault {
+  Fault {
+    ..fault_for(loaded, :glue(misled.parent, misled.home, misled.server)),
+    subject: misled.cut,
+  }
 }
 
 fn disagreements_in(loaded: Zones) -> List<Disagreement> {
@@ -239,13 +307,20 @@ spec fn is_real(loaded: Zones, disagreement: Disagreement) -> Bool {
 
 // A parent hands the fault's subject off to a server with stale glue, and the fault says so.
 pub spec fn misleads(loaded: Zones, fault: Fault) -> Bool {
-  any each: Disagreement {
-    each is :glue(top, _, server)
-      and is_real(loaded, each)
-      and replies.hands_off(loaded.by_apex[top], fault.subject)
-      and loaded.by_apex[top].lists_server(fault.subject, server)
-      and fault == Fault { ..fault_for(loaded, each), subject: fault.subject }
+  any misled: Misled {
+    is_misled(loaded, misled) and fault == warning_for(loaded, misled)
   }
+}
+
+spec fn is_misled(loaded: Zones, misled: Misled) -> Bool {
+  loaded.by_apex.get(misled.parent) is some(parent) and is_misled_by(loaded, parent, misled)
+}
+
+spec fn is_misled_by(loaded: Zones, parent: Zone, misled: Misled) -> Bool {
+  misled.parent == parent.apex
+    and parent.lists_server(misled.cut, misled.server)
+    and replies.hands_off(parent, misled.cut)
+    and has_stale_glue(loaded, parent, misled.home, misled.server)
 }
 
 spec fn agree_on_servers(parent: Zone, child: Zone) -> Bool {

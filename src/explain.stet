@@ -106,13 +106,24 @@ pub spec fn announces(text: Str, outcome: Outcome) -> Bool {
 fn Page.add_warnings(edit self, trace: Trace, warnings: Map<Name, List<Text>>) {
   claim (old @lines).is_prefix_of(@lines) and warns_of(@lines, trace, warnings)
 
-  sentences = troubled_zones(trace, warnings).keys().flat_map(apex => warnings[apex])
+  sentences = warnings_at(troubled_zones(trace, warnings), warnings).keys()
   if not sentences.is_empty() { @begin_section("Faults on the way") }
   for at, sentence in sentences {
     invariant every said in sentences[..at] { has_warning(@lines, said) }
 
     @say(1, :warning, "! {sentence}")
   }
+}
+
+// Several zones may suffer from one fault, which is said once.
+fn warnings_at(apexes: Set<Name>, warnings: Map<Name, List<Text>>) -> Set<Text> {
+  claim every apex in apexes {
+    every sentence in warnings[apex] { result.has(sentence) }
+  }
+
+  var sentences = Set<Text>()
+  for apex in apexes { sentences.extend(warnings[apex]) }
+  sentences
 }
 
 fn troubled_zones(trace: Trace, warnings: Map<Name, List<Text>>) -> Set<Name> {
