@@ -67,6 +67,12 @@ test "a repeated record counts once, as the SOA does at the end of a transfer" {
   expect parse("any", text).record_count == 2
 }
 
+test "records that differ only in a byte that isn't UTF-8 are both kept" {
+  latin_1 = concat([head, "a TXT caf", [0xe9], "\na TXT caf", [0xe8], "\n"])
+  kept = parse("any", latin_1).zone.records_at(names.parse("a.example"))
+  expect kept.map(record => record.value()) == [`caf\233`, `caf\232`]
+}
+
 test "a record outside the zone is ignored, with a remark" {
   text = "{head}www.other. A 192.0.2.1"
   expect listing(text).is_empty()
