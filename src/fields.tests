@@ -42,6 +42,45 @@ test "other data is kept as it's written" {
   expect reread(written) == written
 }
 
+// Returns the bytes that a zone file means by some text (RFC 1035, 5.1).
+fn unescaped(written: [u8]) -> List<u8> {
+  var bytes = List<u8>(), at = 0
+  while at < written.size {
+    if written[at] != '\\' {
+      bytes.push(written[at])
+      at += 1
+    } else if written.slice(at + 1, at + 4)?.parse_digits(10) is some(number) {
+      bytes.push(u8(number))
+      at += 4
+    } else {
+      bytes.push(written[at + 1])
+      at += 2
+    }
+  }
+
+  bytes
+}
+
+test "text that's kept means the bytes that were written, and can be shown" (
+  pieces: List<(u8, Char, u8)>,
+) {
+  var word = List<u8>()
+  for (byte, char, style) in pieces {
+    piece = if style % 4 == 0 { concat(["{char}"]) } else { concat([[byte]]) }
+    if piece[0] == '\\' or (style % 3 == 0 and not piece[0].is_digit()) { word.push('\\') }
+    word.extend(piece)
+  }
+
+  word.push('"')
+  for (kind, before, after) in [("TXT", "", ""), ("NAPTR", `1 2 "" "" `, " .")] {
+    words = before.bytes.words().list() + [word[..]] + after.bytes.words().list()
+    data = read_data(records.parse_kind(kind) else panic("it's a type"), words, _ => names.root())
+    shown = records.Record { data }.value()
+    expect unescaped(shown) == concat([before, unescaped(word), after])
+    expect not shown.char_list().any(char => char.is_unsafe_to_print())
+  }
+}
+
 test "a record that steers a lookup is never kept unread" {
   expect reread(each(`NS \# 1 00`, `TYPE5 \#`, `A \# 4 c0000201`)) fails BadField { .. }
 }
