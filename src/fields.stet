@@ -49,14 +49,35 @@ pub fn read_data(kind: Kind, words: [[u8]], read_name: fn([u8]) -> Name fails Ba
       :number => "{u16.of(read_number(word)) else fail bad(word, "is more than 65535")}"
       :serial => "{u32.of(read_number(word)) else fail bad(word, "doesn't fit in 32 bits")}"
       :period => "{read_period(word)}"
-      :text => word.utf8_lossy()
+      :text => legible(word)
     })
   }
 
   :other(kind, values.join(" "))
 }
 
-fn as_written(words: [[u8]]) -> Text { words.map(word => word.utf8_lossy()).join(" ") }
+fn as_written(words: [[u8]]) -> Text { words.map(word => legible(word)).join(" ") }
+
+// Returns the word with \DDD for each byte that can't be shown, which means the same in a zone
+// file.
+fn legible(word: [u8]) -> Text {
+  var text = "", at = 0
+  while at < word.size {
+    is_escaped = word[at] == '\\' and at + 1 < word.size
+    if is_escaped { at += 1 }
+
+    if word.decode_char(at) is some((char, size)) and not char.is_unsafe_to_print() {
+      if is_escaped { text.push('\\') }
+      text.push_char(char)
+      at += size
+    } else {
+      text.add("\\{Int(word[at]).zero_pad(3)}")
+      at += 1
+    }
+  }
+
+  text
+}
 
 fn only_word(kind: Kind, words: [[u8]]) -> [u8] {
   if words[0] == `\#` {
