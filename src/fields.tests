@@ -31,6 +31,10 @@ test "names in the data are completed by the origin" {
     == "SOA ns.example. admin.example. 7 3600 600 604800 60"
 }
 
+test "an HTTPS record's target that lacks its last dot is shown as a server would send it" {
+  expect reread("HTTPS 0 cdn.test") == "HTTPS 0 cdn.test.example."
+}
+
 test "numbers are checked" {
   expect reread(
     each("MX 65536 a", "MX -1 a", "MX a", "SOA a b 4294967296 1 1 1 1")
