@@ -35,6 +35,46 @@ test "an HTTPS record's target that lacks its last dot is shown as a server woul
   expect reread("HTTPS 0 cdn.test") == "HTTPS 0 cdn.test.example."
 }
 
+// The data of each type that has a name in it, with % for the name, from the types' RFCs. It leaves
+// out those that NOTES.md says are shown as written.
+const data_with_names: List<Str> = [
+  "NS %",
+  "MD %",
+  "MF %",
+  "CNAME %",
+  "SOA % % 1 2 3 4 5",
+  "MB %",
+  "MG %",
+  "MR %",
+  "PTR %",
+  "MINFO % %",
+  "MX 1 %",
+  "RP % %",
+  "AFSDB 1 %",
+  "RT 1 %",
+  "PX 1 % %",
+  "SRV 1 2 3 %",
+  `NAPTR 1 2 "s" "SIP" "" %`,
+  "KX 1 %",
+  "DNAME %",
+  "NSEC % A RRSIG NSEC",
+  "SVCB 0 %",
+  `SVCB 1 % alpn="h2,h3" port=53`,
+  "HTTPS 0 %",
+  "HTTPS 1 % alpn=h2",
+  "DSYNC CDS NOTIFY 53 %",
+  "LP 1 %",
+]
+
+test "a name in any type's data is shown in full, however it's spelled" {
+  pattern = each(data_with_names)
+  (spelled, full) =
+    each(("host", "host.example."), ("@", "example."), ("Host.Test.", "host.test."), (".", "."))
+
+  expect reread(pattern.replace("%", spelled)) == pattern.replace("%", full)
+  expect reread(pattern.cut('%').0) fails BadField { .. }
+}
+
 test "numbers are checked" {
   expect reread(
     each("MX 65536 a", "MX -1 a", "MX a", "SOA a b 4294967296 1 1 1 1")
