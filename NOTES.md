@@ -36,9 +36,9 @@
   with `root` for the root, and the list of files says so.
 - As on a server, a record outside its zone is ignored (with a remark, and unless it's an SOA), a
   repeated record counts once, and NSEC3 hashes aren't names. DNSSEC isn't validated.
-- The data of a type that doesn't steer a lookup is shown as written, apart from the common ones
-  that hold names, such as MX and SRV, which are checked and completed by the origin. A byte that
-  can't be shown becomes `\DDD`.
+- Data that holds a name, as in MX, SRV and HTTPS, is checked, and the name is completed by the
+  origin. Other data is shown as written, and so is all of RRSIG, SIG, HIP, IPSECKEY, AMTRELAY
+  and A6. A byte that can't be shown becomes `\DDD`.
 
 **Lookups**
 - A typed name is always absolute, and case doesn't matter. An international one has to be in its

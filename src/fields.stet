@@ -5,17 +5,22 @@ import ./records { Data, Kind }
 
 pub data BadField { message: Text }
 
-type Field = name | number | serial | period | text
+// `rest` comes last, and stands for any number of words.
+type Field = name | number | serial | period | text | rest
 
 // The fields of the types that have names in them, which have to be completed by the origin. Other
 // types are kept as they're written.
 fn layout_of(kind: Kind) -> List<Field>? {
   match kind.mnemonic() {
-    "PTR" => [:name]
-    "MX" | "KX" | "RT" | "AFSDB" => [:number, :name]
+    "PTR" | "MB" | "MD" | "MF" | "MG" | "MR" => [:name]
+    "HTTPS" | "SVCB" => [:number, :name, :rest]
+    "NSEC" => [:name, :rest]
+    "PX" => [:number, :name, :name]
+    "DSYNC" => [:text, :text, :number, :name]
+    "MX" | "KX" | "RT" | "AFSDB" | "LP" => [:number, :name]
     "SRV" => [:number, :number, :number, :name]
     "NAPTR" => [:number, :number, :text, :text, :text, :name]
-    "RP" => [:name, :name]
+    "RP" | "MINFO" => [:name, :name]
     "SOA" => [:name, :name, :serial, :period, :period, :period, :period]
     else => none
   }
@@ -41,15 +46,15 @@ pub fn read_data(kind: Kind, words: [[u8]], read_name: fn([u8]) -> Name fails Ba
   if is_generic { return :other(kind, as_written(words)) }
 
   layout = layout_of(kind) else return :other(kind, as_written(words))
-  check_count(kind, words, layout.size)
+  check_count(kind, words, layout)
   var values = List<Text>()
   for at, word in words {
-    values.push(match layout[at] {
+    values.push(match layout[min(at, layout.size - 1)] {
       :name => "{read_name(word)}"
       :number => "{u16.of(read_number(word)) else fail bad(word, "is more than 65535")}"
       :serial => "{u32.of(read_number(word)) else fail bad(word, "doesn't fit in 32 bits")}"
       :period => "{read_period(word)}"
-      :text => legible(word)
+      :text | :rest => legible(word)
     })
   }
 
@@ -84,13 +89,15 @@ fn only_word(kind: Kind, words: [[u8]]) -> [u8] {
     fail bad(words[0], "data isn't supported for {kind.mnemonic()} records")
   }
 
-  check_count(kind, words, 1)
+  check_count(kind, words, [:text])
   words[0]
 }
 
-fn check_count(kind: Kind, words: [[u8]], count: Int) {
-  if words.size != count {
-    wanted = count.with_noun("field", "fields")
+fn check_count(kind: Kind, words: [[u8]], layout: [Field]) {
+  count = layout.count(field => field != :rest)
+  has_rest = count < layout.size
+  if words.size < count or (words.size > count and not has_rest) {
+    wanted = "{if has_rest { "at least " } else { "" }}{count.with_noun("field", "fields")}"
     fail BadField { message: "{kind.mnemonic()} takes {wanted}, and this has {words.size}" }
   }
 }
