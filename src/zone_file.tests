@@ -67,6 +67,23 @@ test "a repeated record counts once, as the SOA does at the end of a transfer" {
   expect parse("any", text).record_count == 2
 }
 
+test "a transfer that was signed with a key loads as dig prints it" {
+  text = """
+    ; <<>> DiG 9.18.24 <<>> -k transfer.key @192.0.2.1 example. AXFR
+    ;; global options: +cmd
+    example.  3600 IN SOA ns.example. admin.example. 1 2 3 4 5
+    example.  3600 IN NS ns.example.
+    transfer. 0 ANY TSIG hmac-sha256. 1799500000 300 32 q83vEjRWeJCrze8SNFZ4kA== 4711 NOERROR 0
+    ns.example. 3600 IN A 192.0.2.1
+    example.  3600 IN SOA ns.example. admin.example. 1 2 3 4 5
+    transfer. 0 ANY TSIG hmac-sha256. 1799500000 300 32 kKvN7xI0VniQq83vEjRWeA== 4711 NOERROR 0
+    ;; XFR size: 4 records (messages 2, bytes 350)
+    """
+
+  expect listing(text) == ["example. 3600 NS ns.example.", "ns.example. 3600 A 192.0.2.1"]
+  expect parse("any", text).remarks.is_empty()
+}
+
 test "records that differ only in a byte that isn't UTF-8 are both kept" {
   latin_1 = concat([head, "a TXT caf", [0xe9], "\na TXT caf", [0xe8], "\n"])
   kept = parse("any", latin_1).zone.records_at(names.parse("a.example"))
