@@ -29,6 +29,12 @@ pub fn draft_of(world: World, apex: Str, seed: u32) -> Draft {
       scribe.add(scribe.pick(["", " \t", "; a. A 192.0.2.9 (", "  ; \""]))
     }
 
+    // A transfer's signature is no part of the zone, whatever its key is called.
+    if scribe.one_in(8) {
+      key = scribe.pick(["key.", dotted(fact.owner)])
+      scribe.add("{key} 0 {scribe.pick(["ANY TSIG", "any tsig"])} hmac-md5. 1 300 0")
+    }
+
     scribe.add_record(fact)
   }
 

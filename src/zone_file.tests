@@ -108,6 +108,8 @@ test "one bad line refuses the whole file" {
     "www 60 IN",
     "www 60 60 A 192.0.2.1",
     "www CH A 192.0.2.1",
+    "www 0 ANY A 192.0.2.1",
+    "www 0 IN TSIG hmac-md5. 1 300 0",
     "www A 192.0.2",
     "a..b A 192.0.2.1",
     "www CNAME \"a\"",
