@@ -35,7 +35,8 @@
   name needs an origin itself, it's the file's name, less `.zone`, `.db`, `.txt` or a leading `db.`,
   with `root` for the root, and the list of files says so.
 - As on a server, a record outside its zone is ignored (with a remark, and unless it's an SOA), a
-  repeated record counts once, and NSEC3 hashes aren't names. DNSSEC isn't validated.
+  repeated record counts once, and NSEC3 hashes aren't names. DNSSEC isn't validated, and the TSIG
+  lines that dig prints for a signed transfer are skipped.
 - Data that holds a name, as in MX, SRV and HTTPS, is checked, and the name is completed by the
   origin. Other data is shown as written, and so is all of RRSIG, SIG, HIP, IPSECKEY, AMTRELAY
   and A6. A byte that can't be shown becomes `\DDD`.

@@ -65,8 +65,8 @@ defines them, and nothing else.
 
 **A file**
 - It's accepted only if it was read to its end, and no entry in it had a mistake. Its zone then has
-  every record that was read and no others, apart from NSEC3 hashes, and from records outside the
-  zone, each of which gets a remark. A record keeps the type that was written.
+  every record that was read and no others, apart from NSEC3 hashes, a transfer's TSIG lines, and
+  records outside the zone, each of which gets a remark. A record keeps the type that was written.
 - A file that's accepted is added whole, unless its zone is already loaded. Any other changes no zone,
   and is listed as refused.
 

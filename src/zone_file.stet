@@ -94,9 +94,12 @@ fn read_zone(take context: Context, bytes: [u8]) -> ZoneFile {
 }
 
 fn Context.read_entry(edit self, entry: Entry) -> Row? {
-  // Only a directive gives no record.
-  claim if succeeds { (result is none) == entry.words[0].starts_with("$") }
+  // Only a directive or a transfer's signature gives no record.
+  claim if succeeds {
+    (result is none) == (entry.words[0].starts_with("$") or is_transfer_signature(entry))
+  }
 
+  if is_transfer_signature(entry) { return none }
   if entry.words[0].starts_with("$") {
     @obey(entry.words)
     return none
@@ -113,6 +116,12 @@ fn Context.read_entry(edit self, entry: Entry) -> Row? {
 
   data = fields.read_data(kind, words[1..], word => @read_name(word))
   Row { line: entry.line, owner, record: Record { data, ttl } }
+}
+
+// If a transfer needed a key, dig prints a TSIG line after each message. It's no part of the zone.
+fn is_transfer_signature(entry: Entry) -> Bool {
+  [_, "0", class, kind, ..] = entry.words else return false
+  not entry.is_indented and class.equals_no_case_ascii("ANY") and kind.equals_no_case_ascii("TSIG")
 }
 
 fn Context.obey(edit self, words: [[u8]]) {
