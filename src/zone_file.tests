@@ -116,6 +116,7 @@ test "one bad line refuses the whole file" {
     "$INCLUDE other",
     "$GENERATE 1-9 h$ A 192.0.2.$",
     "$TTL",
+    " $ORIGIN lab",
     "@ SOA ns admin 2 2 3 4 5",
     "sub SOA ns admin 1 2 3 4 5",
     "other. SOA ns admin 1 2 3 4 5",
