@@ -169,6 +169,21 @@ test "a bad line anywhere refuses the file, and is the one that's blamed" (seed:
   }
 }
 
+test "a stray blank before any line's first word refuses the file" (seed: u32) {
+  world = model.random_world(seed)
+  for apex in world.apexes {
+    written = scribe.draft_of(world, apex, seed).entries
+    for at, entry in written {
+      if entry[0] is ' ' | '\t' | ';' | '\r' | '\n' { continue }
+
+      // Some owners, such as A, can be read as a type too. The rest of the line then doesn't fit.
+      before = written[..at].join("")
+      text = "{before} {written[at..].join("")}"
+      expect parse("any", text) fails Mistake { line, .. } and line == before.count("\n") + 1
+    }
+  }
+}
+
 test "a backslash lets a label hold any byte" {
   byte = u8(each(0..256))
   var text = concat([head, `x\`, Int(byte).zero_pad(3), " A 192.0.2.1\n"])
