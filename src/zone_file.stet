@@ -101,6 +101,10 @@ fn Context.read_entry(edit self, entry: Entry) -> Row? {
 
   if is_transfer_signature(entry) { return none }
   if entry.words[0].starts_with("$") {
+    if entry.is_indented {
+      fail bad(entry.words[0], "has to be at the start of its line")
+    }
+
     @obey(entry.words)
     return none
   }
