@@ -1,3 +1,6 @@
+import random
+import tasks
+import ./helpers
 import ./model { World, dotted }
 
 fn atlas_of(world: World) -> Atlas {
@@ -32,4 +35,23 @@ test "stale glue is a warning in the server's zone and in each that it serves, a
   }
 
   expect warned == expected
+}
+
+// Loads one zone with no more memory than this, and returns how many names lie directly beneath it.
+fn load_within(memory: Int, apex: Str, records_text: Str) -> Int {
+  text = "{apex} SOA ns admin 1 2 3 4 5\n{records_text}"
+  tasks.isolated(limits: tasks.Limits { memory }, () => {
+    var loader = Loader.new()
+    loader.add_contents("test", text)
+    Atlas.new(loader).labels_beneath(helpers.name(apex)).size
+  })
+}
+
+test "the reverse zone of 2,000 IPv6 hosts loads in 25 MB" {
+  var rng = random.new(1)
+  hosts = List.filled_by(2000, at => {
+    "{List.filled_by(20, _ => rng.below(16).hex(1)).join(".")} PTR h{at}.test."
+  })
+
+  expect load_within(25_000_000, "1.0.0.0.8.b.d.0.1.0.0.2.ip6.arpa.", hosts.join("\n")) == 16
 }
