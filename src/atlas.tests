@@ -55,3 +55,14 @@ test "the reverse zone of 2,000 IPv6 hosts loads in 25 MB" {
 
   expect load_within(25_000_000, "1.0.0.0.8.b.d.0.1.0.0.2.ip6.arpa.", hosts.join("\n")) == 16
 }
+
+test "memory grows in step with the labels in a file, however deep and bushy its names are" {
+  (depth, spread) = (each(1, 4, 30, 120), each(2, 16))
+  var rng = random.new(1)
+  owners = List.filled_by(12_000 / depth, at => {
+    "h{at}.{List.filled_by(depth, _ => rng.below(spread).hex(1)).join(".")}"
+  })
+
+  text = owners.map(owner => "{owner} A 192.0.2.1").join("\n")
+  expect load_within(600 * owners.size * (depth + 2), "test.", text) == spread
+}
