@@ -26,7 +26,7 @@ Then type `/www.shop.test` and Enter, to follow an alias to a wildcard in anothe
 
 Files are in the usual format of RFC 1035, as BIND reads it and `dig AXFR` prints it, but without
 `$INCLUDE` or `$GENERATE`. NOTES.md has the finer rules. A million records take about 4 seconds to load,
-and 800 MB.
+and 800 MB. Long names take more: 100,000 hosts in an IPv6 reverse zone take 500 MB.
 
 ## What's proved
 These hold whatever zones are loaded, unless memory runs out.

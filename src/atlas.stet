@@ -4,6 +4,7 @@ import ./alias_loops
 import ./disagreements
 import ./faults { Fault, Filter }
 import ./load { Loader, Source }
+import ./name_tree { NameTree }
 import ./names { Name }
 import ./records { Kind }
 import ./server_addresses
@@ -17,10 +18,13 @@ pub type Atlas {
   pub readonly kinds: List<Kind>,
   // The faults in each zone's servers or its handoff, by its apex.
   pub readonly warnings: Map<Name, List<Text>>,
-  // The labels beneath each name in any zone, sorted. A name with none isn't here.
-  children: Map<Name, List<Text>>,
+  children: Children,
   faults: Map<Filter, List<Fault>>,
 }
+
+// The names in any zone that have others beneath them, and by each one's number, those labels,
+// sorted.
+type Children { parents: NameTree, labels: List<List<Text>> }
 
 pub fn Atlas.new(take loader: Loader) -> Atlas {
   // Each filter's list has all that it found, and each fault of a zone is among its warnings.
@@ -98,21 +102,24 @@ fn kinds_in(loaded: Zones) -> List<Kind> {
   kinds.keys()
 }
 
-fn children_in(loaded: Zones) -> Map<Name, List<Text>> {
-  var children = Map<Name, List<Text>>()
+fn children_in(loaded: Zones) -> Children {
+  var parents = NameTree.new(), labels: List<List<Text>> = [[]]
   for _, zone in loaded.by_apex {
     for name, _ in zone.nodes {
       parent = name.parent() else continue
-      children.get_or_insert(parent, []).push(name.labels[parent.depth()])
+      number = parents.add(parent)
+      labels.grow_to(parents.branches.size + 1, [])
+      labels[number].push(name.labels[parent.depth()])
     }
   }
 
-  for _, edit labels in children {
-    labels.sort()
-    labels.dedup()
+  for (number, label), _ in parents.branches { labels[number].push(label) }
+  for edit beneath in labels {
+    beneath.sort()
+    beneath.dedup()
   }
 
-  children
+  Children { parents, labels }
 }
 
 pub fn Atlas.refused_count(self) -> Size { @sources.count(source => source.status is :refused(_)) }
@@ -120,7 +127,8 @@ pub fn Atlas.refused_count(self) -> Size { @sources.count(source => source.statu
 pub fn Atlas.labels_beneath(self, name: Name) -> [Text] {
   from self
 
-  @children.get(name) else return []
+  number = @children.parents.number_of(name) else return []
+  @children.labels[number]
 }
 
 // Returns where a name comes among the labels beneath its parent, if any zone has it.

@@ -66,3 +66,15 @@ test "memory grows in step with the labels in a file, however deep and bushy its
   text = owners.map(owner => "{owner} A 192.0.2.1").join("\n")
   expect load_within(600 * owners.size * (depth + 2), "test.", text) == spread
 }
+
+test "the labels beneath a name are those that lead to a record in any zone" (seed: u32) {
+  world = model.random_world(seed)
+  atlas = atlas_of(world)
+  for above in model.all_names() {
+    expected = ["*", "a", "b"].filter(
+      label => world.facts.any(fact => fact.owner.ends_with("{label}.{above}"))
+    )
+
+    expect atlas.labels_beneath(helpers.name(dotted(above))).join(" ") == expected.join(" ")
+  }
+}

@@ -240,7 +240,7 @@ fn describe_holding(asked: Zone, source: Name, kind: Kind, holding: Holding) -> 
 fn blocked_wildcard(asked: Zone, encloser: Name) -> Name? {
   for depth in reverse asked.apex.depth()..encloser.depth() {
     wildcard = encloser.ancestor(depth).wildcard()
-    if asked.nodes.has(wildcard) { return wildcard }
+    if asked.has(wildcard) { return wildcard }
   }
 
   none

@@ -76,9 +76,9 @@ pub fn reply(zone: Zone, name: Name, kind: Kind) -> Reply {
       if record.data is :redirect(target) { return :redirect(here, target) }
     }
 
-    if not zone.nodes.has(name.ancestor(depth + 1)) {
+    if not zone.has(name.ancestor(depth + 1)) {
       wildcard = here.wildcard()
-      if not zone.nodes.has(wildcard) { return :no_name(here) }
+      if not zone.has(wildcard) { return :no_name(here) }
       return :found(wildcard, holding_of(zone.records_at(wildcard), kind))
     }
 

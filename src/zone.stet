@@ -1,17 +1,24 @@
 // One zone: which names exist in it, and the records that each has.
 import addr { Addr }
+import ./name_tree { NameTree }
 import ./names { Name }
 import ./records { Kind, Record }
 
 pub type Zone {
   pub readonly apex: Name,
-  // A name that exists only because names lie beneath it has an empty list. So do the names above
-  // the apex.
+  // The names that have records.
   pub readonly nodes: Map<Name, List<Record>>,
+  // Every name above one of those, up to the root.
+  parents: NameTree,
 }
-  // The names that are kept are exactly those that exist.
-  claim every name: Name { @nodes.has(name) == exists_in(@nodes, name) }
+  claim keeps_what_exists(@nodes, @parents)
   claim @nodes.has(@apex)
+
+spec fn keeps_what_exists(nodes: Map<Name, List<Record>>, parents: NameTree) -> Bool {
+  every name: Name {
+    (nodes.has(name) or parents.has(name)) == exists_in(nodes, name)
+  }
+}
 
 // A name exists if it, or any name beneath it, has a record (RFC 4592, 2.2).
 pub spec fn exists_in(nodes: Map<Name, List<Record>>, name: Name) -> Bool {
@@ -31,9 +38,15 @@ pub fn Zone.new(apex: Name, take soa: Record) -> Zone {
   claim result.apex == apex and held_by(result.nodes, apex) == [soa]
   claim every other: Name { other == apex or held_by(result.nodes, other).size == 0 }
 
-  var nodes = Map<Name, List<Record>>()
-  insert(edit nodes, apex, soa)
-  Zone { apex, nodes }
+  var nodes = Map<Name, List<Record>>(), parents = NameTree.new()
+  insert(edit nodes, edit parents, apex, soa)
+  Zone { apex, nodes, parents }
+}
+
+pub fn Zone.has(self, name: Name) -> Bool {
+  claim result == exists_in(@nodes, name)
+
+  @nodes.has(name) or @parents.number_of(name) is not none
 }
 
 pub fn Zone.records_at(self, name: Name) -> [Record] {
@@ -78,37 +91,27 @@ pub fn Zone.add(edit self, owner: Name, take record: Record) {
     other == owner or @records_at(other) == (old self).records_at(other)
   }
 
-  insert(edit @nodes, owner, record)
+  insert(edit @nodes, edit @parents, owner, record)
 }
 
-fn insert(edit nodes: Map<Name, List<Record>>, owner: Name, take record: Record) {
-  proved require every name: Name { nodes.has(name) == exists_in(nodes, name) }
-
-  claim every name: Name { nodes.has(name) == exists_in(nodes, name) }
-  claim every name: Name {
-    nodes.has(name) == ((old nodes).has(name) or is_under(owner, name))
+fn insert(
+  edit nodes: Map<Name, List<Record>>,
+  edit parents: NameTree,
+  owner: Name,
+  take record: Record,
+) {
+  // A new tree has the root, which only exists once there's a record.
+  proved require every name: Name {
+    name.labels.size == 0 or (nodes.has(name) or parents.has(name)) == exists_in(nodes, name)
   }
 
+  claim keeps_what_exists(nodes, parents)
+  claim every name: Name { nodes.has(name) == ((old nodes).has(name) or name == owner) }
   claim held_by(nodes, owner) == held_by(old nodes, owner) + [record]
   claim every other: Name {
     other == owner or held_by(nodes, other) == held_by(old nodes, other)
   }
 
-  spec before = nodes
-  add_ancestors(edit nodes, owner)
+  if owner.parent() is some(parent) { _ = parents.add(parent) }
   nodes.get_or_insert(owner, []).push(record)
-
-  prove every name: Name {
-    nodes.has(name) == (before.has(name) or is_under(owner, name))
-  }
-}
-
-fn add_ancestors(edit nodes: Map<Name, List<Record>>, owner: Name) {
-  claim every name: Name {
-    nodes.has(name) == ((old nodes).has(name) or is_under(owner, name))
-  }
-
-  claim every name: Name { held_by(nodes, name) == held_by(old nodes, name) }
-
-  for depth in 0..owner.depth() + 1 { _ = nodes.get_or_insert(owner.ancestor(depth), []) }
 }

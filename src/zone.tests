@@ -5,6 +5,6 @@ test "a record makes its name exist, and the names above it" {
 
   expect zone.records_of(names.parse("a.b.test"), records.cname) == [record]
   expect zone.records_of(names.parse("a.b.test"), records.a).is_empty()
-  expect zone.nodes.has(names.parse("b.test")) and zone.records_at(names.parse("b.test")).is_empty()
-  expect not zone.nodes.has(names.parse(each("a.test", "x.a.b.test")))
+  expect zone.has(names.parse("b.test")) and zone.records_at(names.parse("b.test")).is_empty()
+  expect not zone.has(names.parse(each("a.test", "x.a.b.test")))
 }

@@ -194,5 +194,5 @@ test "a backslash lets a label hold any byte" {
   // Both spellings are one name, directly beneath the apex.
   read = parse("any", text)
   expect read.record_count == 2 and read.remarks.is_empty()
-  expect read.zone.nodes.keys().map(name => name.depth()) == [0, 1, 2]
+  expect read.zone.nodes.keys().map(name => name.depth()) == [1, 2]
 }
