@@ -58,7 +58,7 @@ These hold whatever zones are loaded, unless memory runs out.
 **The filters.** Each search ends, and if it returns, it lists every fault of its kind, as NOTES.md
 defines them, and nothing else.
 - Alias loops lists exactly the aliases whose lookup for an A record loops, makes a name too long or
-  gives up.
+  gives up. That includes a lookup that's unknown, but would do so beyond the missing zone.
 - A server is said not to exist, to have no address or to be an alias only on the word of a loaded
   zone. Missing glue, and a server that's out of reach, are judged from the loaded parents' handoffs.
 - A disagreement is only ever between two loaded zones.
@@ -72,15 +72,17 @@ defines them, and nothing else.
 
 ## What's only tested
 - What a file's text means: splitting it into entries and words, reading names and data, `$ORIGIN`,
-  inherited owners and TTLs, and which mistakes refuse it. Random zones are written in many styles and
-  read back, and again with a bad line at each place. Finding and reading the files is tested on a disk
-  that fails.
+  inherited owners and TTLs, which lines are TSIG lines or signatures of NSEC3 hashes, and which
+  mistakes refuse it. Random zones are written in many styles and read back, and again with a bad line
+  at each place. Finding and reading the files is tested on a disk that fails.
 - The rest of a page: the other names in its first line, the records under it, the way down, and that
   it has no warning from elsewhere. So is the wording of each fault, and that each filter is under its
   own tab.
-- That the screen shows the page for the question that was asked, and what the keys do.
+- That the screen shows the page for the question that was asked, the list of names, and what the
+  keys do.
 - That the rest of the program doesn't crash. Its indexes and arithmetic are checked as it runs.
-- Speed. A script drives the built program through 200,000 records.
+- Speed and memory. A script drives the built program through 200,000 records, and names of up to
+  120 labels are loaded under a limit on memory.
 
 Whole lookups and the three filters are also compared with a plain resolver, in random worlds of zones.
 Nothing has been compared with a real name server.

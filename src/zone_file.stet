@@ -255,6 +255,11 @@ fn outside_remark(row: Row) -> Text {
 
 // The owner of an NSEC3 record is a hash, and not a name that exists (RFC 5155, 7.2.8).
 fn is_hashed(record: Record) -> Bool {
+  // The claims that every record is kept let these off, so no other type may count as one.
+  claim if result {
+    record.kind() == records.nsec3 or record.kind() == records.rrsig
+  }
+
   :other(kind, text) = record.data else return false
   kind == records.nsec3
     or (kind == records.rrsig and records.parse_kind(text.cut(' ').0) == records.nsec3)
