@@ -27,7 +27,6 @@ pub fn NameTree.number_of(self, name: Name) -> Int? {
   for at, label in name.labels {
     invariant number_in(@branches, name.labels[..at]) == number
 
-    proof has_prefix(@branches, name.labels, at + 1)
     number = try @branches.get((number, label))
   }
 

@@ -1,16 +1,6 @@
 // Why a new branch adds just one name: no two names share a number.
 part of name_tree
 
-proof fn has_prefix(branches: Branches, labels: [Text], size: Int) {
-  require 0 <= size <= labels.size
-
-  claim if number_in(branches, labels) is not none {
-    number_in(branches, labels[..size]) is not none
-  }
-
-  if size < labels.size { has_prefix(branches, labels[..labels.size - 1], size) }
-}
-
 proof fn is_in_range(branches: Branches, labels: [Text]) {
   require is_tree(branches)
 
@@ -26,8 +16,6 @@ proof fn is_unshared(branches: Branches, first: [Text], second: [Text]) {
     first == second
   }
 
-  is_in_range(branches, first)
-  is_in_range(branches, second)
   if first.size > 0 and second.size > 0 {
     is_unshared(branches, first[..first.size - 1], second[..second.size - 1])
   }
