@@ -7,6 +7,17 @@
   zone was loaded, what that would answer is shown too, as a condition.
 - **Which servers' addresses count as missing?** Those of name servers, since they stop a name from
   resolving. The targets of MX and SRV records aren't checked.
+- **Should a file be refused for everything that a server would refuse?** It's only refused for what's
+  listed under Files. So a zone with no NS records loads, and so does one with a mistake in data
+  that's shown as written, such as a TXT string of over 255 bytes. A stray blank before a host that's
+  named like such a type, as in ` key A 192.0.2.1`, makes a KEY record, and the host looks missing.
+  Checking more would also refuse exports from providers that allow these.
+- **Should a file that looks cut short be refused?** A zone file has no mark at its end, so what's
+  there is taken for the whole zone, and the lost names look missing. That goes even for dig's output
+  with no closing SOA, and `; Transfer failed.` in its place.
+- **Should an SOA's name that lacks its last dot be forgiven?** It's completed by the origin like any
+  other. So `example.com SOA …` in example.com.txt makes the zone example.com.example.com., with a
+  remark, and example.com stays unknown.
 
 ## Rules that must always hold
 1. A wildcard never answers for a name that exists, even one that exists only because names lie
@@ -39,7 +50,8 @@
   lines that dig prints for a signed transfer are skipped.
 - Data that holds a name, as in MX, SRV and HTTPS, is checked, and the name is completed by the
   origin. Other data is shown as written, and so is all of RRSIG, SIG, HIP, IPSECKEY, AMTRELAY
-  and A6. A byte that can't be shown becomes `\DDD`.
+  and A6. A byte that can't be shown becomes `\DDD`. Such a record is a repeat only if it's spelled
+  the same, so `TXT a` and `TXT "a"` count as two.
 
 **Lookups**
 - A typed name is always absolute, and case doesn't matter. An international one has to be in its
