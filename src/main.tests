@@ -2,6 +2,7 @@
 import sockets { FakeSignals }
 import system { FakeDisk, FakeEnv, FakeLog, FakeStdin, FakeStdout }
 import unix { FakeTerminal }
+import ./helpers { dig_heading, dig_soa }
 
 fn disk_with_zone() -> FakeDisk {
   var disk = FakeDisk.new()
@@ -50,6 +51,16 @@ test "if no zone can be loaded, it says why and doesn't start" {
   expect main() == 1
   expect Log.lines
     == ["zones: com.zone: line 1: \"oops\" isn't an IPv4 address", "zones: no zone was loaded"]
+}
+
+test "a transfer that stopped after its first SOA is no zone" {
+  Fs.files["com.zone"] = concat([dig_heading, dig_soa])
+  Stdin.after(1s, "q")
+  expect main() == 1
+  expect Log.lines == [
+    "zones: com.zone: line 1: the transfer didn't finish, so names may be missing",
+    "zones: no zone was loaded",
+  ]
 }
 
 test "it needs a path" {

@@ -1,4 +1,5 @@
 // A Session runs the view with no terminal.
+import ./helpers { dig_heading, dig_part, dig_rest, dig_soa }
 import ./load { Loader }
 import ./records
 
@@ -148,6 +149,32 @@ test "a file that was refused is never out of sight" {
   var rig = Rig.new(loader)
   expect rig.press("").contains("1 file couldn't be loaded. Press 5")
   expect rig.press("5\r").contains("NOT LOADED: line 1: the record has no type")
+}
+
+test "a transfer that failed leaves its zone unknown, and no server is blamed" {
+  (heading, line) = each((dig_heading, 5), ("", 4))
+  var loader = Loader.new()
+  loader.add_contents("saved", "{heading}{dig_part}; Transfer failed.\n")
+  loader.add_contents("com", "@ SOA . . 1 2 3 4 5\nexample NS ns1.example\nns1.example A 192.0.2.1")
+
+  var rig = Rig.new(loader, size: (160, 40))
+  screen = rig.press("/{each("www", "mail")}.example.com\r")
+  expect screen.contains("UNKNOWN: the zone example.com. wasn't loaded.")
+  expect screen.contains("2 Loops (0)  3 Addresses (0)  4 Disagreements (0)")
+  expect rig.press("5")
+    .contains("NOT LOADED: line {line}: the transfer didn't finish, so names may be missing")
+}
+
+test "a transfer that broke off doesn't keep out a complete one" {
+  var loader = Loader.new()
+  loader.add_contents("1", "{dig_heading}{dig_part}")
+  loader.add_contents("2", "{dig_heading}{dig_part}{dig_rest}{dig_soa}")
+
+  var rig = Rig.new(loader)
+  expect rig.press("5").contains("NOT LOADED: line 1: the transfer didn't finish")
+  expect rig.press("j").contains("LOADED: 5 records")
+  screen = rig.press("/www.example.com\r")
+  expect screen.contains("ANSWER: www.example.com. has 1 record.") and screen.contains("192.0.2.3")
 }
 
 test "a loaded file shows what was guessed, and Enter goes to its zone" {

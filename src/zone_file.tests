@@ -1,3 +1,4 @@
+import ./helpers { dig_heading, dig_part, dig_rest }
 import ./model
 import ./scribe
 
@@ -82,6 +83,12 @@ test "a transfer that was signed with a key loads as dig prints it" {
 
   expect listing(text) == ["example. 3600 NS ns.example.", "ns.example. 3600 A 192.0.2.1"]
   expect parse("any", text).remarks.is_empty()
+}
+
+test "a file needs no closing SOA if dig gave its size, or if it isn't dig's" {
+  size = ";; XFR size: 6 records (messages 1, bytes 200)"
+  expect parse("any", "{dig_heading}{dig_part}{dig_rest}{size}").record_count == 5
+  expect parse("any", dig_part).record_count == 3
 }
 
 test "records that differ only in a byte that isn't UTF-8 are both kept" {
