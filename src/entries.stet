@@ -16,6 +16,10 @@ pub fn Reader.new(bytes: [u8]) -> Reader {
   Reader { bytes: bytes.strip_prefix(byte_order_mark) else bytes }
 }
 
+pub spec fn has_line(bytes: [u8], start: Str) -> Bool {
+  Reader.new(bytes).bytes.split('\n').any(line => line.starts_with(start))
+}
+
 // Returns the next entry that has any words, or none at the end of the file.
 pub fn Reader.next_entry(edit self) -> Entry? {
   claim if succeeds and result is none { @at >= @bytes.size }

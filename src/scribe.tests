@@ -41,6 +41,20 @@ pub fn draft_of(world: World, apex: Str, seed: u32) -> Draft {
   scribe.draft
 }
 
+// Returns the lines that dig prints for the zone's transfer, from its heading to its closing SOA
+// and any signature of that.
+pub fn transfer_of(world: World, apex: Str, seed: u32) -> List<Text> {
+  var rng = random.new(seed), lines: List<Text> = ["; <<>> DiG 9.18.24 <<>> {dotted(apex)} AXFR"]
+  facts = world.facts.filter(fact => fact.apex == apex)
+  for fact in facts + facts.filter(each => each.kind == "SOA") {
+    lines.push("{dotted(fact.owner)}\t60\tIN\t{fact.kind}\t{fact.value}")
+    if rng.below(4) == 0 { lines.push("key.\t0\tANY\tTSIG\thmac-md5. 1 300 0") }
+  }
+
+  ending = if rng.below(2) == 0 { "\n" } else { "\r\n" }
+  lines.map(line => "{line}{ending}")
+}
+
 fn Scribe.one_in(edit self, count: Int) -> Bool { @rng.below(count) == 0 }
 
 fn Scribe.pick(edit self, choices: [Str]) -> Text { choices[@rng.below(choices.size)] }

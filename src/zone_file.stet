@@ -57,6 +57,14 @@ fn read_zone(take context: Context, bytes: [u8]) -> ZoneFile {
     Context.read_entry(entry: entry) called
   }
 
+  // A transfer that shows that it broke off is never made into a zone.
+  claim before assemble(read, _) {
+    not entries.has_line(bytes, "; Transfer failed")
+      and if entries.has_line(bytes, "; <<>> DiG") {
+        entries.has_line(bytes, ";; XFR size:") or is_closed(read)
+      }
+  }
+
   // The zone then has every record that was read.
   claim if succeeds {
     every Context.read_entry returned read {
@@ -225,6 +233,15 @@ fn assemble(take rows: List<Row>, take remarks: List<Text>) -> ZoneFile {
   }
 
   ZoneFile { zone, record_count: seen.size, remarks }
+}
+
+// The last record is an SOA that came before.
+spec fn is_closed(rows: [Row]) -> Bool {
+  rows.last() is some(last)
+    and last.record.kind() == records.soa
+    and any row in rows[..rows.size - 1] {
+      row.owner == last.owner and row.record.data == last.record.data
+    }
 }
 
 // The record is in the zone, unless it's a hash, or it's outside the zone and the user is told so.

@@ -1,4 +1,4 @@
-import ./helpers { dig_heading, dig_part, dig_rest }
+import ./helpers { dig_heading, dig_part, dig_rest, dig_soa }
 import ./model
 import ./scribe
 
@@ -158,6 +158,59 @@ test "however a zone is written, it reads back with just its records" (seed: u32
     draft = scribe.draft_of(world, apex, seed)
     expect full_listing(draft.entries.join("")).sorted() == draft.listing.sorted()
   }
+}
+
+test "wherever a transfer is cut, the file is refused or has every record" (seed: u32) {
+  world = model.random_world(seed)
+  for apex in world.apexes {
+    text = scribe.transfer_of(world, apex, seed).join("")
+    count = world.facts.count(fact => fact.apex == apex)
+    expect parse("any", text).record_count == count
+    for size in 0..text.size {
+      read = parse("any", text[..size]) catch _ { continue }
+      expect read.record_count == count
+    }
+  }
+}
+
+fn unfinished_at(line: Int) -> Mistake {
+  Mistake { line, message: "the transfer didn't finish, so names may be missing" }
+}
+
+fn refusal_of(text: Str) -> Mistake? {
+  _ = parse("any", text) catch e { return e }
+  none
+}
+
+test "a transfer is refused at the line that says it failed, or else at its heading" (seed: u32) {
+  world = model.random_world(seed)
+  (top, heading) = [("", 1), ("\u{feff}", 1), ("\n", 2), ("; saved\r\n\r\n", 3)][seed % 4]
+  failure = "; Transfer failed.\n"
+  size = ";; XFR size: 1 records\n"
+  for apex in world.apexes {
+    lines = scribe.transfer_of(world, apex, seed)
+    for at in 1..=lines.size {
+      (before, after) = ("{top}{lines[..at].join("")}", lines[at..].join(""))
+      expect refusal_of("{before}{failure}{after}{failure}{size}") == unfinished_at(heading + at)
+
+      soa_count = before.count("SOA")
+      expect refusal_of(before) == if soa_count == 2 { none } else { unfinished_at(heading) }
+      if soa_count > 0 { expect refusal_of("{before}{size}") is none }
+    }
+  }
+}
+
+test "a closing SOA has to be the last record, and the same SOA" {
+  last = each("ftp A 192.0.2.4", "example.com. NS ns1", "other. A 192.0.2.4", "x NSEC3 1 0 0 -")
+  expect refusal_of("{dig_heading}{dig_part}{dig_soa}{last}") == unfinished_at(1)
+  expect refusal_of("{dig_heading}{dig_part}@ SOA ns1 h 2 2 3 4 5") is not none
+  expect refusal_of("{dig_heading}{dig_part}@ 9 SOA NS1 h 1 2 3 4 5\n$TTL 1\n; end") is none
+}
+
+test "dig's words count only at the start of a line" {
+  before = each(" ", ";", "a TXT b ")
+  expect refusal_of("{dig_part}{before}{each("; Transfer failed.", dig_heading)}") is none
+  expect refusal_of("{dig_heading}{dig_part}{before};; XFR size: 3") == unfinished_at(1)
 }
 
 test "a bad line anywhere refuses the file, and is the one that's blamed" (seed: u32) {
