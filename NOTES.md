@@ -12,9 +12,6 @@
   that's shown as written, such as a TXT string of over 255 bytes. A stray blank before a host that's
   named like such a type, as in ` key A 192.0.2.1`, makes a KEY record, and the host looks missing.
   Checking more would also refuse exports from providers that allow these.
-- **Should a file that looks cut short be refused?** A zone file has no mark at its end, so what's
-  there is taken for the whole zone, and the lost names look missing. That goes even for dig's output
-  with no closing SOA, and `; Transfer failed.` in its place.
 - **Should an SOA's name that lacks its last dot be forgiven?** It's completed by the origin like any
   other. So `example.com SOA …` in example.com.txt makes the zone example.com.example.com., with a
   remark, and example.com stays unknown.
@@ -30,6 +27,8 @@
 5. The filters list every fault of their kind, and never blame a zone that I didn't load.
 6. A zone file is used whole or not at all, so a line that couldn't be read never makes a name look
    missing.
+7. A file that shows that its transfer didn't finish is never used for any answer or filter, and a
+   complete transfer loads.
 
 ## Other rules
 **Files**
@@ -41,7 +40,11 @@
   other data, two DNAMEs at a name, or an NS at a wildcard. So is one with a class other than IN, or
   with `\#` data in an A, AAAA, NS, CNAME or DNAME record, or with a carriage return in the middle
   of a line, outside quotes.
-- Of two files for one zone, the first is used.
+- A transfer didn't finish if a line begins `; Transfer failed`. Nor did it if a line begins
+  `; <<>> DiG`, unless the last record repeats the SOA, whatever its TTL and TSIG lines aside, or a
+  line begins `;; XFR size:`. The file is refused at the first line that says it failed, or else at
+  dig's first heading.
+- Of two files for one zone, the first that isn't refused is used.
 - Until the first `$ORIGIN`, the origin is the SOA's name, wherever in the file that is. If that
   name needs an origin itself, it's the file's name, less `.zone`, `.db`, `.txt` or a leading `db.`,
   with `root` for the root, and the list of files says so.

@@ -28,6 +28,11 @@ Files are in the usual format of RFC 1035, as BIND reads it and `dig AXFR` print
 `$INCLUDE` or `$GENERATE`. NOTES.md has the finer rules. A million records take about 4 seconds to load,
 and 800 MB. Long names take more: 100,000 hosts in an IPv6 reverse zone take 500 MB.
 
+Some mistakes in a file can't be seen, and make names look missing:
+- **A file that's cut short.** dig's output is refused if it says that the transfer failed, or has dig's
+  heading but neither the closing SOA nor the `;; XFR size:` line. Any other file is taken as whole,
+  since a zone file has no mark at its end.
+
 ## What's proved
 These hold whatever zones are loaded, unless memory runs out.
 
@@ -67,6 +72,8 @@ defines them, and nothing else.
 - It's accepted only if it was read to its end, and no entry in it had a mistake. Its zone then has
   every record that was read and no others, apart from NSEC3 hashes, a transfer's TSIG lines, and
   records outside the zone, each of which gets a remark. A record keeps the type that was written.
+- It's never accepted if a line begins `; Transfer failed`. One with dig's heading is accepted only if
+  it has dig's `;; XFR size:` line, or the last record that was read repeats an SOA.
 - A file that's accepted is added whole, unless its zone is already loaded. Any other changes no zone,
   and is listed as refused.
 
@@ -75,6 +82,8 @@ defines them, and nothing else.
   inherited owners and TTLs, which lines are TSIG lines or signatures of NSEC3 hashes, and which
   mistakes refuse it. Random zones are written in many styles and read back, and again with a bad line
   at each place. Finding and reading the files is tested on a disk that fails.
+- That a complete transfer loads, and which line is blamed for one that broke off. Random transfers
+  are cut at every byte.
 - The rest of a page: the other names in its first line, the records under it, the way down, and that
   it has no warning from elsewhere. So is the wording of each fault, and that each filter is under its
   own tab.

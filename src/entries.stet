@@ -16,6 +16,19 @@ pub fn Reader.new(bytes: [u8]) -> Reader {
   Reader { bytes: bytes.strip_prefix(byte_order_mark) else bytes }
 }
 
+// Returns the number of the first line that begins like this, even if it's a comment.
+pub fn find_line(bytes: [u8], start: Str) -> Int? {
+  claim (result is not none) == has_line(bytes, start)
+
+  var number = 0
+  for line in Reader.new(bytes).bytes.split('\n') {
+    number += 1
+    if line.starts_with(start) { return number }
+  }
+
+  none
+}
+
 pub spec fn has_line(bytes: [u8], start: Str) -> Bool {
   Reader.new(bytes).bytes.split('\n').any(line => line.starts_with(start))
 }

@@ -98,7 +98,29 @@ fn read_zone(take context: Context, bytes: [u8]) -> ZoneFile {
     if row is some(found) { rows.push(found) }
   }
 
+  if sign_of_broken_transfer(bytes, rows) is some(line) {
+    fail Mistake { line, message: "the transfer didn't finish, so names may be missing" }
+  }
+
   assemble(rows, take context.remarks)
+}
+
+// A zone file has no mark at its end, but dig's output has. Returns the line that says that the
+// transfer failed, or else dig's heading if nothing shows that it finished.
+fn sign_of_broken_transfer(bytes: [u8], rows: [Row]) -> Int? {
+  if entries.find_line(bytes, "; Transfer failed") is some(line) { return line }
+
+  heading = try entries.find_line(bytes, "; <<>> DiG")
+  has_finished = ends_with_soa_again(rows) or entries.find_line(bytes, ";; XFR size:") is not none
+  if has_finished { none } else { heading }
+}
+
+fn ends_with_soa_again(rows: [Row]) -> Bool {
+  first = rows.find_where(row => row.record.kind() == records.soa) else return false
+  last = rows.size - 1
+  first < last
+    and rows[last].owner == rows[first].owner
+    and rows[last].record.data == rows[first].record.data
 }
 
 fn Context.read_entry(edit self, entry: Entry) -> Row? {
