@@ -39,6 +39,13 @@ pub fn zones_in(world: World) -> Zones {
   loaded
 }
 
+// A provider's export, whose SOA's name has no last dot.
+pub const export = """
+  example.com 3600 IN SOA ns1.example.com. h.example.com. 1 2 3 4 5
+  www.example.com. 60 IN A 192.0.2.3
+  mail 60 IN A 192.0.2.2
+  """
+
 // The pieces of a transfer of example.com., as dig prints it.
 pub const dig_heading = "; <<>> DiG 9.18.24 <<>> @ns1.example.com example.com AXFR\n"
 pub const dig_soa = "example.com. 3600 IN SOA ns1.example.com. h.example.com. 1 2 3 4 5\n"

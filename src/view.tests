@@ -185,6 +185,19 @@ test "a loaded file shows what was guessed, and Enter goes to its zone" {
   expect rig.press("\r").contains("com. A") and rig.app.tab == :names
 }
 
+test "an export whose SOA's name has no last dot gives its answers, and its page says so" {
+  var loader = Loader.new()
+  loader.add_contents(each("export (1).txt", "example.com.txt"), helpers.export)
+
+  var rig = Rig.new(loader)
+  screen = rig.press("5")
+  expect screen.contains("LOADED: 3 records of the zone example.com. ")
+  expect screen.contains("The SOA's name has no last dot, so it was taken as example.com. ")
+  expect not screen.contains("the file's name")
+  expect rig.press("/www.example.com\r").contains("192.0.2.3")
+  expect rig.press("/mail.example.com\r").contains("192.0.2.2")
+}
+
 test "no keys or clicks can break the screen, at any size" (
   choices: List<u8>,
   columns: u8,

@@ -62,6 +62,23 @@ test "the SOA's name is the origin of the records above it too" {
   expect read.remarks.is_empty()
 }
 
+test "a name that could be meant either way is refused, if the SOA's name has no last dot" {
+  text = "{helpers.export}\nftp.example.com 60 IN A 192.0.2.4"
+  expect parse("example.com.txt", text) fails Mistake { line: 4, .. }
+
+  read = parse("example.com.txt", text.replace("example.com 3600", "example.com. 3600"))
+  expect read.remarks.is_empty() and read.zone.has(names.parse("ftp.example.com.example.com"))
+}
+
+test "the SOA's name is completed if it's @ or has an $ORIGIN above it" {
+  below = parse("any", "$ORIGIN org.\nexample SOA . . 1 2 3 4 5")
+  expect "{below.zone.apex}" == "example.org." and below.remarks.is_empty()
+
+  bare = parse("example.net.zone", "@ SOA . . 1 2 3 4 5")
+  expect "{bare.zone.apex}" == "example.net."
+  expect bare.remarks == ["It has no $ORIGIN, so example.net. was taken from the file's name."]
+}
+
 test "a repeated record counts once, as the SOA does at the end of a transfer" {
   text = "{head}a CNAME b\nA 9 CNAME B\n{head}"
   expect listing(text) == ["a.example. - CNAME b.example."]
