@@ -4,12 +4,20 @@ import random
 import ./model { Fact, World, above, dotted }
 
 // An entry may take several lines. `listing` has each record's owner, TTL, type and data in full.
-pub data Draft { entries: List<Text> = [], listing: List<Text> = [] }
+// `doubtful_lines` have a record, above any $ORIGIN, whose name is the zone's or ends in it, but
+// has no last dot.
+pub data Draft {
+  entries: List<Text> = [],
+  listing: List<Text> = [],
+  doubtful_lines: List<Int> = [],
+}
 
 type Scribe {
   rng: random.Rng,
   draft: Draft = Draft {},
   origin: Text,
+  has_origin_line: Bool = false,
+  owes_dotless_soa: Bool,
   owner: Text? = none,
   // The first origin is the zone's own name, which the SOA has to state without relying on that.
   is_origin_stated: Bool = false,
@@ -18,12 +26,13 @@ type Scribe {
   last_ttl: Int? = none,
 }
 
-pub fn draft_of(world: World, apex: Str, seed: u32) -> Draft {
-  var scribe = Scribe { rng: random.new(seed), origin: apex }
+// With `is_export`, the SOA has no $ORIGIN above it, and its name has no last dot.
+pub fn draft_of(world: World, apex: Str, seed: u32, is_export: Bool = false) -> Draft {
+  var scribe = Scribe { rng: random.new(seed), origin: apex, owes_dotless_soa: is_export }
   var facts = world.facts.filter(fact => fact.apex == apex)
   scribe.rng.shuffle(edit facts)
   for fact in facts {
-    if scribe.one_in(3) { scribe.set_origin(fact) }
+    if scribe.one_in(3) and not scribe.owes_dotless_soa { scribe.set_origin(fact) }
     if scribe.one_in(8) { scribe.set_ttl() }
     if scribe.one_in(5) {
       scribe.add(scribe.pick(["", " \t", "; a. A 192.0.2.9 (", "  ; \""]))
@@ -69,6 +78,7 @@ fn Scribe.set_origin(edit self, fact: Fact) {
   spelled = @spell_name(origin)
   @add("{@pick(["$ORIGIN", "$origin"])} {spelled}")
   (@origin, @is_origin_stated) = (origin, @is_stated(spelled))
+  @has_origin_line = true
 }
 
 // An empty spelling stands for the last owner.
@@ -85,6 +95,17 @@ fn Scribe.set_ttl(edit self) {
 fn Scribe.add_record(edit self, fact: Fact) {
   var owner = if @owner == fact.owner and not @one_in(4) { "" } else { @spell_name(fact.owner) }
   if fact.kind == "SOA" and not @is_stated(owner) { owner = dotted(fact.owner) }
+  if fact.kind == "SOA" and @owes_dotless_soa {
+    owner = @spell_letters(fact.owner.trim_suffix("."))
+    @owes_dotless_soa = false
+  } else if not @has_origin_line
+      and fact.owner.ends_with(fact.apex.repeat(2))
+      and owner != ""
+      and owner != "@"
+      and not owner.ends_with(".") {
+    @draft.doubtful_lines.push(@draft.entries.join("").count("\n") + 1)
+  }
+
   (@owner, @is_owner_stated) = (fact.owner, @is_stated(owner))
 
   var words = List<Text>(), ttl = @default_ttl else @last_ttl
@@ -141,8 +162,12 @@ fn Scribe.spell_name(edit self, name: Str) -> Text {
     short = if name == @origin { "@" } else { name.trim_suffix(@origin).trim_suffix(".") }
   }
 
+  @spell_letters(short)
+}
+
+fn Scribe.spell_letters(edit self, name: Str) -> Text {
   var spelled = ""
-  for byte in short.bytes {
+  for byte in name.bytes {
     spelled.add(match byte {
       'a' => @pick(["a", "a", "A", `\a`, `\097`, `\065`])
       'b' => @pick(["b", "b", "B", `\B`, `\098`])

@@ -177,6 +177,49 @@ test "however a zone is written, it reads back with just its records" (seed: u32
   }
 }
 
+test "however an export is written, it reads back whole, or is refused at a doubtful name" (
+  seed: u32,
+) {
+  world = model.random_world(seed)
+  for apex in world.apexes.filter(each => each != "") {
+    draft = scribe.draft_of(world, apex, seed, is_export: true)
+    text = draft.entries.join("")
+    if draft.doubtful_lines.first() is some(line) {
+      expect refusal_of(text)?.line == line
+    } else {
+      expect full_listing(text).sorted() == draft.listing.sorted()
+      expect parse("a..b", text).remarks
+        == ["The SOA's name has no last dot, so it was taken as {apex}"]
+    }
+  }
+}
+
+test "an export's names are compared with its zone's by whole labels" {
+  doubtful = each("example.com", "Ftp.EXAMPLE.com", `\101xample.com`, "*.example.com")
+  expect refusal_of("{helpers.export}\n{doubtful} TXT a")?.line == 4
+
+  relative = each("notexample.com", `ftp\.example.com`, `example.com\.`, "example.com.au", "com")
+  read = parse("any", "{helpers.export}\n{relative} TXT a")
+  expect read.zone.has(names.parse("{relative}.example.com"))
+}
+
+test "only an SOA's own line can make a name whole without its dot" {
+  expect listing("a.test SOA . . 1 2 3 4 5\nwww CNAME a.test\n$ORIGIN a.test\nb.a.test NS .")
+    == ["www.a.test. - CNAME a.test.a.test.", "b.a.test.a.test.a.test. - NS ."]
+  expect "{parse("b.zone", "a NS .\n SOA . . 1 2 3 4 5").zone.apex}" == "a.b."
+  expect parse("any", `a\. SOA . . 1 2 3 4 5`).zone.apex == names.parse(`a\046`)
+}
+
+test "a complete transfer loads, whichever of its SOA lines lack the dot" {
+  (first, last) = each(("", ""), (".", ""), ("", "."))
+  soa = "SOA ns admin 1 2 3 4 5"
+  (top, bottom) = ("{dig_heading}a.test{first} {soa}\n", "a.test{last} {soa}")
+  read = parse("any", "{top}www A 192.0.2.3\n{bottom}")
+  expect read.record_count == 2
+  expect read.remarks == ["The SOA's name has no last dot, so it was taken as a.test."]
+  expect refusal_of("{top}www.a.test A 192.0.2.3\n{bottom}")?.line == 3
+}
+
 test "wherever a transfer is cut, the file is refused or has every record" (seed: u32) {
   world = model.random_world(seed)
   for apex in world.apexes {
