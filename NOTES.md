@@ -12,9 +12,6 @@
   that's shown as written, such as a TXT string of over 255 bytes. A stray blank before a host that's
   named like such a type, as in ` key A 192.0.2.1`, makes a KEY record, and the host looks missing.
   Checking more would also refuse exports from providers that allow these.
-- **Should an SOA's name that lacks its last dot be forgiven?** It's completed by the origin like any
-  other. So `example.com SOA …` in example.com.txt makes the zone example.com.example.com., with a
-  remark, and example.com stays unknown.
 
 ## Rules that must always hold
 1. A wildcard never answers for a name that exists, even one that exists only because names lie
@@ -46,8 +43,12 @@
   dig's first heading.
 - Of two files for one zone, the first that isn't refused is used.
 - Until the first `$ORIGIN`, the origin is the SOA's name, wherever in the file that is. If that
-  name needs an origin itself, it's the file's name, less `.zone`, `.db`, `.txt` or a leading `db.`,
-  with `root` for the root, and the list of files says so.
+  is `@`, or is inherited from a name that needs an origin, it's the file's name, less `.zone`, `.db`,
+  `.txt` or a leading `db.`, with `root` for the root, and the list of files says so.
+- With no `$ORIGIN` above it, any other name on an SOA's line is complete, with or without its last
+  dot. That goes for a line that repeats the SOA too. If the dot is missing, the file's page says so.
+  Until its first `$ORIGIN`, that file is then refused at any other record, above or below the SOA,
+  whose own name has no last dot and is the zone's name, or ends in its labels.
 - As on a server, a record outside its zone is ignored (with a remark, and unless it's an SOA), a
   repeated record counts once, and NSEC3 hashes aren't names. DNSSEC isn't validated, and the TSIG
   lines that dig prints for a signed transfer are skipped.

@@ -32,6 +32,10 @@ Some mistakes in a file can't be seen, and make names look missing:
 - **A file that's cut short.** dig's output is refused if it says that the transfer failed, or has dig's
   heading but neither the closing SOA nor the `;; XFR size:` line. Any other file is taken as whole,
   since a zone file has no mark at its end.
+- **A missing last dot.** It's forgiven only in the SOA's own name, with no `$ORIGIN` above it. Until its
+  first `$ORIGIN`, such a file is refused at a record named like `ftp.example.com` in example.com,
+  which could be meant either way. Anywhere else, as in a record's data, a name with no last dot is
+  completed by the origin, and becomes `ftp.example.com.example.com.`
 
 ## What's proved
 These hold whatever zones are loaded, unless memory runs out.
@@ -79,9 +83,10 @@ defines them, and nothing else.
 
 ## What's only tested
 - What a file's text means: splitting it into entries and words, reading names and data, `$ORIGIN`,
-  inherited owners and TTLs, which lines are TSIG lines or signatures of NSEC3 hashes, and which
-  mistakes refuse it. Random zones are written in many styles and read back, and again with a bad line
-  at each place. Finding and reading the files is tested on a disk that fails.
+  an SOA's name with no last dot, inherited owners and TTLs, which lines are TSIG lines or signatures
+  of NSEC3 hashes, and which other mistakes refuse it. Random zones are written in many styles and
+  read back, and again with a bad line at each place. Finding and reading the files is tested on a
+  disk that fails.
 - That a complete transfer loads, and which line is blamed for one that broke off. Random transfers
   are cut at every byte.
 - The rest of a page: the other names in its first line, the records under it, the way down, and that

@@ -54,6 +54,11 @@ pub fn Name.is_within(self, top: Name) -> Bool {
   top.labels.size <= @labels.size and @labels[..top.labels.size] == top.labels
 }
 
+// Returns whether this name is `top` twice over, as a.b.a.b. is a.b., or lies beneath that.
+pub fn Name.ends_twice_in(self, top: Name) -> Bool {
+  @is_within(top) and @labels[top.labels.size..].first_items(top.labels.size) == top.labels
+}
+
 // Replaces the ancestor `owner` with `target`, as a DNAME record does. Returns none if the new name
 // would be too long.
 pub fn Name.moved(self, owner: Name, target: Name) -> Name? {

@@ -3,7 +3,7 @@
 import ./entries { Entry, Mistake }
 import ./fields { BadField, bad }
 import ./names { Name }
-import ./records { Data, Record }
+import ./records { Data, Kind, Record }
 import ./zone { Zone, held_by, is_under }
 
 // `remarks` tell the user what was guessed or left out.
@@ -15,6 +15,11 @@ data Row { line: Int, owner: Name, record: Record }
 type Context {
   file_name: Text,
   origin: Name? = none,
+  has_origin_line: Bool = false,
+  has_dotless_soa: Bool = false,
+  // The first name that could be meant either way, if the SOA's has no last dot. The SOA may be
+  // below it.
+  doubt: Mistake? = none,
   owner: Name? = none,
   default_ttl: u32? = none,
   last_ttl: u32? = none,
@@ -95,6 +100,7 @@ fn read_zone(take context: Context, bytes: [u8]) -> ZoneFile {
       fail Mistake { line: entry.line, message: e.message }
     }
 
+    if context.has_dotless_soa and context.doubt is some(mistake) { fail mistake }
     if row is some(found) { rows.push(found) }
   }
 
@@ -145,7 +151,7 @@ fn Context.read_entry(edit self, entry: Entry) -> Row? {
   kind_word = words.first() else fail BadField { message: "the record has no type" }
   kind = records.parse_kind(kind_word) else fail bad(kind_word, "isn't a type of record")
 
-  if not entry.is_indented { @owner = @read_name(entry.words[0]) }
+  if not entry.is_indented { @owner = @read_owner(entry, kind) }
   owner = @owner else fail BadField { message: "the first record is indented, so it has no name" }
 
   data = fields.read_data(kind, words[1..], word => @read_name(word))
@@ -169,6 +175,7 @@ fn Context.obey(edit self, words: [[u8]]) {
     @default_ttl = fields.read_period(value)
   } else {
     @origin = @read_name(value)
+    @has_origin_line = true
   }
 }
 
@@ -195,9 +202,36 @@ fn Context.read_ttl_and_class(edit self, words: [[u8]]) -> (u32?, Int) {
   (ttl else @default_ttl else @last_ttl, used)
 }
 
-fn Context.read_name(edit self, word: [u8]) -> Name {
+// Some providers leave the last dot off the SOA's name. Above any $ORIGIN, that name is complete
+// all the same, but then another that ends in it may have lost its dot too.
+fn Context.read_owner(edit self, entry: Entry, kind: Kind) -> Name {
+  word = entry.words[0]
+  if @has_origin_line or word == "@" { return @read_name(word) }
+
+  var is_dotless = false
+  owner = name_in(word, () => {
+    is_dotless = true
+    if kind == records.soa { names.root() } else { @current_origin() }
+  })
+
+  if not is_dotless { return owner }
+  if kind == records.soa {
+    // A second SOA with another name is a mistake of its own.
+    if @origin == owner { @has_dotless_soa = true }
+    @remarks.push_unique("The SOA's name has no last dot, so it was taken as {owner}")
+  } else if @doubt is none and @origin is some(origin) and owner.ends_twice_in(origin) {
+    complaint = "has no last dot, like the SOA's name, so it could be complete or could be {owner}"
+    @doubt = Mistake { line: entry.line, message: bad(word, complaint).message }
+  }
+
+  owner
+}
+
+fn Context.read_name(edit self, word: [u8]) -> Name { name_in(word, () => @current_origin()) }
+
+fn name_in(word: [u8], origin: fn() -> Name fails BadField) -> Name {
   if word.starts_with("\"") { fail bad(word, "is in quotes, where a name should be") }
-  names.parse_with(word, () => @current_origin()) catch names.BadName(problem) {
+  names.parse_with(word, origin) catch names.BadName(problem) {
     fail bad(word, "isn't a name: {problem.message}")
   }
 }

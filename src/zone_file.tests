@@ -205,9 +205,14 @@ test "an export's names are compared with its zone's by whole labels" {
 
 test "only an SOA's own line can make a name whole without its dot" {
   expect listing("a.test SOA . . 1 2 3 4 5\nwww CNAME a.test\n$ORIGIN a.test\nb.a.test NS .")
-    == ["www.a.test. - CNAME a.test.a.test.", "b.a.test.a.test.a.test. - NS ."]
+    == ["b.a.test.a.test.a.test. - NS .", "www.a.test. - CNAME a.test.a.test."]
   expect "{parse("b.zone", "a NS .\n SOA . . 1 2 3 4 5").zone.apex}" == "a.b."
   expect parse("any", `a\. SOA . . 1 2 3 4 5`).zone.apex == names.parse(`a\046`)
+}
+
+test "a second SOA with no last dot is blamed itself, and not the names above it" {
+  expect refusal_of("a. SOA . . 1 2 3 4 5\nwww.a TXT a\nsub SOA . . 1 2 3 4 5")
+    == Mistake { line: 3, message: "a zone can't have a second SOA record" }
 }
 
 test "a complete transfer loads, whichever of its SOA lines lack the dot" {
