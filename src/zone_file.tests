@@ -152,6 +152,30 @@ test "one bad line refuses the whole file" {
   expect parse("any", "{head}{line}\nmail A 192.0.2.1") fails Mistake { line: 3, .. }
 }
 
+const with_www = "$ORIGIN a.\n@ SOA . . 1 2 3 4 5\nwww A 192.0.2.3\n"
+
+test "a stray blank can't hide a host that's named like a type" {
+  line = each("key A 192.0.2.1", "cert 300 IN CNAME www", "loc AAAA 2001:db8::1")
+  expect parse("any", "{with_www} {line}") fails Mistake { line: 4, message }
+    and message.contains("stray blank")
+}
+
+test "indented data that only resembles a host still loads" {
+  indented = [
+    "IN A 192.0.2.4",
+    `TXT "A" "192.0.2.1"`,
+    "TXT a note",
+    "KEY 256 3 8 AwEAAQ==",
+    "RRSIG A 8 2 60 2027 2026 1 a. AA==",
+  ]
+
+  read = parse("any", "{with_www} {indented.join("\n ")}\nkey A 192.0.2.1")
+  www = names.parse("www.a")
+  expect read.record_count == 8
+  expect read.zone.records_of(www, each(records.a, records.txt)).size == 2
+  expect read.zone.records_at(names.parse("key.a")).map(record => record.value()) == ["192.0.2.1"]
+}
+
 test "a lone carriage return can't hide the record after it" {
   text = "{head}a {each("TXT hello", "A 192.0.2.1 ; note")}\rwww A 192.0.2.2\n"
   expect parse("any", text) fails Mistake { line: 3, .. }
