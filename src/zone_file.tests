@@ -160,6 +160,51 @@ test "a stray blank can't hide a host that's named like a type" {
     and message.contains("stray blank")
 }
 
+// Types whose data is checked, but can hold a host's record as a name or two. README.md gives this
+// limit.
+const ambiguous_types: List<Str> = ["RP", "MINFO", "NSEC", "PX", "SVCB", "HTTPS"]
+
+test "a stray blank refuses a host's record, whichever type the host is named like" {
+  terms = each("", "300", "IN", "1h in", "CLASS1 60")
+  record = each("A 192.0.2.1", "aaaa 2001:db8::1", "CNAME www", "TYPE5 ( @\n)", "cname b.")
+  for number in 1..=300 {
+    host = records.Kind(u16(number)).mnemonic()
+    line = "{host.lower_ascii()} {terms} {record}"
+    expect parse("any", "{with_www}{line}").zone.has(names.parse("{host}.a"))
+    if ambiguous_types.has(host) { continue }
+
+    expect refusal_of("{with_www}\t{line}")?.line == 4
+  }
+}
+
+test "other data is kept as it's written, with its own TTL" {
+  kind = each("TXT", "KEY", "TYPE65280")
+  (terms, data) = each(
+    ("", "A 192.0.2"),
+    ("", "A ::1"),
+    ("", "A 192.0.2.1 too"),
+    ("", `"A" 192.0.2.1`),
+    ("", `CNAME "www"`),
+    ("", "CNAME a..b"),
+    ("", "5 6 A 192.0.2.1"),
+    ("", "5x A 192.0.2.1"),
+    ("", "CH A 192.0.2.1"),
+    ("", "5 NS www"),
+    ("", "5 IN"),
+    ("", "MX 10 www"),
+    ("IN", "A 192.0.2.1"),
+    ("60", "CNAME www"),
+  )
+
+  expect listing("{with_www}b 60 A 192.0.2.4\n {terms} {kind} {data}\nc A 192.0.2.5")[2..]
+    == ["b.a. 60 {kind} {data}", "c.a. 60 A 192.0.2.5"]
+}
+
+test "a line that isn't indented, or whose type's data is checked, is never taken for a host" {
+  line = each("www TXT A 192.0.2.1", "txt TXT CNAME www", " NSEC cname A", " RP cname txt")
+  expect parse("any", "{with_www}{line}").record_count == 3
+}
+
 test "indented data that only resembles a host still loads" {
   indented = [
     "IN A 192.0.2.4",
