@@ -9,9 +9,8 @@
   resolving. The targets of MX and SRV records aren't checked.
 - **Should a file be refused for everything that a server would refuse?** It's only refused for what's
   listed under Files. So a zone with no NS records loads, and so does one with a mistake in data
-  that's shown as written, such as a TXT string of over 255 bytes. A stray blank before a host that's
-  named like such a type, as in ` key A 192.0.2.1`, makes a KEY record, and the host looks missing.
-  Checking more would also refuse exports from providers that allow these.
+  that's shown as written, such as a TXT string of over 255 bytes. Checking more would also
+  refuse exports from providers that allow these.
 
 ## Rules that must always hold
 1. A wildcard never answers for a name that exists, even one that exists only because names lie
@@ -56,6 +55,9 @@
   origin. Other data is shown as written, and so is all of RRSIG, SIG, HIP, IPSECKEY, AMTRELAY
   and A6. A byte that can't be shown becomes `\DDD`. Such a record is a repeat only if it's spelled
   the same, so `TXT a` and `TXT "a"` count as two.
+- An indented line may have a stray blank, and refuses the file, if its first word is a type whose data
+  is shown as written, and the rest is a well-formed A, AAAA or CNAME record, with or without a TTL
+  and `IN`. A quoted word is never a type.
 
 **Lookups**
 - A typed name is always absolute, and case doesn't matter. An international one has to be in its

@@ -36,6 +36,11 @@ Some mistakes in a file can't be seen, and make names look missing:
   first `$ORIGIN`, such a file is refused at a record named like `ftp.example.com` in example.com,
   which could be meant either way. Anywhere else, as in a record's data, a name with no last dot is
   completed by the origin, and becomes `ftp.example.com.example.com.`
+- **A stray blank before a host that's named like a type.** An indented `key A 192.0.2.1` refuses the
+  file, and so does any A, AAAA or CNAME record of a host named like a type whose data is shown as
+  written. To keep such a line as that type's data, put `IN` before it. Other such lines can't be told
+  from real data, and become records of the name above. That goes for `key TXT hello`, and for some
+  records of hosts called rp, minfo, nsec, px, svcb or https, since those types' data holds names.
 
 ## What's proved
 These hold whatever zones are loaded, unless memory runs out.

@@ -26,6 +26,12 @@ fn layout_of(kind: Kind) -> List<Field>? {
   }
 }
 
+// Returns whether any words at all are accepted as this type's data.
+pub fn is_shown_as_written(kind: Kind) -> Bool {
+  not [records.a, records.aaaa, records.ns, records.cname, records.dname].has(kind)
+    and layout_of(kind) is none
+}
+
 pub fn read_data(kind: Kind, words: [[u8]], read_name: fn([u8]) -> Name fails BadField) -> Data {
   // The data has the type that was written. A lookup would overlook a handoff or an alias that was
   // only kept as text.

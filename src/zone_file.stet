@@ -151,11 +151,29 @@ fn Context.read_entry(edit self, entry: Entry) -> Row? {
   kind_word = words.first() else fail BadField { message: "the record has no type" }
   kind = records.parse_kind(kind_word) else fail bad(kind_word, "isn't a type of record")
 
+  if entry.is_indented
+      and used == 0
+      and fields.is_shown_as_written(kind)
+      and is_host_record(words[1..]) {
+    fail bad(kind_word, "looks like a host's name, so the line may have a stray blank before it")
+  }
+
   if not entry.is_indented { @owner = @read_owner(entry, kind) }
   owner = @owner else fail BadField { message: "the first record is indented, so it has no name" }
 
   data = fields.read_data(kind, words[1..], word => @read_name(word))
   Row { line: entry.line, owner, record: Record { data, ttl } }
+}
+
+// Returns whether these words would make an A, AAAA or CNAME record, if they came after a name.
+// They're read apart from the file, so that they leave no TTL or remark behind.
+fn is_host_record(words: [[u8]]) -> Bool {
+  var apart = Context { file_name: "", origin: names.root() }
+  (_, used) = apart.read_ttl_and_class(words) catch _ { return false }
+  [kind_word, value] = words[used..] else return false
+  kind = records.parse_kind(kind_word) else return false
+  data = fields.read_data(kind, [value], word => apart.read_name(word)) catch _ { return false }
+  data is :address(_) | :alias(_)
 }
 
 // If a transfer needed a key, dig prints a TSIG line after each message. It's no part of the zone.
