@@ -1,16 +1,9 @@
 # Notes
 
 ## Open questions
-- **How much of the tree has to be loaded?** Few operators have the root and com. So a lookup starts
-  at the highest loaded zone that holds the name, and says that it takes the handoffs above that on
-  trust. Once a loaded zone hands off to one that wasn't loaded, the answer is unknown. If a deeper
-  zone was loaded, what that would answer is shown too, as a condition.
-- **Which servers' addresses count as missing?** Those of name servers, since they stop a name from
-  resolving. The targets of MX and SRV records aren't checked.
-- **Should a file be refused for everything that a server would refuse?** It's only refused for what's
-  listed under Files. So a zone with no NS records loads, and so does one with a mistake in data
-  that's shown as written, such as a TXT string of over 255 bytes. Checking more would also
-  refuse exports from providers that allow these.
+- **Is a line that repeats the SOA "the SOA's line", or "any other record"?** It's taken as the SOA's,
+  so its name is complete without its last dot too. Otherwise a complete transfer that's written that
+  way would be refused at its last line.
 
 ## Rules that must always hold
 1. A wildcard never answers for a name that exists, even one that exists only because names lie
@@ -36,6 +29,9 @@
   other data, two DNAMEs at a name, or an NS at a wildcard. So is one with a class other than IN, or
   with `\#` data in an A, AAAA, NS, CNAME or DNAME record, or with a carriage return in the middle
   of a line, outside quotes.
+- Nothing is checked but what's listed here, since some providers allow more than a server would. So
+  a zone with no NS records loads, and so does one with a mistake in data that's shown as written,
+  such as a TXT string of over 255 bytes.
 - A transfer didn't finish if a line begins `; Transfer failed`. Nor did it if a line begins
   `; <<>> DiG`, unless the last record repeats the SOA, whatever its TTL and TSIG lines aside, or a
   line begins `;; XFR size:`. The file is refused at the first line that says it failed, or else at
@@ -62,6 +58,9 @@
 **Lookups**
 - A typed name is always absolute, and case doesn't matter. An international one has to be in its
   xn-- form.
+- A lookup starts at the highest loaded zone that holds the name, and says that it takes the handoffs
+  above that on trust. Once a loaded zone hands off to one that wasn't loaded, the answer is unknown.
+  If a deeper zone was loaded, what that would answer is shown too, but only as a condition.
 - A loaded zone that its loaded parent doesn't hand off to is never asked.
 - A DS record is asked of the parent. A question for a CNAME doesn't follow it.
 - CNAME chains have no limit. A lookup follows up to 256 DNAME rewrites in a row, counting again
@@ -74,6 +73,7 @@
 - Alias loops has every alias that a lookup can't follow to an answer. That includes one that only
   leads into a loop, makes a name too long or is given up on, and its page says which. A DNAME is
   listed as `*.` and its name.
+- The filter of addresses is for name servers alone. The targets of MX and SRV records aren't checked.
 - A server's address is missing if it lacks needed glue, doesn't exist, has no A or AAAA, is an
   alias, or can only be fetched from zones that can't themselves be reached. A zone can't be
   reached if its handoff has no glue, and every server that it names has a missing address. Only a
