@@ -235,8 +235,10 @@ fn Context.read_owner(edit self, entry: Entry, kind: Kind) -> Name {
   if not is_dotless { return owner }
   if kind == records.soa {
     // A second SOA with another name is a mistake of its own.
-    if @origin == owner { @has_dotless_soa = true }
-    @remarks.push_unique("The SOA's name has no last dot, so it was taken as {owner}")
+    if @origin == owner and not @has_dotless_soa {
+      @has_dotless_soa = true
+      @remarks.push("The SOA's name has no last dot, so it was taken as {owner}")
+    }
   } else if @doubt is none and @origin is some(origin) and owner.ends_twice_in(origin) {
     complaint = "has no last dot, like the SOA's name, so it could be complete or could be {owner}"
     @doubt = Mistake { line: entry.line, message: bad(word, complaint).message }

@@ -284,6 +284,11 @@ test "a second SOA with no last dot is blamed itself, and not the names above it
     == Mistake { line: 3, message: "a zone can't have a second SOA record" }
 }
 
+test "a file of 100,000 SOAs with no last dot is refused without delay" {
+  text = List.filled_by(100_000, at => "z{at.zero_pad(6)} SOA . . 1 2 3 4 5").join("\n")
+  expect refusal_of(text)?.line == 2
+}
+
 test "a complete transfer loads, whichever of its SOA lines lack the dot" {
   (first, last) = each(("", ""), (".", ""), ("", "."))
   soa = "SOA ns admin 1 2 3 4 5"
