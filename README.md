@@ -82,7 +82,7 @@ defines them, and nothing else.
   every record that was read and no others, apart from NSEC3 hashes, a transfer's TSIG lines, and
   records outside the zone, each of which gets a remark. A record keeps the type that was written.
 - It's never accepted if a line begins `; Transfer failed`. One with dig's heading is accepted only if
-  it has dig's `;; XFR size:` line, or the last record that was read repeats an SOA.
+  it has dig's `;; XFR size:` line, or its list of records ends with a repeat of an SOA.
 - A file that's accepted is added whole, unless its zone is already loaded. Any other changes no zone,
   and is listed as refused.
 
@@ -92,8 +92,8 @@ defines them, and nothing else.
   of NSEC3 hashes, and which other mistakes refuse it. Random zones are written in many styles and
   read back, and again with a bad line at each place. Finding and reading the files is tested on a
   disk that fails.
-- That a complete transfer loads, and which line is blamed for one that broke off. Random transfers
-  are cut at every byte.
+- That a file's list of records is in the order written, that a complete transfer loads, and which
+  line is blamed for one that broke off. Random transfers are cut at every byte.
 - The rest of a page: the other names in its first line, the records under it, the way down, and that
   it has no warning from elsewhere. So is the wording of each fault, and that each filter is under its
   own tab.

@@ -62,7 +62,8 @@ fn read_zone(take context: Context, bytes: [u8]) -> ZoneFile {
     Context.read_entry(entry: entry) called
   }
 
-  // A transfer that shows that it broke off is never made into a zone.
+  // A transfer that shows that it broke off is never made into a zone, so it isn't accepted.
+  claim if succeeds { assemble returned _ }
   claim before assemble(read, _) {
     not entries.has_line(bytes, "; Transfer failed")
       and if entries.has_line(bytes, "; <<>> DiG") {
