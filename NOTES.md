@@ -1,9 +1,12 @@
 # Notes
 
 ## Open questions
-- **Is a line that repeats the SOA "the SOA's line", or "any other record"?** It's taken as the SOA's,
-  so its name is complete without its last dot too. Otherwise a complete transfer that's written that
-  way would be refused at its last line.
+- **Does a view of another class, such as `view "chaos" CH`, count among "several"?** It's skipped like
+  a zone of that class, so one such view and one ordinary view need no `--view`.
+- **What's `$$` in a `$GENERATE`?** It's the number twice, since each `$` is the number. BIND is
+  thought to read it as one dollar sign, which here is only `\$`.
+- **Should a link to an absolute path, such as /var/named/x, start at FOLDER?** It doesn't, since it
+  isn't written in a file. So it leads out, unless it names a place that's beneath FOLDER here.
 
 ## Rules that must always hold
 1. A wildcard never answers for a name that exists, even one that exists only because names lie
@@ -18,6 +21,10 @@
    missing.
 7. A file that shows that its transfer didn't finish is never used for any answer or filter, and a
    complete transfer loads.
+8. Each zone that the configuration gives me is loaded under its name, answering as if all its
+   records were written out, or else I'm told why not. Views are never mixed.
+9. Nothing is read but what I name and what lies beneath `--root`'s FOLDER.
+10. A key's secret is never shown.
 
 ## Other rules
 **Files**
@@ -54,6 +61,48 @@
 - An indented line may have a stray blank, and refuses the file, if its first word is a type whose data
   is shown as written, and the rest is a well-formed A, AAAA or CNAME record, with or without a TTL
   and `IN`. A quoted word is never a type.
+
+**A server's files**
+- `--root FOLDER` stands for the server's `/`. A relative path starts at the `directory` option once
+  that's been read, and otherwise at FOLDER. One that leads out, by `..` or a link, can't be read, even
+  if it comes back in. Nor can a pipe or a device.
+- `--config` needs `--root`, and `--view` needs `--config`. The whole configuration is read first, then
+  the PATHs, and then its zones. So a draft replaces the server's copy, and its `$INCLUDE` starts at
+  `directory` too.
+- `include`, `directory` (in `options`), `view` and `zone` are followed. Comments and other statements
+  are skipped, with all that's in their braces.
+- Each `primary`, `master`, `secondary` or `slave` zone of the class IN is loaded from its `file`, and
+  `in-view` takes the other view's zone. Other types and classes are skipped. Each zone that isn't
+  skipped has a row in the list of files, which names it. One with no `type` or `file`, or whose
+  `in-view` leads to no zone, is listed as not loaded.
+- The zone's name is its file's first origin, as if an `$ORIGIN` gave it. An SOA at another name
+  refuses it. One file may serve many zones.
+- If `--view` matches no view, or isn't given and there are several, the program prints their names
+  and exits with 2. Case matters in a view's name.
+- A configuration that's malformed, includes itself, or has both views and zones outside them prints
+  `PATH: line N: reason`, and exits with 1. The reason quotes nothing from it. An `include` that can't
+  be read is only listed as not loaded, whichever view it's in.
+- It's malformed if a file's braces, quotes, comments or semicolons don't add up, or a statement that's
+  followed has the wrong form or is in the wrong block. So is a second view of one name, a second
+  `directory`, or a zone that says twice where its records come from.
+
+**`$INCLUDE` and `$GENERATE`**
+- Included and generated records meet every rule that written ones do.
+- `$INCLUDE path [origin]` needs `--root`, and reads that file as if its text stood there. An origin
+  counts as an `$ORIGIN` at its top. Afterwards, the origin and the name that an indented line inherits
+  are put back, but not the TTL. The zone's page in the list of files names all that it included.
+- The zone is refused if an included file can't be read, has a mistake or includes itself, and the
+  reason gives the file and line. So it is after 1,000 inclusions, counting each time that a file is
+  read. Whether a transfer finished is judged for each file by its own lines.
+- `$GENERATE start-stop[/step] name [TTL] [IN] type data` makes a record for each number, and doesn't
+  change the name that an indented line inherits. In the name and data, `$` is the number and `\$` is
+  a dollar sign. `${offset[,width[,base]]}` adds the offset, pads with zeros, and writes in base `d`,
+  `o`, `x` or `X`.
+- Data of several words is in quotes. They're dropped, `\"` becomes a quote, and the rest is read as
+  if written out, so a bare `;` begins a comment.
+- A backward range, a zero step, a number that comes out negative or past 63 bits, a width past the
+  65,535 bytes that a record can hold, or any other form refuses the zone. So do over 1,000,000
+  generated records, counting repeats and those of included files.
 
 **Lookups**
 - A typed name is always absolute, and case doesn't matter. An international one has to be in its
