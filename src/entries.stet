@@ -33,6 +33,38 @@ pub spec fn has_line(bytes: [u8], start: Str) -> Bool {
   Reader.new(bytes).bytes.split('\n').any(line => line.starts_with(start))
 }
 
+// Splits part of one line into words.
+pub fn words_in(text: [u8]) -> List<[u8]> {
+  var reader = Reader { bytes: text }
+  if text.is_empty() { [] } else { reader.read_entry().words }
+}
+
+// Returns what's between a word's quotes, where \" stands for a quote, or the word itself if it
+// doesn't begin with one. Returns none if anything follows the closing quote.
+pub fn unquoted(word: [u8]) -> List<u8>? {
+  if not word.starts_with("\"") { return copy word }
+
+  (text, size) = try read_quoted(word)
+  if size == word.size { text } else { none }
+}
+
+// Reads from the quote that these bytes begin with. Returns the text, and its size as written, or
+// none if the quote is never closed. A backslash is kept, unless it's before a quote.
+pub fn read_quoted(bytes: [u8]) -> (List<u8>, Int)? {
+  var text = List<u8>(), at = 1
+  while (try bytes.get(at)) != '"' {
+    if bytes[at] == '\\' {
+      at += 1
+      if (try bytes.get(at)) != '"' { text.push('\\') }
+    }
+
+    text.push(bytes[at])
+    at += 1
+  }
+
+  (text, at + 1)
+}
+
 // Returns the next entry that has any words, or none at the end of the file.
 pub fn Reader.next_entry(edit self) -> Entry? {
   claim if succeeds and result is none { @at >= @bytes.size }

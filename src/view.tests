@@ -198,6 +198,26 @@ test "an export whose SOA's name has no last dot gives its answers, and its page
   expect rig.press("/mail.example.com\r").contains("192.0.2.2")
 }
 
+test "generated names exist, and keep a wildcard from answering" {
+  text = [
+    "$ORIGIN a.test.",
+    "@ 60 IN SOA ns1.example.com. h.example.com. 1 2 3 4 5",
+    "* A 192.0.2.99",
+    "$GENERATE 1-10/4 h$.lab A 192.0.2.$",
+    `$GENERATE 10-11 m${-10,3} 300 IN MX "$ x${0,2,x}"`,
+  ]
+
+  var loader = Loader.new()
+  loader.add_contents("any", text.join("\n"))
+  var rig = Rig.new(loader)
+  expect rig.press("5").contains("LOADED: 7 records")
+  expect rig.press("/h9.lab.a.test\r").contains("A     192.0.2.9 ")
+  expect rig.press("/h10.lab.a.test\r").contains("NO SUCH NAME")
+  expect rig.press("/lab.a.test\r").contains("NO SUCH TYPE")
+  expect rig.press("/m002.a.test\r").contains("A     192.0.2.99 ")
+  expect rig.press("/m001.a.test MX\r").contains("MX    11 x0b.a.test.  (TTL 300)")
+}
+
 test "no keys or clicks can break the screen, at any size" (
   choices: List<u8>,
   columns: u8,

@@ -2,12 +2,15 @@
 // with a record left out would give wrong answers.
 import ./entries { Entry, Mistake }
 import ./fields { BadField, bad }
+import ./generate { Generator }
 import ./names { Name }
 import ./records { Data, Kind, Record }
 import ./zone { Zone, held_by, is_under }
 
 // `remarks` tell the user what was guessed or left out.
 pub data ZoneFile { zone: Zone, record_count: Int, remarks: List<Text> }
+
+const max_generated = 1_000_000
 
 data Row { line: Int, owner: Name, record: Record }
 
@@ -23,6 +26,7 @@ type Context {
   owner: Name? = none,
   default_ttl: u32? = none,
   last_ttl: u32? = none,
+  generated_count: Int = 0,
   remarks: List<Text> = [],
 }
 
@@ -43,7 +47,14 @@ fn stated_apex(bytes: [u8]) -> Name? {
   var reader = entries.Reader.new(bytes), context = Context { file_name: "", origin: unstated }
   loop {
     entry = try (reader.next_entry() catch _ { none })
-    read = context.read_entry(entry) catch _ { return none }
+
+    // The records of a $GENERATE all have one type, and all leave the same TTL.
+    read = if is_directive(entry, "$GENERATE") {
+      context.read_generated(entry, Generator.new(entry.words), 0) catch _ { return none }
+    } else {
+      context.read_entry(entry) catch _ { return none }
+    }
+
     if read is some(row) and row.record.kind() == records.soa {
       return if row.owner.is_within(unstated) { none } else { row.owner }
     }
@@ -59,7 +70,7 @@ fn read_zone(take context: Context, bytes: [u8]) -> ZoneFile {
   }
 
   claim after entries.Reader.next_entry returned some(entry) {
-    Context.read_entry(entry: entry) called
+    Context.read_entry(entry: entry) called or Context.generate(entry: entry) called
   }
 
   // A transfer that shows that it broke off is never made into a zone, so it isn't accepted.
@@ -97,12 +108,17 @@ fn read_zone(take context: Context, bytes: [u8]) -> ZoneFile {
       any Context.read_entry returned some(row) { row == kept }
     }
 
-    row = context.read_entry(entry) catch e {
+    {
+      if is_directive(entry, "$GENERATE") {
+        context.generate(entry, edit rows)
+      } else if context.read_entry(entry) is some(row) {
+        rows.push(row)
+      }
+    } catch e {
       fail Mistake { line: entry.line, message: e.message }
     }
 
     if context.has_dotless_soa and context.doubt is some(mistake) { fail mistake }
-    if row is some(found) { rows.push(found) }
   }
 
   if sign_of_broken_transfer(bytes, rows) is some(line) {
@@ -128,6 +144,37 @@ fn ends_with_soa_again(rows: [Row]) -> Bool {
   first < last
     and rows[last].owner == rows[first].owner
     and rows[last].record.data == rows[first].record.data
+}
+
+// An indented directive is a mistake, which `read_entry` reports.
+fn is_directive(entry: Entry, directive: Str) -> Bool {
+  not entry.is_indented and entry.words[0].equals_no_case_ascii(directive)
+}
+
+fn Context.generate(edit self, entry: Entry, edit rows: List<Row>) {
+  generator = Generator.new(entry.words)
+  if generator.last_index() >= max_generated - @generated_count {
+    fail BadField { message: "the zone has over {max_generated.with_commas()} generated records" }
+  }
+
+  count = generator.last_index() + 1
+  @generated_count += count
+  for index in 0..count { rows.push(@read_generated(entry, generator, index)) }
+}
+
+// Reads one of a $GENERATE's records just as if it were written out, so that it meets the same
+// rules.
+fn Context.read_generated(edit self, entry: Entry, generator: Generator, index: Int) -> Row {
+  words = generator.words_at(index)
+  inherited = @owner.take()
+  row = @read_entry(Entry {
+    line: entry.line,
+    is_indented: false,
+    words: words.map(word => word[..]),
+  })
+
+  @owner = inherited
+  row else panic("a generated entry is never a directive or a signature")
 }
 
 fn Context.read_entry(edit self, entry: Entry) -> Row? {

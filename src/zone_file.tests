@@ -138,7 +138,7 @@ test "one bad line refuses the whole file" {
     "a..b A 192.0.2.1",
     "www CNAME \"a\"",
     "$INCLUDE other",
-    "$GENERATE 1-9 h$ A 192.0.2.$",
+    " $GENERATE 1-9 h$ A 192.0.2.$",
     "$TTL",
     " $ORIGIN lab",
     "@ SOA ns admin 2 2 3 4 5",
