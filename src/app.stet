@@ -161,6 +161,8 @@ fn file_page(source: Source) -> Page {
       count = summary.record_count.with_noun("record", "records")
       page.say(0, :good, "LOADED: {count} of the zone {summary.apex}")
       for remark in summary.remarks { page.say(0, :warning, remark) }
+      if not summary.included.is_empty() { page.begin_section("Included files") }
+      for path in summary.included { page.say(1, :plain, path) }
     }
     :refused(reason) => {
       page.say(0, :bad, "NOT LOADED: {reason}")

@@ -4,6 +4,11 @@
 // An indented entry has no owner of its own. A word keeps its quotes and backslashes.
 pub data Entry { line: Int, is_indented: Bool, words: List<[u8]> }
 
+// An indented line is never a directive.
+pub fn Entry.is_directive(self, directive: Str) -> Bool {
+  not @is_indented and @words[0].equals_no_case_ascii(directive)
+}
+
 pub data Mistake { line: Int, message: Text }
 
 pub type Reader { bytes: [u8], at: Int = 0, line: Int = 1 }

@@ -1,11 +1,13 @@
 // Loads the zone files that the user named. One that can't be used is left out and reported, so its
 // zone is unknown and the rest can still be browsed.
 import io
+import ./includes
 import ./names { Name }
+import ./root { Root }
 import ./zone_file
 import ./zones { Zones }
 
-pub data Summary { apex: Name, record_count: Int, remarks: List<Text> }
+pub data Summary { apex: Name, record_count: Int, remarks: List<Text>, included: List<Text> }
 pub type Status = loaded(Summary) | refused(Text)
 pub data Source { path: Text, status: Status }
 
@@ -14,9 +16,9 @@ pub type Loader { pub readonly zones: Zones = Zones.new(), pub readonly sources:
 pub fn Loader.new() -> Loader { Loader {} }
 
 // Loads a file, or each file that's directly in a folder and isn't hidden.
-pub fn Loader.add_path(edit self, path: Path) {
+pub fn Loader.add_path(edit self, path: Path, root: read Root? = none) {
   details = io.stat(path) catch e { return @refuse(path.display(), "{e.reason}") }
-  if details?.kind != :folder { return @add_file(path) }
+  if details?.kind != :folder { return @add_file(path, root) }
 
   listed = io.list_names(path) catch e { return @refuse(path.display(), "{e.reason}") }
   for file_name in listed {
@@ -29,20 +31,20 @@ pub fn Loader.add_path(edit self, path: Path) {
     }
 
     // A broken link is tried too, so that it's reported.
-    if found?.kind is none | some(:file) { @add_file(inner) }
+    if found?.kind is none | some(:file) { @add_file(inner, root) }
   }
 }
 
-fn Loader.add_file(edit self, path: Path) {
+fn Loader.add_file(edit self, path: Path, root: read Root?) {
   bytes = io.read(path) catch e { return @refuse(path.display(), "{e.reason}") }
-  @add_contents(path.display(), bytes)
+  @add_contents(path.display(), bytes, root.map(found => includes.fetch(found, bytes)))
 }
 
-pub fn Loader.add_contents(edit self, path: Str, bytes: [u8]) {
+pub fn Loader.add_contents(edit self, path: Str, bytes: [u8], files: includes.Files? = none) {
   // The file is listed. If it's a zone that isn't loaded yet, all of it is added, and otherwise
   // nothing is.
   claim (old @sources).is_prefix_of(@sources) and @sources.size == (old @sources).size + 1
-  claim if zone_file.parse(file_name_in(path), bytes) returns file
+  claim if zone_file.parse(file_name_in(path), bytes, files) returns file
       and not (old @zones).by_apex.has(file.zone.apex) {
     @sources[@sources.size - 1].status is :loaded(_)
       and @zones.by_apex.get(file.zone.apex) is some(added)
@@ -55,7 +57,7 @@ pub fn Loader.add_contents(edit self, path: Str, bytes: [u8]) {
     @sources[@sources.size - 1].status is :refused(_) and identical(@zones, old @zones)
   }
 
-  file = zone_file.parse(file_name_in(path), bytes) catch e {
+  file = zone_file.parse(file_name_in(path), bytes, files) catch e {
     return @refuse(path, "line {e.line}: {e.message}")
   }
 
@@ -64,7 +66,13 @@ pub fn Loader.add_contents(edit self, path: Str, bytes: [u8]) {
     return @refuse(path, "an earlier file already has the zone {apex}")
   }
 
-  summary = Summary { apex, record_count: file.record_count, remarks: file.remarks }
+  summary = Summary {
+    apex,
+    record_count: file.record_count,
+    remarks: file.remarks,
+    included: file.included,
+  }
+
   @sources.push(Source { path, status: :loaded(summary) })
   @zones.add(take file.zone)
 }

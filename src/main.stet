@@ -1,4 +1,4 @@
-// zones PATH...
+// zones [--root FOLDER] PATH...
 //
 // Loads zone files, and shows on the terminal what answer any name would get from them.
 import cli
@@ -10,16 +10,18 @@ import extra/term_ui as ui
 import ./app { App }
 import ./atlas { Atlas }
 import ./load { Loader }
+import ./root { Root }
 import ./view
 
 // Explains the answer that any name would get from saved DNS zones.
 data Options {
-  paths: Paths,  // zone files, or folders of them
+  paths: Paths,     // zone files, or folders of them
+  root: cli.File?,  // the folder that stands for the server's /
 }
 
 type Paths = List<cli.File> where it.size > 0
 
-Options is cli.Cli { paths as "PATH" }
+Options is cli.Cli { paths as "PATH", root as "--root FOLDER" }
 
 // How long the program has to finish after a signal such as SIGTERM.
 const time_to_stop = 5s
@@ -40,8 +42,12 @@ fn run_on_screen(atlas: Atlas) -> ui.Ending {
 
 fn main() -> u8 {
   options = cli.read<Options>("zones") catch e { return cli.report(e) }
+  root = options.root.map(folder => Root.open(folder.path())) catch e {
+    return io.report(1, "zones: {system.unquoted_line(e.unquoted())}")
+  }
+
   var loader = Loader.new()
-  for file in options.paths { loader.add_path(file.path()) }
+  for file in options.paths { loader.add_path(file.path(), root) }
 
   if loader.zones.by_apex.is_empty() {
     for source in loader.sources {

@@ -67,3 +67,18 @@ test "it needs a path" {
   Env.arguments = []
   expect main() == 2
 }
+
+test "a file is included from beneath --root, and only with it" {
+  run_as_written()
+  Fs.files["com.zone"].extend("\n$INCLUDE /etc/hosts")
+  Fs.files["copy/etc/hosts"] = copy "pc A 192.0.2.3".bytes
+  expect main() == 1 and Log.lines[0].contains("com.zone: line 5: \"$INCLUDE\" needs --root")
+
+  Env.arguments = ["--root", "gone", "com.zone"]
+  expect main() == 1 and Log.lines.last() == "zones: gone: no such file or folder"
+
+  Env.arguments = ["--root", "copy", "com.zone"]
+  Stdin.after(1s, "5")
+  Stdin.after(2s, "q")
+  expect main() == 0 and Stdout.out.contains("copy/etc/hosts")
+}

@@ -53,17 +53,18 @@ fn Root.resolve(self, path: Str) -> Text {
 
     if step == "" or step == "." { continue }
 
-    next = (reached + [step]).join("/")
+    reached.push(step)
+    next = reached.join("/")
     details = @folder.stat(next) else fail @folder.error(next, :missing)
     if details.kind is not :link {
       if details.kind is not :folder and not ahead.is_empty() {
         fail @folder.error(next, :not_folder)
       }
 
-      reached.push(step)
       continue
     }
 
+    _ = reached.pop()
     link_count += 1
     if link_count > max_links { fail Unreadable { reason: "its links go round in a loop" } }
 

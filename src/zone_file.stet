@@ -3,84 +3,93 @@
 import ./entries { Entry, Mistake }
 import ./fields { BadField, bad }
 import ./generate { Generator }
+import ./includes { Files, max_inclusions }
 import ./names { Name }
 import ./records { Data, Kind, Record }
 import ./zone { Zone, held_by, is_under }
 
-// `remarks` tell the user what was guessed or left out.
-pub data ZoneFile { zone: Zone, record_count: Int, remarks: List<Text> }
+// `remarks` tell the user what was guessed or left out. `included` has the path of each file that
+// was included, however indirectly.
+pub data ZoneFile { zone: Zone, record_count: Int, remarks: List<Text>, included: List<Text> = [] }
 
 const max_generated = 1_000_000
 
-data Row { line: Int, owner: Name, record: Record }
+// `top_line` is the line of the zone's own file that led to this one.
+data Inclusion { path: Text, top_line: Int }
+
+// `inclusion` is none for a line of the zone's own file.
+data Place { inclusion: Frozen<Inclusion>?, line: Int }
+
+data Row { place: Place, owner: Name, record: Record }
+
+// The part of a Context that's put back after an $INCLUDE.
+data Scope { origin: Name? = none, owner: Name? = none, inclusion: Frozen<Inclusion>? = none }
 
 // What one entry leaves for those after it.
 type Context {
   file_name: Text,
-  origin: Name? = none,
-  has_origin_line: Bool = false,
+  scope: Scope = Scope {},
+  // This is the origin wherever none was given.
+  implied_origin: Name? = none,
   has_dotless_soa: Bool = false,
   // The first name that could be meant either way, if the SOA's has no last dot. The SOA may be
   // below it.
   doubt: Mistake? = none,
-  owner: Name? = none,
   default_ttl: u32? = none,
   last_ttl: u32? = none,
   generated_count: Int = 0,
+  // A path for each inclusion so far, and for each that's still being read.
+  included: List<Text> = [],
+  unfinished: List<Text> = [],
   remarks: List<Text> = [],
 }
 
-pub fn parse(file_name: Str, bytes: [u8]) -> ZoneFile {
+// `files` has what the file includes, or is none if there's no root to take that from.
+pub fn parse(file_name: Str, bytes: [u8], files: Files? = none) -> ZoneFile {
   // So the claims of `read_zone` are about this file and this answer.
   claim if succeeds {
     any read_zone(_, read) returned file { read == bytes and identical(file, result) }
   }
 
-  read_zone(Context { file_name, origin: stated_apex(bytes) }, bytes)
+  read_zone(Context { file_name, implied_origin: stated_apex(bytes, files) }, bytes, files)
 }
 
 // Looks ahead for the SOA's name, since that's the origin of the entries above it too. Returns none
 // if the name needs an origin that the file doesn't give, or at a mistake, which is reported when
 // the file is read in earnest.
-fn stated_apex(bytes: [u8]) -> Name? {
+fn stated_apex(bytes: [u8], files: Files?) -> Name? {
   unstated = names.root().child("")  // No file can spell this.
-  var reader = entries.Reader.new(bytes), context = Context { file_name: "", origin: unstated }
-  loop {
-    entry = try (reader.next_entry() catch _ { none })
-
-    // The records of a $GENERATE all have one type, and all leave the same TTL.
-    read = if is_directive(entry, "$GENERATE") {
-      context.read_generated(entry, Generator.new(entry.words), 0) catch _ { return none }
-    } else {
-      context.read_entry(entry) catch _ { return none }
-    }
-
-    if read is some(row) and row.record.kind() == records.soa {
-      return if row.owner.is_within(unstated) { none } else { row.owner }
-    }
-  }
+  var context = Context { file_name: "", implied_origin: unstated }
+  owner = try (context.find_soa(bytes, files) catch _ { none })
+  if owner.is_within(unstated) { none } else { owner }
 }
 
-fn read_zone(take context: Context, bytes: [u8]) -> ZoneFile {
-  // A file is accepted only if it was read to its end, and each of its entries was understood.
-  claim if succeeds {
-    last entries.Reader.next_entry returned none
-      and entries.Reader.next_entry never failed
-      and Context.read_entry never failed
+fn Context.find_soa(edit self, bytes: [u8], files: Files?) -> Name? {
+  var reader = entries.Reader.new(bytes)
+  while reader.next_entry() is some(entry) {
+    if entry.is_directive("$INCLUDE") {
+      (inner, outer) = @enter(entry, files)
+      if @find_soa(inner, files) is some(owner) { return owner }
+      @leave(outer)
+      continue
+    }
+
+    // The records of a $GENERATE all have one type, so the first will do.
+    read: Row? = if entry.is_directive("$GENERATE") {
+      @read_generated(entry, Generator.new(entry.words), 0)
+    } else {
+      @read_entry(entry)
+    }
+
+    if read is some(row) and row.record.kind() == records.soa { return row.owner }
   }
 
-  claim after entries.Reader.next_entry returned some(entry) {
-    Context.read_entry(entry: entry) called or Context.generate(entry: entry) called
-  }
+  none
+}
 
-  // A transfer that shows that it broke off is never made into a zone, so it isn't accepted.
-  claim if succeeds { assemble returned _ }
-  claim before assemble(read, _) {
-    not entries.has_line(bytes, "; Transfer failed")
-      and if entries.has_line(bytes, "; <<>> DiG") {
-        entries.has_line(bytes, ";; XFR size:") or is_closed(read)
-      }
-  }
+fn read_zone(take context: Context, bytes: [u8], files: Files?) -> ZoneFile {
+  // So the claims of `read_file` are about this file.
+  claim if succeeds { Context.read_file(bytes: bytes) returned _ }
 
   // The zone then has every record that was read.
   claim if succeeds {
@@ -98,34 +107,68 @@ fn read_zone(take context: Context, bytes: [u8]) -> ZoneFile {
     }
   }
 
-  var reader = entries.Reader.new(bytes), rows = List<Row>()
-  while reader.next_entry() is some(entry) {
-    invariant every Context.read_entry returned read {
-      if read is some(row) { rows.has(row) }
-    }
+  var rows = List<Row>()
+  context.read_file(bytes, files, edit rows)
+  var file = assemble(rows, take context.remarks)
+  file.included = Set.of(context.included).keys()
+  file
+}
 
-    invariant every kept in rows {
-      any Context.read_entry returned some(row) { row == kept }
-    }
+// Reads the zone's own file, or one that it includes.
+fn Context.read_file(edit self, bytes: [u8], files: Files?, edit rows: List<Row>) {
+  // A file is accepted only if it was read to its end, and each of its entries was understood.
+  claim if succeeds {
+    last entries.Reader.next_entry returned none
+      and entries.Reader.next_entry never failed
+      and Context.read_entry never failed
+  }
 
+  claim after entries.Reader.next_entry returned some(entry) {
+    Context.read_entry(entry: entry) called
+      or Context.generate(entry: entry) called
+      or Context.enter(entry: entry) called
+  }
+
+  // A transfer that shows that it broke off isn't accepted.
+  claim if succeeds {
+    not entries.has_line(bytes, "; Transfer failed")
+      and if entries.has_line(bytes, "; <<>> DiG") {
+        entries.has_line(bytes, ";; XFR size:") or is_closed(rows[(old rows).size..])
+      }
+  }
+
+  first = rows.size
+  var reader = entries.Reader.new(bytes)
+  loop {
+    next = reader.next_entry() catch e { fail @place(e.line).mistake(e.message) }
+    entry = next else break
     {
-      if is_directive(entry, "$GENERATE") {
-        context.generate(entry, edit rows)
-      } else if context.read_entry(entry) is some(row) {
+      if entry.is_directive("$INCLUDE") {
+        (inner, outer) = @enter(entry, files)
+        @read_file(inner, files, edit rows)
+        @leave(outer)
+      } else if entry.is_directive("$GENERATE") {
+        @generate(entry, edit rows)
+      } else if @read_entry(entry) is some(row) {
         rows.push(row)
       }
-    } catch e {
-      fail Mistake { line: entry.line, message: e.message }
+    } catch BadField(e) {
+      fail @place(entry.line).mistake(e.message)
     }
 
-    if context.has_dotless_soa and context.doubt is some(mistake) { fail mistake }
+    if @has_dotless_soa and @doubt is some(mistake) { fail mistake }
   }
 
-  if sign_of_broken_transfer(bytes, rows) is some(line) {
-    fail Mistake { line, message: "the transfer didn't finish, so names may be missing" }
+  if sign_of_broken_transfer(bytes, rows[first..]) is some(line) {
+    fail @place(line).mistake("the transfer didn't finish, so names may be missing")
   }
+}
 
-  assemble(rows, take context.remarks)
+fn Context.place(self, line: Int) -> Place { Place { inclusion: @scope.inclusion, line } }
+
+fn Place.mistake(self, message: Str) -> Mistake {
+  inclusion = @inclusion else return Mistake { line: @line, message }
+  Mistake { line: inclusion.top_line, message: "in {inclusion.path}: line {@line}: {message}" }
 }
 
 // A zone file has no mark at its end, but dig's output has. Returns the line that says that the
@@ -146,9 +189,38 @@ fn ends_with_soa_again(rows: [Row]) -> Bool {
     and rows[last].record.data == rows[first].record.data
 }
 
-// An indented directive is a mistake, which `read_entry` reports.
-fn is_directive(entry: Entry, directive: Str) -> Bool {
-  not entry.is_indented and entry.words[0].equals_no_case_ascii(directive)
+// Begins an $INCLUDE. Returns the file's text, and what to put back after it.
+fn Context.enter(edit self, entry: Entry, files: Files?) -> ([u8], Scope) {
+  from files
+
+  directive = entry.words[0]
+  written = includes.path_in(entry) else fail bad(directive, "takes a path, and perhaps an origin")
+  fetched =
+    files else fail bad(directive, "needs --root, the folder that stands for the server's /")
+  if @included.size >= max_inclusions {
+    fail BadField { message: "the zone has over {max_inclusions.with_commas()} inclusions" }
+  }
+
+  file = fetched.get(written) else panic("each file within the limit was fetched")
+  if @unfinished.has(file.path) { fail BadField { message: "{file.path} includes itself" } }
+
+  bytes = match file.contents {
+    :bytes(found) => found[..]
+    :unreadable(reason) => fail BadField { message: "{file.path} can't be read: {reason}" }
+  }
+
+  outer = copy @scope
+  if entry.words.get(2) is some(word) { @scope.origin = @read_name(word) }
+  top_line = outer.inclusion?.top_line else entry.line
+  @scope.inclusion = Frozen.of(Inclusion { path: file.path, top_line })
+  @included.push(file.path)
+  @unfinished.push(file.path)
+  (bytes, outer)
+}
+
+fn Context.leave(edit self, take outer: Scope) {
+  @scope = outer
+  _ = @unfinished.pop()
 }
 
 fn Context.generate(edit self, entry: Entry, edit rows: List<Row>) {
@@ -166,14 +238,14 @@ fn Context.generate(edit self, entry: Entry, edit rows: List<Row>) {
 // rules.
 fn Context.read_generated(edit self, entry: Entry, generator: Generator, index: Int) -> Row {
   words = generator.words_at(index)
-  inherited = @owner.take()
+  inherited = @scope.owner.take()
   row = @read_entry(Entry {
     line: entry.line,
     is_indented: false,
     words: words.map(word => word[..]),
   })
 
-  @owner = inherited
+  @scope.owner = inherited
   row else panic("a generated entry is never a directive or a signature")
 }
 
@@ -206,17 +278,18 @@ fn Context.read_entry(edit self, entry: Entry) -> Row? {
     fail bad(kind_word, "looks like a host's name, so the line may have a stray blank before it")
   }
 
-  if not entry.is_indented { @owner = @read_owner(entry, kind) }
-  owner = @owner else fail BadField { message: "the first record is indented, so it has no name" }
+  if not entry.is_indented { @scope.owner = @read_owner(entry, kind) }
+  owner = @scope.owner
+    else fail BadField { message: "the first record is indented, so it has no name" }
 
   data = fields.read_data(kind, words[1..], word => @read_name(word))
-  Row { line: entry.line, owner, record: Record { data, ttl } }
+  Row { place: @place(entry.line), owner, record: Record { data, ttl } }
 }
 
 // Returns whether these words would make an A, AAAA or CNAME record, if they came after a name.
 // They're read apart from the file, so that they leave no TTL or remark behind.
 fn is_host_record(words: [[u8]]) -> Bool {
-  var apart = Context { file_name: "", origin: names.root() }
+  var apart = Context { file_name: "", implied_origin: names.root() }
   (_, used) = apart.read_ttl_and_class(words) catch _ { return false }
   [kind_word, value] = words[used..] else return false
   kind = records.parse_kind(kind_word) else return false
@@ -240,8 +313,7 @@ fn Context.obey(edit self, words: [[u8]]) {
   if directive == "$TTL" {
     @default_ttl = fields.read_period(value)
   } else {
-    @origin = @read_name(value)
-    @has_origin_line = true
+    @scope.origin = @read_name(value)
   }
 }
 
@@ -272,7 +344,7 @@ fn Context.read_ttl_and_class(edit self, words: [[u8]]) -> (u32?, Int) {
 // all the same, but then another that ends in it may have lost its dot too.
 fn Context.read_owner(edit self, entry: Entry, kind: Kind) -> Name {
   word = entry.words[0]
-  if @has_origin_line or word == "@" { return @read_name(word) }
+  if @scope.origin is not none or word == "@" { return @read_name(word) }
 
   var is_dotless = false
   owner = name_in(word, () => {
@@ -283,13 +355,13 @@ fn Context.read_owner(edit self, entry: Entry, kind: Kind) -> Name {
   if not is_dotless { return owner }
   if kind == records.soa {
     // A second SOA with another name is a mistake of its own.
-    if @origin == owner and not @has_dotless_soa {
+    if @implied_origin == owner and not @has_dotless_soa {
       @has_dotless_soa = true
       @remarks.push("The SOA's name has no last dot, so it was taken as {owner}")
     }
-  } else if @doubt is none and @origin is some(origin) and owner.ends_twice_in(origin) {
+  } else if @doubt is none and @implied_origin is some(origin) and owner.ends_twice_in(origin) {
     complaint = "has no last dot, like the SOA's name, so it could be complete or could be {owner}"
-    @doubt = Mistake { line: entry.line, message: bad(word, complaint).message }
+    @doubt = @place(entry.line).mistake(bad(word, complaint).message)
   }
 
   owner
@@ -305,11 +377,12 @@ fn name_in(word: [u8], origin: fn() -> Name fails BadField) -> Name {
 }
 
 fn Context.current_origin(edit self) -> Name {
-  if @origin is some(origin) { return origin }
+  if @scope.origin is some(origin) { return origin }
+  if @implied_origin is some(origin) { return origin }
 
   guess = origin_from(@file_name) else fail BadField { message: "this needs an $ORIGIN above it" }
   @remarks.push("It has no $ORIGIN, so {guess} was taken from the file's name.")
-  @origin = guess
+  @implied_origin = guess
   guess
 }
 
@@ -351,7 +424,7 @@ fn assemble(take rows: List<Row>, take remarks: List<Text>) -> ZoneFile {
     if not row.owner.is_within(zone.apex) and row.record.kind() != records.soa {
       remarks.push(outside_remark(row))
     } else if not is_hashed(row.record) and seen.add((row.owner, row.record.data)) {
-      if conflict(zone, row) is some(message) { fail Mistake { line: row.line, message } }
+      if conflict(zone, row) is some(message) { fail row.place.mistake(message) }
       zone.add(row.owner, row.record)
     }
   }
@@ -391,7 +464,8 @@ spec fn holds(zone: Zone, owner: Name, data: Data) -> Bool {
 }
 
 fn outside_remark(row: Row) -> Text {
-  "Line {row.line} is ignored, because {row.owner} is outside the zone."
+  of_file = if row.place.inclusion is some(inclusion) { " of {inclusion.path}" } else { "" }
+  "Line {row.place.line}{of_file} is ignored, because {row.owner} is outside the zone."
 }
 
 // The owner of an NSEC3 record is a hash, and not a name that exists (RFC 5155, 7.2.8).
