@@ -13,7 +13,7 @@ pub data Mistake { line: Int, message: Text }
 
 pub type Reader { bytes: [u8], at: Int = 0, line: Int = 1 }
 
-const byte_order_mark = "\u{feff}"
+pub const byte_order_mark = "\u{feff}"
 const line_ends = ascii_set("\r\n")
 const word_ends = ascii_set(" \t\r\n;()")
 
