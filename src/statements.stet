@@ -85,7 +85,7 @@ fn check_punctuation(tokens: [Token]) {
   if unended is some(last) { fail missing_semicolon(last) }
 }
 
-pub fn missing_semicolon(line: Int) -> Mistake { Mistake { line, message: "a ; is missing" } }
+fn missing_semicolon(line: Int) -> Mistake { Mistake { line, message: "a ; is missing" } }
 
 // `tokens` are those of a whole file, or of a block in one.
 pub fn split(tokens: [Token]) -> List<Statement> {
@@ -113,10 +113,11 @@ pub fn split(tokens: [Token]) -> List<Statement> {
   found
 }
 
-// Returns a word's text, whether or not it's in quotes.
+// Returns a word's text, whether or not it's in quotes. One that spans lines is no name or path. It
+// has lost a quote, and may have swallowed a secret.
 pub fn Part.value(self) -> Str? {
   match self {
-    :word(text) | :quoted(text) => text
+    :word(text) | :quoted(text) => if text.has('\n') { none } else { text }
     :block(_) => none
   }
 }
