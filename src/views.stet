@@ -1,0 +1,55 @@
+// Picks one of a configuration's views, and finds the file for each of its zones.
+import ./config { Config, Declaration, Supply, Unread }
+import ./names { Name }
+
+// A zone that has to be loaded, or else listed with the reason that it isn't.
+pub data Wanted { name: Name, source: Source }
+pub type Source = file(Text) | lacking(Unread)
+
+pub data NoViewChosen {}
+
+// What each view says of each of its zones.
+type Supplies = Map<(Text, Name), Supply>
+
+pub fn wanted_zones(config: Config, view: Str?) -> List<Wanted> {
+  var supplies = Supplies()
+  for view_name, zones in config.views {
+    for zone in zones {
+      _ = supplies.get_or_insert((view_name, zone.name), zone.supply)
+    }
+  }
+
+  declared_in(config, view).filter_map(zone => wanted_for(zone, supplies))
+}
+
+fn declared_in(config: Config, view: Str?) -> [Declaration] {
+  from config
+
+  if view is some(name) { return config.views.get(name) else fail NoViewChosen {} }
+  if config.views.size > 1 { fail NoViewChosen {} }
+
+  for _, only in config.views { return only }
+  config.zones
+}
+
+// Returns none for a zone of a type that's skipped.
+fn wanted_for(zone: Declaration, supplies: Supplies) -> Wanted? {
+  var supply = zone.supply, visited = Set<Text>()
+  loop {
+    match supply {
+      :file(file) => return Wanted { name: zone.name, source: :file(file) }
+      :lacking(reason) => return lacking(zone, reason)
+      :other_type => return none
+      :in_view(view) => {
+        if not visited.add(view) { return lacking(zone, "its in-view goes round in a circle") }
+        supply = supplies.get((view, zone.name))
+          else return lacking(zone, "its in-view leads to a view that doesn't have it")
+      }
+    }
+  }
+}
+
+fn lacking(zone: Declaration, reason: Str) -> Wanted {
+  unread = Unread { path: zone.path, reason: "line {zone.line}: {reason}" }
+  Wanted { name: zone.name, source: :lacking(unread) }
+}
