@@ -155,7 +155,7 @@ fn fault_page(atlas: Atlas, filter: Filter, row: Size) -> Page {
 }
 
 fn file_page(source: Source) -> Page {
-  var page = Page.new(source.path)
+  var page = Page.new(source.title())
   match source.status {
     :loaded(summary) => {
       count = summary.record_count.with_noun("record", "records")
@@ -166,7 +166,10 @@ fn file_page(source: Source) -> Page {
     }
     :refused(reason) => {
       page.say(0, :bad, "NOT LOADED: {reason}")
-      page.say(0, :plain, "Nothing in this file is used for any answer.")
+      page.say(0, :plain, match source.configured_as {
+        some(zone) => "Nothing in this file is used for the zone {zone}"
+        none => "Nothing in this file is used for any answer."
+      })
     }
   }
 

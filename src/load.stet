@@ -1,15 +1,23 @@
-// Loads the zone files that the user named. One that can't be used is left out and reported, so its
-// zone is unknown and the rest can still be browsed.
+// Loads the zone files that the user or a configuration named. One that can't be used is left out
+// and reported, so its zone is unknown and the rest can still be browsed.
 import io
 import ./includes
 import ./names { Name }
 import ./root { Root }
-import ./zone_file
+import ./views { Wanted }
+import ./zone_file { ZoneFile }
 import ./zones { Zones }
 
 pub data Summary { apex: Name, record_count: Int, remarks: List<Text>, included: List<Text> }
 pub type Status = loaded(Summary) | refused(Text)
-pub data Source { path: Text, status: Status }
+
+// `configured_as` is the zone that a configuration asked for, whether or not it was loaded.
+pub data Source { path: Text, configured_as: Name?, status: Status }
+
+// One file may serve many zones, so its path alone doesn't tell them apart.
+pub fn Source.title(self) -> Text {
+  if @configured_as is some(zone) { "{zone} in {@path}" } else { @path }
+}
 
 pub type Loader { pub readonly zones: Zones = Zones.new(), pub readonly sources: List<Source> = [] }
 
@@ -61,9 +69,30 @@ pub fn Loader.add_contents(edit self, path: Str, bytes: [u8], files: includes.Fi
     return @refuse(path, "line {e.line}: {e.message}")
   }
 
+  @add_zone(path, none, file)
+}
+
+// Loads a zone of a configuration's, or lists it with the reason that it can't be.
+pub fn Loader.add_wanted(edit self, root: Root, wanted: Wanted) {
+  name = wanted.name
+  written = match wanted.source {
+    :file(found) => found
+    :lacking(unread) => return @refuse(unread.path, unread.reason, name)
+  }
+
+  path = root.name_of(written)
+  bytes = root.read(written) catch e { return @refuse(path, e.reason, name) }
+  file = zone_file.parse_as(name, bytes, includes.fetch(root, bytes)) catch e {
+    return @refuse(path, "line {e.line}: {e.message}", name)
+  }
+
+  @add_zone(path, name, file)
+}
+
+fn Loader.add_zone(edit self, path: Str, take configured_as: Name?, take file: ZoneFile) {
   apex = file.zone.apex
   if @zones.by_apex.has(apex) {
-    return @refuse(path, "an earlier file already has the zone {apex}")
+    return @refuse(path, "an earlier file already has the zone {apex}", configured_as)
   }
 
   summary = Summary {
@@ -73,12 +102,12 @@ pub fn Loader.add_contents(edit self, path: Str, bytes: [u8], files: includes.Fi
     included: file.included,
   }
 
-  @sources.push(Source { path, status: :loaded(summary) })
+  @sources.push(Source { path, configured_as, status: :loaded(summary) })
   @zones.add(take file.zone)
 }
 
-fn Loader.refuse(edit self, path: Str, take reason: Text) {
-  @sources.push(Source { path, status: :refused(reason) })
+pub fn Loader.refuse(edit self, path: Str, take reason: Text, take configured_as: Name? = none) {
+  @sources.push(Source { path, configured_as, status: :refused(reason) })
 }
 
 fn file_name_in(path: Str) -> Str { path.cut_last('/').1 else path }

@@ -131,6 +131,8 @@ fn name_row(atlas: Atlas, app: App, row: Size) {
 fn file_row(source: Source) {
   ui.label(source.path.cut_last('/').1 else source.path)
   match source.status {
+    :refused(_) if source.configured_as is some(zone) =>
+      ui.label("  {zone} not loaded", style: style_of(:bad))
     :refused(_) => ui.label("  not loaded", style: style_of(:bad))
     :loaded(summary) if summary.remarks.is_empty() => ui.label("  {summary.apex}", style: muted)
     :loaded(summary) => ui.label("  {summary.apex} (see remarks)", style: style_of(:warning))

@@ -11,16 +11,16 @@ fn sample_loader() -> Loader {
   loader
 }
 
-type Rig { atlas: Atlas, app: App, session: ui.Session }
+pub type Rig { atlas: Atlas, app: App, session: ui.Session }
 
-fn Rig.new(take loader: Loader = sample_loader(), size: (Int, Int) = (120, 40)) -> Rig {
+pub fn Rig.new(take loader: Loader = sample_loader(), size: (Int, Int) = (120, 40)) -> Rig {
   atlas = Atlas.new(loader)
   app = App.new(atlas)
   Rig { atlas, app, session: ui.Session.new(size) }
 }
 
 // Returns the text on the screen after these keys are typed.
-fn Rig.press(edit self, keys: Str) -> Text {
+pub fn Rig.press(edit self, keys: Str) -> Text {
   @session.send_keys(keys)
   frame =
     @session.render((edit provider) => with ui.View = edit provider { show(@atlas, edit @app) })

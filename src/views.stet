@@ -42,7 +42,7 @@ fn wanted_for(zone: Declaration, supplies: Supplies) -> Wanted? {
       :other_type => return none
       :in_view(view) => {
         if not visited.add(view) { return lacking(zone, "its in-view goes round in a circle") }
-        supply = supplies.get((view, zone.name))
+        supply = supplies.get((view, copy zone.name))
           else return lacking(zone, "its in-view leads to a view that doesn't have it")
       }
     }

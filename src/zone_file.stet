@@ -14,6 +14,9 @@ pub data ZoneFile { zone: Zone, record_count: Int, remarks: List<Text>, included
 
 const max_generated = 1_000_000
 
+// A secondary saves its zones in this format, unless it's told otherwise.
+const raw_format_mark: [u8; 4] = [0, 0, 0, 2]
+
 // `top_line` is the line of the zone's own file that led to this one.
 data Inclusion { path: Text, top_line: Int }
 
@@ -28,6 +31,8 @@ data Scope { origin: Name? = none, owner: Name? = none, inclusion: Frozen<Inclus
 // What one entry leaves for those after it.
 type Context {
   file_name: Text,
+  // The name that the zone has to have, if a configuration gave one.
+  apex: Name? = none,
   scope: Scope = Scope {},
   // This is the origin wherever none was given.
   implied_origin: Name? = none,
@@ -52,6 +57,20 @@ pub fn parse(file_name: Str, bytes: [u8], files: Files? = none) -> ZoneFile {
   }
 
   read_zone(Context { file_name, implied_origin: stated_apex(bytes, files) }, bytes, files)
+}
+
+// Reads a zone whose name is known, so that no origin is guessed and no dot is forgiven.
+pub fn parse_as(apex: Name, bytes: [u8], files: Files?) -> ZoneFile {
+  claim if succeeds { result.zone.apex == apex }
+  claim if succeeds {
+    any read_zone(_, read) returned file { read == bytes and identical(file, result) }
+  }
+
+  if bytes.starts_with(raw_format_mark) {
+    fail Mistake { line: 1, message: "the file is in BIND's raw format, which isn't read" }
+  }
+
+  read_zone(Context { file_name: "", apex, scope: Scope { origin: apex } }, bytes, files)
 }
 
 // Looks ahead for the SOA's name, since that's the origin of the entries above it too. Returns none
@@ -109,7 +128,7 @@ fn read_zone(take context: Context, bytes: [u8], files: Files?) -> ZoneFile {
 
   var rows = List<Row>()
   context.read_file(bytes, files, edit rows)
-  var file = assemble(rows, take context.remarks)
+  var file = assemble(rows, take context.remarks, context.apex)
   file.included = Set.of(context.included).keys()
   file
 }
@@ -398,7 +417,8 @@ fn origin_from(file_name: Str) -> Name? {
   names.parse(stem) catch _ { none }
 }
 
-fn assemble(take rows: List<Row>, take remarks: List<Text>) -> ZoneFile {
+fn assemble(take rows: List<Row>, take remarks: List<Text>, apex: Name?) -> ZoneFile {
+  claim if succeeds and apex is some(name) { result.zone.apex == name }
   claim if succeeds {
     every row in old rows { is_accounted_for(row, result.zone, result.remarks) }
   }
@@ -407,6 +427,10 @@ fn assemble(take rows: List<Row>, take remarks: List<Text>) -> ZoneFile {
 
   soa = rows.first_where(row => row.record.kind() == records.soa)
     else fail Mistake { line: 1, message: "there's no SOA record, so this isn't a zone" }
+
+  if apex is some(name) and soa.owner != name {
+    fail soa.place.mistake("the SOA is at {soa.owner}, but the zone is {name}")
+  }
 
   var zone = Zone.new(soa.owner, soa.record)
   var seen = Set<(Name, Data)>()

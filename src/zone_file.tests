@@ -395,3 +395,14 @@ test "a backslash lets a label hold any byte" {
   expect read.record_count == 2 and read.remarks.is_empty()
   expect read.zone.nodes.keys().map(name => name.depth()) == [1, 2]
 }
+
+test "a zone whose name is known has that as its origin, and its SOA has to be there" {
+  apex = names.parse("a.test")
+  read = parse_as(apex, "@ SOA . . 1 2 3 4 5\nwww.a.test TXT a", none)
+  expect read.remarks.is_empty() and read.zone.has(names.parse("www.a.test.a.test"))
+
+  soa = each("\na.test", "\nb.test.", "\ntest.", "$ORIGIN e.test.\n@", "@ SOA . . 1 2 3 4 5\nb.")
+  expect parse_as(apex, "{soa} SOA . . 1 2 3 4 5", none) fails Mistake { line: 2, .. }
+  expect parse_as(apex, "\0\0\0\x02\0\0\0\x01", none) fails Mistake { message, .. }
+    and message.contains("raw format")
+}
