@@ -51,6 +51,8 @@ type Reader {
 
 // Leaves the root with the configuration's `directory`.
 pub fn read(edit root: Root, path: Str, bytes: [u8]) -> Config {
+  claim never uses files except [Root.read]
+
   var reader = Reader {}
   reader.read_file(edit root, path, bytes, :top)
   take reader.config

@@ -20,6 +20,8 @@ pub fn path_in(entry: Entry) -> Text? {
 }
 
 pub fn fetch(root: Root, bytes: [u8]) -> Files {
+  claim never uses files except [Root.read]
+
   var files = Files()
   fetch_into(edit files, root, bytes)
   files

@@ -74,6 +74,26 @@ pub fn Loader.add_contents(edit self, path: Str, bytes: [u8], files: includes.Fi
 
 // Loads a zone of a configuration's, or lists it with the reason that it can't be.
 pub fn Loader.add_wanted(edit self, root: Root, wanted: Wanted) {
+  // The zone is listed by name. Either all that was read for it is added under that name, or else
+  // nothing is.
+  claim (old @sources).is_prefix_of(@sources) and @sources.size == (old @sources).size + 1
+  claim @sources[@sources.size - 1].configured_as == wanted.name
+  claim match @sources[@sources.size - 1].status {
+    :loaded(_) => not (old @zones).by_apex.has(wanted.name)
+      and @zones.by_apex.get(wanted.name) is some(added)
+      and (any zone_file.parse_as returned file { identical(added, file.zone) })
+      and every other: Name {
+        other == wanted.name
+          or identical(@zones.by_apex.get(other), (old @zones).by_apex.get(other))
+      }
+    :refused(_) => identical(@zones, old @zones)
+  }
+
+  claim never uses files except [Root.read]
+
+  // A zone whose file is accepted is kept out only by one that's already loaded.
+  claim if zone_file.parse_as returned _ { @zones.by_apex.has(wanted.name) }
+
   name = wanted.name
   written = match wanted.source {
     :file(found) => found

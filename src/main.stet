@@ -51,6 +51,19 @@ fn run_on_screen(atlas: Atlas) -> ui.Ending {
 }
 
 fn load_all(options: Options) -> Loader {
+  // None of the view's zones is passed over, and no other is loaded from the configuration.
+  claim if succeeds {
+    every views.wanted_zones returned all {
+      every zone in all {
+        any source in result.sources { source.configured_as == zone.name }
+      }
+    }
+  }
+
+  claim before Loader.add_wanted(_, _, zone) {
+    any views.wanted_zones(_, view) returned all { view == options.view and all.has(zone) }
+  }
+
   var loader = Loader.new()
   folder = options.root else {
     for file in options.paths { loader.add_path(file.path()) }
@@ -66,7 +79,14 @@ fn load_all(options: Options) -> Loader {
 
   for file in options.paths { loader.add_path(file.path(), root) }
   for unread in found.unread { loader.refuse(unread.path, unread.reason) }
-  for zone in wanted { loader.add_wanted(root, zone) }
+  for at, zone in wanted {
+    invariant every done in wanted[..at] {
+      any source in loader.sources { source.configured_as == done.name }
+    }
+
+    loader.add_wanted(root, zone)
+  }
+
   loader
 }
 

@@ -32,6 +32,8 @@ pub fn Root.name_of(self, written: Str) -> Text {
 }
 
 pub fn Root.read(self, written: Str) -> List<u8> {
+  claim never uses files except [io.Folder.read, io.Folder.stat, file_details.link_target_in]
+
   @folder.read(@resolve(@from_top(written))) catch io.Error(e) {
     fail Unreadable { reason: "{e.reason}" }
   }

@@ -12,6 +12,26 @@ pub data NoViewChosen {}
 type Supplies = Map<(Text, Name), Supply>
 
 pub fn wanted_zones(config: Config, view: Str?) -> List<Wanted> {
+  claim succeeds == if view is some(name) { config.views.has(name) } else { config.views.size <= 1 }
+
+  // Each of that view's zones is wanted, unless it's of another type or is taken from another view.
+  claim if succeeds {
+    every zone in declared_in(config, view) {
+      match zone.supply {
+        :file(file) => result.has(Wanted { name: zone.name, source: :file(file) })
+        :lacking(_) => any wanted in result { wanted.name == zone.name }
+        :in_view(_) | :other_type => true
+      }
+    }
+  }
+
+  // No other zone is wanted, and only an in-view gives one a file that the view didn't name.
+  claim if succeeds {
+    every wanted in result {
+      any zone in declared_in(config, view) { is_wanted_for(wanted, zone) }
+    }
+  }
+
   var supplies = Supplies()
   for view_name, zones in config.views {
     for zone in zones {
@@ -25,6 +45,12 @@ pub fn wanted_zones(config: Config, view: Str?) -> List<Wanted> {
 fn declared_in(config: Config, view: Str?) -> [Declaration] {
   from config
 
+  claim if succeeds and view is some(name) { result == config.views[name] }
+  claim if succeeds and view is none {
+    (every _, zones in config.views { result == zones })
+      and if config.views.is_empty() { result == config.zones }
+  }
+
   if view is some(name) { return config.views.get(name) else fail NoViewChosen {} }
   if config.views.size > 1 { fail NoViewChosen {} }
 
@@ -34,8 +60,13 @@ fn declared_in(config: Config, view: Str?) -> [Declaration] {
 
 // Returns none for a zone of a type that's skipped.
 fn wanted_for(zone: Declaration, supplies: Supplies) -> Wanted? {
+  claim if result is some(wanted) { is_wanted_for(wanted, zone) }
+  claim if zone.supply is :file(_) | :lacking(_) { result is not none }
+
   var supply = zone.supply, visited = Set<Text>()
   loop {
+    invariant supply == zone.supply or zone.supply is :in_view(_)
+
     match supply {
       :file(file) => return Wanted { name: zone.name, source: :file(file) }
       :lacking(reason) => return lacking(zone, reason)
@@ -46,6 +77,15 @@ fn wanted_for(zone: Declaration, supplies: Supplies) -> Wanted? {
           else return lacking(zone, "its in-view leads to a view that doesn't have it")
       }
     }
+  }
+}
+
+spec fn is_wanted_for(wanted: Wanted, zone: Declaration) -> Bool {
+  wanted.name == zone.name and match zone.supply {
+    :file(file) => wanted.source == :file(file)
+    :lacking(_) => wanted.source is :lacking(_)
+    :in_view(_) => true
+    :other_type => false
   }
 }
 

@@ -140,6 +140,9 @@ fn Context.read_file(edit self, bytes: [u8], files: Files?, edit rows: List<Row>
     last entries.Reader.next_entry returned none
       and entries.Reader.next_entry never failed
       and Context.read_entry never failed
+      and Context.generate never failed
+      and Context.enter never failed
+      and Context.read_file never failed
   }
 
   claim after entries.Reader.next_entry returned some(entry) {
@@ -147,6 +150,17 @@ fn Context.read_file(edit self, bytes: [u8], files: Files?, edit rows: List<Row>
       or Context.generate(entry: entry) called
       or Context.enter(entry: entry) called
   }
+
+  // Each file that it includes is read in the same way.
+  claim if succeeds {
+    every inner: List<u8> {
+      not (any Context.enter returned entered { entered.0 == inner })
+        or Context.read_file(bytes: inner) returned _
+    }
+  }
+
+  claim (old rows).is_prefix_of(rows)
+  claim if succeeds { adds_what_was_read(old rows, rows) }
 
   // A transfer that shows that it broke off isn't accepted.
   claim if succeeds {
@@ -159,6 +173,8 @@ fn Context.read_file(edit self, bytes: [u8], files: Files?, edit rows: List<Row>
   first = rows.size
   var reader = entries.Reader.new(bytes)
   loop {
+    invariant (old rows).is_prefix_of(rows) and adds_what_was_read(old rows, rows)
+
     next = reader.next_entry() catch e { fail @place(e.line).mistake(e.message) }
     entry = next else break
     {
@@ -212,6 +228,13 @@ fn ends_with_soa_again(rows: [Row]) -> Bool {
 fn Context.enter(edit self, entry: Entry, files: Files?) -> ([u8], Scope) {
   from files
 
+  claim if succeeds {
+    includes.path_in(entry) is some(path)
+      and files is some(all)
+      and all.get(path)?.contents is some(:bytes(text))
+      and result.0 == text
+  }
+
   directive = entry.words[0]
   written = includes.path_in(entry) else fail bad(directive, "takes a path, and perhaps an origin")
   fetched =
@@ -243,6 +266,18 @@ fn Context.leave(edit self, take outer: Scope) {
 }
 
 fn Context.generate(edit self, entry: Entry, edit rows: List<Row>) {
+  claim (old rows).is_prefix_of(rows)
+  claim if succeeds {
+    Context.read_entry never failed and adds_what_was_read(old rows, rows)
+  }
+
+  // Each number gives a record, and an indented line after them inherits the same name as before.
+  claim if succeeds {
+    Generator.new(entry.words) returns made
+      and rows.size == (old rows).size + made.last_index() + 1
+      and @scope.owner == old @scope.owner
+  }
+
   generator = Generator.new(entry.words)
   if generator.last_index() >= max_generated - @generated_count {
     fail BadField { message: "the zone has over {max_generated.with_commas()} generated records" }
@@ -250,7 +285,12 @@ fn Context.generate(edit self, entry: Entry, edit rows: List<Row>) {
 
   count = generator.last_index() + 1
   @generated_count += count
-  for index in 0..count { rows.push(@read_generated(entry, generator, index)) }
+  for index in 0..count {
+    invariant (old rows).is_prefix_of(rows) and adds_what_was_read(old rows, rows)
+    invariant rows.size == (old rows).size + index and @scope.owner == old @scope.owner
+
+    rows.push(@read_generated(entry, generator, index))
+  }
 }
 
 // Reads one of a $GENERATE's records just as if it were written out, so that it meets the same
@@ -454,6 +494,16 @@ fn assemble(take rows: List<Row>, take remarks: List<Text>, apex: Name?) -> Zone
   }
 
   ZoneFile { zone, record_count: seen.size, remarks }
+}
+
+// `after` has every record that's been read, and no other that `before` lacked.
+spec fn adds_what_was_read(before: [Row], after: [Row]) -> Bool {
+  (every Context.read_entry returned read {
+    if read is some(row) { after.has(row) }
+  })
+    and every kept in after {
+      before.has(kept) or any Context.read_entry returned some(row) { row == kept }
+    }
 }
 
 // The last record is an SOA that came before.
