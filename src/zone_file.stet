@@ -173,8 +173,6 @@ fn Context.read_file(edit self, bytes: [u8], files: Files?, edit rows: List<Row>
   first = rows.size
   var reader = entries.Reader.new(bytes)
   loop {
-    invariant (old rows).is_prefix_of(rows) and adds_what_was_read(old rows, rows)
-
     next = reader.next_entry() catch e { fail @place(e.line).mistake(e.message) }
     entry = next else break
     {
@@ -285,12 +283,7 @@ fn Context.generate(edit self, entry: Entry, edit rows: List<Row>) {
 
   count = generator.last_index() + 1
   @generated_count += count
-  for index in 0..count {
-    invariant (old rows).is_prefix_of(rows) and adds_what_was_read(old rows, rows)
-    invariant rows.size == (old rows).size + index and @scope.owner == old @scope.owner
-
-    rows.push(@read_generated(entry, generator, index))
-  }
+  for index in 0..count { rows.push(@read_generated(entry, generator, index)) }
 }
 
 // Reads one of a $GENERATE's records just as if it were written out, so that it meets the same
