@@ -294,3 +294,18 @@ test "whatever the disk does, a server's zone is loaded whole or else reported" 
     }
   })
 }
+
+const sample_server = embed "../sample_server/"
+
+test "the sample server answers as README.md says" {
+  for (path, bytes) in sample_server { Fs.files["copy/{path}"] = copy bytes }
+
+  (view_name, address, lab) =
+    each(("inside", "10.0.0.2", "A     10.0.0.107 "), ("outside", "192.0.2.80", "NO SUCH NAME"))
+  Env.arguments = ["--root", "copy", "--config", "copy/etc/named.conf", "--view", view_name]
+  var rig = start()
+  expect rig.press("/www.ofice.test\r").contains("A     {address} ")
+  expect rig.press("/pc07.lab.office.test\r").contains(lab)
+  expect rows_on(rig.press("5")).filter(row => row.contains("not loaded"))
+    == ["rndc.key: not loaded"]
+}

@@ -1,0 +1,2 @@
+$INCLUDE head
+www         CNAME www.office.test.
