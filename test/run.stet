@@ -1,7 +1,7 @@
 // Types into the built program, PROGRAM, on a terminal of its own, and checks what it draws.
 //
-// The zone has 200,000 records, in the shapes that would make a careless filter take quadratic
-// time.
+// The first zone has 200,000 records, in the shapes that would make a careless filter take
+// quadratic time. Then comes a server with many zones, one of which is at both limits.
 import exec
 import io
 import net
@@ -33,8 +33,8 @@ fn press(terminal: net.Conn, edit screen: tui.Pane, keys: Str, text: Str) {
   }
 }
 
-fn main() {
-  program = settings.program("PROGRAM") else panic("PROGRAM isn't set")
+// Runs the program until `converse` returns, and then quits it.
+fn with_program<E>(command: exec.Command, converse: fn(net.Conn, edit tui.Pane) fails E) {
   options = exec.Start {
     input: :terminal,
     output: :terminal,
@@ -43,19 +43,64 @@ fn main() {
     input_permit: exec.any_input(),
   }
 
-  io.save("com.zone", large_zone())
-  :started(child) = exec.start("{program} com.zone", options) else panic("it didn't start")
+  :started(child) = exec.start(command, options) else panic("it didn't start")
   terminal = Exec.stream(child, :input) else panic("it has no terminal")
   var screen = tui.Pane.new(100, 24, 0)
-  press(terminal, edit screen, "", "Loops (50000)  3 Addresses (50001)  4 Disagreements (0)")
-  press(terminal, edit screen, "jl", "ALIAS LOOP: the aliases come back to c0.com.")
-  press(terminal, edit screen, "/h49999.com\r", "10.0.195.79")
-  press(terminal, edit screen, "/many.com txt\r", "has 50,000 records")
-  press(terminal, edit screen, "3j", "out of reach: ns.d2.com.")
-  press(terminal, edit screen, "5", "LOADED: 200,002 records")
+  converse(terminal, edit screen)
   terminal.add("q".bytes)
 
   // Read to the end, since it can't end while the terminal's buffer is full.
   while tasks.limit_waits(10s, () => terminal.next()) is not none {}
   if not exec.wait_for_end(child) is :exited(0) { panic("it didn't end cleanly") }
+}
+
+// The zone big.test has 1,000 inclusions, one inside another, which generate 1,000,000 records.
+fn save_large_server() {
+  soa = "@ SOA ns admin 1 2 3 4 5"
+  io.make_folders("server")
+  io.save("server/parked", "{soa}\n@ A 192.0.2.9")
+  io.save("server/big", "{soa}\n$INCLUDE part0")
+  for at in 0..1000 {
+    next = if at < 999 { "$INCLUDE part{at + 1}" } else { "" }
+    text = "$GENERATE {at * 1000 + 1}-{at * 1000 + 1000} h$ A 192.0.2.1\n{next}"
+    io.save("server/part{at}", text, durable: false)
+  }
+
+  var inside = `zone "big.test" { type primary; file "big"; };`
+  var outside = `zone "big.test" { in-view inside; };`
+  for at in 0..count {
+    inside.add("zone p{at}.test \{ type primary; file parked; };\n")
+    outside.add("zone p{at}.test \{ in-view inside; };\n")
+  }
+
+  io.save("server/conf", "view inside \{{inside}}; view outside \{{outside}};")
+}
+
+fn main() {
+  program = settings.program("PROGRAM") else panic("PROGRAM isn't set")
+  io.save("com.zone", large_zone())
+  with_program("{program} com.zone", (terminal, edit screen) => {
+    press(terminal, edit screen, "", "Loops (50000)  3 Addresses (50001)  4 Disagreements (0)")
+    press(terminal, edit screen, "jl", "ALIAS LOOP: the aliases come back to c0.com.")
+    press(terminal, edit screen, "/h49999.com\r", "10.0.195.79")
+    press(terminal, edit screen, "/many.com txt\r", "has 50,000 records")
+    press(terminal, edit screen, "3j", "out of reach: ns.d2.com.")
+    press(terminal, edit screen, "5", "LOADED: 200,002 records")
+  })
+
+  // A Command can't put options after a program that a setting names, so the shell starts this one.
+  line = `exec "$PROGRAM" --root server --config server/conf --view outside`
+  save_large_server()
+  with_program("sh -c {exec.any_argument(line)}", (terminal, edit screen) => {
+    press(terminal, edit screen, "", "Files (50001)")
+    press(terminal, edit screen, "5", "LOADED: 1,000,001 records")
+    press(terminal, edit screen, "/h1000000.big.test\r", "192.0.2.1")
+    press(terminal, edit screen, "/p49999.test\r", "192.0.2.9")
+  })
+
+  io.save("a.test", "@ SOA ns admin 1 2 3 4 5\n$GENERATE 1-1000000 h$ A 192.0.2.1")
+  with_program("{program} a.test", (terminal, edit screen) => {
+    press(terminal, edit screen, "", "Files (1)")
+    press(terminal, edit screen, "5", "LOADED: 1,000,001 records")
+  })
 }
