@@ -264,6 +264,15 @@ test "a malformed configuration stops the program, and its secret isn't shown" {
   expect main() == 1 and Log.lines == [`zones: copy/etc/named.conf: line 2: a { is never closed`]
 }
 
+test "a key file that's taken for a zone's is refused before its secret" {
+  configure([primary("a.test", "/etc/rndc.key"), primary("b.test", "b")])
+  write_zone("b", [soa, "$INCLUDE /etc/rndc.key"])
+  gap = each(" ", "\n\t")
+  write("copy/etc/rndc.key", ["key \"x\" \{{gap}secret \"c2VjcmV0\";{gap}};"])
+  expect main() == 1 and Log.lines.size == 3
+  expect not Log.lines.any(line => line.contains("c2VjcmV0"))
+}
+
 test "if none of a server's zones loads, each is named with its reason" {
   configure([primary("a.test", "gone")])
   expect main() == 1
