@@ -24,7 +24,7 @@
 8. Each zone that the configuration gives me is loaded under its name, answering as if all its
    records were written out, or else I'm told why not. Views are never mixed.
 9. Nothing is read but what I name and what lies beneath `--root`'s FOLDER.
-10. A key's secret is never shown.
+10. Reading a configuration never shows a key's secret.
 
 ## Other rules
 **Files**

@@ -2,7 +2,7 @@
 
 A full-screen terminal program that reads saved DNS zone files, and explains the answer that any name
 would get from them: each handoff, alias and wildcard on the way, label by label. It only reads the
-files that you name, and never uses the network.
+files that you name and what's beneath `--root`, and never uses the network.
 
     stet build
     tmp/main sample        # or any zone files, or folders of them
@@ -24,9 +24,10 @@ Then type `/www.shop.test` and Enter, to follow an alias to a wildcard in anothe
 | 5 | The files, and why any wasn't loaded |
 | q | Quit |
 
-Files are in the usual format of RFC 1035, as BIND reads it and `dig AXFR` prints it, but without
-`$INCLUDE` or `$GENERATE`. NOTES.md has the finer rules. A million records take about 4 seconds to load,
-and 800 MB. Long names take more: 100,000 hosts in an IPv6 reverse zone take 500 MB.
+Files are in the usual format of RFC 1035, as BIND reads it and `dig AXFR` prints it. `$GENERATE`
+works in any file, and `$INCLUDE` needs `--root`. NOTES.md has the finer rules. A million records take
+about 4 seconds to load, and 800 MB. Long names take more: 100,000 hosts in an IPv6 reverse zone take
+500 MB.
 
 Some mistakes in a file can't be seen, and make names look missing:
 - **A file that's cut short.** dig's output is refused if it says that the transfer failed, or has dig's
@@ -41,6 +42,32 @@ Some mistakes in a file can't be seen, and make names look missing:
   written. To keep such a line as that type's data, put `IN` before it. Other such lines can't be told
   from real data, and become records of the name above. That goes for `key TXT hello`, and for some
   records of hosts called rp, minfo, nsec, px, svcb or https, since those types' data holds names.
+
+## A server's zones
+To see what a BIND server loads, copy its files into a folder, laid out as they are on the server.
+`--root` names the folder that stands for its `/`, `--config` its configuration, and `--view` one view
+if it has several.
+
+    tmp/main --root sample_server --config sample_server/etc/named.conf --view inside
+
+Press 5 for a row for each zone, what it included, and a key file that was left out. Then
+`/www.ofice.test` follows an alias to 10.0.0.2, and `/pc07.lab.office.test` finds a generated host.
+With `--view outside`, the first is 192.0.2.80, and the second doesn't exist. Any PATHs load first, so
+a draft can replace the server's copy of a zone. Give it an `$ORIGIN`, or name it after its zone.
+
+The limits:
+- **BIND's raw format isn't read,** and secondaries save their zones in it by default. Convert such a
+  file with `named-compilezone -f raw -F text`. Journals (`.jnl`) aren't read either, so a zone's
+  latest dynamic updates may be missing.
+- Only primary and secondary zones of the class IN are loaded, and only from a `file`. Templates,
+  catalog zones, databases and zones that `rndc addzone` added aren't followed, and no policy changes
+  an answer.
+- An `include` names one file, and not a pattern such as `*.conf`. Statements that are skipped are only
+  checked for braces, quotes and semicolons, even in a `dyndb` or a `plugin`.
+- A path that leads out of the folder can't be read. So a link to an absolute path on the server, such
+  as /var/named/x, has to be made relative. Hard links and mounts count as inside.
+- A zone may have 1,000 inclusions and 1,000,000 generated records. `$GENERATE` lacks BIND's bases `n`
+  and `N`, and `$$` is the number twice.
 
 ## What's proved
 These hold whatever zones are loaded, unless memory runs out.
@@ -78,13 +105,26 @@ defines them, and nothing else.
 - A disagreement is only ever between two loaded zones.
 
 **A file**
-- It's accepted only if it was read to its end, and no entry in it had a mistake. Its zone then has
-  every record that was read and no others, apart from NSEC3 hashes, a transfer's TSIG lines, and
-  records outside the zone, each of which gets a remark. A record keeps the type that was written.
-- It's never accepted if a line begins `; Transfer failed`. One with dig's heading is accepted only if
-  it has dig's `;; XFR size:` line, or its list of records ends with a repeat of an SOA.
+- It's accepted only if it and each file that it includes were read to the end, and no entry in them
+  had a mistake. Its zone then has every record that was read or generated and no others, apart from
+  NSEC3 hashes, a transfer's TSIG lines, and records outside the zone, each of which gets a remark. A
+  record keeps the type that was written.
+- A `$GENERATE` makes as many records as its range has numbers, and leaves the name that an indented
+  line inherits as it was.
+- A file, included or not, is never accepted if a line begins `; Transfer failed`. One with dig's
+  heading is accepted only if it has dig's `;; XFR size:` line, or its list of records ends with a
+  repeat of an SOA.
 - A file that's accepted is added whole, unless its zone is already loaded. Any other changes no zone,
   and is listed as refused.
+
+**A configuration,** once its statements have been read
+- Each primary or secondary zone that the chosen view declares has a row under its name. All that was
+  read for it is loaded under that name, or else the row says that it's refused and no zone changes.
+- No zone is loaded from it that the chosen view doesn't declare, and only `in-view` gives one a file
+  that this view didn't name. Where an `in-view` leads is only tested.
+
+The compiler also checks that a path that's written in a file is only ever opened through `--root`'s
+folder, by calls that can't leave it.
 
 ## What's only tested
 - What a file's text means: splitting it into entries and words, reading names and data, `$ORIGIN`,
@@ -92,6 +132,10 @@ defines them, and nothing else.
   of NSEC3 hashes, and which other mistakes refuse it. Random zones are written in many styles and
   read back, and again with a bad line at each place. Finding and reading the files is tested on a
   disk that fails.
+- What `$INCLUDE` and `$GENERATE` mean: which file a path and its links lead to, what's put back
+  afterwards, the names and data that are generated, and both limits.
+- What a configuration's text means, which mistakes make it malformed, and that no secret is shown,
+  which is tried with random slips in it.
 - That a file's list of records is in the order written, that a complete transfer loads, and which
   line is blamed for one that broke off. Random transfers are cut at every byte.
 - The rest of a page: the other names in its first line, the records under it, the way down, and that
@@ -100,8 +144,9 @@ defines them, and nothing else.
 - That the screen shows the page for the question that was asked, the list of names, and what the
   keys do.
 - That the rest of the program doesn't crash. Its indexes and arithmetic are checked as it runs.
-- Speed and memory. A script drives the built program through 200,000 records, and names of up to
-  120 labels are loaded under a limit on memory.
+- Speed and memory. A script drives the built program through 200,000 records, and through a server
+  with 50,000 zones, one of them at both limits. Names of up to 120 labels are loaded under a limit on
+  memory.
 
 Whole lookups and the three filters are also compared with a plain resolver, in random worlds of zones.
 Nothing has been compared with a real name server.
