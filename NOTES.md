@@ -1,12 +1,10 @@
 # Notes
 
 ## Open questions
-- **Does a view of another class, such as `view "chaos" CH`, count among "several"?** It's skipped like
-  a zone of that class, so one such view and one ordinary view need no `--view`.
-- **What's `$$` in a `$GENERATE`?** It's the number twice, since each `$` is the number. BIND is
-  thought to read it as one dollar sign, which here is only `\$`.
-- **Should a link to an absolute path, such as /var/named/x, start at FOLDER?** It doesn't, since it
-  isn't written in a file. So it leads out, unless it names a place that's beneath FOLDER here.
+- **Is a record that its own zone hides, by a handoff or a DNAME, a dead end?** It isn't listed, like a
+  hidden alias or NS record in the other filters. It's never served, and its name may work (rule 3).
+- **Is a target a dead end if it's missing from a loaded zone that lies beyond one that wasn't?** It's
+  listed, as in the other filters. Its page says UNKNOWN, and gives the fault as a condition.
 
 ## Rules that must always hold
 1. A wildcard never answers for a name that exists, even one that exists only because names lie
@@ -25,6 +23,7 @@
    records were written out, or else I'm told why not. Views are never mixed.
 9. Nothing is read but what I name and what lies beneath `--root`'s FOLDER.
 10. Reading a configuration never shows a key's secret.
+11. Every dead end is listed once, and a record that works never is.
 
 ## Other rules
 **Files**
@@ -65,7 +64,7 @@
 **A server's files**
 - `--root FOLDER` stands for the server's `/`. A relative path starts at the `directory` option once
   that's been read, and otherwise at FOLDER. One that leads out, by `..` or a link, can't be read, even
-  if it comes back in. Nor can a pipe or a device.
+  if it comes back in. Nor can a pipe or a device. A link to an absolute path doesn't start at FOLDER.
 - `--config` needs `--root`, and `--view` needs `--config`. The whole configuration is read first, then
   the PATHs, and then its zones. So a draft replaces the server's copy, and its `$INCLUDE` starts at
   `directory` too.
@@ -78,7 +77,8 @@
 - The zone's name is its file's first origin, as if an `$ORIGIN` gave it. An SOA at another name
   refuses it. One file may serve many zones.
 - If `--view` matches no view, or isn't given and there are several, the program prints their names
-  and exits with 2. Case matters in a view's name.
+  and exits with 2. Case matters in a view's name. A view of another class is skipped, and doesn't
+  count.
 - A configuration that's malformed, includes itself, or has both views and zones outside them prints
   `PATH: line N: reason`, and exits with 1. The reason quotes nothing from it. An `include` that can't
   be read is only listed as not loaded, whichever view it's in.
@@ -95,9 +95,9 @@
   reason gives the file and line. So it is after 1,000 inclusions, counting each time that a file is
   read. Whether a transfer finished is judged for each file by its own lines.
 - `$GENERATE start-stop[/step] name [TTL] [IN] type data` makes a record for each number, and doesn't
-  change the name that an indented line inherits. In the name and data, `$` is the number and `\$` is
-  a dollar sign. `${offset[,width[,base]]}` adds the offset, pads with zeros, and writes in base `d`,
-  `o`, `x` or `X`.
+  change the name that an indented line inherits. In the name and data, `$` is the number, and `\$` or
+  `$$` is a dollar sign, reading from the left. `${offset[,width[,base]]}` adds the offset, pads with
+  zeros, and writes in base `d`, `o`, `x` or `X`.
 - Data of several words is in quotes. They're dropped, `\"` becomes a quote, and the rest is read as
   if written out, so a bare `;` begins a comment.
 - A backward range, a zero step, a number that comes out negative or past 63 bits, a width past the
@@ -122,7 +122,7 @@
 - Alias loops has every alias that a lookup can't follow to an answer. That includes one that only
   leads into a loop, makes a name too long or is given up on, and its page says which. A DNAME is
   listed as `*.` and its name.
-- The filter of addresses is for name servers alone. The targets of MX and SRV records aren't checked.
+- The filter of addresses is for name servers alone. Dead ends checks the targets of MX and SRV records.
 - A server's address is missing if it lacks needed glue, doesn't exist, has no A or AAAA, is an
   alias, or can only be fetched from zones that can't themselves be reached. A zone can't be
   reached if its handoff has no glue, and every server that it names has a missing address. Only a
@@ -130,5 +130,17 @@
 - A parent and child disagree if their NS names differ, if glue isn't exactly the child's addresses,
   or if the parent doesn't hand off to the child. TTLs aren't compared. Glue that differs is listed
   once, under the zone that holds the server's name.
+- Dead ends follows a target through any aliases, from the top. It lists a CNAME, MX or SRV record whose
+  target comes to a name that doesn't exist, and an MX or SRV record whose target comes to one with no
+  A or AAAA. It leaves out an MX or SRV target of `.`, and any target that loops, grows too long, is
+  given up on, or ends in a zone that wasn't loaded.
+- It checks every loaded zone, even one that isn't handed off to, but no record that its own zone hides
+  by a handoff or a DNAME. MX or SRV data in the `\#` form is checked too, if it's well formed.
+- Dead ends that would read the same are one row, whose page explains the first one's target, for an A
+  record. Rows are in order of name, and then of text. They add no warning to a name's page.
 - Filters use loaded zones that lie beyond one that wasn't, as if it handed off to them. But glue
   isn't compared with a zone that lies beyond one.
+
+**The screen**
+- If the top line doesn't fit, its longest titles are shortened, so that no key or count is cut off at
+  80 columns.
