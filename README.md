@@ -67,7 +67,7 @@ The limits:
 - A path that leads out of the folder can't be read. So a link to an absolute path on the server, such
   as /var/named/x, has to be made relative. Hard links and mounts count as inside.
 - A zone may have 1,000 inclusions and 1,000,000 generated records. `$GENERATE` lacks BIND's bases `n`
-  and `N`, and `$$` is the number twice.
+  and `N`.
 
 ## What's proved
 These hold whatever zones are loaded, unless memory runs out.

@@ -80,10 +80,17 @@ fn data_words(word: [u8]) -> List<List<u8>> {
   found.map(each => copy each)
 }
 
-// `dollar_sign` is what a \$ becomes.
+// `dollar_sign` is what a \$ or a $$ becomes.
 fn pieces_of(word: [u8], dollar_sign: Str) -> List<Piece> {
   var pieces = List<Piece>(), literal = List<u8>(), at = 0
   while at < word.size {
+    pair = word[at..].first_items(2)
+    if pair == `\$` or pair == "$$" {
+      literal.extend(dollar_sign)
+      at += 2
+      continue
+    }
+
     if word[at] == '$' {
       pieces.push(:literal(replace(edit literal, [])))
       pieces.push(:number(read_format(word, edit at)))
@@ -91,7 +98,7 @@ fn pieces_of(word: [u8], dollar_sign: Str) -> List<Piece> {
     }
 
     next = word[at..].first_items(if word[at] == '\\' { 2 } else { 1 })
-    literal.extend(if next == `\$` { dollar_sign.bytes } else { next })
+    literal.extend(next)
     at += next.size
   }
 

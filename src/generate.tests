@@ -39,8 +39,23 @@ test "a number can be offset, padded and written in another base" {
   expect_same("$GENERATE 26-26 h{format} TXT {format}", "h{written} TXT {written}")
 }
 
+test "two dollar signs are one, reading from the left" {
+  (format, written) = each(
+    ("a$$b$", "a$b1"),
+    ("$$$", "$1"),
+    ("$$$$", "$$"),
+    (`$${0}`, `${0}`),
+    (`${0}$`, "11"),
+    (`\$$$`, "$$"),
+    (`\\$$`, `\\$`),
+  )
+
+  expect_same("$GENERATE 1-1 h$ TXT {format}", "h1 TXT {written}")
+  expect_same("$GENERATE 1-1 h{format} MX \"$ m{format}\"", "h{written} MX 1 m{written}")
+}
+
 test "a name may begin with a dollar sign" {
-  expect_same(`$GENERATE 1-1 \$TTL TXT $`, `\$TTL TXT 1`)
+  expect_same("$GENERATE 1-1 {each(`\$`, "$$")}TTL TXT $", `\$TTL TXT 1`)
 }
 
 test "data's quotes are dropped, and the rest is read as if it were written out" {
