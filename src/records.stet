@@ -12,6 +12,7 @@ pub const soa = Kind(6)
 pub const mx = Kind(15)
 pub const txt = Kind(16)
 pub const aaaa = Kind(28)
+pub const srv = Kind(33)
 pub const dname = Kind(39)
 pub const ds = Kind(43)
 pub const rrsig = Kind(46)
