@@ -1,6 +1,5 @@
 // What it means for a chain of aliases to reach an answer. Only claims use this. It keeps no record
-// of the names that it has seen, so it shares no shortcut with a lookup or with the filter of
-// loops.
+// of the names that it has seen, so it shares no shortcut with a lookup or with a filter.
 import ./lookup { Step }
 import ./names { Name }
 import ./records { Kind }
@@ -26,6 +25,27 @@ pub spec fn answers_within(
     :done(ending) => ending is not :too_long
     :alias(next) => answers_within(loaded, next, kind, 0, steps - 1)
     :rewrite(next) => rewrites < 256 and answers_within(loaded, next, kind, rewrites + 1, steps - 1)
+  }
+}
+
+// The chain's answer is about `last`.
+pub spec fn ends_at(loaded: Zones, name: Name, kind: Kind, rewrites: Int, last: Name) -> Bool {
+  opaque
+  any steps: Steps {
+    end_within(loaded, name, kind, rewrites, steps.count) == last
+  }
+}
+
+spec fn end_within(loaded: Zones, name: Name, kind: Kind, rewrites: Int, steps: Int) -> Name? {
+  claim (result is not none) == answers_within(loaded, name, kind, rewrites, steps)
+
+  if steps <= 0 { return none }
+  match lookup.step_from(loaded, name, kind) {
+    :done(:too_long) => none
+    :done(_) => name
+    :alias(next) => end_within(loaded, next, kind, 0, steps - 1)
+    :rewrite(next) if rewrites < 256 => end_within(loaded, next, kind, rewrites + 1, steps - 1)
+    :rewrite(_) => none
   }
 }
 

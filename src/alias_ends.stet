@@ -1,0 +1,106 @@
+// Finds the name that a name's aliases come to, for the filters that have to follow many.
+import ./chains { comes_to, ends_at, is_answered }
+import ./lookup
+import ./names { Name }
+import ./records
+import ./zones { Zones }
+
+// The last name of a lookup for an A record, which all the names on the way share. It's none if the
+// lookup loops, makes a name too long or gives up.
+pub type End = Frozen<Name>?
+
+pub spec fn is_end(loaded: Zones, name: Name, end: End) -> Bool {
+  (end is not none) == is_answered(loaded, name, records.a, 0) and every last: Name {
+    ends_at(loaded, name, records.a, 0, last) == (end is some(found) and found.value == last)
+  }
+}
+
+pub spec fn are_true(loaded: Zones, known: Map<Name, End>) -> Bool {
+  every name, end in known { is_end(loaded, name, end) }
+}
+
+// Calling `look_up` for each alias would take quadratic time on a long chain, so this remembers the
+// end for every name on the way.
+pub fn end_of(loaded: Zones, start: Name, edit known: Map<Name, End>) -> End {
+  proved require are_true(loaded, known)
+
+  claim is_end(loaded, start, result) and are_true(loaded, known)
+
+  var path = List<Name>(), current = start, end: End = none
+  loop {
+    // Each name after the first is a CNAME's target, and isn't known until it has been passed.
+    decreases unknown_count(lookup.alias_targets(loaded), known) + Int(path.is_empty())
+
+    invariant path.is_empty() or lookup.alias_targets(loaded).has(current)
+    invariant end is none and if path.is_empty() { current == start } else { path.has(start) }
+    invariant every name in path { comes_to(loaded, name, current, records.a, 0) }
+    invariant every name, earlier in known {
+      if path.has(name) { earlier is none } else { is_end(loaded, name, earlier) }
+    }
+
+    proof chains.return_has_no_answer(loaded, current, records.a)
+    if known.get(current) is some(earlier) {
+      end = earlier
+      break
+    }
+
+    // If the path comes back to this name, it's a loop.
+    known[current] = none
+    path.push(current)
+    (last, step) = skip_rewrites(loaded, current)
+    match step {
+      :alias(target) => {
+        prove every name in path { comes_to(loaded, name, target, records.a, 0) } by {
+          chains.comes_through(loaded, name, current, target, records.a)
+        }
+
+        current = target
+      }
+      :rewrite(_) | :done(:too_long) => break
+      :done(_) => {
+        end = Frozen.of(last)
+        break
+      }
+    }
+  }
+
+  spec passed = path
+  for at, name in take path {
+    invariant every other, earlier in known {
+      passed[at..].has(other) or is_end(loaded, other, earlier)
+    }
+
+    known[name] = end
+  }
+
+  end
+}
+
+// Follows DNAME records from a name, and returns the last name and the step from it. That's a
+// rewrite only where a lookup would give up.
+fn skip_rewrites(loaded: Zones, name: Name) -> (Name, lookup.Step) {
+  claim match result.1 {
+    :alias(target) =>
+      comes_to(loaded, name, target, records.a, 0) and lookup.alias_targets(loaded).has(target)
+    :rewrite(_) | :done(:too_long) => not is_answered(loaded, name, records.a, 0)
+    :done(_) => is_answered(loaded, name, records.a, 0) and every last: Name {
+      ends_at(loaded, name, records.a, 0, last) == (last == result.0)
+    }
+  }
+
+  var current = name, rewrites = 0
+  loop {
+    decreases 256 - rewrites
+    invariant 0 <= rewrites <= 256
+
+    proof chains.comes_further(loaded, name, current, records.a, rewrites)
+    step = lookup.step_from(loaded, current, records.a)
+    :rewrite(next) = step else return (current, step)
+    if rewrites == lookup.max_rewrites_in_a_row { return (current, step) }
+    (current, rewrites) = (next, rewrites + 1)
+  }
+}
+
+spec fn unknown_count(targets: [Name], known: Map<Name, End>) -> Int {
+  targets.count(target => not known.has(target))
+}
