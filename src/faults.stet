@@ -1,6 +1,7 @@
 // What the filters gather.
 import ./names { Name }
 import ./question { Question }
+import ./records { Kind }
 
 pub table Filter   | title: Str                 | tab_title: Str {
   alias_loops      | "Alias loops"              | "Loops"
@@ -8,5 +9,12 @@ pub table Filter   | title: Str                 | tab_title: Str {
   disagreements    | "Parent against child"     | "Disagreements"
 }
 
-// A fault is listed under `subject`, and `evidence` is the lookup that shows it.
-pub data Fault { subject: Name, label: Text, sentence: Text, evidence: Question }
+// A fault is listed under `subject`, and `evidence` is the lookup that shows it. If the fault is in
+// one of the subject's records, `record_kind` is its type.
+pub data Fault {
+  subject: Name,
+  label: Text,
+  sentence: Text,
+  evidence: Question,
+  record_kind: Kind? = none,
+}

@@ -71,6 +71,26 @@ pub fn served_world(seed: u32) -> World {
   world
 }
 
+// A random world with MX and SRV records too. Most point at a name that has a record somewhere.
+pub fn mail_world(seed: u32) -> World {
+  var rng = random.new(Int(seed) + 1), world = random_world(seed)
+  for apex in copy world.apexes {
+    for _ in 0..rng.below(6) {
+      (kind, numbers) = if rng.below(2) == 0 { ("MX", "{rng.below(2)}") } else { ("SRV", "0 0 1") }
+      target = if rng.below(3) == 0 {
+        random_name(edit rng, "", 3)
+      } else {
+        copy world.facts[rng.below(world.facts.size)].owner
+      }
+
+      owner = random_name(edit rng, apex, 2)
+      world.try_adding(Fact { apex, owner, kind, value: "{numbers} {dotted(target)}" })
+    }
+  }
+
+  world
+}
+
 fn World.try_adding(edit self, take fact: Fact) {
   if @allows(fact) { @facts.push(fact) }
 }
@@ -122,6 +142,16 @@ pub fn World.addresses(self, apex: Str, owner: Str) -> List<Text> {
 
 fn World.exists(self, apex: Str, name: Str) -> Bool {
   @facts.any(fact => fact.apex == apex and fact.owner.ends_with(name))
+}
+
+// Returns whether the fact's own zone has a handoff at or above it, or a DNAME above it.
+pub fn World.hides(self, fact: Fact) -> Bool {
+  @facts.any(
+    other => other.apex == fact.apex
+      and fact.owner.ends_with(other.owner)
+      and ((other.kind == "NS" and other.owner != fact.apex)
+        or (other.kind == "DNAME" and other.owner != fact.owner))
+  )
 }
 
 // "next NAME" is an alias, and "cut NAME" a handoff.
