@@ -43,25 +43,59 @@ table key_help(tab: Tab) -> Str {
   :files     => "↑↓ select  Enter go to the zone  / any name  Tab other pane  q quit"
 }
 
-fn tab_bar(atlas: Atlas, edit app: App) {
-  ui.row(() => {
-    for at, tab in tabs {
-      (title, is_alarming) = match tab {
-        :names => ("Names", false)
-        :filter(filter) => {
-          count = atlas.faults_in(filter).size
-          ("{filter.tab_title} ({count})", count > 0)
-        }
-        :files => ("Files ({atlas.sources.size})", atlas.refused_count() > 0)
-      }
+// What the top line says of a tab. Only the title may be shortened.
+data Heading { title: Text, count: Size?, is_alarming: Bool }
 
-      style = Style { reverse: tab == app.tab, color: if is_alarming { :red } else { :usual } }
+fn heading_of(atlas: Atlas, tab: Tab) -> Heading {
+  match tab {
+    :names => Heading { title: "Names", count: none, is_alarming: false }
+    :filter(filter) => {
+      count = atlas.faults_in(filter).size
+      Heading { title: filter.tab_title, count, is_alarming: count > 0 }
+    }
+    :files => Heading {
+      title: "Files",
+      count: atlas.sources.size,
+      is_alarming: atlas.refused_count() > 0,
+    }
+  }
+}
+
+// Gives the title at most `room` columns.
+fn Heading.label(self, key: Int, room: Size) -> Text {
+  title = if @title.size <= room {
+    " {@title}"
+  } else if room > 1 {
+    " {@title.first_bytes(room - 1).trim_end()}…"
+  } else {
+    ""
+  }
+
+  if @count is some(count) { " {key}{title} ({count}) " } else { " {key}{title} " }
+}
+
+// Shortens the longest titles until the line fits, or there are none left.
+fn fitted_labels(headings: [Heading], columns: Size) -> List<Text> {
+  var room = headings.map(heading => heading.title.size).max() else 0
+  loop {
+    labels = List.filled_by(headings.size, at => headings[at].label(at + 1, room))
+    if room == 0 or labels.sum(label => label.char_count()) <= columns { return labels }
+    room -= 1
+  }
+}
+
+fn tab_bar(atlas: Atlas, edit app: App) {
+  headings = tabs.map(tab => heading_of(atlas, tab))
+  ui.with_size(height: :fixed(1), (columns, _) => ui.row(() => {
+    labels = fitted_labels(headings, columns)
+    for at, tab in tabs {
+      color: tui.Color = if headings[at].is_alarming { :red } else { :usual }
       ui.row(() => {
-        ui.label(" {at + 1} {title} ", style: style)
+        ui.label(labels[at], style: Style { reverse: tab == app.tab, color })
         if ui.is_clicked() or ui.is_pressed(:char(Char(u8(at) + '1'))) { app.switch_to(atlas, tab) }
       })
     }
-  })
+  }))
 }
 
 fn prompt_dialog(atlas: Atlas, edit app: App) {

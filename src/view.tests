@@ -137,6 +137,28 @@ test "an empty filter says so" {
   expect rig.press("2jk\r").contains("None were found")
 }
 
+fn top_line(screen: Str) -> Str { screen.lines()[0].trim() }
+
+test "the top line shortens its longest titles to fit, and keeps each key and count" {
+  (columns, expected) = each(
+    (73, "1 Names  2 Loops (2)  3 Addresses (2)  4 Disagreements (3)  5 Files (4)"),
+    (72, "1 Names  2 Loops (2)  3 Addresses (2)  4 Disagreemen… (3)  5 Files (4)"),
+    (61, "1 Names  2 Loops (2)  3 Addr… (2)  4 Disa… (3)  5 Files (4)"),
+    (31, "1  2 (2)  3 (2)  4 (3)  5 (4)"),
+  )
+
+  var rig = Rig.new(size: (columns, 24))
+  expect top_line(rig.press("")) == expected
+}
+
+test "a digit goes to its tab, however small the screen is" {
+  var rig = Rig.new(size: each((0, 0), (1, 1), (10, 5), (80, 24)))
+  _ = rig.press("5")
+  expect rig.app.tab == :files
+  _ = rig.press("4")
+  expect rig.app.tab == :filter(:disagreements)
+}
+
 test "a long explanation scrolls, and the next starts at its top" {
   var rig = Rig.new(size: (120, 10))
   expect rig.press("jjljjj\t\x1b[F").contains("v=spf1")
