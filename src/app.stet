@@ -72,7 +72,10 @@ pub fn App.enter(edit self, atlas: Atlas) {
     }
     :filter(filter) => {
       fault = atlas.faults_in(filter).get(@row()) else return
-      @open(atlas, Question { name: fault.subject, kind: fault.evidence.kind })
+      @open(atlas, Question {
+        name: fault.subject,
+        kind: fault.record_kind else fault.evidence.kind,
+      })
     }
     :files => {
       :loaded(summary) = atlas.sources[@row()].status else return

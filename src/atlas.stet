@@ -1,6 +1,7 @@
 // All that was loaded, and what's worked out from it once. It doesn't change while the user
 // browses.
 import ./alias_loops
+import ./dead_ends
 import ./disagreements
 import ./faults { Fault, Filter }
 import ./load { Loader, Source }
@@ -59,6 +60,7 @@ fn find(loaded: Zones, filter: Filter) -> List<Fault> {
     :alias_loops => alias_loops.find(loaded)
     :server_addresses => server_addresses.find(loaded)
     :disagreements => disagreements.find(loaded)
+    :dead_ends => dead_ends.find(loaded)
   }
 }
 
@@ -66,6 +68,12 @@ fn gather(loaded: Zones, filter: Filter) -> List<Fault> {
   claim is_permutation(result, find(loaded, filter))
 
   var found = find(loaded, filter)
+
+  // The next sort is stable, so one name's dead ends stay in order of their text.
+  if filter is :dead_ends {
+    found.sort_with((first, second) => first.label < second.label)
+  }
+
   found.sort_with((first, second) => first.subject < second.subject)
   found
 }

@@ -7,6 +7,7 @@ pub table Filter   | title: Str                 | tab_title: Str {
   alias_loops      | "Alias loops"              | "Loops"
   server_addresses | "Missing server addresses" | "Addresses"
   disagreements    | "Parent against child"     | "Disagreements"
+  dead_ends        | "Dead ends"                | "Dead ends"
 }
 
 // A fault is listed under `subject`, and `evidence` is the lookup that shows it. If the fault is in

@@ -4,11 +4,19 @@ import extra/tui { Style }
 import ./app { App, Prompt, Tab }
 import ./atlas { Atlas }
 import ./explain { Line, Tone }
-import ./faults { Filter }
 import ./load { Source }
 
 const muted = Style { dim: true }
-const tabs: List<Tab> = [Tab.names] + Filter.all.map(filter => Tab.filter(filter)) + [Tab.files]
+
+// These are in the order of their keys, from 1.
+const tabs: List<Tab> = [
+  :names,
+  :filter(:alias_loops),
+  :filter(:server_addresses),
+  :filter(:disagreements),
+  :files,
+  :filter(:dead_ends),
+]
 
 table style_of(tone: Tone) -> Style {
   :plain   => Style {}
@@ -124,7 +132,12 @@ fn list_panel(atlas: Atlas, edit app: App) {
       :filter(filter) => {
         fault = atlas.faults_in(filter)[at]
         ui.label("{fault.subject}")
-        ui.label("  {fault.label}", style: muted)
+        if filter is :dead_ends {
+          // This wraps, since the name at its end is what shows the slip.
+          page_line(Line { indent: 2, tone: :muted, text: fault.label })
+        } else {
+          ui.label("  {fault.label}", style: muted)
+        }
       }
       :files => file_row(atlas.sources[at])
     })
@@ -194,7 +207,7 @@ fn refusal_warning(atlas: Atlas) {
   count = atlas.refused_count()
   if count > 0 {
     ui.label(
-      "{count.with_noun("file", "files")} couldn't be loaded. Press {tabs.size} to see why.",
+      "{count.with_noun("file", "files")} couldn't be loaded. Press 5 to see why.",
       style: style_of(:bad),
     )
   }

@@ -1,4 +1,5 @@
 // A Session runs the view with no terminal.
+import ./faults { Filter }
 import ./helpers { dig_heading, dig_part, dig_rest, dig_soa }
 import ./load { Loader }
 import ./records
@@ -141,10 +142,13 @@ fn top_line(screen: Str) -> Str { screen.lines()[0].trim() }
 
 test "the top line shortens its longest titles to fit, and keeps each key and count" {
   (columns, expected) = each(
-    (73, "1 Names  2 Loops (2)  3 Addresses (2)  4 Disagreements (3)  5 Files (4)"),
-    (72, "1 Names  2 Loops (2)  3 Addresses (2)  4 Disagreemen… (3)  5 Files (4)"),
-    (61, "1 Names  2 Loops (2)  3 Addr… (2)  4 Disa… (3)  5 Files (4)"),
-    (31, "1  2 (2)  3 (2)  4 (3)  5 (4)"),
+    (
+      90,
+      "1 Names  2 Loops (2)  3 Addresses (2)  4 Disagreements (3)  5 Files (4)  6 Dead ends (0)",
+    ),
+    (89, "1 Names  2 Loops (2)  3 Addresses (2)  4 Disagreemen… (3)  5 Files (4)  6 Dead ends (0)"),
+    (80, "1 Names  2 Loops (2)  3 Addres… (2)  4 Disagr… (3)  5 Files (4)  6 Dead e… (0)"),
+    (38, "1  2 (2)  3 (2)  4 (3)  5 (4)  6 (0)"),
   )
 
   var rig = Rig.new(size: (columns, 24))
@@ -157,6 +161,29 @@ test "a digit goes to its tab, however small the screen is" {
   expect rig.app.tab == :files
   _ = rig.press("4")
   expect rig.app.tab == :filter(:disagreements)
+  _ = rig.press("6")
+  expect rig.app.tab == :filter(:dead_ends)
+}
+
+expect Filter.all.all(filter => tabs.has(:filter(filter)))
+
+test "a click on a shortened title goes to its tab" {
+  var rig = Rig.new(size: (80, 24))
+  _ = rig.press("")
+  _ = rig.press("\x1b[<0;70;1M\x1b[<0;70;1m")
+  expect rig.app.tab == :filter(:dead_ends)
+}
+
+test "at 80 columns, counts of up to seven digits all fit" {
+  count = Size(10.pow(each(1..=7)) - 1)
+  headings = tabs.map(tab => Heading {
+    title: "Disagreements",
+    count: if tab is :names { none } else { count },
+    is_alarming: false,
+  })
+
+  line = fitted_labels(headings, 80).join("")
+  expect line.char_count() <= 80 and line.count("({count})") == 5
 }
 
 test "a long explanation scrolls, and the next starts at its top" {
@@ -240,12 +267,129 @@ test "generated names exist, and keep a wildcard from answering" {
   expect rig.press("/m001.a.test MX\r").contains("MX    11 x0b.a.test.  (TTL 300)")
 }
 
+const soa_line = "@ 60 IN SOA ns1.example.com. h.example.com. 1 2 3 4 5"
+
+// Each file is its origin, and then its lines after the SOA, with a bar before each.
+fn rig_of(files: [Str], size: (Int, Int) = (160, 40)) -> Rig {
+  var loader = Loader.new()
+  for file in files {
+    (origin, lines) = file.cut('|')
+    loader.add_contents("any", "$ORIGIN {origin}\n{soa_line}\n{(lines else "").replace("|", "\n")}")
+  }
+
+  Rig.new(loader, size)
+}
+
+// Returns the lines in the list's panel that aren't blank.
+fn listed(screen: Str) -> List<Text> {
+  bordered = screen.replace("┃", "│")  // The scroll bar is drawn on the border.
+  cells = bordered.lines().filter_map(line => line.strip_prefix("│"))
+  cells.map(line => "{line.cut_text("│").0.trim()}").filter(line => not line.is_empty())
+}
+
+test "a missing last dot is a dead end, whose page explains the target" {
+  var rig = rig_of(["a.test.|www CNAME host.example.net|@ MX 10 mail.a.test|mail A 192.0.2.2"])
+  screen = rig.press("6")
+  expect top_line(screen)
+    == "1 Names  2 Loops (0)  3 Addresses (0)  4 Disagreements (0)  5 Files (1)  6 Dead ends (2)"
+  expect listed(screen) == [
+    "a.test.",
+    "MX no such name: mail.a.test.a.test.",
+    "www.a.test.",
+    "CNAME no such name: host.example.net.a.test.",
+  ]
+
+  expect screen.contains("MX record of a.test. points at mail.a.test.a.test., which doesn't exist.")
+  expect screen.contains("NO SUCH NAME (NXDOMAIN): mail.a.test.a.test. doesn't exist.")
+  expect screen.contains("There's no wildcard *.a.test. to stand in.")
+
+  opened = rig.press("\r")
+  expect rig.app.page.title == "a.test. MX" and opened.contains("ANSWER: a.test. has 1 record.")
+  expect not opened.contains("Faults on the way")
+  expect rig.press("6j\r").contains("ANSWER") and rig.app.page.title == "www.a.test. CNAME"
+}
+
+test "dead ends that read the same are one row, and a name's rows are in order of their text" {
+  exchangers = each(
+    "@ MX 10 note|@ MX 20 note|@ MX 30 six|@ MX 40 gone",
+    "@ MX 40 gone|@ MX 30 six|@ MX 20 note|@ MX 10 dkim",
+  )
+
+  var rig = rig_of([`a.test.|note TXT "x"|six AAAA 2001:db8::1|dkim CNAME note|` + exchangers])
+  screen = rig.press("6")
+  expect listed(screen)
+    == ["a.test.", "MX no address: note.a.test.", "a.test.", "MX no such name: gone.a.test."]
+  expect screen.contains("note.a.test., which has no A or AAAA record.")
+}
+
+test "each record that leads to a missing name is a dead end, until that name exists" {
+  zone = "a.test.|one CNAME two|two CNAME gone|sip SRV 0 0 5060 one"
+  var rig = rig_of([zone])
+  expect listed(rig.press("6")) == [
+    "one.a.test.",
+    "CNAME no such name: gone.a.test.",
+    "sip.a.test.",
+    "SRV no such name: gone.a.test.",
+    "two.a.test.",
+    "CNAME no such name: gone.a.test.",
+  ]
+
+  expect rig.press("j").contains("Looking up one.a.test. A")
+  expect rig.press("\r").contains("SRV   0 0 5060 one.a.test.")
+
+  rig = rig_of(["{zone}|gone A 192.0.2.1"])
+  screen = rig.press("6\r")
+  expect screen.contains("6 Dead ends (0)") and screen.contains("None were found")
+}
+
+test "dead ends are in order of their names from the top, whatever their text" {
+  var rig = rig_of(["test.|b CNAME x|z.a MX 1 x|a SRV 1 2 3 x|a MX 1 y"])
+  expect listed(rig.press("6")).chunks(2).map(row => "{row[0]} {row[1].cut(' ').0}")
+    == ["a.test. MX", "a.test. SRV", "z.a.test. MX", "b.test. CNAME"]
+}
+
+test "a target is looked up from the top, through every loaded zone" {
+  var rig = rig_of([
+    "a.test.|@ NS ns.test.|@ MX 10 mail.test.|host A 192.0.2.2|www CNAME gone.test.",
+    "test.|a NS ns|ns A 192.0.2.1|mail CNAME host.a",
+  ])
+
+  expect listed(rig.press("6")) == ["www.a.test.", "CNAME no such name: gone.test."]
+}
+
+test "neither no service nor a loop is a dead end" {
+  var rig = rig_of([".|a MX 0 .|b SRV 0 0 0 .|p CNAME q|q CNAME p|m MX 10 p"])
+  screen = rig.press("6")
+  expect screen.contains("2 Loops (2)") and screen.contains("6 Dead ends (0)")
+}
+
+test "a dead end beyond a zone that wasn't loaded is explained only as a condition" {
+  var rig = rig_of([".|test NS ns.org.", "a.test.|www CNAME gone"])
+  screen = rig.press("6")
+  expect screen.contains("UNKNOWN: the zone test. wasn't loaded.")
+  expect screen.contains("  NO SUCH NAME (NXDOMAIN): gone.a.test.")
+}
+
+test "a narrow list still gives the name that a dead end came to" {
+  var rig = rig_of(["a.test.|$GENERATE 1-50 c$ CNAME c$\{1}"], (80, 24))
+  expect listed(rig.press("6"))[..3] == ["c1.a.test.", "CNAME no such name:", "c51.a.test."]
+  expect listed(rig.press("\x1b[F")).last_items(3)
+    == ["c9.a.test.", "CNAME no such name:", "c51.a.test."]
+}
+
+test "two dollar signs in a $GENERATE are shown as one" {
+  var rig = rig_of(["a.test.|$GENERATE 1-1 h$ TXT a$$b$"])
+  expect rig.press("/h1.a.test TXT\r").contains("TXT   a$b1 ")
+}
+
 test "no keys or clicks can break the screen, at any size" (
   choices: List<u8>,
   columns: u8,
   rows: u8,
 ) {
-  var rig = Rig.new(size: (columns, rows % 50))
+  var loader = sample_loader()
+  loader.add_contents("example", "{soa_line}\n@ MX 1 gone\n@ MX 2 @\nwww CNAME gone")
+  var rig = Rig.new(if rows < 128 { sample_loader() } else { loader }, (columns, rows % 50))
   _ = rig.press("")
   for choice in choices.first_items(60) {
     events = rig.session.active_events()
