@@ -66,6 +66,13 @@ test "targets that come to one name share a row, which explains the first" {
     == "The MX record of com. points at to.com., whose aliases come to gone.com., which doesn't exist."
 }
 
+test "every alias in a chain of 50,000 is listed" {
+  set_time_limit(120s)
+  found = find(zones_of([`a.test.|$GENERATE 1-50000 c$ CNAME c${1}`]))
+  expect found.size == 50_000
+  expect found.all(fault => fault.label == "CNAME no such name: c50001.a.test.")
+}
+
 fn expected_rows(world: World) -> List<Text> {
   var expected = Set<Text>()
   for fact in world.facts {

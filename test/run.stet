@@ -1,7 +1,8 @@
 // Types into the built program, PROGRAM, on a terminal of its own, and checks what it draws.
 //
 // The first zone has 200,000 records, in the shapes that would make a careless filter take
-// quadratic time. Then comes a server with many zones, one of which is at both limits.
+// quadratic time. Then comes a server with many zones, one of which is at both limits, and last a
+// long chain of dead ends.
 import exec
 import io
 import net
@@ -34,18 +35,22 @@ fn press(terminal: net.Conn, edit screen: tui.Pane, keys: Str, text: Str) {
 }
 
 // Runs the program until `converse` returns, and then quits it.
-fn with_program<E>(command: exec.Command, converse: fn(net.Conn, edit tui.Pane) fails E) {
+fn with_program<E>(
+  command: exec.Command,
+  columns: u8,
+  converse: fn(net.Conn, edit tui.Pane) fails E,
+) {
   options = exec.Start {
     input: :terminal,
     output: :terminal,
     rows: 24,
-    columns: 100,
+    columns,
     input_permit: exec.any_input(),
   }
 
   :started(child) = exec.start(command, options) else panic("it didn't start")
   terminal = Exec.stream(child, :input) else panic("it has no terminal")
-  var screen = tui.Pane.new(100, 24, 0)
+  var screen = tui.Pane.new(columns, 24, 0)
   converse(terminal, edit screen)
   terminal.add("q".bytes)
 
@@ -79,7 +84,7 @@ fn save_large_server() {
 fn main() {
   program = settings.program("PROGRAM") else panic("PROGRAM isn't set")
   io.save("com.zone", large_zone())
-  with_program("{program} com.zone", (terminal, edit screen) => {
+  with_program("{program} com.zone", 100, (terminal, edit screen) => {
     press(terminal, edit screen, "", "Loops (50000)  3 Addresses (50001)  4 Disagreements (0)")
     press(terminal, edit screen, "jl", "ALIAS LOOP: the aliases come back to c0.com.")
     press(terminal, edit screen, "/h49999.com\r", "10.0.195.79")
@@ -91,7 +96,7 @@ fn main() {
   // A Command can't put options after a program that a setting names, so the shell starts this one.
   line = `exec "$PROGRAM" --root server --config server/conf --view outside`
   save_large_server()
-  with_program("sh -c {exec.any_argument(line)}", (terminal, edit screen) => {
+  with_program("sh -c {exec.any_argument(line)}", 100, (terminal, edit screen) => {
     press(terminal, edit screen, "", "Files (50001)")
     press(terminal, edit screen, "5", "LOADED: 1,000,001 records")
     press(terminal, edit screen, "/h1000000.big.test\r", "192.0.2.1")
@@ -99,8 +104,17 @@ fn main() {
   })
 
   io.save("a.test", "@ SOA ns admin 1 2 3 4 5\n$GENERATE 1-1000000 h$ A 192.0.2.1")
-  with_program("{program} a.test", (terminal, edit screen) => {
+  with_program("{program} a.test", 100, (terminal, edit screen) => {
     press(terminal, edit screen, "", "Files (1)")
     press(terminal, edit screen, "5", "LOADED: 1,000,001 records")
+  })
+
+  io.save("a.test", "@ SOA ns admin 1 2 3 4 5\n$GENERATE 1-{count} c$ CNAME c$\{1}")
+  with_program("{program} a.test", 80, (terminal, edit screen) => {
+    top = "1 Names  2 Loops (0)  3 Addre… (0)  4 Disag… (0)  5 Files (1)  6 Dead… (50000)"
+    press(terminal, edit screen, "", top)
+    press(terminal, edit screen, "6", "1 of 50000: c1.a.test.")
+    press(terminal, edit screen, "", "NO SUCH NAME (NXDOMAIN): c50001.a.test.")
+    press(terminal, edit screen, "\x1b[F", "50000 of 50000: c9999.a.test.")
   })
 }
