@@ -5,13 +5,31 @@ import ./names { Name }
 import ./records
 import ./zones { Zones }
 
-// The last name of a lookup for an A record, which all the names on the way share. It's none if the
-// lookup loops, makes a name too long or gives up.
-pub type End = Frozen<Name>?
+pub table Lack | label: Str     | predicate: Str {
+  no_name      | "no such name" | "doesn't exist"
+  no_address   | "no address"   | "has no A or AAAA record"
+}
+
+// The last name of a lookup for an A record, and what a loaded zone says that it lacks.
+pub data Last { name: Name, lack: Lack? }
+
+// All the names on the way share this. It's none if the lookup loops, makes a name too long or
+// gives up.
+pub type End = Frozen<Last>?
 
 pub spec fn is_end(loaded: Zones, name: Name, end: End) -> Bool {
-  (end is not none) == is_answered(loaded, name, records.a, 0) and every last: Name {
-    ends_at(loaded, name, records.a, 0, last) == (end is some(found) and found.value == last)
+  (end is not none) == is_answered(loaded, name, records.a, 0)
+    and (every last: Name {
+      ends_at(loaded, name, records.a, 0, last) == (end is some(found) and found.name == last)
+    })
+    and if end is some(found) { found.lack == expected_lack(loaded, found.name) }
+}
+
+pub spec fn expected_lack(loaded: Zones, last: Name) -> Lack? {
+  match (lookup.step_from(loaded, last, records.a), lookup.step_from(loaded, last, records.aaaa)) {
+    (:done(:no_name), _) => :no_name
+    (:done(:no_type), :done(:no_type)) => :no_address
+    else => none
   }
 }
 
@@ -57,8 +75,9 @@ pub fn end_of(loaded: Zones, start: Name, edit known: Map<Name, End>) -> End {
         current = target
       }
       :rewrite(_) | :done(:too_long) => break
-      :done(_) => {
-        end = Frozen.of(last)
+      :done(outcome) => {
+        lack = lack_of(loaded, last, outcome)
+        end = Frozen.of(Last { name: last, lack })
         break
       }
     }
@@ -76,9 +95,18 @@ pub fn end_of(loaded: Zones, start: Name, edit known: Map<Name, End>) -> End {
   end
 }
 
+fn lack_of(loaded: Zones, last: Name, for_v4: lookup.Outcome) -> Lack? {
+  match for_v4 {
+    :no_name => :no_name
+    :no_type if lookup.step_from(loaded, last, records.aaaa) is :done(:no_type) => :no_address
+    else => none
+  }
+}
+
 // Follows DNAME records from a name, and returns the last name and the step from it. That's a
 // rewrite only where a lookup would give up.
 fn skip_rewrites(loaded: Zones, name: Name) -> (Name, lookup.Step) {
+  claim result.1 == lookup.step_from(loaded, result.0, records.a)
   claim match result.1 {
     :alias(target) =>
       comes_to(loaded, name, target, records.a, 0) and lookup.alias_targets(loaded).has(target)

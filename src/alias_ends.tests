@@ -5,7 +5,7 @@ fn ends_of(loaded: Zones, starts: [Str]) -> List<Text> {
   var known = Map<Name, End>()
   starts.map(start => {
     end = end_of(loaded, name(start), edit known) else return "none"
-    "{end.value}"
+    "{end.name}"
   })
 }
 

@@ -1,7 +1,6 @@
 // Finds the CNAME, MX and SRV records that point at nothing.
-import ./alias_ends { End }
+import ./alias_ends { End, Lack }
 import ./faults { Fault }
-import ./lookup
 import ./names { Name }
 import ./question { Question }
 import ./records { Kind, Record }
@@ -9,11 +8,6 @@ import ./replies
 import ./targets
 import ./zone { Zone }
 import ./zones { Zones }
-
-table Lack   | label: Str     | predicate: Str {
-  no_name    | "no such name" | "doesn't exist"
-  no_address | "no address"   | "has no A or AAAA record"
-}
 
 // `owner` has a record that points at `target`, whose aliases come to `last`.
 data DeadEnd { owner: Name, kind: Kind, target: Name, last: Name, lack: Lack }
@@ -42,46 +36,41 @@ fn fault_for(dead: DeadEnd) -> Fault {
 
 fn all_in(loaded: Zones) -> List<DeadEnd> {
   var found = List<DeadEnd>(), known = Map<Name, End>()
-  for _, zone in loaded.by_apex {
-    for owner, held in zone.nodes {
-      for record in held {
-        if dead_end_at(loaded, zone, owner, record, edit known) is some(dead) { found.push(dead) }
-      }
+  for _, zone in loaded.by_apex { found.append(all_in_zone(loaded, zone, edit known)) }
+  found
+}
+
+fn all_in_zone(loaded: Zones, zone: Zone, edit known: Map<Name, End>) -> List<DeadEnd> {
+  var found = List<DeadEnd>()
+  for owner, held in zone.nodes {
+    here = all_at(loaded, owner, held, edit known)
+
+    // This reads all of the name's records, so it's asked once for them all.
+    if not here.is_empty() and is_served(zone, owner) { found.append(here) }
+  }
+
+  found
+}
+
+fn all_at(loaded: Zones, owner: Name, held: [Record], edit known: Map<Name, End>) -> List<DeadEnd> {
+  var found = List<DeadEnd>()
+  for record in held {
+    target = targets.target_of(record) else continue
+    last = alias_ends.end_of(loaded, target, edit known) else continue
+    lack = last.lack else continue
+
+    // For the other two types, the root means "no service".
+    kind = record.kind()
+    is_dead = if kind == records.cname { lack is :no_name } else { target != names.root() }
+    if is_dead {
+      found.push(DeadEnd { owner, kind, target, last: last.name, lack })
     }
   }
 
   found
 }
 
-fn dead_end_at(
-  loaded: Zones,
-  zone: Zone,
-  owner: Name,
-  record: Record,
-  edit known: Map<Name, End>,
-) -> DeadEnd? {
-  kind = record.kind()
-  target = try targets.target_of(record)
-  if kind != records.cname and target == names.root() { return none }  // "no service"
-
-  last = try alias_ends.end_of(loaded, target, edit known)
-  lack = try lack_at(loaded, last.value, kind)
-  if not is_served(zone, owner, kind) { return none }
-  DeadEnd { owner, kind, target, last: last.value, lack }
-}
-
-// Says what's wrong with the name that a record of this type comes to.
-fn lack_at(loaded: Zones, last: Name, kind: Kind) -> Lack? {
-  match lookup.step_from(loaded, last, records.a) {
-    :done(:no_name) => :no_name
-    :done(:no_type)
-      if kind != records.cname
-        and lookup.step_from(loaded, last, records.aaaa) is :done(:no_type) => :no_address
-    else => none
-  }
-}
-
 // A zone never gives out a record that one of its handoffs or DNAME records hides.
-fn is_served(zone: Zone, owner: Name, kind: Kind) -> Bool {
-  owner.is_within(zone.apex) and replies.reply(zone, owner, kind) is :found(_, _)
+fn is_served(zone: Zone, owner: Name) -> Bool {
+  owner.is_within(zone.apex) and replies.reply(zone, owner, records.a) is :found(_, _)
 }

@@ -1,8 +1,8 @@
 // Types into the built program, PROGRAM, on a terminal of its own, and checks what it draws.
 //
 // The first zone has 200,000 records, in the shapes that would make a careless filter take
-// quadratic time. Then comes a server with many zones, one of which is at both limits, and last a
-// long chain of dead ends.
+// quadratic time. Then comes a server with many zones, one of which is at both limits, and last
+// some zones that are full of dead ends.
 import exec
 import io
 import net
@@ -116,5 +116,18 @@ fn main() {
     press(terminal, edit screen, "6", "1 of 50000: c1.a.test.")
     press(terminal, edit screen, "", "NO SUCH NAME (NXDOMAIN): c50001.a.test.")
     press(terminal, edit screen, "\x1b[F", "50000 of 50000: c9999.a.test.")
+  })
+
+  // One name has many dead ends, and many records point at one name that has many addresses.
+  crowded = [
+    "@ SOA ns admin 1 2 3 4 5",
+    `$GENERATE 1-200000 mail MX "1 gone$"`,
+    `$GENERATE 1-60000 host AAAA ::${0,0,x}`,
+    `$GENERATE 1-200000 m$ MX "1 host"`,
+  ]
+
+  io.save("a.test", crowded.join("\n"))
+  with_program("{program} a.test", 100, (terminal, edit screen) => {
+    press(terminal, edit screen, "", "Dead ends (200000)")
   })
 }
