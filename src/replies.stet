@@ -72,8 +72,10 @@ pub fn reply(zone: Zone, name: Name, kind: Kind) -> Reply {
     if is_cut and not (is_last and kind == records.ds) { return :handoff(here) }
     if is_last { return :found(here, holding_of(held, kind)) }
 
-    for record in held {
-      if record.data is :redirect(target) { return :redirect(here, target) }
+    if zone.redirecting.has(here) {
+      for record in held {
+        if record.data is :redirect(target) { return :redirect(here, target) }
+      }
     }
 
     if not zone.has(name.ancestor(depth + 1)) {

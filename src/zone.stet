@@ -10,9 +10,14 @@ pub type Zone {
   pub readonly nodes: Map<Name, List<Record>>,
   // Every name above one of those, up to the root.
   parents: NameTree,
+  // The names that have a DNAME, so that a lookup needn't read all that the apex has to find one.
+  pub readonly redirecting: Set<Name>,
 }
   claim keeps_what_exists(@nodes, @parents)
   claim @nodes.has(@apex)
+  claim every name: Name {
+    @redirecting.has(name) == any record in held_by(@nodes, name) { record.data is :redirect(_) }
+  }
 
 spec fn keeps_what_exists(nodes: Map<Name, List<Record>>, parents: NameTree) -> Bool {
   every name: Name {
@@ -38,9 +43,10 @@ pub fn Zone.new(apex: Name, take soa: Record) -> Zone {
   claim result.apex == apex and held_by(result.nodes, apex) == [soa]
   claim every other: Name { other == apex or held_by(result.nodes, other).size == 0 }
 
-  var nodes = Map<Name, List<Record>>(), parents = NameTree.new()
+  var nodes = Map<Name, List<Record>>(), parents = NameTree.new(), redirecting = Set<Name>()
+  if soa.data is :redirect(_) { redirecting.add(apex) }
   insert(edit nodes, edit parents, apex, soa)
-  Zone { apex, nodes, parents }
+  Zone { apex, nodes, parents, redirecting }
 }
 
 pub fn Zone.has(self, name: Name) -> Bool {
@@ -91,6 +97,7 @@ pub fn Zone.add(edit self, owner: Name, take record: Record) {
     other == owner or @records_at(other) == (old self).records_at(other)
   }
 
+  if record.data is :redirect(_) { @redirecting.add(owner) }
   insert(edit @nodes, edit @parents, owner, record)
 }
 

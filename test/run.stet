@@ -118,10 +118,10 @@ fn main() {
     press(terminal, edit screen, "\x1b[F", "50000 of 50000: c9999.a.test.")
   })
 
-  // One name has many dead ends, and many records point at one name that has many addresses.
+  // The apex has many dead ends, and many records point at one name that has many addresses.
   crowded = [
     "@ SOA ns admin 1 2 3 4 5",
-    `$GENERATE 1-200000 mail MX "1 gone$"`,
+    `$GENERATE 1-200000 @ MX "1 gone$"`,
     `$GENERATE 1-60000 host AAAA ::${0,0,x}`,
     `$GENERATE 1-200000 m$ MX "1 host"`,
   ]
