@@ -83,6 +83,8 @@ pub fn end_of(loaded: Zones, start: Name, edit known: Map<Name, End>) -> End {
     }
   }
 
+  proof chains.end_is_an_answer(loaded, current, records.a)
+  prove is_end(loaded, start, end) and every name in path { is_end(loaded, name, end) }
   spec passed = path
   for at, name in take path {
     invariant every other, earlier in known {

@@ -59,6 +59,65 @@ pub proof fn take_step(loaded: Zones, name: Name, kind: Kind, rewrites: Int) {
   found_within(loaded, name, kind, rewrites, 1)
 }
 
+pub proof fn take_step_to(loaded: Zones, name: Name, kind: Kind, rewrites: Int, last: Name) {
+  claim ends_at(loaded, name, kind, rewrites, last) == match lookup.step_from(loaded, name, kind) {
+    :done(ending) => ending is not :too_long and last == name
+    :alias(next) => ends_at(loaded, next, kind, 0, last)
+    :rewrite(next) => rewrites < 256 and ends_at(loaded, next, kind, rewrites + 1, last)
+  }
+
+  claim if ends_at(loaded, name, kind, rewrites, last) { is_answered(loaded, name, kind, rewrites) }
+
+  ended_within(loaded, name, kind, rewrites, 1, last)
+  prove every steps: Steps {
+    if end_within(loaded, name, kind, rewrites, steps.count + 1) == last {
+      ends_at(loaded, name, kind, rewrites, last)
+    }
+  } by {
+    ended_within(loaded, name, kind, rewrites, steps.count + 1, last)
+  }
+}
+
+proof fn ended_within(
+  loaded: Zones,
+  name: Name,
+  kind: Kind,
+  rewrites: Int,
+  count: Int,
+  last: Name,
+) {
+  claim if end_within(loaded, name, kind, rewrites, count) == last {
+    ends_at(loaded, name, kind, rewrites, last)
+  }
+}
+
+// Two chains have the same end, if they have one.
+pub spec fn end_alike(loaded: Zones, first: Name, later: Name, kind: Kind, rewrites: Int) -> Bool {
+  every last: Name {
+    ends_at(loaded, first, kind, 0, last) == ends_at(loaded, later, kind, rewrites, last)
+  }
+}
+
+pub proof fn take_step_to_any(loaded: Zones, name: Name, kind: Kind, rewrites: Int) {
+  claim every last: Name {
+    ends_at(loaded, name, kind, rewrites, last) == match lookup.step_from(loaded, name, kind) {
+      :done(ending) => ending is not :too_long and last == name
+      :alias(next) => ends_at(loaded, next, kind, 0, last)
+      :rewrite(next) => rewrites < 256 and ends_at(loaded, next, kind, rewrites + 1, last)
+    }
+  } by {
+    take_step_to(loaded, name, kind, rewrites, last)
+  }
+}
+
+pub proof fn end_is_an_answer(loaded: Zones, name: Name, kind: Kind) {
+  claim every last: Name {
+    if ends_at(loaded, name, kind, 0, last) { is_answered(loaded, name, kind, 0) }
+  } by {
+    take_step_to(loaded, name, kind, 0, last)
+  }
+}
+
 proof fn found_within(loaded: Zones, name: Name, kind: Kind, rewrites: Int, count: Int) {
   claim if answers_within(loaded, name, kind, rewrites, count) {
     is_answered(loaded, name, kind, rewrites)
@@ -117,6 +176,7 @@ proof fn stays_in_circle(
 // they have the same fate, and any answer is nearer to `later`.
 pub spec fn comes_to(loaded: Zones, first: Name, later: Name, kind: Kind, rewrites: Int) -> Bool {
   is_answered(loaded, first, kind, 0) == is_answered(loaded, later, kind, rewrites)
+    and end_alike(loaded, first, later, kind, rewrites)
     and every steps: Steps {
       if answers_within(loaded, first, kind, 0, steps.count) {
         answers_within(loaded, later, kind, rewrites, steps.count - 1)
@@ -144,6 +204,9 @@ pub proof fn comes_further(loaded: Zones, first: Name, name: Name, kind: Kind, r
 
   claim match lookup.step_from(loaded, name, kind) {
     :done(ending) => is_answered(loaded, first, kind, 0) == (ending is not :too_long)
+      and every last: Name {
+        ends_at(loaded, first, kind, 0, last) == (ending is not :too_long and last == name)
+      }
     :alias(next) => comes_to(loaded, first, next, kind, 0)
     :rewrite(next) => if rewrites < 256 {
       comes_to(loaded, first, next, kind, rewrites + 1)
@@ -153,6 +216,7 @@ pub proof fn comes_further(loaded: Zones, first: Name, name: Name, kind: Kind, r
   }
 
   take_step(loaded, name, kind, rewrites)
+  take_step_to_any(loaded, name, kind, rewrites)
   prove every steps: Steps {
     if answers_within(loaded, first, kind, 0, steps.count) {
       answers_within(loaded, name, kind, rewrites, steps.count)

@@ -1,20 +1,51 @@
 // Finds the CNAME, MX and SRV records that point at nothing.
 import ./alias_ends { End, Lack }
+import ./chains { ends_at }
 import ./faults { Fault }
+import ./lookup
 import ./names { Name }
 import ./question { Question }
 import ./records { Kind, Record }
 import ./replies
 import ./targets
-import ./zone { Zone }
+import ./zone { Zone, held_by, is_under }
 import ./zones { Zones }
 
 // `owner` has a record that points at `target`, whose aliases come to `last`.
 data DeadEnd { owner: Name, kind: Kind, target: Name, last: Name, lack: Lack }
 
 pub fn find(loaded: Zones) -> List<Fault> {
+  claim terminates
+
+  // Each dead end has a row, each row is a dead end's, and no two rows read the same.
+  claim every dead: DeadEnd {
+    if is_dead_end(loaded, dead) {
+      any fault in result {
+        fault.subject == dead.owner and fault.label == fault_for(dead).label
+      }
+    }
+  }
+
+  claim every fault in result {
+    any dead: DeadEnd { is_dead_end(loaded, dead) and fault == fault_for(dead) }
+  }
+
+  claim every at, fault in result {
+    every other in result[..at] { other.subject != fault.subject or other.label != fault.label }
+  }
+
+  all = all_in(loaded)
   var found = List<Fault>(), rows = Set<(Name, Text)>()
-  for dead in take all_in(loaded) {
+  for at, dead in all {
+    invariant every row: (Name, Text) {
+      rows.has(row) == any fault in found { fault.subject == row.0 and fault.label == row.1 }
+    }
+
+    invariant every done in all[..at] { rows.has((done.owner, fault_for(done).label)) }
+    invariant every fault in found {
+      any done in all { fault == fault_for(done) }
+    }
+
     fault = fault_for(dead)
     if rows.add((fault.subject, fault.label)) { found.push(fault) }
   }
@@ -35,14 +66,35 @@ fn fault_for(dead: DeadEnd) -> Fault {
 }
 
 fn all_in(loaded: Zones) -> List<DeadEnd> {
+  claim every dead: DeadEnd { result.has(dead) == is_dead_end(loaded, dead) }
+
   var found = List<DeadEnd>(), known = Map<Name, End>()
-  for _, zone in loaded.by_apex { found.append(all_in_zone(loaded, zone, edit known)) }
+  for _, zone in loaded.by_apex {
+    invariant alias_ends.are_true(loaded, known)
+    invariant every dead: DeadEnd {
+      found.has(dead)
+        == any apex, done in loaded.by_apex { not _rest.has(apex) and is_in(loaded, done, dead) }
+    }
+
+    found.append(all_in_zone(loaded, zone, edit known))
+  }
+
   found
 }
 
 fn all_in_zone(loaded: Zones, zone: Zone, edit known: Map<Name, End>) -> List<DeadEnd> {
+  proved require alias_ends.are_true(loaded, known)
+
+  claim alias_ends.are_true(loaded, known)
+  claim every dead: DeadEnd { result.has(dead) == is_in(loaded, zone, dead) }
+
   var found = List<DeadEnd>()
   for owner, held in zone.nodes {
+    invariant alias_ends.are_true(loaded, known)
+    invariant every dead: DeadEnd {
+      found.has(dead) == (not _rest.has(dead.owner) and is_in(loaded, zone, dead))
+    }
+
     here = all_at(loaded, owner, held, edit known)
 
     // This reads all of the name's records, so it's asked once for them all.
@@ -53,8 +105,22 @@ fn all_in_zone(loaded: Zones, zone: Zone, edit known: Map<Name, End>) -> List<De
 }
 
 fn all_at(loaded: Zones, owner: Name, held: [Record], edit known: Map<Name, End>) -> List<DeadEnd> {
+  proved require alias_ends.are_true(loaded, known)
+
+  claim alias_ends.are_true(loaded, known)
+  claim every dead: DeadEnd {
+    result.has(dead)
+      == (dead.owner == owner and is_among(held, dead) and leads_nowhere(loaded, dead))
+  }
+
   var found = List<DeadEnd>()
-  for record in held {
+  for at, record in held {
+    invariant alias_ends.are_true(loaded, known)
+    invariant every dead: DeadEnd {
+      found.has(dead)
+        == (dead.owner == owner and is_among(held[..at], dead) and leads_nowhere(loaded, dead))
+    }
+
     target = targets.target_of(record) else continue
     last = alias_ends.end_of(loaded, target, edit known) else continue
     lack = last.lack else continue
@@ -72,5 +138,53 @@ fn all_at(loaded: Zones, owner: Name, held: [Record], edit known: Map<Name, End>
 
 // A zone never gives out a record that one of its handoffs or DNAME records hides.
 fn is_served(zone: Zone, owner: Name) -> Bool {
-  owner.is_within(zone.apex) and replies.reply(zone, owner, records.a) is :found(_, _)
+  claim result == (is_under(owner, zone.apex) and not is_hidden(zone, owner))
+
+  owner.is_within(zone.apex)
+    and replies.reply(zone, owner, records.a) is not :handoff(_) | :redirect(_, _)
+}
+
+spec fn is_dead_end(loaded: Zones, dead: DeadEnd) -> Bool {
+  any _, zone in loaded.by_apex { is_in(loaded, zone, dead) }
+}
+
+spec fn is_in(loaded: Zones, zone: Zone, dead: DeadEnd) -> Bool {
+  opaque
+  is_among(held_by(zone.nodes, dead.owner), dead)
+    and is_under(dead.owner, zone.apex)
+    and not is_hidden(zone, dead.owner)
+    and leads_nowhere(loaded, dead)
+}
+
+spec fn is_among(held: [Record], dead: DeadEnd) -> Bool {
+  any record in held {
+    record.kind() == dead.kind and targets.target_of(record) == dead.target
+  }
+}
+
+spec fn is_hidden(zone: Zone, owner: Name) -> Bool {
+  any top: Name {
+    replies.is_handed_off(zone, top, owner, records.a) or replies.is_redirected(zone, top, owner)
+  }
+}
+
+spec fn leads_nowhere(loaded: Zones, dead: DeadEnd) -> Bool {
+  ends_at(loaded, dead.target, records.a, 0, dead.last)
+    and alias_ends.expected_lack(loaded, dead.last) == dead.lack
+    and if dead.kind == records.cname { dead.lack is :no_name } else { dead.target.labels.size > 0 }
+}
+
+// The filter and a lookup of the target, which the row's page shows, come to the same name and the
+// same verdict. So a record that works is never listed.
+pub proof fn lookup_agrees(loaded: Zones, target: Name, last: Name) {
+  claim if ends_at(loaded, target, records.a, 0, last) {
+    lookup.look_up(loaded, target, records.a).last_name() == last
+      and lookup.step_from(loaded, last, records.a)
+        == :done(lookup.look_up(loaded, target, records.a).ending)
+  }
+
+  claim if lookup.look_up(loaded, target, records.a).ending is :no_name | :no_type
+      and lookup.look_up(loaded, target, records.a).last_name() == last {
+    ends_at(loaded, target, records.a, 0, last)
+  }
 }

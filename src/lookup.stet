@@ -1,7 +1,7 @@
 // Looks a name up, starting again from the top after each alias.
 part proofs/lookup
 
-import ./chains { is_answered }
+import ./chains { ends_at, is_answered }
 import ./names { Name }
 import ./records { Kind, Record }
 import ./replies
@@ -172,6 +172,17 @@ pub fn look_up(loaded: Zones, name: Name, kind: Kind) -> Trace {
   claim (result.ending is :alias_loop(_) | :too_long | :too_many_rewrites)
     == not is_answered(loaded, name, kind, 0)
 
+  // That answer is about the name that they come to.
+  claim every last: Name {
+    ends_at(loaded, name, kind, 0, last)
+      == (is_answered(loaded, name, kind, 0) and last == result.last_name())
+  }
+
+  claim if is_answered(loaded, name, kind, 0) {
+    step_from(loaded, result.last_name(), kind) == :done(result.ending)
+  }
+
+  proof chains.end_is_an_answer(loaded, name, kind)
   var descents = List<Descent>(), seen = Set<Name>(), current = name, rewrites = 0
   loop {
     // A CNAME uses up one of the names that CNAME records lead to, and a DNAME one of its rewrites.
@@ -193,9 +204,11 @@ pub fn look_up(loaded: Zones, name: Name, kind: Kind) -> Trace {
     invariant every count in 0..descents.size { rewrites_at_end(descents[..count], kind) <= 256 }
 
     invariant is_answered(loaded, name, kind, 0) == is_answered(loaded, current, kind, rewrites)
+    invariant chains.end_alike(loaded, name, current, kind, rewrites)
     invariant chains.leads_only_to(loaded, seen, current, kind)
 
     proof chains.take_step(loaded, current, kind, rewrites)
+    proof chains.take_step_to_any(loaded, current, kind, rewrites)
     descent = loaded.descend(current, kind)
     step = step_after(descent, kind)
     proof if step is :alias(target) { target_is_listed(loaded, descent, kind, target) }

@@ -130,7 +130,7 @@ pub spec fn is_handed_off(zone: Zone, cut: Name, name: Name, kind: Kind) -> Bool
     and any record in held_by(zone.nodes, cut) { record.data is :server(_) }
 }
 
-spec fn is_redirected(zone: Zone, owner: Name, name: Name) -> Bool {
+pub spec fn is_redirected(zone: Zone, owner: Name, name: Name) -> Bool {
   is_under(name, owner)
     and zone.apex.labels.size <= owner.labels.size < name.labels.size
     and any record in held_by(zone.nodes, owner) { record.data is :redirect(_) }
