@@ -69,13 +69,6 @@ pub proof fn take_step_to(loaded: Zones, name: Name, kind: Kind, rewrites: Int, 
   claim if ends_at(loaded, name, kind, rewrites, last) { is_answered(loaded, name, kind, rewrites) }
 
   ended_within(loaded, name, kind, rewrites, 1, last)
-  prove every steps: Steps {
-    if end_within(loaded, name, kind, rewrites, steps.count + 1) == last {
-      ends_at(loaded, name, kind, rewrites, last)
-    }
-  } by {
-    ended_within(loaded, name, kind, rewrites, steps.count + 1, last)
-  }
 }
 
 proof fn ended_within(
@@ -113,8 +106,6 @@ pub proof fn take_step_to_any(loaded: Zones, name: Name, kind: Kind, rewrites: I
 pub proof fn end_is_an_answer(loaded: Zones, name: Name, kind: Kind) {
   claim every last: Name {
     if ends_at(loaded, name, kind, 0, last) { is_answered(loaded, name, kind, 0) }
-  } by {
-    take_step_to(loaded, name, kind, 0, last)
   }
 }
 

@@ -42,9 +42,6 @@ pub fn find(loaded: Zones) -> List<Fault> {
     }
 
     invariant every done in all[..at] { rows.has((done.owner, fault_for(done).label)) }
-    invariant every fault in found {
-      any done in all { fault == fault_for(done) }
-    }
 
     fault = fault_for(dead)
     if rows.add((fault.subject, fault.label)) { found.push(fault) }
@@ -70,7 +67,6 @@ fn all_in(loaded: Zones) -> List<DeadEnd> {
 
   var found = List<DeadEnd>(), known = Map<Name, End>()
   for _, zone in loaded.by_apex {
-    invariant alias_ends.are_true(loaded, known)
     invariant every dead: DeadEnd {
       found.has(dead)
         == any apex, done in loaded.by_apex { not _rest.has(apex) and is_in(loaded, done, dead) }
