@@ -22,6 +22,7 @@ Then type `/www.shop.test` and Enter, to follow an alias to a wildcard in anothe
 | 1 | The names, from the top |
 | 2, 3, 4 | The filters: alias loops, missing server addresses, and parents that disagree with their children |
 | 5 | The files, and why any wasn't loaded |
+| 6 | One more filter, dead ends: the records that point at nothing |
 | q | Quit |
 
 Files are in the usual format of RFC 1035, as BIND reads it and `dig AXFR` prints it. `$GENERATE`
@@ -36,12 +37,34 @@ Some mistakes in a file can't be seen, and make names look missing:
 - **A missing last dot.** It's forgiven only in the SOA's own name, with no `$ORIGIN` above it. Until its
   first `$ORIGIN`, such a file is refused at a record named like `ftp.example.com` in example.com,
   which could be meant either way. Anywhere else, as in a record's data, a name with no last dot is
-  completed by the origin, and becomes `ftp.example.com.example.com.`
+  completed by the origin, and becomes `ftp.example.com.example.com.` Dead ends finds that slip in
+  a CNAME, MX or SRV record's target, unless a wildcard answers for the longer name.
 - **A stray blank before a host that's named like a type.** An indented `key A 192.0.2.1` refuses the
   file, and so does any A, AAAA or CNAME record of a host named like a type whose data is shown as
   written. To keep such a line as that type's data, put `IN` before it. Other such lines can't be told
   from real data, and become records of the name above. That goes for `key TXT hello`, and for some
   records of hosts called rp, minfo, nsec, px, svcb or https, since those types' data holds names.
+
+## Dead ends
+The key 6 follows each CNAME, MX and SRV record's target through any aliases, and lists the record as:
+- **no such name,** if the target comes to a name that doesn't exist
+- **no address,** if it's an MX or SRV record, and that name has neither an A nor an AAAA record
+
+So in a.test., `@ MX 10 mail.a.test` gives this row:
+
+    a.test.
+      MX no such name: mail.a.test.a.test.
+
+Its page says what's wrong and explains the target's lookup, and Enter opens the record itself. Rows
+that would read the same are one. These aren't listed:
+- an MX or SRV target of `.`, which means "no service"
+- a target that loops, grows too long or is given up on, which is for the key 2
+- a target that ends in a zone that wasn't loaded, since it may well work
+- a record that its own zone hides, by a handoff or a DNAME, since it's never served
+
+Dead ends are found as the zones load. 50,000 take under a second, and a million add about 5 seconds
+and 1 GB. It's slow if tens of thousands of different targets lie beneath one name, other than a zone's
+apex, or match one wildcard, that itself has tens of thousands of records.
 
 ## A server's zones
 To see what a BIND server loads, copy its files into a folder, laid out as they are on the server.
@@ -103,6 +126,10 @@ defines them, and nothing else.
 - A server is said not to exist, to have no address or to be an alias only on the word of a loaded
   zone. Missing glue, and a server that's out of reach, are judged from the loaded parents' handoffs.
 - A disagreement is only ever between two loaded zones.
+- Dead ends has a row for each record whose target's lookup for an A record ends at a missing name, or
+  for MX and SRV at a name with no A or AAAA, apart from those left out above. That includes a lookup
+  that's unknown, but would do so beyond the missing zone. It has no other row, and no two read the
+  same. Picking the target out of an MX or SRV record's data is only tested.
 
 **A file**
 - It's accepted only if it and each file that it includes were read to the end, and no entry in them
@@ -139,14 +166,14 @@ folder, by calls that can't leave it.
 - That a file's list of records is in the order written, that a complete transfer loads, and which
   line is blamed for one that broke off. Random transfers are cut at every byte.
 - The rest of a page: the other names in its first line, the records under it, the way down, and that
-  it has no warning from elsewhere. So is the wording of each fault, and that each filter is under its
-  own tab.
+  it has no warning from elsewhere. So is the wording of each fault, the order of a filter's rows,
+  that each filter is under its own tab, and that the top line fits.
 - That the screen shows the page for the question that was asked, the list of names, and what the
   keys do.
 - That the rest of the program doesn't crash. Its indexes and arithmetic are checked as it runs.
-- Speed and memory. A script drives the built program through 200,000 records, and through a server
-  with 50,000 zones, one of them at both limits. Names of up to 120 labels are loaded under a limit on
-  memory.
+- Speed and memory. A script drives the built program through 200,000 records, through as many dead
+  ends, and through a server with 50,000 zones, one of them at both limits. Names of up to 120 labels
+  are loaded under a limit on memory.
 
-Whole lookups and the three filters are also compared with a plain resolver, in random worlds of zones.
+Whole lookups and the four filters are also compared with a plain resolver, in random worlds of zones.
 Nothing has been compared with a real name server.
