@@ -58,7 +58,8 @@ So in a.test., `@ MX 10 mail.a.test` gives this row:
 Its page says what's wrong and explains the target's lookup, and Enter opens the record itself. Rows
 that would read the same are one. These aren't listed:
 - an MX or SRV target of `.`, which means "no service"
-- a target that loops, grows too long or is given up on, which is for the key 2
+- a target that loops, grows too long or is given up on. The key 2 lists the aliases at fault, but may
+  miss a DNAME that makes only some names too long
 - a target that ends in a zone that wasn't loaded, since it may well work
 - a record that its own zone hides, by a handoff or a DNAME, since it's never served
 
@@ -119,23 +120,27 @@ These hold whatever zones are loaded, unless memory runs out.
   that an alias leads to. That includes stale glue for such a zone's server, wherever the server is
   named.
 
-**The filters.** Each search ends, and if it returns, it lists every fault of its kind, as NOTES.md
-defines them, and nothing else.
+**The filters.** Each search ends. Unless it crashes, it lists every fault of its kind, as NOTES.md
+defines them, and nothing else. A filter may use a loaded zone that lies beyond one that wasn't loaded,
+so it can list a fault whose lookup says UNKNOWN.
 - Alias loops lists exactly the aliases whose lookup for an A record loops, makes a name too long or
-  gives up. That includes a lookup that's unknown, but would do so beyond the missing zone.
+  gives up. A DNAME is tried with just one name, the `*` beneath it, so it isn't listed if only longer
+  names grow too long.
 - A server is said not to exist, to have no address or to be an alias only on the word of a loaded
   zone. Missing glue, and a server that's out of reach, are judged from the loaded parents' handoffs.
 - A disagreement is only ever between two loaded zones.
-- Dead ends has a row for each record whose target's lookup for an A record ends at a missing name, or
-  for MX and SRV at a name with no A or AAAA, apart from those left out above. That includes a lookup
-  that's unknown, but would do so beyond the missing zone. It has no other row, and no two read the
-  same. Picking the target out of an MX or SRV record's data is only tested.
+- Each dead end, as defined above, has a row under its record's name. There's no other row, and no two
+  read the same. Picking the target out of an MX or SRV record's data is only tested.
+
+What a fault's row says is only tested. So is the zone that a missing address or a disagreement is
+listed under, which decides the pages that warn of it.
 
 **A file**
 - It's accepted only if it and each file that it includes were read to the end, and no entry in them
-  had a mistake. Its zone then has every record that was read or generated and no others, apart from
-  NSEC3 hashes, a transfer's TSIG lines, and records outside the zone, each of which gets a remark. A
-  record keeps the type that was written.
+  had a mistake. That a good file is accepted is only tested.
+- Its zone has every record that was read or generated, with the type that was written, and no others.
+  The exceptions are NSEC3 hashes and a transfer's TSIG lines, which are dropped silently, and records
+  outside the zone, which each get a remark.
 - A `$GENERATE` makes as many records as its range has numbers, and leaves the name that an indented
   line inherits as it was.
 - A file, included or not, is never accepted if a line begins `; Transfer failed`. One with dig's
@@ -147,11 +152,12 @@ defines them, and nothing else.
 **A configuration,** once its statements have been read
 - Each primary or secondary zone that the chosen view declares has a row under its name. All that was
   read for it is loaded under that name, or else the row says that it's refused and no zone changes.
-- No zone is loaded from it that the chosen view doesn't declare, and only `in-view` gives one a file
-  that this view didn't name. Where an `in-view` leads is only tested.
+- No zone is loaded from it that the chosen view doesn't declare, and only `in-view` gives one a path
+  that this view didn't name. That the right file is then read is only tested.
+- That an `in-view` zone gets a row, and gets the other view's file, is only tested.
 
-The compiler also checks that a path that's written in a file is only ever opened through `--root`'s
-folder, by calls that can't leave it.
+The compiler also checks that the code that follows `include`, `file` and `$INCLUDE` reads only through
+`--root`'s folder, by calls that can't leave it.
 
 ## What's only tested
 - What a file's text means: splitting it into entries and words, reading names and data, `$ORIGIN`,
@@ -166,8 +172,8 @@ folder, by calls that can't leave it.
 - That a file's list of records is in the order written, that a complete transfer loads, and which
   line is blamed for one that broke off. Random transfers are cut at every byte.
 - The rest of a page: the other names in its first line, the records under it, the way down, and that
-  it has no warning from elsewhere. So is the wording of each fault, the order of a filter's rows,
-  that each filter is under its own tab, and that the top line fits.
+  it has no warning from elsewhere. So are a fault's page, the order of a filter's rows, that each
+  filter is under its own tab, and that the top line fits.
 - That the screen shows the page for the question that was asked, the list of names, and what the
   keys do.
 - That the rest of the program doesn't crash. Its indexes and arithmetic are checked as it runs.
