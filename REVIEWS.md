@@ -51,3 +51,72 @@ an `$ORIGIN` and an SOA, and the zone is a.test. unless another is named.
    likely to have either.
 8. **A zone can't be piped in.** `cat zone | tmp/main /dev/stdin` exits with 1, and says only "can't use
    the terminal: the path or the operation is invalid". `tmp/main <(cat zone)` works.
+
+## 2027-01-09, at 3aba75b (a second look)
+**One bug was found, and it's one of speed.** No wrong answer turned up. I drove the built program on a
+terminal, and looked where the review above didn't:
+- 150 random servers, with views, `in-view`, nested `$INCLUDE` and `$GENERATE`. All 4,500 verdicts, and
+  the counts under keys 2 and 6, agreed with a resolver that I wrote for the purpose
+- a file in the style of dnssec-signzone, DS at and beneath a handoff, IXFR output, IPv4-mapped
+  addresses, rare types, and odd characters in names and TXT data
+- folders that hold a backup, a file that another includes, a secret and a 20 MB word
+- pasting, editing, resizing and Ctrl-Z in the prompt, names of 255 and 256 bytes, keys with either
+  pane in focus, Ctrl-C while loading, and closing the terminal
+- many aliases behind a DNAME, large IPv6 reverse zones, and 200 views of 10,000 zones (4 s)
+
+Nothing was compared with a real name server. Below, every file has an `$ORIGIN` and an SOA, and the
+zone is a.test. unless another is named.
+
+### Bug: a loop of two DNAMEs makes a large zone take minutes to load
+The input is these lines:
+
+    old DNAME new
+    new DNAME old
+    $GENERATE 1-1000000 c$ CNAME h$.old
+
+The first screen should come in seconds. README.md gives about 4 for a million records and 5 more for
+their dead ends, and this isn't the slow case that it warns of. An alias loop is also just what an
+operator opens the program to find. **It took four and a half minutes, with nothing on the screen.**
+The count under key 2 was then right.
+
+| Aliases | With the DNAME loop | With `*.new A 192.0.2.1` as the second line |
+|-|-|-|
+| 50,000 | 18 s | under 1 s |
+| 200,000 | 53 s | 1.1 s |
+| 1,000,000 | 269 s | 6.3 s |
+
+A million aliases that lead into a loop of wildcard CNAMEs take only 5.5 s. Two other slips of one line
+are as slow:
+- **A rename that points both ways.** old.test. has `@ DNAME new.test.`, and new.test. has
+  `$GENERATE 1-200000 c$ CNAME h$` and `$GENERATE 1-200000 h$ A 192.0.2.1`. That loads in 1.6 s. With
+  `@ DNAME old.test.` added to new.test., it takes 49 s.
+- **A DNAME that points beneath itself.** `@ DNAME v2` and `$GENERATE 1-200000 c$ CNAME h$` take 50 s.
+
+### For the owner to decide
+Each of these was seen. The numbers go on from the list above.
+
+9. **In a folder, a backup or a fragment can take the place of the real zone.** With a.test.old beside
+   a.test.zone, the old one comes first by name and answers, so a new host is NO SUCH NAME. So does an
+   a.test.head with only the SOA and NS, which a.test.zone includes, and then every host is missing.
+   NOTES.md says that the first file is used, and the screen says "1 file couldn't be loaded". But a
+   name's page never says which file answered, and the refusal says only "an earlier file". Should they
+   name it, and should a file that another includes be left out?
+10. **The last dot can be left off `$ORIGIN` with no warning.** Take `$ORIGIN a.test`, an SOA that's
+    written at `a.test.`, and `www A 192.0.2.1`. The origin becomes a.test.a.test., so www.a.test. is
+    NO SUCH NAME, and the file's page has no remark. That follows README.md's rule. With the SOA at `@`,
+    in a.test.zone, the zone is a.test.a.test., and the remark wrongly says "It has no $ORIGIN".
+11. **An IXFR that had nothing to send loads as an empty zone.** dig's output for a serial that's up to
+    date has its heading, one SOA and `;; XFR size: 1 records`. That counts as a finished transfer, as
+    NOTES.md says, so every name beneath the apex is NO SUCH NAME. Should it be refused?
+12. **A hidden NS record counts under key 4.** test. has `a NS ns.a`, `ns.a A 192.0.2.1`, `x.a NS old.a`
+    and `old.a A 192.0.2.7`. a.test. has `@ NS ns` and `ns A 192.0.2.1`. Key 4 lists
+    `glue differs: old.a.test.`, and a.test.'s pages warn of it, though only the hidden record at x.a
+    names that server. Without that record there's no row. The first open question in NOTES.md says that
+    the other filters leave hidden records out. Which is wanted?
+13. **A secret can be shown from a folder.** A file that begins `secret "…";`, as a `key` statement
+    might include, is refused with the secret quoted in the reason. Rule 10 covers only reading a
+    configuration, but an operator may well give BIND's own folder as a PATH.
+14. **A few legal records refuse the whole zone,** each with its line and reason: the types AVC, NINFO and
+    NSAP-PTR, an APL record with an empty list (RFC 3123), and a KEY beside a CNAME (RFC 4035, 2.5).
+15. **The limits on `$GENERATE` don't bound memory.** `$GENERATE 1-10000 h$ TXT ${0,65535}` takes 1.3 GB,
+    and they allow a hundred times that, which I didn't run. No real zone is likely to have it.
