@@ -176,6 +176,43 @@ test "a draft replaces the server's copy, and includes files as that would" {
   expect screen.contains("an earlier file already has the zone a.test.")
 }
 
+// Writes a file for the zone a.test.
+fn write_version(path: Str, serial: Int, lines: [Str] = []) {
+  write(path, ["$ORIGIN a.test.", soa.replace(" 1 2 ", " {serial} 2 "), lines.join("\n")])
+}
+
+fn write_zone_and_backup() {
+  write_version("zones/a.test.old", 9, ["www A 192.0.2.1", "gone A 192.0.2.9"])
+  write_version("zones/a.test.zone", 10, ["new A 192.0.2.2"])
+  Env.arguments = ["zones"]
+}
+
+test "a backup doesn't answer in place of the zone beside it" {
+  write_zone_and_backup()
+  var rig = start()
+  expect rig.press("/new.a.test\r").contains("ANSWER")
+  expect rig.press("/gone.a.test\r").contains("NO SUCH NAME")
+}
+
+test "a backup answers if it's named before its folder" {
+  write_zone_and_backup()
+  Env.arguments = ["zones/a.test.old", "zones"]
+  var rig = start()
+  expect rig.press("/gone.a.test\r").contains("ANSWER")
+}
+
+test "a file that the zone includes doesn't answer in its place" {
+  write_version("zones/a.test.head", 1)
+  write("zones/a.test.zone", ["$INCLUDE a.test.head", "www A 192.0.2.1"])
+  if each(false, true) {
+    Fs.files["zones/a.test.zz"] = copy Fs.files["zones/a.test.zone"]
+  }
+
+  Env.arguments = ["--root", "zones", "zones"]
+  var rig = start()
+  expect rig.press("/www.a.test\r").contains("ANSWER")
+}
+
 fn configure_views(arguments: [Text]) {
   inside = [primary("a.test", "a.in"), primary("b.test", "bare"), primary("c.test", "bare")]
   outside = [primary("a.test", "a.out"), `zone "b.test" { in-view "inside"; };`]
