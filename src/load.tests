@@ -1,5 +1,7 @@
+import random
 import sim
 import system { FakeDisk }
+import ./records
 
 with Fs, Disk, FileInfo, FileControl = FakeDisk.new()
 
@@ -61,5 +63,66 @@ test "whatever the disk does, a file is loaded whole or else reported" {
     if loaded is some(zone) {
       expect zone.addresses_at(names.parse("www.{apex}")).size == 1
     }
+  }
+}
+
+// One file for a zone. `given` is the place, among the PATHs, of the file or its folder.
+data Version { given: Int, path: Text, apex: Text, serial: Int, host_count: Int, is_broken: Bool }
+
+// The order of these differs as text, as signed numbers, and by the arithmetic of RFC 1982.
+const soa_forms: List<(Str, Int)> = [
+  (". . 0 2 3 4 5", 0),
+  (`\# 22 00 00 00000063 00000002 00000003 00000004 00000005`, 0),
+  (`7\ 7 77 ( 009 99 3 4 5 )`, 9),
+  (". . 10 2 3 4 5", 10),
+  (". . 4294967295 2 3 4 5", 4_294_967_295),
+]
+
+// Writes versions of two zones, in folders and by themselves, and loads them. The TXT record at
+// each one's apex is its path.
+fn load_versions(seed: u32) -> (List<Version>, Loader) {
+  var rng = random.new(seed), versions = List<Version>(), loader = Loader.new()
+  for given in 0..1 + rng.below(3) {
+    is_folder = rng.below(4) > 0
+    top = "p{9 - given}"
+    for at in 0..if is_folder { 1 + rng.below(6) } else { 1 } {
+      (soa, serial) = soa_forms[rng.below(soa_forms.size)]
+      version = Version {
+        given,
+        path: if is_folder { "{top}/f{rng.below(10)}{at}" } else { top },
+        apex: if rng.below(4) == 0 { "b." } else { "a." },
+        serial,
+        host_count: rng.below(3),
+        is_broken: rng.below(6) == 0,
+      }
+
+      // Neither a repeat nor a record outside the zone counts.
+      var text = "$ORIGIN {version.apex}\n@ SOA {soa}\n@ TXT {version.path}\n"
+      text.add("@ TXT {version.path}\nout. TXT a\n".repeat(rng.below(3)))
+      for host in 0..version.host_count { text.add("h{host} A 192.0.2.1\n") }
+      if version.is_broken { text.add("www A oops\n") }
+      write(version.path, text)
+      versions.push(version)
+    }
+
+    loader.add_path("./{top}")
+  }
+
+  (versions, loader)
+}
+
+fn best_of(versions: [Version], apex: Str) -> Text? {
+  usable = versions.filter(each => each.apex == apex and not each.is_broken)
+  usable.min_by(each => (each.given, -each.serial, -each.host_count, each.path[..]))?.path
+}
+
+test "a zone comes from its earliest PATH, and there by serial, then records, then name" (
+  seed: u32,
+) {
+  (versions, loader) = load_versions(seed)
+  for written in ["a.", "b."] {
+    apex = names.parse(written)
+    used = loader.zones.by_apex.get(apex).map(zone => zone.records_of(apex, records.txt)[0].value())
+    expect used == best_of(versions, written)
   }
 }
