@@ -42,7 +42,10 @@
   `; <<>> DiG`, unless the last record repeats the SOA, whatever its TTL and TSIG lines aside, or a
   line begins `;; XFR size:`. The file is refused at the first line that says it failed, or else at
   dig's first heading.
-- Of two files for one zone, the first that isn't refused is used.
+- Of the files for one zone that aren't refused, an earlier PATH's wins, and a PATH's over the
+  configuration's. Within a folder, the one with the largest serial is used, as a plain number, and an
+  SOA in the `\#` form counts as 0. On a tie it's the one with the most records, as its page counts
+  them, and then the first by name, byte by byte.
 - Until the first `$ORIGIN`, the origin is the SOA's name, wherever in the file that is. If that
   is `@`, or is inherited from a name that needs an origin, it's the file's name, less `.zone`, `.db`,
   `.txt` or a leading `db.`, with `root` for the root, and the list of files says so.

@@ -30,6 +30,12 @@ works in any file, and `$INCLUDE` needs `--root`. NOTES.md has the finer rules. 
 about 4 seconds to load, and 800 MB. Long names take more: 100,000 hosts in an IPv6 reverse zone take
 500 MB.
 
+**One file is used for each zone.** Of those in one folder, it's the one whose SOA has the largest serial,
+then the one with the most records, and then the first by name. That's a limit, since a backup can still
+win: serials are compared as plain numbers, so one that was reset or has wrapped round loses, and an SOA
+in the `\#` form counts as 0. To pick a file, name it first, as in `tmp/main zones/a.test.old zones`. An
+earlier PATH wins over a later one, and any PATH over the configuration.
+
 Some mistakes in a file can't be seen, and make names look missing:
 - **A file that's cut short.** dig's output is refused if it says that the transfer failed, or has dig's
   heading but neither the closing SOA nor the `;; XFR size:` line. Any other file is taken as whole,

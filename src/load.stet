@@ -19,7 +19,18 @@ pub fn Source.title(self) -> Text {
   if @configured_as is some(zone) { "{zone} in {@path}" } else { @path }
 }
 
-pub type Loader { pub readonly zones: Zones = Zones.new(), pub readonly sources: List<Source> = [] }
+// A zone's serial, and then its count of records. Within a folder, the greatest is used.
+type Rank = (u64, Int)
+
+// The file that a zone is loaded from. `row` is its place among the sources.
+data Holder { row: Size, rank: Rank }
+
+pub type Loader {
+  pub readonly zones: Zones = Zones.new(),
+  pub readonly sources: List<Source> = [],
+  holders: Map<Name, Holder> = Map(),
+}
+  claim every apex: Name { @holders.has(apex) == @zones.by_apex.has(apex) }
 
 pub fn Loader.new() -> Loader { Loader {} }
 
@@ -29,6 +40,7 @@ pub fn Loader.add_path(edit self, path: Path, root: read Root? = none) {
   if details?.kind != :folder { return @add_file(path, root) }
 
   listed = io.list_names(path) catch e { return @refuse(path.display(), "{e.reason}") }
+  folder_row = @sources.size
   for file_name in listed {
     if file_name.starts_with(".") { continue }
 
@@ -39,21 +51,28 @@ pub fn Loader.add_path(edit self, path: Path, root: read Root? = none) {
     }
 
     // A broken link is tried too, so that it's reported.
-    if found?.kind is none | some(:file) { @add_file(inner, root) }
+    if found?.kind is none | some(:file) { @add_file(inner, root, folder_row) }
   }
 }
 
-fn Loader.add_file(edit self, path: Path, root: read Root?) {
+fn Loader.add_file(edit self, path: Path, root: read Root?, folder_row: Size? = none) {
   bytes = io.read(path) catch e { return @refuse(path.display(), "{e.reason}") }
-  @add_contents(path.display(), bytes, root.map(found => includes.fetch(found, bytes)))
+  @add_contents(path.display(), bytes, root.map(found => includes.fetch(found, bytes)), folder_row)
 }
 
-pub fn Loader.add_contents(edit self, path: Str, bytes: [u8], files: includes.Files? = none) {
-  // The file is listed. If it's a zone that isn't loaded yet, all of it is added, and otherwise
+// If the file is in a folder, `folder_row` is where that folder's files begin among the sources.
+pub fn Loader.add_contents(
+  edit self,
+  path: Str,
+  bytes: [u8],
+  files: includes.Files? = none,
+  folder_row: Size? = none,
+) {
+  // The file is listed. If it's the best so far for its zone, all of it is used, and otherwise
   // nothing is.
-  claim (old @sources).is_prefix_of(@sources) and @sources.size == (old @sources).size + 1
+  claim @sources.size == (old @sources).size + 1
   claim if zone_file.parse(file_name_in(path), bytes, files) returns file
-      and not (old @zones).by_apex.has(file.zone.apex) {
+      and (old self).prefers(file, folder_row) {
     @sources[@sources.size - 1].status is :loaded(_)
       and @zones.by_apex.get(file.zone.apex) is some(added)
       and identical(added, file.zone)
@@ -65,11 +84,21 @@ pub fn Loader.add_contents(edit self, path: Str, bytes: [u8], files: includes.Fi
     @sources[@sources.size - 1].status is :refused(_) and identical(@zones, old @zones)
   }
 
+  // No earlier row changes, but for that of a file in the same folder whose place this one takes.
+  claim every at, earlier in old @sources {
+    @sources[at] == earlier
+      or (folder_row is some(first)
+        and at >= first
+        and @sources[@sources.size - 1].status is :loaded(summary)
+        and (old @holders).get(summary.apex)?.row == at
+        and @sources[at] == Source { ..earlier, status: @sources[at].status })
+  }
+
   file = zone_file.parse(file_name_in(path), bytes, files) catch e {
     return @refuse(path, "line {e.line}: {e.message}")
   }
 
-  @add_zone(path, none, file)
+  @add_zone(path, none, file, folder_row)
 }
 
 // Loads a zone of a configuration's, or lists it with the reason that it can't be.
@@ -109,11 +138,25 @@ pub fn Loader.add_wanted(edit self, root: Root, wanted: Wanted) {
   @add_zone(path, name, file)
 }
 
-fn Loader.add_zone(edit self, path: Str, take configured_as: Name?, take file: ZoneFile) {
+// An earlier file keeps its zone, unless it's in the same folder and has a lower rank.
+fn Loader.prefers(self, file: ZoneFile, folder_row: Size?) -> Bool {
+  holder = @holders.get(file.zone.apex) else return true
+  folder_row is some(first) and holder.row >= first and holder.rank < rank_of(file)
+}
+
+fn rank_of(file: ZoneFile) -> Rank { (file.zone.serial(), file.record_count) }
+
+fn Loader.add_zone(
+  edit self,
+  path: Str,
+  take configured_as: Name?,
+  take file: ZoneFile,
+  folder_row: Size? = none,
+) {
   apex = file.zone.apex
-  if @zones.by_apex.has(apex) {
-    return @refuse(path, "an earlier file already has the zone {apex}", configured_as)
-  }
+  reason = "another file is used for the zone {apex}"
+  if not @prefers(file, folder_row) { return @refuse(path, reason, configured_as) }
+  if @holders.get(apex) is some(holder) { @sources[holder.row].status = :refused(reason) }
 
   summary = Summary {
     apex,
@@ -122,8 +165,9 @@ fn Loader.add_zone(edit self, path: Str, take configured_as: Name?, take file: Z
     included: file.included,
   }
 
+  @holders[apex] = Holder { row: @sources.size, rank: rank_of(file) }
   @sources.push(Source { path, configured_as, status: :loaded(summary) })
-  @zones.add(take file.zone)
+  @zones.put(take file.zone)
 }
 
 pub fn Loader.refuse(edit self, path: Str, take reason: Text, take configured_as: Name? = none) {

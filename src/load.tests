@@ -40,7 +40,7 @@ test "a file that can't be used is reported, and none of it is loaded" {
     "b.zone: line 3: \"oops\" isn't an IPv4 address",
     "c.zone: no such file or folder",
     "a.zone: a. 2",
-    "db.a: an earlier file already has the zone a.",
+    "db.a: another file is used for the zone a.",
   ]
 
   expect loader.zones.by_apex.keys() == [names.parse("a")]

@@ -173,7 +173,7 @@ test "a draft replaces the server's copy, and includes files as that would" {
   expect rig.press("/www.b.test\r").contains("A     192.0.2.9 ")
   screen = rig.press("5")
   expect rows_on(screen).has("parked: a.test. not loaded")
-  expect screen.contains("an earlier file already has the zone a.test.")
+  expect screen.contains("another file is used for the zone a.test.")
 }
 
 // Writes a file for the zone a.test.

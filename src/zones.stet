@@ -9,9 +9,8 @@ pub type Zones { pub readonly by_apex: Map<Name, Zone> = Map() }
 
 pub fn Zones.new() -> Zones { Zones {} }
 
-pub fn Zones.add(edit self, take zone: Zone) {
-  require not @by_apex.has(zone.apex)
-
+// Replaces any zone of the same name.
+pub fn Zones.put(edit self, take zone: Zone) {
   apex = zone.apex
   @by_apex[apex] = zone
 }
