@@ -171,9 +171,8 @@ test "a draft replaces the server's copy, and includes files as that would" {
   expect rig.press("/a.test\r").contains("A     192.0.2.7 ")
   expect rig.press("/www.a.test\r").contains("NO SUCH NAME")
   expect rig.press("/www.b.test\r").contains("A     192.0.2.9 ")
-  screen = rig.press("5")
-  expect rows_on(screen).has("parked: a.test. not loaded")
-  expect screen.contains("another file is used for the zone a.test.")
+  expect rows_on(rig.press("5")).has("parked: a.test. passed over")
+  expect rig.press("jj").contains("PASSED OVER: the zone a.test. comes from draft ")
 }
 
 // Writes a file for the zone a.test.
@@ -190,15 +189,24 @@ fn write_zone_and_backup() {
 test "a backup doesn't answer in place of the zone beside it" {
   write_zone_and_backup()
   var rig = start()
-  expect rig.press("/new.a.test\r").contains("ANSWER")
+  screen = rig.press("/new.a.test\r")
+  expect screen.contains("ANSWER")
+    and screen.contains("In the zone a.test. from zones/a.test.zone ")
+  expect screen.contains("\n1 file was passed over. Press 5 to see why.")
   expect rig.press("/gone.a.test\r").contains("NO SUCH NAME")
+
+  files = rig.press("5")
+  expect rows_on(files) == ["a.test.old: passed over", "a.test.zone: a.test."]
+  expect files.contains("PASSED OVER: the zone a.test. comes from zones/a.test.zone ")
 }
 
 test "a backup answers if it's named before its folder" {
   write_zone_and_backup()
   Env.arguments = ["zones/a.test.old", "zones"]
   var rig = start()
-  expect rig.press("/gone.a.test\r").contains("ANSWER")
+  screen = rig.press("/gone.a.test\r")
+  expect screen.contains("ANSWER") and screen.contains("In the zone a.test. from zones/a.test.old ")
+  expect screen.contains("\n2 files were passed over. Press 5 to see why.")
 }
 
 test "a file that the zone includes doesn't answer in its place" {
@@ -210,7 +218,58 @@ test "a file that the zone includes doesn't answer in its place" {
 
   Env.arguments = ["--root", "zones", "zones"]
   var rig = start()
-  expect rig.press("/www.a.test\r").contains("ANSWER")
+  screen = rig.press("/www.a.test\r")
+  expect screen.contains("ANSWER")
+    and screen.contains("In the zone a.test. from zones/a.test.zone ")
+  expect rows_on(rig.press("5"))[0] == "a.test.head: passed over"
+}
+
+test "a broken file takes no zone's place, and only it is counted, and is listed first" {
+  write_zone_and_backup()
+  broken = each("a.test.new", "a.test.zz")
+  write_version("zones/{broken}", 11, ["www A oops"])
+
+  var rig = start()
+  screen = rig.press("/new.a.test\r")
+  expect screen.contains("ANSWER")
+    and screen.contains("In the zone a.test. from zones/a.test.zone ")
+  expect screen.contains("\n1 file couldn't be loaded.") and not screen.contains("passed over")
+  expect rows_on(rig.press("5"))
+    == ["{broken}: not loaded", "a.test.old: passed over", "a.test.zone: a.test."]
+}
+
+fn configure_draft(line: Str) {
+  write("srv/named.conf", [primary("a.test", "a.db")])
+  write_version("srv/a.db", 1, ["www A 192.0.2.1"])
+  write_version("draft/a.db", 1, [line])
+  Env.arguments = ["--root", "srv", "--config", "srv/named.conf", "draft/a.db"]
+}
+
+test "a good draft answers, and nothing is said to have failed" {
+  configure_draft("www A 192.0.2.2")
+  var rig = start()
+  screen = rig.press("/www.a.test\r")
+  expect screen.contains("A     192.0.2.2 ")
+    and screen.contains("In the zone a.test. from draft/a.db ")
+  expect screen.contains("\n1 file was passed over.") and not screen.contains("couldn't be loaded")
+}
+
+test "if a draft is broken, the answer names the server's copy" {
+  configure_draft("www A 192.0.2.222.2")
+  var rig = start()
+  screen = rig.press("/www.a.test\r")
+  expect screen.contains("A     192.0.2.1 ")
+    and screen.contains("In the zone a.test. from srv/a.db ")
+  expect screen.contains("\n1 file couldn't be loaded.")
+  expect rig.press("5j").contains("a.test. in srv/a.db ")
+}
+
+test "a server's copy that's broken couldn't be loaded, though a draft replaces it" {
+  configure_draft("www A 192.0.2.2")
+  write_version("srv/a.db", 1, ["www A oops"])
+  var rig = start()
+  expect rig.press("").contains("\n1 file couldn't be loaded.")
+  expect rows_on(rig.press("5")) == ["a.db: a.test. not loaded", "a.db: a.test."]
 }
 
 fn configure_views(arguments: [Text]) {
