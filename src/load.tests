@@ -2,6 +2,7 @@ import random
 import sim
 import system { FakeDisk }
 import ./records
+import ./view { Rig }
 
 with Fs, Disk, FileInfo, FileControl = FakeDisk.new()
 
@@ -84,7 +85,7 @@ fn load_versions(seed: u32) -> (List<Version>, Loader) {
   var rng = random.new(seed), versions = List<Version>(), loader = Loader.new()
   for given in 0..1 + rng.below(3) {
     is_folder = rng.below(4) > 0
-    top = "p{9 - given}"
+    top = "saved/p{9 - given}"
     for at in 0..if is_folder { 1 + rng.below(6) } else { 1 } {
       (soa, serial) = soa_forms[rng.below(soa_forms.size)]
       version = Version {
@@ -105,7 +106,7 @@ fn load_versions(seed: u32) -> (List<Version>, Loader) {
       versions.push(version)
     }
 
-    loader.add_path("./{top}")
+    loader.add_path("saved/p{9 - given}")
   }
 
   (versions, loader)
@@ -125,4 +126,45 @@ test "a zone comes from its earliest PATH, and there by serial, then records, th
     used = loader.zones.by_apex.get(apex).map(zone => zone.records_of(apex, records.txt)[0].value())
     expect used == best_of(versions, written)
   }
+}
+
+test "the screen says which files failed, which were passed over, and which one answers" (
+  seed: u32,
+) {
+  (versions, loader) = load_versions(seed)
+  var rig = Rig.new(loader, size: (120, 20)), pages = List<Text>()
+  for _ in versions {
+    pages.push(rig.press(if pages.is_empty() { "5" } else { "j" }))
+  }
+
+  var failed = 0, passed = 0
+  for version in versions {
+    page = pages.first_where(each => each.contains("╭ {version.path} ")) else panic("it has a page")
+    used = best_of(versions, version.apex)
+    if version.is_broken {
+      failed += 1
+      expect page.contains("│ NOT LOADED: ")
+    } else if used is some(other) and other != version.path {
+      passed += 1
+      expect page.contains("│ PASSED OVER: the zone {version.apex} comes from {other} ")
+    } else {
+      expect page.contains("│ LOADED: ")
+      answer = rig.press("/{version.apex} TXT\r")
+      expect answer.contains("TXT   {version.path} ")
+      expect answer.contains("In the zone {version.apex} from {version.path} ")
+    }
+  }
+
+  expected = match (failed, passed) {
+    (0, 0) => none
+    (0, 1) => some("1 file was passed over")
+    (0, _) => some("{passed} files were passed over")
+    (1, _) => some("1 file couldn't be loaded")
+    else => some("{failed} files couldn't be loaded")
+  }
+
+  expect pages[0].lines()
+      .filter_map(line => line.trim().strip_suffix(". Press 5 to see why."))
+      .first()
+    == expected
 }

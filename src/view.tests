@@ -2,6 +2,8 @@
 import ./faults { Filter }
 import ./helpers { dig_heading, dig_part, dig_rest, dig_soa }
 import ./load { Loader }
+import ./model { dotted }
+import ./question { Question }
 import ./records
 
 const sample = embed "../sample/"
@@ -198,6 +200,28 @@ test "a file that was refused is never out of sight" {
   var rig = Rig.new(loader)
   expect rig.press("").contains("1 file couldn't be loaded. Press 5")
   expect rig.press("5\r").contains("NOT LOADED: line 1: the record has no type")
+}
+
+test "every zone on every way down is named with its own file" (seed: u32) {
+  world = model.random_world(seed)
+  if world.apexes.is_empty() { return }
+
+  var loader = Loader.new(), pages = List<Frozen<explain.Page>>()
+  for apex in world.apexes { loader.add_contents("saved/{apex}db", world.file(apex)) }
+  var rig = Rig.new(loader)
+  for written in model.all_names() {
+    rig.app.open(rig.atlas, Question { name: helpers.name(dotted(written)), kind: records.a })
+    pages.push(rig.app.page)
+  }
+
+  for filter in Filter.all {
+    rig.app.switch_to(rig.atlas, :filter(filter))
+    pages.push(rig.app.page)
+  }
+
+  said = pages.flat_map(page => page.lines.map(line => line.text))
+  true_lines = world.apexes.map(apex => "In the zone {dotted(apex)} from saved/{apex}db")
+  for line in said.filter(each => each.starts_with("In the zone")) { expect true_lines.has(line) }
 }
 
 test "a transfer that failed leaves its zone unknown, and no server is blamed" {
