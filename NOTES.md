@@ -24,6 +24,8 @@
 9. Nothing is read but what I name and what lies beneath `--root`'s FOLDER.
 10. Reading a configuration never shows a key's secret.
 11. Every dead end is listed once, and a record that works never is.
+12. I can always see which file an answer came from, and "couldn't be loaded" never counts a file that's
+    only passed over.
 
 ## Other rules
 **Files**
@@ -46,6 +48,10 @@
   configuration's. Within a folder, the one with the largest serial is used, as a plain number, and an
   SOA in the `\#` form counts as 0. On a tie it's the one with the most records, as its page counts
   them, and then the first by name, byte by byte.
+- The others are passed over, even the same file named twice. A file that has a mistake is refused,
+  whether or not it would have won. The list of files has the refused ones first, and then those that
+  were passed over. The line at the bottom counts the refused ones, or if there are none, the others.
+- The way down names each zone's own file, even for a record that the file includes from another.
 - Until the first `$ORIGIN`, the origin is the SOA's name, wherever in the file that is. If that
   is `@`, or is inherited from a name that needs an origin, it's the file's name, less `.zone`, `.db`,
   `.txt` or a leading `db.`, with `root` for the root, and the list of files says so.

@@ -21,7 +21,7 @@ Then type `/www.shop.test` and Enter, to follow an alias to a wildcard in anothe
 | Tab | Move between the list and the explanation |
 | 1 | The names, from the top |
 | 2, 3, 4 | The filters: alias loops, missing server addresses, and parents that disagree with their children |
-| 5 | The files, and why any wasn't loaded |
+| 5 | The files, and why any wasn't loaded or was passed over |
 | 6 | One more filter, dead ends: the records that point at nothing |
 | q | Quit |
 
@@ -35,6 +35,10 @@ then the one with the most records, and then the first by name. That's a limit, 
 win: serials are compared as plain numbers, so one that was reset or has wrapped round loses, and an SOA
 in the `\#` form counts as 0. To pick a file, name it first, as in `tmp/main zones/a.test.old zones`. An
 earlier PATH wins over a later one, and any PATH over the configuration.
+
+The zone's other files are *passed over*, which isn't a failure, and the key 5 says which is used instead.
+Each step of a lookup names its file, as in `In the zone a.test. from draft/a.db`. So if a draft has a
+mistake, you can see that it couldn't be loaded, and that the server's copy answered.
 
 Some mistakes in a file can't be seen, and make names look missing:
 - **A file that's cut short.** dig's output is refused if it says that the transfer failed, or has dig's

@@ -127,7 +127,7 @@ fn App.refresh(edit self, atlas: Atlas) {
   @page = Frozen.of(match @tab {
     :names => name_page(atlas, @asked, @kind)
     :filter(filter) => fault_page(atlas, filter, @row())
-    :files => file_page(atlas.sources[@row()])
+    :files => file_page(atlas, atlas.sources[@row()])
   })
 }
 
@@ -157,7 +157,7 @@ fn fault_page(atlas: Atlas, filter: Filter, row: Size) -> Page {
   page
 }
 
-fn file_page(source: Source) -> Page {
+fn file_page(atlas: Atlas, source: Source) -> Page {
   var page = Page.new(source.title())
   match source.status {
     :loaded(summary) => {
@@ -166,6 +166,11 @@ fn file_page(source: Source) -> Page {
       for remark in summary.remarks { page.say(0, :warning, remark) }
       if not summary.included.is_empty() { page.begin_section("Included files") }
       for path in summary.included { page.say(1, :plain, path) }
+    }
+    :passed_over(apex) => {
+      page.say(0, :unsure, "PASSED OVER: the zone {apex} comes from {atlas.zones.paths[apex]}")
+      page.say(0, :plain, "An earlier PATH wins over a later one, and over the configuration.")
+      page.say(0, :plain, "A folder's files go by largest serial, then most records, then name.")
     }
     :refused(reason) => {
       page.say(0, :bad, "NOT LOADED: {reason}")

@@ -13,7 +13,7 @@ import ./zones { Zones }
 
 pub type Atlas {
   pub readonly zones: Zones,
-  // The files that were refused come first.
+  // The files that were refused come first, and then those that were passed over.
   pub readonly sources: List<Source>,
   // The types to step through: the common ones, and then any others that the zones have.
   pub readonly kinds: List<Kind>,
@@ -51,7 +51,12 @@ pub fn Atlas.new(take loader: Loader) -> Atlas {
   add_warnings(edit warnings, faults[:disagreements])
   add_warnings(edit warnings, disagreements.misled_zones(loader.zones))
 
-  sources = loader.sources.sorted_by(source => source.status is :loaded(_))
+  sources = loader.sources.sorted_by(source => match source.status {
+    :refused(_) => 0
+    :passed_over(_) => 1
+    :loaded(_) => 2
+  })
+
   Atlas { zones: loader.zones, sources, kinds, warnings, children, faults }
 }
 
@@ -131,6 +136,10 @@ fn children_in(loaded: Zones) -> Children {
 }
 
 pub fn Atlas.refused_count(self) -> Size { @sources.count(source => source.status is :refused(_)) }
+
+pub fn Atlas.passed_over_count(self) -> Size {
+  @sources.count(source => source.status is :passed_over(_))
+}
 
 pub fn Atlas.labels_beneath(self, name: Name) -> [Text] {
   from self

@@ -167,7 +167,7 @@ fn Page.add_descent(edit self, loaded: Zones, descent: Descent, kind: Kind) {
 
   for visit in descent.visits {
     asked = loaded.loaded(visit.apex)
-    @say(1, :plain, "In the zone {visit.apex}")
+    @say(1, :plain, "In the zone {visit.apex} from {loaded.paths[visit.apex]}")
     @add_reply(asked, descent.name, kind, visit.reply)
     if visit.reply is :handoff(cut) and not loaded.by_apex.has(cut) {
       @say(1, :unsure, "The zone {cut} wasn't loaded.")

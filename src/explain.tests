@@ -23,18 +23,18 @@ test "the answer comes first, and then each handoff, alias and wildcard" {
       A     192.0.2.2  (TTL 60)
 
     Down to www.shop.com.
-     In the zone .
+     In the zone . from test
        ↓ com is handed off to
          ns.com.  192.0.2.1
-     In the zone com.
+     In the zone com. from test
        ↓ shop exists, only because names lie beneath it
        ↓ www is an alias (CNAME) for a.cdn.com.
 
     Then from the top to a.cdn.com.
-     In the zone .
+     In the zone . from test
        ↓ com is handed off to
          ns.com.  192.0.2.1
-     In the zone com.
+     In the zone com. from test
        ↓ cdn exists, only because names lie beneath it
        ↓ a doesn't exist
          The wildcard *.cdn.com. stands in, and has 1 A record
@@ -54,7 +54,7 @@ test "a missing name and a missing type read differently" {
 
     Down to x.y.b.com.
      No zone above com. was loaded, so the way to it is taken on trust.
-     In the zone com.
+     In the zone com. from test
        ↓ b exists, only because names lie beneath it
        ↓ y doesn't exist
          There's no wildcard *.b.com. to stand in.

@@ -15,7 +15,7 @@ pub fn zones_of(written: [Str]) -> Zones {
     (apex, rest) = each.cut('|')
     text = "$ORIGIN {apex}\n@ SOA ns admin 1 2 3 4 5\n{(rest else "").replace("|", "\n")}"
     file = zone_file.parse("test", text) catch e { panic("a test's zone is wrong: {e.message}") }
-    loaded.put(file.zone)
+    loaded.put(file.zone, "test")
   }
 
   loaded
@@ -33,7 +33,7 @@ pub fn zones_in(world: World) -> Zones {
       panic("{dotted(apex)}: {e.message}")
     }
 
-    loaded.put(file.zone)
+    loaded.put(file.zone, "test")
   }
 
   loaded

@@ -9,7 +9,11 @@ import ./zone_file { ZoneFile }
 import ./zones { Zones }
 
 pub data Summary { apex: Name, record_count: Int, remarks: List<Text>, included: List<Text> }
-pub type Status = loaded(Summary) | refused(Text)
+
+pub type Status =
+  | loaded(Summary)
+  | passed_over(Name)  // it would load, but another file is used for this zone
+  | refused(Text)
 
 // `configured_as` is the zone that a configuration asked for, whether or not it was loaded.
 pub data Source { path: Text, configured_as: Name?, status: Status }
@@ -31,6 +35,22 @@ pub type Loader {
   holders: Map<Name, Holder> = Map(),
 }
   claim every apex: Name { @holders.has(apex) == @zones.by_apex.has(apex) }
+
+  // Each zone has one file that's listed as loaded, and that's the path that its answers give.
+  claim every apex, holder in @holders {
+    @sources.get(holder.row) is some(source)
+      and source.status is :loaded(summary)
+      and summary.apex == apex
+      and @zones.paths.get(apex) == source.path
+  }
+
+  claim every at, source in @sources {
+    match source.status {
+      :loaded(summary) => @holders.get(summary.apex)?.row == at
+      :passed_over(apex) => @holders.has(apex)
+      :refused(_) => true
+    }
+  }
 
 pub fn Loader.new() -> Loader { Loader {} }
 
@@ -76,13 +96,18 @@ pub fn Loader.add_contents(
     @sources[@sources.size - 1].status is :loaded(_)
       and @zones.by_apex.get(file.zone.apex) is some(added)
       and identical(added, file.zone)
+      and @zones.paths.get(file.zone.apex) == path
       and every other: Name {
         other == file.zone.apex
           or identical(@zones.by_apex.get(other), (old @zones).by_apex.get(other))
       }
   } else {
-    @sources[@sources.size - 1].status is :refused(_) and identical(@zones, old @zones)
+    @sources[@sources.size - 1].status is not :loaded(_) and identical(@zones, old @zones)
   }
+
+  // Only a file that has a mistake counts as a failure.
+  claim (@sources[@sources.size - 1].status is :refused(_))
+    == not (zone_file.parse(file_name_in(path), bytes, files) returns _)
 
   // No earlier row changes, but for that of a file in the same folder whose place this one takes.
   claim every at, earlier in old @sources {
@@ -90,8 +115,7 @@ pub fn Loader.add_contents(
       or (folder_row is some(first)
         and at >= first
         and @sources[@sources.size - 1].status is :loaded(summary)
-        and (old @holders).get(summary.apex)?.row == at
-        and @sources[at] == Source { ..earlier, status: @sources[at].status })
+        and @sources[at] == Source { ..earlier, status: :passed_over(summary.apex) })
   }
 
   file = zone_file.parse(file_name_in(path), bytes, files) catch e {
@@ -115,13 +139,17 @@ pub fn Loader.add_wanted(edit self, root: Root, wanted: Wanted) {
         other == wanted.name
           or identical(@zones.by_apex.get(other), (old @zones).by_apex.get(other))
       }
+    :passed_over(apex) => apex == wanted.name and identical(@zones, old @zones)
     :refused(_) => identical(@zones, old @zones)
   }
 
   claim never uses files except [Root.read]
 
-  // A zone whose file is accepted is kept out only by one that's already loaded.
-  claim if zone_file.parse_as returned _ { @zones.by_apex.has(wanted.name) }
+  // A zone whose file is accepted is kept out only by one that's already loaded, and isn't a
+  // failure.
+  claim if zone_file.parse_as returned _ {
+    @zones.by_apex.has(wanted.name) and @sources[@sources.size - 1].status is not :refused(_)
+  }
 
   name = wanted.name
   written = match wanted.source {
@@ -154,9 +182,11 @@ fn Loader.add_zone(
   folder_row: Size? = none,
 ) {
   apex = file.zone.apex
-  reason = "another file is used for the zone {apex}"
-  if not @prefers(file, folder_row) { return @refuse(path, reason, configured_as) }
-  if @holders.get(apex) is some(holder) { @sources[holder.row].status = :refused(reason) }
+  if not @prefers(file, folder_row) {
+    return @sources.push(Source { path, configured_as, status: :passed_over(apex) })
+  }
+
+  if @holders.get(apex) is some(holder) { @sources[holder.row].status = :passed_over(apex) }
 
   summary = Summary {
     apex,
@@ -167,7 +197,7 @@ fn Loader.add_zone(
 
   @holders[apex] = Holder { row: @sources.size, rank: rank_of(file) }
   @sources.push(Source { path, configured_as, status: :loaded(summary) })
-  @zones.put(take file.zone)
+  @zones.put(take file.zone, path)
 }
 
 pub fn Loader.refuse(edit self, path: Str, take reason: Text, take configured_as: Name? = none) {

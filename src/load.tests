@@ -13,6 +13,7 @@ fn write(path: Str, text: Str) { Fs.files[path] = copy text.bytes }
 fn report(loader: Loader) -> List<Text> {
   loader.sources.map(source => match source.status {
     :loaded(summary) => "{source.path}: {summary.apex} {summary.record_count}"
+    :passed_over(apex) => "{source.path}: passed over for {apex}"
     :refused(reason) => "{source.path}: {reason}"
   })
 }
@@ -41,7 +42,7 @@ test "a file that can't be used is reported, and none of it is loaded" {
     "b.zone: line 3: \"oops\" isn't an IPv4 address",
     "c.zone: no such file or folder",
     "a.zone: a. 2",
-    "db.a: another file is used for the zone a.",
+    "db.a: passed over for a.",
   ]
 
   expect loader.zones.by_apex.keys() == [names.parse("a")]

@@ -51,7 +51,7 @@ fn run_on_screen(atlas: Atlas) -> ui.Ending {
 }
 
 fn load_all(options: Options) -> Loader {
-  // None of the view's zones is passed over, and no other is loaded from the configuration.
+  // None of the view's zones is left off the list, and no other is loaded from the configuration.
   claim if succeeds {
     every views.wanted_zones returned all {
       every zone in all {

@@ -395,6 +395,7 @@ test "whatever the disk does, a server's zone is loaded whole or else reported" 
     [source] = loader.sources else panic("the zone or its include has one row")
     match source.status {
       :loaded(summary) => expect summary.record_count == 6
+      :passed_over(_) => panic("the zone has only one file")
       :refused(_) => expect loader.zones.by_apex.is_empty()
     }
   })

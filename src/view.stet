@@ -36,7 +36,7 @@ pub fn show(atlas: Atlas, edit app: App) {
     page_panel(app)
   })
 
-  refusal_warning(atlas)
+  unused_files_warning(atlas)
   ui.label(key_help(app.tab), style: muted)
   if ui.is_pressed(:char('/')) { app.prompt = Prompt {} }
   if app.tab is :names and ui.is_pressed(:char('t')) { app.step_kind(atlas, 1) }
@@ -177,10 +177,10 @@ fn name_row(atlas: Atlas, app: App, row: Size) {
 
 fn file_row(source: Source) {
   ui.label(source.path.cut_last('/').1 else source.path)
+  wanted = if source.configured_as is some(zone) { "{zone} " } else { "" }
   match source.status {
-    :refused(_) if source.configured_as is some(zone) =>
-      ui.label("  {zone} not loaded", style: style_of(:bad))
-    :refused(_) => ui.label("  not loaded", style: style_of(:bad))
+    :refused(_) => ui.label("  {wanted}not loaded", style: style_of(:bad))
+    :passed_over(_) => ui.label("  {wanted}passed over", style: style_of(:warning))
     :loaded(summary) if summary.remarks.is_empty() => ui.label("  {summary.apex}", style: muted)
     :loaded(summary) => ui.label("  {summary.apex} (see remarks)", style: style_of(:warning))
   }
@@ -203,12 +203,17 @@ fn page_line(line: Line) {
   })
 }
 
-fn refusal_warning(atlas: Atlas) {
-  count = atlas.refused_count()
-  if count > 0 {
+fn unused_files_warning(atlas: Atlas) {
+  (refused, passed_over) = (atlas.refused_count(), atlas.passed_over_count())
+  if refused > 0 {
     ui.label(
-      "{count.with_noun("file", "files")} couldn't be loaded. Press 5 to see why.",
+      "{refused.with_noun("file", "files")} couldn't be loaded. Press 5 to see why.",
       style: style_of(:bad),
+    )
+  } else if passed_over > 0 {
+    ui.label(
+      "{passed_over.with_noun("file was", "files were")} passed over. Press 5 to see why.",
+      style: style_of(:warning),
     )
   }
 }
