@@ -238,6 +238,23 @@ test "a transfer that failed leaves its zone unknown, and no server is blamed" {
     .contains("NOT LOADED: line {line}: the transfer didn't finish, so names may be missing")
 }
 
+test "an IXFR that had nothing to send leaves its zone unknown" {
+  transfer = """
+    ; <<>> DiG 9.18.24 <<>> @ns1.example.com a.test IXFR=1
+    a.test. 60 IN SOA ns1.example.com. h.example.com. 1 2 3 4 5
+    ;; XFR size: 1 records (messages 1, bytes 90)
+    """
+
+  var loader = Loader.new()
+  loader.add_contents("saved", transfer)
+  loader.add_contents("test", "$ORIGIN test.\n{soa_line}\na NS ns.example.")
+
+  var rig = Rig.new(loader, size: (160, 40))
+  expect rig.press("/www.a.test\r").contains("UNKNOWN: the zone a.test. wasn't loaded.")
+  expect rig.press("5")
+    .contains("NOT LOADED: line 1: the transfer has only an SOA, so names may be missing")
+}
+
 test "a transfer that broke off doesn't keep out a complete one" {
   var loader = Loader.new()
   loader.add_contents("1", "{dig_heading}{dig_part}")

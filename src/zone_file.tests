@@ -108,6 +108,19 @@ test "a file needs no closing SOA if dig gave its size, or if it isn't dig's" {
   expect parse("any", dig_part).record_count == 3
 }
 
+const size_of_one = ";; XFR size: 1 records (messages 1, bytes 90)\n"
+
+test "one SOA loads if it's repeated, has another record after it, or has no heading" {
+  expect parse("any", "{dig_heading}{dig_soa}{dig_soa}{size_of_one}").record_count == 1
+  expect parse("any", "{dig_heading}{dig_soa}www 60 IN A 192.0.2.1\n{size_of_one}").record_count
+    == 2
+  expect parse("any", "{dig_soa}{size_of_one}").record_count == 1
+}
+
+test "one SOA loads if dig counted more, as it does for a whole transfer with +onesoa" {
+  expect parse("any", "{dig_heading}{dig_soa};; XFR size: {each(2, 10)} records").record_count == 1
+}
+
 test "records that differ only in a byte that isn't UTF-8 are both kept" {
   latin_1 = concat([head, "a TXT caf", [0xe9], "\na TXT caf", [0xe8], "\n"])
   kept = parse("any", latin_1).zone.records_at(names.parse("a.example"))
