@@ -170,6 +170,13 @@ fn Context.read_file(edit self, bytes: [u8], files: Files?, edit rows: List<Row>
       }
   }
 
+  // Nor is one that sent only its SOA, which says nothing of the zone's other names.
+  claim if succeeds
+      and entries.has_line(bytes, "; <<>> DiG")
+      and entries.has_line(bytes, ";; XFR size: 1 records") {
+    not (rows[(old rows).size..] is [only] and only.record.kind() == records.soa)
+  }
+
   first = rows.size
   var reader = entries.Reader.new(bytes)
   loop {

@@ -329,6 +329,10 @@ fn unfinished_at(line: Int) -> Mistake {
   Mistake { line, message: "the transfer didn't finish, so names may be missing" }
 }
 
+fn only_soa_at(line: Int) -> Mistake {
+  Mistake { line, message: "the transfer has only an SOA, so names may be missing" }
+}
+
 fn refusal_of(text: Str) -> Mistake? {
   _ = parse("any", text) catch e { return e }
   none
@@ -347,7 +351,10 @@ test "a transfer is refused at the line that says it failed, or else at its head
 
       soa_count = before.count("SOA")
       expect refusal_of(before) == if soa_count == 2 { none } else { unfinished_at(heading) }
-      if soa_count > 0 { expect refusal_of("{before}{size}") is none }
+      if soa_count == 0 { continue }
+
+      has_only_soa = before.count("\tIN\t") == 1
+      expect refusal_of("{before}{size}") == if has_only_soa { only_soa_at(heading) } else { none }
     }
   }
 }
