@@ -1,6 +1,9 @@
 # Notes
 
 ## Open questions
+- **Should dig's output be refused if it has only an SOA, but its size line counts more than 1 record?**
+  It loads, as a zone with no hosts. The ticket names only `1 records`, and `dig +onesoa` should print
+  this for a complete transfer of such a zone (rule 7). But so would a file whose hosts were cut out.
 - **Is a record that its own zone hides, by a handoff or a DNAME, a dead end?** It isn't listed, like a
   hidden alias or NS record in the other filters. It's never served, and its name may work (rule 3).
 - **Is a target a dead end if it's missing from a loaded zone that lies beyond one that wasn't?** It's
@@ -44,6 +47,8 @@
   `; <<>> DiG`, unless the last record repeats the SOA, whatever its TTL and TSIG lines aside, or a
   line begins `;; XFR size:`. The file is refused at the first line that says it failed, or else at
   dig's first heading.
+- An IXFR had nothing to send if the file has dig's heading, a line that begins `;; XFR size: 1 records`,
+  and no record but one SOA that isn't repeated, TSIG lines aside. It's refused at the first heading.
 - Of the files for one zone that aren't refused, an earlier PATH's wins, and a PATH's over the
   configuration's. Within a folder, the one with the largest serial is used, as a plain number, and an
   SOA in the `\#` form counts as 0. On a tie it's the one with the most records, as its page counts

@@ -42,8 +42,9 @@ mistake, you can see that it couldn't be loaded, and that the server's copy answ
 
 Some mistakes in a file can't be seen, and make names look missing:
 - **A file that's cut short.** dig's output is refused if it says that the transfer failed, or has dig's
-  heading but neither the closing SOA nor the `;; XFR size:` line. Any other file is taken as whole,
-  since a zone file has no mark at its end.
+  heading but neither the closing SOA nor the `;; XFR size:` line. So is an IXFR that had nothing to
+  send, which is one SOA and `;; XFR size: 1 records` under that heading. Any other file is taken as
+  whole, since a zone file has no mark at its end.
 - **A missing last dot.** It's forgiven only in the SOA's own name, with no `$ORIGIN` above it. Until its
   first `$ORIGIN`, such a file is refused at a record named like `ftp.example.com` in example.com,
   which could be meant either way. Anywhere else, as in a record's data, a name with no last dot is
@@ -155,7 +156,7 @@ listed under, which decides the pages that warn of it.
   line inherits as it was.
 - A file, included or not, is never accepted if a line begins `; Transfer failed`. One with dig's
   heading is accepted only if it has dig's `;; XFR size:` line, or its list of records ends with a
-  repeat of an SOA.
+  repeat of an SOA. It's never accepted if that line says `1 records` and its one record is an SOA.
 - A file that's accepted is added whole, unless its zone is already loaded. Any other changes no zone,
   and is listed as refused.
 

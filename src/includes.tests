@@ -146,6 +146,12 @@ test "an included transfer has to finish by itself" {
     == "2: in copy/cut: line 1: the transfer didn't finish, so names may be missing"
 }
 
+test "an included transfer that has only an SOA refuses the zone" {
+  write("ixfr", "{dig_heading}{dig_soa};; XFR size: 1 records")
+  expect refusal_of("\n$INCLUDE ixfr\nftp A 192.0.2.4")
+    == "2: in copy/ixfr: line 1: the transfer has only an SOA, so names may be missing"
+}
+
 test "a zone reads the same when its end is moved into files that include one another" (seed: u32) {
   world = model.random_world(seed)
   var rng = random.new(seed)

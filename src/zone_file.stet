@@ -202,6 +202,10 @@ fn Context.read_file(edit self, bytes: [u8], files: Files?, edit rows: List<Row>
   if sign_of_broken_transfer(bytes, rows[first..]) is some(line) {
     fail @place(line).mistake("the transfer didn't finish, so names may be missing")
   }
+
+  if heading_of_empty_transfer(bytes, rows[first..]) is some(line) {
+    fail @place(line).mistake("the transfer has only an SOA, so names may be missing")
+  }
 }
 
 fn Context.place(self, line: Int) -> Place { Place { inclusion: @scope.inclusion, line } }
@@ -219,6 +223,14 @@ fn sign_of_broken_transfer(bytes: [u8], rows: [Row]) -> Int? {
   heading = try entries.find_line(bytes, "; <<>> DiG")
   has_finished = ends_with_soa_again(rows) or entries.find_line(bytes, ";; XFR size:") is not none
   if has_finished { none } else { heading }
+}
+
+// To an IXFR whose serial is up to date, a server sends just its SOA (RFC 1995, 2).
+fn heading_of_empty_transfer(bytes: [u8], rows: [Row]) -> Int? {
+  [only] = rows else return none
+  is_empty = only.record.kind() == records.soa
+    and entries.find_line(bytes, ";; XFR size: 1 records") is not none
+  if is_empty { entries.find_line(bytes, "; <<>> DiG") } else { none }
 }
 
 fn ends_with_soa_again(rows: [Row]) -> Bool {
