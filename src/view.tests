@@ -398,6 +398,30 @@ test "a target is looked up from the top, through every loaded zone" {
   expect listed(rig.press("6")) == ["www.a.test.", "CNAME no such name: gone.test."]
 }
 
+fn rig_with_leftovers(handoff: Str) -> Rig {
+  rig_of([
+    "a.test.|www.lab CNAME host.lab|host.lab A 192.0.2.1|@ MX 1 mail.lab|{handoff}",
+    "lab.a.test.|www CNAME old|x NS ns.example.",
+    "x.lab.a.test.|@ NS ns.example.|p CNAME q",
+  ])
+}
+
+test "a zone that isn't handed off to has no dead ends, and nor has one that it hands off to" {
+  var rig = rig_with_leftovers("")
+  expect listed(rig.press("6")) == ["a.test.", "MX no such name: mail.lab.a.test."]
+  expect listed(rig.press("4")) == ["lab.a.test.", "not handed off"]
+
+  rig = rig_with_leftovers("lab NS ns.example.")
+  expect listed(rig.press("6")) == [
+    "a.test.",
+    "MX no such name: mail.lab.a.test.",
+    "www.lab.a.test.",
+    "CNAME no such name: old.lab.a.test.",
+    "p.x.lab.a.test.",
+    "CNAME no such name: q.x.lab.a.test.",
+  ]
+}
+
 test "neither no service nor a loop is a dead end" {
   var rig = rig_of([".|a MX 0 .|b SRV 0 0 0 .|p CNAME q|q CNAME p|m MX 10 p"])
   screen = rig.press("6")
