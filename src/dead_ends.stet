@@ -148,6 +148,7 @@ spec fn is_in(loaded: Zones, zone: Zone, dead: DeadEnd) -> Bool {
   opaque
   is_among(held_by(zone.nodes, dead.owner), dead)
     and is_under(dead.owner, zone.apex)
+    and is_asked_about(loaded, zone, dead.owner)
     and not is_hidden(zone, dead.owner)
     and leads_nowhere(loaded, dead)
 }
@@ -156,6 +157,11 @@ spec fn is_among(held: [Record], dead: DeadEnd) -> Bool {
   any record in held {
     record.kind() == dead.kind and targets.target_of(record) == dead.target
   }
+}
+
+// A lookup of the name, from the top, gets to this zone.
+spec fn is_asked_about(loaded: Zones, zone: Zone, name: Name) -> Bool {
+  any visit in loaded.descend(name, records.a).visits { visit.apex == zone.apex }
 }
 
 spec fn is_hidden(zone: Zone, owner: Name) -> Bool {

@@ -43,9 +43,16 @@ test "a record that its own zone hides isn't listed" {
     == ["old.com. MX no such name: gone.com."]
 }
 
-test "a zone that isn't handed off to is checked, but never asked" {
-  expect rows(["com.", "a.com.|@ MX 1 mail|mail A 192.0.2.1"])
-    == ["a.com. MX no such name: mail.a.com."]
+test "a zone that's never asked isn't checked, though a record that points into it is" {
+  parent = "com.|@ MX 1 mail.a|{each("", "a DNAME b", "x.a NS ns.org.")}"
+  leftover = "a.com.|@ MX 1 gone|mail A 192.0.2.1|y NS ns.org."
+  [row] = rows([parent, leftover, "z.y.a.com.|@ MX 1 gone"]) else panic("one row")
+  expect row.starts_with("com. MX no such name: mail.")
+}
+
+test "a zone is checked if a handoff gets to it past one that's never asked" {
+  expect rows(["com.|b.a NS ns.org.", "a.com.|@ MX 1 gone", "b.a.com.|@ MX 1 gone"])
+    == ["b.a.com. MX no such name: gone.b.a.com."]
 }
 
 test "no service is only a target that's written as the root" {
@@ -77,7 +84,7 @@ fn expected_rows(world: World) -> List<Text> {
   var expected = Set<Text>()
   for fact in world.facts {
     if fact.kind is not "CNAME" | "MX" | "SRV" { continue }
-    if world.hides(fact) { continue }
+    if world.hides(fact) or not world.is_asked(fact.apex) { continue }
 
     written = fact.value.words().last() else panic("it has a target")
     if written == "." and fact.kind != "CNAME" { continue }
@@ -97,13 +104,18 @@ fn expected_rows(world: World) -> List<Text> {
 }
 
 test "the filter agrees with the plain resolver" (seed: u32) {
-  world = model.mail_world(seed)
-  expect rows_of(zones_in(world)) == expected_rows(world)
+  for plain in [model.random_world(seed), model.served_world(seed)] {
+    world = model.with_mail(plain, seed)
+    expect rows_of(zones_in(world)) == expected_rows(world)
+  }
 }
 
 test "the random worlds have each kind of row" {
   all = List
-    .filled_by(100, seed => expected_rows(model.mail_world(u32(seed))).join("\n"))
+    .filled_by(
+      100,
+      seed => expected_rows(model.with_mail(model.random_world(u32(seed)), u32(seed))).join("\n"),
+    )
     .join("\n")
   for row in ["CNAME no such", "MX no such", "SRV no such", "MX no address", "SRV no address"] {
     expect all.contains(row)

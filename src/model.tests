@@ -71,9 +71,9 @@ pub fn served_world(seed: u32) -> World {
   world
 }
 
-// A random world with MX and SRV records too. Most point at a name that has a record somewhere.
-pub fn mail_world(seed: u32) -> World {
-  var rng = random.new(Int(seed) + 1), world = random_world(seed)
+// Adds MX and SRV records. Most point at a name that has a record somewhere.
+pub fn with_mail(take world: World, seed: u32) -> World {
+  var rng = random.new(Int(seed) + 1)
   for apex in copy world.apexes {
     for _ in 0..rng.below(6) {
       (kind, numbers) = if rng.below(2) == 0 { ("MX", "{rng.below(2)}") } else { ("SRV", "0 0 1") }
@@ -152,6 +152,18 @@ pub fn World.hides(self, fact: Fact) -> Bool {
       and ((other.kind == "NS" and other.owner != fact.apex)
         or (other.kind == "DNAME" and other.owner != fact.owner))
   )
+}
+
+// Returns whether this is a highest zone, or one that's asked hands off to it. The handoff may be to
+// a zone above it that wasn't loaded.
+pub fn World.is_asked(self, apex: Str) -> Bool {
+  higher = @apexes.filter(each => each != apex and apex.ends_with(each))
+  higher.is_empty()
+    or higher.any(
+      parent => @is_asked(parent)
+        and @ask(parent, apex, "A").strip_prefix("cut ") is some(cut)
+        and not higher.any(other => other.ends_with(cut))
+    )
 }
 
 // "next NAME" is an alias, and "cut NAME" a handoff.
