@@ -4,10 +4,6 @@
 - **Should dig's output be refused if it has only an SOA, but its size line counts more than 1 record?**
   It loads, as a zone with no hosts. The ticket names only `1 records`, and `dig +onesoa` should print
   this for a complete transfer of such a zone (rule 7). But so would a file whose hosts were cut out.
-- **Is a record that its own zone hides, by a handoff or a DNAME, a dead end?** It isn't listed, like a
-  hidden alias or NS record in the other filters. It's never served, and its name may work (rule 3).
-- **Is a target a dead end if it's missing from a loaded zone that lies beyond one that wasn't?** It's
-  listed, as in the other filters. Its page says UNKNOWN, and gives the fault as a condition.
 
 ## Rules that must always hold
 1. A wildcard never answers for a name that exists, even one that exists only because names lie
@@ -26,7 +22,8 @@
    records were written out, or else I'm told why not. Views are never mixed.
 9. Nothing is read but what I name and what lies beneath `--root`'s FOLDER.
 10. Reading a configuration never shows a key's secret.
-11. Every dead end is listed once, and a record that works never is.
+11. Every dead end is listed once, and a record that works never is. Nor is a record in a zone that's
+    never asked.
 12. I can always see which file an answer came from, and "couldn't be loaded" never counts a file that's
     only passed over.
 
@@ -148,12 +145,14 @@
   target comes to a name that doesn't exist, and an MX or SRV record whose target comes to one with no
   A or AAAA. It leaves out an MX or SRV target of `.`, and any target that loops, grows too long, is
   given up on, or ends in a zone that wasn't loaded.
-- It checks every loaded zone, even one that isn't handed off to, but no record that its own zone hides
-  by a handoff or a DNAME. MX or SRV data in the `\#` form is checked too, if it's well formed.
+- It checks only the records that a lookup gets to. So it leaves out a zone that its loaded parent doesn't
+  hand off to, any zone that's reached only through that one, and a record that its own zone hides by a
+  handoff or a DNAME. MX or SRV data in the `\#` form is checked too, if it's well formed.
 - Dead ends that would read the same are one row, whose page explains the first one's target, for an A
   record. Rows are in order of name, and then of text. They add no warning to a name's page.
 - Filters use loaded zones that lie beyond one that wasn't, as if it handed off to them. But glue
-  isn't compared with a zone that lies beyond one.
+  isn't compared with a zone that lies beyond one. A dead end whose target is missing from such a zone
+  is listed, and its page says UNKNOWN, and gives the fault as a condition.
 
 **The screen**
 - If the top line doesn't fit, its longest titles are shortened, so that no key or count is cut off at

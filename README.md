@@ -73,6 +73,8 @@ that would read the same are one. These aren't listed:
   miss a DNAME that makes only some names too long
 - a target that ends in a zone that wasn't loaded, since it may well work
 - a record that its own zone hides, by a handoff or a DNAME, since it's never served
+- a record in a zone that's never asked, because its loaded parent doesn't hand off to it, or it's
+  reached only through such a zone. The key 4 lists the missing handoff
 
 Dead ends are found as the zones load. 50,000 take under a second, and a million add about 5 seconds
 and 1 GB. It's slow if tens of thousands of different targets lie beneath one name, other than a zone's

@@ -8,7 +8,7 @@ import ./question { Question }
 import ./records { Kind, Record }
 import ./replies
 import ./targets
-import ./zone { Zone, held_by, is_under }
+import ./zone { Zone, held_by }
 import ./zones { Zones }
 
 // `owner` has a record that points at `target`, whose aliases come to `last`.
@@ -79,6 +79,7 @@ fn all_in(loaded: Zones) -> List<DeadEnd> {
 }
 
 fn all_in_zone(loaded: Zones, zone: Zone, edit known: Map<Name, End>) -> List<DeadEnd> {
+  proved require identical(loaded.by_apex.get(zone.apex), zone)
   proved require alias_ends.are_true(loaded, known)
 
   claim alias_ends.are_true(loaded, known)
@@ -94,7 +95,7 @@ fn all_in_zone(loaded: Zones, zone: Zone, edit known: Map<Name, End>) -> List<De
     here = all_at(loaded, owner, held, edit known)
 
     // This reads all of the name's records, so it's asked once for them all.
-    if not here.is_empty() and is_served(zone, owner) { found.append(here) }
+    if not here.is_empty() and is_served(loaded, zone, owner) { found.append(here) }
   }
 
   found
@@ -132,12 +133,14 @@ fn all_at(loaded: Zones, owner: Name, held: [Record], edit known: Map<Name, End>
   found
 }
 
-// A zone never gives out a record that one of its handoffs or DNAME records hides.
-fn is_served(zone: Zone, owner: Name) -> Bool {
-  claim result == (is_under(owner, zone.apex) and not is_hidden(zone, owner))
+// A zone gives out no record if it's never asked, and none that its handoffs or DNAME records hide.
+fn is_served(loaded: Zones, zone: Zone, owner: Name) -> Bool {
+  proved require identical(loaded.by_apex.get(zone.apex), zone)
 
-  owner.is_within(zone.apex)
-    and replies.reply(zone, owner, records.a) is not :handoff(_) | :redirect(_, _)
+  claim result == (is_asked_about(loaded, zone, owner) and not is_hidden(zone, owner))
+
+  loaded.descend(owner, records.a).visits
+    .any(visit => visit.apex == zone.apex and visit.reply is not :handoff(_) | :redirect(_, _))
 }
 
 spec fn is_dead_end(loaded: Zones, dead: DeadEnd) -> Bool {
@@ -147,7 +150,6 @@ spec fn is_dead_end(loaded: Zones, dead: DeadEnd) -> Bool {
 spec fn is_in(loaded: Zones, zone: Zone, dead: DeadEnd) -> Bool {
   opaque
   is_among(held_by(zone.nodes, dead.owner), dead)
-    and is_under(dead.owner, zone.apex)
     and is_asked_about(loaded, zone, dead.owner)
     and not is_hidden(zone, dead.owner)
     and leads_nowhere(loaded, dead)

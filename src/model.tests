@@ -154,8 +154,8 @@ pub fn World.hides(self, fact: Fact) -> Bool {
   )
 }
 
-// Returns whether this is a highest zone, or one that's asked hands off to it. The handoff may be to
-// a zone above it that wasn't loaded.
+// Returns whether this is a highest zone, or one that's asked hands off to it. The handoff may be
+// to a zone above it that wasn't loaded.
 pub fn World.is_asked(self, apex: Str) -> Bool {
   higher = @apexes.filter(each => each != apex and apex.ends_with(each))
   higher.is_empty()
