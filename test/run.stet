@@ -2,7 +2,7 @@
 //
 // The first zone has 200,000 records, in the shapes that would make a careless filter take
 // quadratic time. Then comes a server with many zones, one of which is at both limits, and last
-// some zones that are full of dead ends.
+// some zones that are full of dead ends, or of records that lead into a loop of DNAMEs.
 import exec
 import io
 import net
@@ -130,4 +130,16 @@ fn main() {
   with_program("{program} a.test", 100, (terminal, edit screen) => {
     press(terminal, edit screen, "", "Dead ends (200000)")
   })
+
+  for (lines, loop_count) in [
+    ("old DNAME new\nnew DNAME old\n$GENERATE 1-200000 c$ CNAME h$.old", 200_002),
+    ("old DNAME new\nnew DNAME old\n$GENERATE 1-200000 c$ MX \"1 h$.old\"", 2),
+    ("@ DNAME v2\n$GENERATE 1-200000 c$ CNAME h$", 200_001),
+  ] {
+    io.save("a.test", "@ SOA ns admin 1 2 3 4 5\n{lines}")
+    with_program("{program} a.test", 100, (terminal, edit screen) => {
+      press(terminal, edit screen, "", "Loops ({loop_count})")
+      press(terminal, edit screen, "", "Dead ends (0)")
+    })
+  }
 }
