@@ -67,6 +67,53 @@ test "memory grows in step with the labels in a file, however deep and bushy its
   expect load_within(600 * owners.size * (depth + 2), "test.", text) == spread
 }
 
+// Returns DNAME records that never stop rewriting the names beneath in0 or x.n0. Some only lead in.
+// The rest may lengthen the name, and may take it on only because of its label x.
+fn dname_loop(edit rng: random.Rng) -> Text {
+  (lead_count, size) = ([0, 1, 100][rng.below(3)], [1, 2, 3, 40, 300][rng.below(5)])
+  var text = "{helpers.dname_chain("in", lead_count)}|in{lead_count} DNAME x.n0"
+  (growth, needs_x) = (["", "g."][rng.below(2)], rng.below(2) == 0)
+  for at in 0..size {
+    next = "n{(at + 1) % size}"
+    text.add(
+      if needs_x {
+        "|n{at} DNAME m{at}|x.m{at} DNAME {growth}x.{next}"
+      } else {
+        "|n{at} DNAME {growth}{next}"
+      }
+    )
+  }
+
+  text.replace("|", "\n")
+}
+
+test "records that lead into any loop of DNAMEs load without delay" (seed: u32) {
+  set_time_limit(120s)
+  var rng = random.new(seed)
+  kind = ["CNAME", "DNAME", "MX", "SRV"][rng.below(4)]
+  numbers = match kind {
+    "MX" => "1 "
+    "SRV" => "1 2 3 "
+    else => ""
+  }
+
+  target = "{["h$", "h.g$"][rng.below(2)]}.{["in0", "x.n0"][rng.below(2)]}"
+  text =
+    "a. SOA . . 1 2 3 4 5\n{dname_loop(edit rng)}\n$GENERATE 1-2000 c$ {kind} \"{numbers}{target}\""
+
+  (loop_count, dead_count) = tasks.isolated(limits: tasks.Limits { cpu: :total(200ms) }, () => {
+    var loader = Loader.new()
+    loader.add_contents("test", text)
+    atlas = Atlas.new(loader)
+    (
+      atlas.faults_in(:alias_loops).count(fault => fault.subject.labels[1].starts_with("c")),
+      atlas.faults_in(:dead_ends).size,
+    )
+  })
+
+  expect loop_count == (if numbers.is_empty() { 2000 } else { 0 }) and dead_count == 0
+}
+
 test "the labels beneath a name are those that lead to a record in any zone" (seed: u32) {
   world = model.random_world(seed)
   atlas = atlas_of(world)
