@@ -80,6 +80,10 @@ Dead ends are found as the zones load. 50,000 take under a second, and a million
 and 1 GB. It's slow if tens of thousands of different targets lie beneath one name, other than a zone's
 apex, or match one wildcard, that itself has tens of thousands of records.
 
+A loop of DNAMEs doesn't slow loading: 200,000 records that lead into one take about 2 seconds. But a chain
+of DNAMEs that some names do get out of is followed afresh for each target, so 20,000 different targets
+behind a chain of 100 take about 4.
+
 ## A server's zones
 To see what a BIND server loads, copy its files into a folder, laid out as they are on the server.
 `--root` names the folder that stands for its `/`, `--config` its configuration, and `--view` one view

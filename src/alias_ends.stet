@@ -3,6 +3,7 @@ import ./chains { comes_to, ends_at, is_answered }
 import ./lookup
 import ./names { Name }
 import ./records
+import ./rewrites { Traps }
 import ./zones { Zones }
 
 pub table Lack | label: Str     | predicate: Str {
@@ -16,6 +17,9 @@ pub data Last { name: Name, lack: Lack? }
 // All the names on the way share this. It's none if the lookup loops, makes a name too long or
 // gives up.
 pub type End = Frozen<Last>?
+
+// What the searches so far have found out.
+pub data Known { ends: Map<Name, End> = Map(), traps: Traps = Map() }
 
 pub spec fn is_end(loaded: Zones, name: Name, end: End) -> Bool {
   (end is not none) == is_answered(loaded, name, records.a, 0)
@@ -33,13 +37,14 @@ pub spec fn expected_lack(loaded: Zones, last: Name) -> Lack? {
   }
 }
 
-pub spec fn are_true(loaded: Zones, known: Map<Name, End>) -> Bool {
-  every name, end in known { is_end(loaded, name, end) }
+pub spec fn are_true(loaded: Zones, known: Known) -> Bool {
+  rewrites.are_true(loaded, known.traps)
+    and every name, end in known.ends { is_end(loaded, name, end) }
 }
 
 // Calling `look_up` for each alias would take quadratic time on a long chain, so this remembers the
 // end for every name on the way.
-pub fn end_of(loaded: Zones, start: Name, edit known: Map<Name, End>) -> End {
+pub fn end_of(loaded: Zones, start: Name, edit known: Known) -> End {
   proved require are_true(loaded, known)
 
   claim is_end(loaded, start, result) and are_true(loaded, known)
@@ -47,26 +52,27 @@ pub fn end_of(loaded: Zones, start: Name, edit known: Map<Name, End>) -> End {
   var path = List<Name>(), current = start, end: End = none
   loop {
     // Each name after the first is a CNAME's target, and isn't known until it has been passed.
-    decreases unknown_count(lookup.alias_targets(loaded), known) + Int(path.is_empty())
+    decreases unknown_count(lookup.alias_targets(loaded), known.ends) + Int(path.is_empty())
 
+    invariant rewrites.are_true(loaded, known.traps)
     invariant path.is_empty() or lookup.alias_targets(loaded).has(current)
     invariant end is none and if path.is_empty() { current == start } else { path.has(start) }
     invariant every name in path { comes_to(loaded, name, current, records.a, 0) }
-    invariant every name, earlier in known {
+    invariant every name, earlier in known.ends {
       if path.has(name) { earlier is none } else { is_end(loaded, name, earlier) }
     }
 
     proof chains.return_has_no_answer(loaded, current, records.a)
-    if known.get(current) is some(earlier) {
+    if known.ends.get(current) is some(earlier) {
       end = earlier
       break
     }
 
     // If the path comes back to this name, it's a loop.
-    known[current] = none
+    known.ends[current] = none
     path.push(current)
-    (last, step) = skip_rewrites(loaded, current)
-    match step {
+    exit = rewrites.exit_of(loaded, current, edit known.traps) else break
+    match exit.step {
       :alias(target) => {
         prove every name in path { comes_to(loaded, name, target, records.a, 0) } by {
           chains.comes_through(loaded, name, current, target, records.a)
@@ -74,10 +80,10 @@ pub fn end_of(loaded: Zones, start: Name, edit known: Map<Name, End>) -> End {
 
         current = target
       }
-      :rewrite(_) | :done(:too_long) => break
+      :rewrite(_) => panic("an exit isn't rewritten")
       :done(outcome) => {
-        lack = lack_of(loaded, last, outcome)
-        end = Frozen.of(Last { name: last, lack })
+        lack = lack_of(loaded, exit.name, outcome)
+        end = Frozen.of(Last { name: exit.name, lack })
         break
       }
     }
@@ -87,11 +93,11 @@ pub fn end_of(loaded: Zones, start: Name, edit known: Map<Name, End>) -> End {
   prove is_end(loaded, start, end) and every name in path { is_end(loaded, name, end) }
   spec passed = path
   for at, name in take path {
-    invariant every other, earlier in known {
+    invariant every other, earlier in known.ends {
       passed[at..].has(other) or is_end(loaded, other, earlier)
     }
 
-    known[name] = end
+    known.ends[name] = end
   }
 
   end
@@ -102,32 +108,6 @@ fn lack_of(loaded: Zones, last: Name, for_v4: lookup.Outcome) -> Lack? {
     :no_name => :no_name
     :no_type if lookup.step_from(loaded, last, records.aaaa) is :done(:no_type) => :no_address
     else => none
-  }
-}
-
-// Follows DNAME records from a name, and returns the last name and the step from it. That's a
-// rewrite only where a lookup would give up.
-fn skip_rewrites(loaded: Zones, name: Name) -> (Name, lookup.Step) {
-  claim result.1 == lookup.step_from(loaded, result.0, records.a)
-  claim match result.1 {
-    :alias(target) =>
-      comes_to(loaded, name, target, records.a, 0) and lookup.alias_targets(loaded).has(target)
-    :rewrite(_) | :done(:too_long) => not is_answered(loaded, name, records.a, 0)
-    :done(_) => is_answered(loaded, name, records.a, 0) and every last: Name {
-      ends_at(loaded, name, records.a, 0, last) == (last == result.0)
-    }
-  }
-
-  var current = name, rewrites = 0
-  loop {
-    decreases 256 - rewrites
-    invariant 0 <= rewrites <= 256
-
-    proof chains.comes_further(loaded, name, current, records.a, rewrites)
-    step = lookup.step_from(loaded, current, records.a)
-    :rewrite(next) = step else return (current, step)
-    if rewrites == lookup.max_rewrites_in_a_row { return (current, step) }
-    (current, rewrites) = (next, rewrites + 1)
   }
 }
 

@@ -1,5 +1,5 @@
 // Finds the aliases that a lookup can't follow to an answer.
-import ./alias_ends { End }
+import ./alias_ends { Known }
 import ./chains { is_answered }
 import ./faults { Fault }
 import ./names { Name }
@@ -18,7 +18,7 @@ pub fn find(loaded: Zones) -> List<Fault> {
       == (is_alias(loaded, name) and not is_answered(loaded, name, records.a, 0))
   }
 
-  var found = List<Fault>(), known = Map<Name, End>()
+  var found = List<Fault>(), known = Known {}
   for start in starting_names(loaded) {
     if alias_ends.end_of(loaded, start, edit known) is not none { continue }
 

@@ -8,7 +8,7 @@ import ./zones { Zones }
 pub spec data Steps { count: Int }
 
 // A missing name, a missing type and an unknown count as answers. `rewrites` is how many there have
-// been in a row before this name.
+// been in a row before this name. A step that panics gives no answer.
 pub spec fn is_answered(loaded: Zones, name: Name, kind: Kind, rewrites: Int) -> Bool {
   opaque
   any steps: Steps { answers_within(loaded, name, kind, rewrites, steps.count) }
@@ -21,11 +21,14 @@ pub spec fn answers_within(
   rewrites: Int,
   steps: Int,
 ) -> Bool {
-  steps > 0 and match lookup.step_from(loaded, name, kind) {
-    :done(ending) => ending is not :too_long
-    :alias(next) => answers_within(loaded, next, kind, 0, steps - 1)
-    :rewrite(next) => rewrites < 256 and answers_within(loaded, next, kind, rewrites + 1, steps - 1)
-  }
+  steps > 0
+    and lookup.step_from(loaded, name, kind) returns _
+    and match lookup.step_from(loaded, name, kind) {
+      :done(ending) => ending is not :too_long
+      :alias(next) => answers_within(loaded, next, kind, 0, steps - 1)
+      :rewrite(next) =>
+        rewrites < 256 and answers_within(loaded, next, kind, rewrites + 1, steps - 1)
+    }
 }
 
 // The chain's answer is about `last`.
@@ -39,7 +42,7 @@ pub spec fn ends_at(loaded: Zones, name: Name, kind: Kind, rewrites: Int, last: 
 spec fn end_within(loaded: Zones, name: Name, kind: Kind, rewrites: Int, steps: Int) -> Name? {
   claim (result is not none) == answers_within(loaded, name, kind, rewrites, steps)
 
-  if steps <= 0 { return none }
+  if steps <= 0 or not (lookup.step_from(loaded, name, kind) returns _) { return none }
   match lookup.step_from(loaded, name, kind) {
     :done(:too_long) => none
     :done(_) => name
@@ -57,6 +60,12 @@ pub proof fn take_step(loaded: Zones, name: Name, kind: Kind, rewrites: Int) {
   }
 
   found_within(loaded, name, kind, rewrites, 1)
+}
+
+pub proof fn answer_takes_a_step(loaded: Zones, name: Name, kind: Kind, rewrites: Int) {
+  claim if is_answered(loaded, name, kind, rewrites) {
+    lookup.step_from(loaded, name, kind) returns _
+  }
 }
 
 pub proof fn take_step_to(loaded: Zones, name: Name, kind: Kind, rewrites: Int, last: Name) {

@@ -1,5 +1,5 @@
 // Finds the CNAME, MX and SRV records that point at nothing.
-import ./alias_ends { End, Lack }
+import ./alias_ends { Known, Lack }
 import ./chains { ends_at }
 import ./faults { Fault }
 import ./lookup
@@ -65,7 +65,7 @@ fn fault_for(dead: DeadEnd) -> Fault {
 fn all_in(loaded: Zones) -> List<DeadEnd> {
   claim every dead: DeadEnd { result.has(dead) == is_dead_end(loaded, dead) }
 
-  var found = List<DeadEnd>(), known = Map<Name, End>()
+  var found = List<DeadEnd>(), known = Known {}
   for _, zone in loaded.by_apex {
     invariant every dead: DeadEnd {
       found.has(dead)
@@ -78,7 +78,7 @@ fn all_in(loaded: Zones) -> List<DeadEnd> {
   found
 }
 
-fn all_in_zone(loaded: Zones, zone: Zone, edit known: Map<Name, End>) -> List<DeadEnd> {
+fn all_in_zone(loaded: Zones, zone: Zone, edit known: Known) -> List<DeadEnd> {
   proved require identical(loaded.by_apex.get(zone.apex), zone)
   proved require alias_ends.are_true(loaded, known)
 
@@ -101,7 +101,7 @@ fn all_in_zone(loaded: Zones, zone: Zone, edit known: Map<Name, End>) -> List<De
   found
 }
 
-fn all_at(loaded: Zones, owner: Name, held: [Record], edit known: Map<Name, End>) -> List<DeadEnd> {
+fn all_at(loaded: Zones, owner: Name, held: [Record], edit known: Known) -> List<DeadEnd> {
   proved require alias_ends.are_true(loaded, known)
 
   claim alias_ends.are_true(loaded, known)

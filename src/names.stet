@@ -71,7 +71,14 @@ pub fn Name.moved(self, owner: Name, target: Name) -> Name? {
 pub fn Name.fits(self) -> Bool {
   claim result == (bytes_sent(@labels) <= 255)
 
-  @labels.sum(label => byte_count(label) + 1) < max_name_bytes
+  @label_bytes() < max_name_bytes
+}
+
+// Counts the labels with their lengths, which is all that's sent but the zero at the end.
+pub fn Name.label_bytes(self) -> Int {
+  claim result == bytes_sent(@labels) - 1
+
+  @labels.sum(label => byte_count(label) + 1)
 }
 
 // Each label is sent with its length, and a zero ends the name.

@@ -51,7 +51,8 @@ pub fn reply(zone: Zone, name: Name, kind: Kind) -> Reply {
   claim if result is :handoff(cut) { is_handed_off(zone, cut, name, kind) }
   claim if result is :redirect(owner, target) {
     is_redirected(zone, owner, name)
-      and any record in held_by(zone.nodes, owner) { record.data == :redirect(target) }
+      and held_by(zone.nodes, owner).first_where(record => record.data is :redirect(_))?.data
+        == :redirect(target)
   }
 
   var depth = zone.apex.depth()
