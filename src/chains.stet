@@ -62,12 +62,6 @@ pub proof fn take_step(loaded: Zones, name: Name, kind: Kind, rewrites: Int) {
   found_within(loaded, name, kind, rewrites, 1)
 }
 
-pub proof fn answer_takes_a_step(loaded: Zones, name: Name, kind: Kind, rewrites: Int) {
-  claim if is_answered(loaded, name, kind, rewrites) {
-    lookup.step_from(loaded, name, kind) returns _
-  }
-}
-
 pub proof fn take_step_to(loaded: Zones, name: Name, kind: Kind, rewrites: Int, last: Name) {
   claim ends_at(loaded, name, kind, rewrites, last) == match lookup.step_from(loaded, name, kind) {
     :done(ending) => ending is not :too_long and last == name

@@ -112,7 +112,6 @@ fn all_at(loaded: Zones, owner: Name, held: [Record], edit known: Known) -> List
 
   var found = List<DeadEnd>()
   for at, record in held {
-    invariant alias_ends.are_true(loaded, known)
     invariant every dead: DeadEnd {
       found.has(dead)
         == (dead.owner == owner and is_among(held[..at], dead) and leads_nowhere(loaded, dead))

@@ -18,10 +18,6 @@ proof fn shares_fate(loaded: Zones, first: Name, other: Name, rewrites: Int) {
   require is_hopeless(loaded, first, 0) and is_stood_for(other, first) and rewrites >= 0
 
   claim is_hopeless(loaded, other, rewrites)
-
-  prove every third: Name {
-    if is_stood_for(third, other) { is_stood_for(third, first) }
-  }
 }
 
 proof fn take_rewrite(loaded: Zones, first: Name, later: Name, count: Int) {
@@ -41,17 +37,6 @@ proof fn take_rewrite(loaded: Zones, first: Name, later: Name, count: Int) {
     }
   } by {
     step_back(loaded, later, steps.count + count)
-  }
-
-  step_back(loaded, later, count)
-  pass_fate(loaded, first, later, count, Steps { count: 0 })
-}
-
-proof fn pass_fate(loaded: Zones, first: Name, later: Name, count: Int, steps: Steps) {
-  require passes_fate_to(loaded, first, later, count)
-
-  claim if is_hopeless(loaded, later, steps.count + count) {
-    is_hopeless(loaded, first, steps.count)
   }
 }
 
@@ -85,10 +70,8 @@ proof fn step_back_for(loaded: Zones, name: Name, other: Name, rewrites: Int, af
     not is_answered(loaded, other, records.a, after.count - 1)
   }
 
-  chains.answer_takes_a_step(loaded, other, records.a, after.count - 1)
   if is_stood_for(other, name) and lookup.step_from(loaded, other, records.a) returns _ {
     steps_alike(loaded, name, other)
-    chains.take_step(loaded, other, records.a, after.count - 1)
   }
 }
 
@@ -100,7 +83,6 @@ proof fn goes_round(loaded: Zones, first: Name, later: Name, period: Int, steps:
 
   if steps.count <= 256 {
     goes_round(loaded, first, later, period, Steps { count: steps.count + period })
-    prove is_hopeless(loaded, later, steps.count + period)
   }
 }
 
@@ -133,8 +115,6 @@ proof fn bytes_when_moved(name: Name, owner: Name, target: Name) {
     == names.bytes_sent(name.labels)
       + names.bytes_sent(target.labels)
       - names.bytes_sent(owner.labels)
-
-  prove name.labels == owner.labels + name.labels[owner.labels.size..]
 }
 
 spec fn ends_in_dname(loaded: Zones, way: Descent, owner: Name) -> Bool {
