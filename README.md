@@ -147,7 +147,8 @@ so it can list a fault whose lookup says UNKNOWN.
   zone. Missing glue, and a server that's out of reach, are judged from the loaded parents' handoffs.
 - A disagreement is only ever between two loaded zones.
 - Each dead end, as defined above, has a row under its record's name. There's no other row, and no two
-  read the same. Picking the target out of an MX or SRV record's data is only tested.
+  read the same. In particular, a record is listed only if a lookup of its own name gets to its zone.
+  Picking the target out of an MX or SRV record's data is only tested.
 
 What a fault's row says is only tested. So is the zone that a missing address or a disagreement is
 listed under, which decides the pages that warn of it.
@@ -163,12 +164,15 @@ listed under, which decides the pages that warn of it.
 - A file, included or not, is never accepted if a line begins `; Transfer failed`. One with dig's
   heading is accepted only if it has dig's `;; XFR size:` line, or its list of records ends with a
   repeat of an SOA. It's never accepted if that line says `1 records` and its one record is an SOA.
-- A file that's accepted is added whole, unless its zone is already loaded. Any other changes no zone,
-  and is listed as refused.
+- A file that's accepted is either used whole, or passed over for another of its zone. Any other changes
+  no zone, and is listed as refused. Which of a zone's files wins is only tested.
+- Each zone has just one file that's listed as loaded, and the path that's kept for the zone is that
+  file's. That the way down then prints it is only tested.
 
 **A configuration,** once its statements have been read
 - Each primary or secondary zone that the chosen view declares has a row under its name. All that was
-  read for it is loaded under that name, or else the row says that it's refused and no zone changes.
+  read for it is loaded under that name, or else the row says that it's refused or passed over, and no
+  zone changes. It isn't listed as refused if its file was accepted.
 - No zone is loaded from it that the chosen view doesn't declare, and only `in-view` gives one a path
   that this view didn't name. That the right file is then read is only tested.
 - That an `in-view` zone gets a row, and gets the other view's file, is only tested.
@@ -192,11 +196,13 @@ The compiler also checks that the code that follows `include`, `file` and `$INCL
   it has no warning from elsewhere. So are a fault's page, the order of a filter's rows, that each
   filter is under its own tab, and that the top line fits.
 - That the screen shows the page for the question that was asked, the list of names, and what the
-  keys do.
+  keys do. So are the rows and pages of the files, and the line that counts them, which are tried on
+  random folders full of versions of a zone.
 - That the rest of the program doesn't crash. Its indexes and arithmetic are checked as it runs.
 - Speed and memory. A script drives the built program through 200,000 records, through as many dead
-  ends, and through a server with 50,000 zones, one of them at both limits. Names of up to 120 labels
-  are loaded under a limit on memory.
+  ends, through as many records that lead into a loop of DNAMEs, and through a server with 50,000 zones,
+  one of them at both limits. Names of up to 120 labels are loaded under a limit on memory, and random
+  loops of DNAMEs under a limit on work.
 
 Whole lookups and the four filters are also compared with a plain resolver, in random worlds of zones.
 Nothing has been compared with a real name server.
