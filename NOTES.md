@@ -1,10 +1,5 @@
 # Notes
 
-## Open questions
-- **Should dig's output be refused if it has only an SOA, but its size line counts more than 1 record?**
-  It loads, as a zone with no hosts. The ticket names only `1 records`, and `dig +onesoa` should print
-  this for a complete transfer of such a zone (rule 7). But so would a file whose hosts were cut out.
-
 ## Rules that must always hold
 1. A wildcard never answers for a name that exists, even one that exists only because names lie
    beneath it.
@@ -46,6 +41,7 @@
   dig's first heading.
 - An IXFR had nothing to send if the file has dig's heading, a line that begins `;; XFR size: 1 records`,
   and no record but one SOA that isn't repeated, TSIG lines aside. It's refused at the first heading.
+  A lone SOA loads if dig counted more than 1 record, as `dig +onesoa` does.
 - Of the files for one zone that aren't refused, an earlier PATH's wins, and a PATH's over the
   configuration's. Within a folder, the one with the largest serial is used, as a plain number, and an
   SOA in the `\#` form counts as 0. On a tie it's the one with the most records, as its page counts
