@@ -401,6 +401,59 @@ test "whatever the disk does, a server's zone is loaded whole or else reported" 
   })
 }
 
+test "a configuration that declares a zone twice uses the first, whatever its serial" {
+  write("srv/named.conf", [primary("a.test", "one"), primary("a.test", "two")])
+  write_version("srv/one", 1, ["www A 192.0.2.1"])
+  write_version("srv/two", 2, ["www A 192.0.2.2"])
+  Env.arguments = ["--root", "srv", "--config", "srv/named.conf"]
+
+  var rig = start()
+  screen = rig.press("/www.a.test\r")
+  expect screen.contains("A     192.0.2.1 ")
+    and screen.contains("In the zone a.test. from srv/one ")
+  expect screen.contains("\n1 file was passed over.")
+
+  files = rig.press("5")
+  expect rows_on(files) == ["two: a.test. passed over", "one: a.test."]
+  expect rig.press("\r") == files
+}
+
+test "if there are no views, it names the includes that could have held them" {
+  write("srv/named.conf", [`include "views.conf";`])
+  Env.arguments = ["--root", "srv", "--config", "srv/named.conf", "--view", "inside"]
+  expect main() == 2
+  expect Log.lines == [
+    "zones: --view was given, but the configuration has no views; srv/views.conf wasn't read: no such file or folder",
+  ]
+}
+
+test "a link that leads out of a folder, or to nothing, is listed as not loaded" {
+  write_version("zones/a.db", 1)
+  write("outside/b.db", ["$ORIGIN b.test.", soa])
+  file_details.make_symlink("../outside/b.db", "zones/b.db")
+  file_details.make_symlink("nothing", "zones/c.db")
+  Env.arguments = ["zones"]
+
+  var rig = start()
+  expect rig.press("").contains("\n2 files couldn't be loaded.")
+  expect rows_on(rig.press("5")) == ["b.db: not loaded", "c.db: not loaded", "a.db: a.test."]
+
+  page = rig.press("j")
+  expect page.contains("╭ zones/c.db ") and page.contains("NOT LOADED: no such file or folder ")
+  expect page.contains("Nothing in this file is used for any answer. ")
+  expect rig.press("/b.test\r").contains("UNKNOWN")
+}
+
+test "a file's row points to its remarks, and its page gives them" {
+  write_version("a.db", 1, ["www.other. A 192.0.2.1"])
+  Env.arguments = ["a.db"]
+  var rig = start()
+  screen = rig.press("5")
+  expect rows_on(screen) == ["a.db: a.test. (see remarks)"]
+  expect screen.contains("LOADED: 1 record of the zone a.test. ")
+  expect screen.contains("Line 3 is ignored, because www.other. is outside the zone. ")
+}
+
 const sample_server = embed "../sample_server/"
 
 test "the sample server answers as README.md says" {

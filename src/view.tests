@@ -350,6 +350,14 @@ test "a missing last dot is a dead end, whose page explains the target" {
   expect rig.press("6j\r").contains("ANSWER") and rig.app.page.title == "www.a.test. CNAME"
 }
 
+test "a dead end's page names the alias on the way, and Enter opens its record" {
+  var rig = rig_of([`a.test.|_sip._tcp SRV 0 0 5060 voip|voip CNAME note|note TXT "x"`], (240, 40))
+  expect listed(rig.press("6")) == ["_sip._tcp.a.test.", "SRV no address: note.a.test."]
+  expect rig.app.page.lines[0].text
+    == "The SRV record of _sip._tcp.a.test. points at voip.a.test., whose aliases come to note.a.test., which has no A or AAAA record."
+  expect rig.press("\r").contains("│ ANSWER: ") and rig.app.page.title == "_sip._tcp.a.test. SRV"
+}
+
 test "dead ends that read the same are one row, and a name's rows are in order of their text" {
   exchangers = each(
     "@ MX 10 note|@ MX 20 note|@ MX 30 six|@ MX 40 gone",
@@ -440,6 +448,25 @@ test "a narrow list still gives the name that a dead end came to" {
   expect listed(rig.press("6"))[..3] == ["c1.a.test.", "CNAME no such name:", "c51.a.test."]
   expect listed(rig.press("\x1b[F")).last_items(3)
     == ["c9.a.test.", "CNAME no such name:", "c51.a.test."]
+}
+
+test "the list says what each name has, and Backspace goes up" {
+  hosts = "www A 192.0.2.1|www AAAA 2001:db8::1|www A 192.0.2.2"
+  var rig = rig_of(["a.test.|{hosts}|x.lab TXT hi|sub NS ns.example."])
+  expect listed(rig.press("/www.a.test\r"))
+    == ["a.test.  zone", "▸ lab", "sub  not loaded", "www  A AAAA"]
+  expect listed(rig.press("\x7f")) == ["test.", "▸ a  zone"] and rig.app.page.title == "a.test. A"
+
+  screen = rig.press("/b.example\r")
+  expect screen.contains("│ UNKNOWN: ") and screen.contains("There's no loaded zone to ask.")
+}
+
+test "Page Down, End and Home move through a long list" {
+  var rig = rig_of(["a.test.|$GENERATE 100-199 h$ A 192.0.2.1"], (100, 24))
+  expect rig.press("/h100.a.test\r").contains("╭ h100.a.test. A ")
+  expect rig.press("\x1b[6~").contains("╭ h119.a.test. A ")
+  expect rig.press("\x1b[F").contains("╭ h199.a.test. A ")
+  expect rig.press("\x1b[H").contains("╭ a.test. A ")
 }
 
 test "two dollar signs in a $GENERATE are shown as one" {
