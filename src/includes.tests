@@ -1,10 +1,11 @@
 import random
 import system { FakeDisk }
+import ./assembly { ZoneFile }
 import ./entries { Mistake }
 import ./helpers { dig_heading, dig_part, dig_soa }
 import ./model
 import ./scribe
-import ./zone_file { ZoneFile }
+import ./zone_file
 
 with Fs, Disk, FileInfo, FileControl = FakeDisk.new()
 

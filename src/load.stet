@@ -1,11 +1,12 @@
 // Loads the zone files that the user or a configuration named. One that can't be used is left out
 // and reported, so its zone is unknown and the rest can still be browsed.
 import io
+import ./assembly { ZoneFile }
 import ./includes
 import ./names { Name }
 import ./root { Root }
 import ./views { Wanted }
-import ./zone_file { ZoneFile }
+import ./zone_file
 import ./zones { Zones }
 
 pub data Summary { apex: Name, record_count: Int, remarks: List<Text>, included: List<Text> }

@@ -1,29 +1,20 @@
 // Reads a whole zone file. Like a name server, it refuses a file that has any mistake, since a zone
 // with a record left out would give wrong answers.
+import ./assembly { ZoneFile, assemble, is_accounted_for }
 import ./entries { Entry, Mistake }
 import ./fields { BadField, bad }
 import ./generate { Generator }
 import ./includes { Files, max_inclusions }
 import ./names { Name }
-import ./records { Data, Kind, Record }
-import ./zone { Zone, held_by, is_under }
-
-// `remarks` tell the user what was guessed or left out. `included` has the path of each file that
-// was included, however indirectly.
-pub data ZoneFile { zone: Zone, record_count: Int, remarks: List<Text>, included: List<Text> = [] }
+import ./places { Inclusion, Place }
+import ./records { Kind, Record }
+import ./rows { Row }
+import ./zone { held_by }
 
 const max_generated = 1_000_000
 
 // A secondary saves its zones in this format, unless it's told otherwise.
 const raw_format_mark: [u8; 4] = [0, 0, 0, 2]
-
-// `top_line` is the line of the zone's own file that led to this one.
-data Inclusion { path: Text, top_line: Int }
-
-// `inclusion` is none for a line of the zone's own file.
-data Place { inclusion: Frozen<Inclusion>?, line: Int }
-
-data Row { place: Place, owner: Name, record: Record }
 
 // The part of a Context that's put back after an $INCLUDE.
 data Scope { origin: Name? = none, owner: Name? = none, inclusion: Frozen<Inclusion>? = none }
@@ -31,8 +22,6 @@ data Scope { origin: Name? = none, owner: Name? = none, inclusion: Frozen<Inclus
 // What one entry leaves for those after it.
 type Context {
   file_name: Text,
-  // The name that the zone has to have, if a configuration gave one.
-  apex: Name? = none,
   scope: Scope = Scope {},
   // This is the origin wherever none was given.
   implied_origin: Name? = none,
@@ -70,7 +59,7 @@ pub fn parse_as(apex: Name, bytes: [u8], files: Files?) -> ZoneFile {
     fail Mistake { line: 1, message: "the file is in BIND's raw format, which isn't read" }
   }
 
-  read_zone(Context { file_name: "", apex, scope: Scope { origin: apex } }, bytes, files)
+  read_zone(Context { file_name: "", scope: Scope { origin: apex } }, bytes, files, apex)
 }
 
 // Looks ahead for the SOA's name, since that's the origin of the entries above it too. Returns none
@@ -106,7 +95,8 @@ fn Context.find_soa(edit self, bytes: [u8], files: Files?) -> Name? {
   none
 }
 
-fn read_zone(take context: Context, bytes: [u8], files: Files?) -> ZoneFile {
+// `apex` is the name that the zone has to have, if a configuration gave one.
+fn read_zone(take context: Context, bytes: [u8], files: Files?, apex: Name? = none) -> ZoneFile {
   // So the claims of `read_file` are about this file.
   claim if succeeds { Context.read_file(bytes: bytes) returned _ }
 
@@ -128,7 +118,7 @@ fn read_zone(take context: Context, bytes: [u8], files: Files?) -> ZoneFile {
 
   var rows = List<Row>()
   context.read_file(bytes, files, edit rows)
-  var file = assemble(rows, take context.remarks, context.apex)
+  var file = assemble(rows, take context.remarks, apex)
   file.included = Set.of(context.included).keys()
   file
 }
@@ -209,11 +199,6 @@ fn Context.read_file(edit self, bytes: [u8], files: Files?, edit rows: List<Row>
 }
 
 fn Context.place(self, line: Int) -> Place { Place { inclusion: @scope.inclusion, line } }
-
-fn Place.mistake(self, message: Str) -> Mistake {
-  inclusion = @inclusion else return Mistake { line: @line, message }
-  Mistake { line: inclusion.top_line, message: "in {inclusion.path}: line {@line}: {message}" }
-}
 
 // A zone file has no mark at its end, but dig's output has. Returns the line that says that the
 // transfer failed, or else dig's heading if nothing shows that it finished.
@@ -469,45 +454,6 @@ fn origin_from(file_name: Str) -> Name? {
   names.parse(stem) catch _ { none }
 }
 
-fn assemble(take rows: List<Row>, take remarks: List<Text>, apex: Name?) -> ZoneFile {
-  claim if succeeds and apex is some(name) { result.zone.apex == name }
-  claim if succeeds {
-    every row in old rows { is_accounted_for(row, result.zone, result.remarks) }
-  }
-
-  claim if succeeds { comes_from(result.zone, old rows) }
-
-  soa = rows.first_where(row => row.record.kind() == records.soa)
-    else fail Mistake { line: 1, message: "there's no SOA record, so this isn't a zone" }
-
-  if apex is some(name) and soa.owner != name {
-    fail soa.place.mistake("the SOA is at {soa.owner}, but the zone is {name}")
-  }
-
-  var zone = Zone.new(soa.owner, soa.record)
-  var seen = Set<(Name, Data)>()
-  seen.add((soa.owner, soa.record.data))
-
-  // Aliases go last, so that each can be checked against all else that its name has.
-  rows.sort_by(row => row.record.data is :alias(_) | :redirect(_))
-  spec sorted = rows
-  for at, row in take rows {
-    invariant every done in sorted[..at] { is_accounted_for(done, zone, remarks) }
-    invariant every pair in seen { holds(zone, pair.0, pair.1) and is_under(pair.0, zone.apex) }
-    invariant comes_from(zone, old rows)
-
-    // A second SOA outside the zone isn't ignored, since it means that the file has another zone.
-    if not row.owner.is_within(zone.apex) and row.record.kind() != records.soa {
-      remarks.push(outside_remark(row))
-    } else if not is_hashed(row.record) and seen.add((row.owner, row.record.data)) {
-      if conflict(zone, row) is some(message) { fail row.place.mistake(message) }
-      zone.add(row.owner, row.record)
-    }
-  }
-
-  ZoneFile { zone, record_count: seen.size, remarks }
-}
-
 // `after` has every record that's been read, and no other that `before` lacked.
 spec fn adds_what_was_read(before: [Row], after: [Row]) -> Bool {
   (every Context.read_entry returned read {
@@ -525,61 +471,4 @@ spec fn is_closed(rows: [Row]) -> Bool {
     and any row in rows[..rows.size - 1] {
       row.owner == last.owner and row.record.data == last.record.data
     }
-}
-
-// The record is in the zone, unless it's a hash, or it's outside the zone and the user is told so.
-spec fn is_accounted_for(row: Row, zone: Zone, remarks: [Text]) -> Bool {
-  if is_under(row.owner, zone.apex) {
-    is_hashed(row.record) or holds(zone, row.owner, row.record.data)
-  } else {
-    remarks.has(outside_remark(row))
-  }
-}
-
-// Nothing in the zone is made up.
-spec fn comes_from(zone: Zone, rows: [Row]) -> Bool {
-  every owner: Name {
-    every record in held_by(zone.nodes, owner) {
-      any row in rows { row.owner == owner and row.record == record }
-    }
-  }
-}
-
-spec fn holds(zone: Zone, owner: Name, data: Data) -> Bool {
-  any record in held_by(zone.nodes, owner) { record.data == data }
-}
-
-fn outside_remark(row: Row) -> Text {
-  of_file = if row.place.inclusion is some(inclusion) { " of {inclusion.path}" } else { "" }
-  "Line {row.place.line}{of_file} is ignored, because {row.owner} is outside the zone."
-}
-
-// The owner of an NSEC3 record is a hash, and not a name that exists (RFC 5155, 7.2.8).
-fn is_hashed(record: Record) -> Bool {
-  // The claims that every record is kept let these off, so no other type may count as one.
-  claim if result {
-    record.kind() == records.nsec3 or record.kind() == records.rrsig
-  }
-
-  :other(kind, text) = record.data else return false
-  kind == records.nsec3
-    or (kind == records.rrsig and records.parse_kind(text.cut(' ').0) == records.nsec3)
-}
-
-// Says why a name server would refuse to add this record to the zone.
-fn conflict(zone: Zone, row: Row) -> Text? {
-  held = zone.records_at(row.owner)
-  match row.record.data {
-    :alias(_) if not held.all(record => is_dnssec(record)) =>
-      "{row.owner} has a CNAME record, so it can't have any other"
-    :redirect(_) if held.any(record => record.data is :redirect(_) | :alias(_)) =>
-      "{row.owner} has a DNAME record, so it can't have another alias"
-    :server(_) if row.owner.is_wildcard() => "a wildcard can't have an NS record"
-    :other(kind, _) if kind == records.soa => "a zone can't have a second SOA record"
-    else => none
-  }
-}
-
-fn is_dnssec(record: Record) -> Bool {
-  record.kind() == records.rrsig or record.kind() == records.nsec
 }
