@@ -9,6 +9,7 @@ import ./names { Name }
 import ./places { Inclusion, Place }
 import ./records { Kind, Record }
 import ./rows { Row }
+import ./transfers
 import ./zone { held_by }
 
 const max_generated = 1_000_000
@@ -153,19 +154,10 @@ fn Context.read_file(edit self, bytes: [u8], files: Files?, edit rows: List<Row>
   claim if succeeds { adds_what_was_read(old rows, rows) }
 
   // A transfer that shows that it broke off isn't accepted.
-  claim if succeeds {
-    not entries.has_line(bytes, "; Transfer failed")
-      and if entries.has_line(bytes, "; <<>> DiG") {
-        entries.has_line(bytes, ";; XFR size:") or is_closed(rows[(old rows).size..])
-      }
-  }
+  claim if succeeds { not transfers.shows_break(bytes, rows[(old rows).size..]) }
 
   // Nor is one that sent only its SOA, which says nothing of the zone's other names.
-  claim if succeeds
-      and entries.has_line(bytes, "; <<>> DiG")
-      and entries.has_line(bytes, ";; XFR size: 1 records") {
-    not (rows[(old rows).size..] is [only] and only.record.kind() == records.soa)
-  }
+  claim if succeeds { not transfers.sent_only_soa(bytes, rows[(old rows).size..]) }
 
   first = rows.size
   var reader = entries.Reader.new(bytes)
@@ -189,42 +181,12 @@ fn Context.read_file(edit self, bytes: [u8], files: Files?, edit rows: List<Row>
     if @has_dotless_soa and @doubt is some(mistake) { fail mistake }
   }
 
-  if sign_of_broken_transfer(bytes, rows[first..]) is some(line) {
-    fail @place(line).mistake("the transfer didn't finish, so names may be missing")
-  }
-
-  if heading_of_empty_transfer(bytes, rows[first..]) is some(line) {
-    fail @place(line).mistake("the transfer has only an SOA, so names may be missing")
+  if transfers.flaw_in(bytes, rows[first..]) is some(flaw) {
+    fail @place(flaw.line).mistake(flaw.message)
   }
 }
 
 fn Context.place(self, line: Int) -> Place { Place { inclusion: @scope.inclusion, line } }
-
-// A zone file has no mark at its end, but dig's output has. Returns the line that says that the
-// transfer failed, or else dig's heading if nothing shows that it finished.
-fn sign_of_broken_transfer(bytes: [u8], rows: [Row]) -> Int? {
-  if entries.find_line(bytes, "; Transfer failed") is some(line) { return line }
-
-  heading = try entries.find_line(bytes, "; <<>> DiG")
-  has_finished = ends_with_soa_again(rows) or entries.find_line(bytes, ";; XFR size:") is not none
-  if has_finished { none } else { heading }
-}
-
-// To an IXFR whose serial is up to date, a server sends just its SOA (RFC 1995, 2).
-fn heading_of_empty_transfer(bytes: [u8], rows: [Row]) -> Int? {
-  [only] = rows else return none
-  is_empty = only.record.kind() == records.soa
-    and entries.find_line(bytes, ";; XFR size: 1 records") is not none
-  if is_empty { entries.find_line(bytes, "; <<>> DiG") } else { none }
-}
-
-fn ends_with_soa_again(rows: [Row]) -> Bool {
-  first = rows.find_where(row => row.record.kind() == records.soa) else return false
-  last = rows.size - 1
-  first < last
-    and rows[last].owner == rows[first].owner
-    and rows[last].record.data == rows[first].record.data
-}
 
 // Begins an $INCLUDE. Returns the file's text, and what to put back after it.
 fn Context.enter(edit self, entry: Entry, files: Files?) -> ([u8], Scope) {
@@ -308,10 +270,10 @@ fn Context.read_generated(edit self, entry: Entry, generator: Generator, index: 
 fn Context.read_entry(edit self, entry: Entry) -> Row? {
   // Only a directive or a transfer's signature gives no record.
   claim if succeeds {
-    (result is none) == (entry.words[0].starts_with("$") or is_transfer_signature(entry))
+    (result is none) == (entry.words[0].starts_with("$") or transfers.is_signature(entry))
   }
 
-  if is_transfer_signature(entry) { return none }
+  if transfers.is_signature(entry) { return none }
   if entry.words[0].starts_with("$") {
     if entry.is_indented {
       fail bad(entry.words[0], "has to be at the start of its line")
@@ -351,12 +313,6 @@ fn is_host_record(words: [[u8]]) -> Bool {
   kind = records.parse_kind(kind_word) else return false
   data = fields.read_data(kind, [value], word => apart.read_name(word)) catch _ { return false }
   data is :address(_) | :alias(_)
-}
-
-// If a transfer needed a key, dig prints a TSIG line after each message. It's no part of the zone.
-fn is_transfer_signature(entry: Entry) -> Bool {
-  [_, "0", class, kind, ..] = entry.words else return false
-  not entry.is_indented and class.equals_no_case_ascii("ANY") and kind.equals_no_case_ascii("TSIG")
 }
 
 fn Context.obey(edit self, words: [[u8]]) {
@@ -461,14 +417,5 @@ spec fn adds_what_was_read(before: [Row], after: [Row]) -> Bool {
   })
     and every kept in after {
       before.has(kept) or any Context.read_entry returned some(row) { row == kept }
-    }
-}
-
-// The last record is an SOA that came before.
-spec fn is_closed(rows: [Row]) -> Bool {
-  rows.last() is some(last)
-    and last.record.kind() == records.soa
-    and any row in rows[..rows.size - 1] {
-      row.owner == last.owner and row.record.data == last.record.data
     }
 }
