@@ -117,6 +117,14 @@ fn read_address(kind: Kind, word: [u8]) -> Data {
   fail bad(word, "isn't an IPv{if wants_v4 { 4 } else { 6 }} address")
 }
 
+// `origin` is called for a name with no last dot.
+pub fn name_in(word: [u8], origin: fn() -> Name fails BadField) -> Name {
+  if word.starts_with("\"") { fail bad(word, "is in quotes, where a name should be") }
+  names.parse_with(word, origin) catch names.BadName(problem) {
+    fail bad(word, "isn't a name: {problem.message}")
+  }
+}
+
 fn read_number(word: [u8]) -> u64 { word.to_u64() else fail bad(word, "isn't a number") }
 
 table seconds_in(unit: u8) -> u32? {

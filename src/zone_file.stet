@@ -6,6 +6,7 @@ import ./fields { BadField, bad }
 import ./generate { Generator }
 import ./includes { Files, max_inclusions }
 import ./names { Name }
+import ./origins { ImpliedOrigin }
 import ./places { Inclusion, Place }
 import ./records { Kind, Record }
 import ./rows { Row }
@@ -22,21 +23,14 @@ data Scope { origin: Name? = none, owner: Name? = none, inclusion: Frozen<Inclus
 
 // What one entry leaves for those after it.
 type Context {
-  file_name: Text,
+  implied_origin: ImpliedOrigin,
   scope: Scope = Scope {},
-  // This is the origin wherever none was given.
-  implied_origin: Name? = none,
-  has_dotless_soa: Bool = false,
-  // The first name that could be meant either way, if the SOA's has no last dot. The SOA may be
-  // below it.
-  doubt: Mistake? = none,
   default_ttl: u32? = none,
   last_ttl: u32? = none,
   generated_count: Int = 0,
   // A path for each inclusion so far, and for each that's still being read.
   included: List<Text> = [],
   unfinished: List<Text> = [],
-  remarks: List<Text> = [],
 }
 
 // `files` has what the file includes, or is none if there's no root to take that from.
@@ -46,7 +40,12 @@ pub fn parse(file_name: Str, bytes: [u8], files: Files? = none) -> ZoneFile {
     any read_zone(_, read) returned file { read == bytes and identical(file, result) }
   }
 
-  read_zone(Context { file_name, implied_origin: stated_apex(bytes, files) }, bytes, files)
+  implied_origin = match stated_apex(bytes, files) {
+    some(apex) => ImpliedOrigin.of(apex)
+    none => ImpliedOrigin.from_file_name(file_name)
+  }
+
+  read_zone(Context { implied_origin }, bytes, files)
 }
 
 // Reads a zone whose name is known, so that no origin is guessed and no dot is forgiven.
@@ -60,7 +59,8 @@ pub fn parse_as(apex: Name, bytes: [u8], files: Files?) -> ZoneFile {
     fail Mistake { line: 1, message: "the file is in BIND's raw format, which isn't read" }
   }
 
-  read_zone(Context { file_name: "", scope: Scope { origin: apex } }, bytes, files, apex)
+  context = Context { implied_origin: ImpliedOrigin.of(apex), scope: Scope { origin: apex } }
+  read_zone(context, bytes, files, apex)
 }
 
 // Looks ahead for the SOA's name, since that's the origin of the entries above it too. Returns none
@@ -68,7 +68,7 @@ pub fn parse_as(apex: Name, bytes: [u8], files: Files?) -> ZoneFile {
 // the file is read in earnest.
 fn stated_apex(bytes: [u8], files: Files?) -> Name? {
   unstated = names.root().child("")  // No file can spell this.
-  var context = Context { file_name: "", implied_origin: unstated }
+  var context = Context { implied_origin: ImpliedOrigin.of(unstated) }
   owner = try (context.find_soa(bytes, files) catch _ { none })
   if owner.is_within(unstated) { none } else { owner }
 }
@@ -119,7 +119,7 @@ fn read_zone(take context: Context, bytes: [u8], files: Files?, apex: Name? = no
 
   var rows = List<Row>()
   context.read_file(bytes, files, edit rows)
-  var file = assemble(rows, take context.remarks, apex)
+  var file = assemble(rows, context.implied_origin.remarks, apex)
   file.included = Set.of(context.included).keys()
   file
 }
@@ -178,7 +178,7 @@ fn Context.read_file(edit self, bytes: [u8], files: Files?, edit rows: List<Row>
       fail @place(entry.line).mistake(e.message)
     }
 
-    if @has_dotless_soa and @doubt is some(mistake) { fail mistake }
+    @implied_origin.refuse_doubt()
   }
 
   if transfers.flaw_in(bytes, rows[first..]) is some(flaw) {
@@ -284,7 +284,7 @@ fn Context.read_entry(edit self, entry: Entry) -> Row? {
   }
 
   after_owner = entry.words[if entry.is_indented { 0 } else { 1 }..]
-  (ttl, used) = @read_ttl_and_class(after_owner)
+  (ttl, used) = read_ttl_and_class(after_owner)
   words = after_owner[used..]
   kind_word = words.first() else fail BadField { message: "the record has no type" }
   kind = records.parse_kind(kind_word) else fail bad(kind_word, "isn't a type of record")
@@ -296,22 +296,25 @@ fn Context.read_entry(edit self, entry: Entry) -> Row? {
     fail bad(kind_word, "looks like a host's name, so the line may have a stray blank before it")
   }
 
-  if not entry.is_indented { @scope.owner = @read_owner(entry, kind) }
+  place = @place(entry.line)
+  if not entry.is_indented { @scope.owner = @read_owner(entry.words[0], kind, place) }
   owner = @scope.owner
     else fail BadField { message: "the first record is indented, so it has no name" }
 
   data = fields.read_data(kind, words[1..], word => @read_name(word))
-  Row { place: @place(entry.line), owner, record: Record { data, ttl } }
+  if ttl is not none { @last_ttl = ttl }
+  Row { place, owner, record: Record { data, ttl: ttl else @default_ttl else @last_ttl } }
 }
 
 // Returns whether these words would make an A, AAAA or CNAME record, if they came after a name.
-// They're read apart from the file, so that they leave no TTL or remark behind.
 fn is_host_record(words: [[u8]]) -> Bool {
-  var apart = Context { file_name: "", implied_origin: names.root() }
-  (_, used) = apart.read_ttl_and_class(words) catch _ { return false }
+  (_, used) = read_ttl_and_class(words) catch _ { return false }
   [kind_word, value] = words[used..] else return false
   kind = records.parse_kind(kind_word) else return false
-  data = fields.read_data(kind, [value], word => apart.read_name(word)) catch _ { return false }
+  data = fields.read_data(kind, [value], word => fields.name_in(word, () => names.root())) catch _ {
+    return false
+  }
+
   data is :address(_) | :alias(_)
 }
 
@@ -329,15 +332,13 @@ fn Context.obey(edit self, words: [[u8]]) {
   }
 }
 
-// Both are optional, and either may be first. Returns the record's TTL, and how many words they
-// took.
-fn Context.read_ttl_and_class(edit self, words: [[u8]]) -> (u32?, Int) {
+// Both are optional, and either may be first. Returns any TTL, and how many words they took.
+fn read_ttl_and_class(words: [[u8]]) -> (u32?, Int) {
   var ttl: u32? = none, has_class = false, used = 0
   for word in words {
     upper = word.upper_ascii()
     if word[0].is_digit() and ttl is none {
       ttl = fields.read_period(word)
-      @last_ttl = ttl
     } else if (upper == "IN" or upper == "CLASS1") and not has_class {
       has_class = true
     } else if upper == "CH" or upper == "HS" or upper == "CS" {
@@ -349,65 +350,20 @@ fn Context.read_ttl_and_class(edit self, words: [[u8]]) -> (u32?, Int) {
     used += 1
   }
 
-  (ttl else @default_ttl else @last_ttl, used)
+  (ttl, used)
 }
 
-// Some providers leave the last dot off the SOA's name. Above any $ORIGIN, that name is complete
-// all the same, but then another that ends in it may have lost its dot too.
-fn Context.read_owner(edit self, entry: Entry, kind: Kind) -> Name {
-  word = entry.words[0]
-  if @scope.origin is not none or word == "@" { return @read_name(word) }
-
-  var is_dotless = false
-  owner = name_in(word, () => {
-    is_dotless = true
-    if kind == records.soa { names.root() } else { @current_origin() }
-  })
-
-  if not is_dotless { return owner }
-  if kind == records.soa {
-    // A second SOA with another name is a mistake of its own.
-    if @implied_origin == owner and not @has_dotless_soa {
-      @has_dotless_soa = true
-      @remarks.push("The SOA's name has no last dot, so it was taken as {owner}")
-    }
-  } else if @doubt is none and @implied_origin is some(origin) and owner.ends_twice_in(origin) {
-    complaint = "has no last dot, like the SOA's name, so it could be complete or could be {owner}"
-    @doubt = @place(entry.line).mistake(bad(word, complaint).message)
-  }
-
-  owner
-}
-
-fn Context.read_name(edit self, word: [u8]) -> Name { name_in(word, () => @current_origin()) }
-
-fn name_in(word: [u8], origin: fn() -> Name fails BadField) -> Name {
-  if word.starts_with("\"") { fail bad(word, "is in quotes, where a name should be") }
-  names.parse_with(word, origin) catch names.BadName(problem) {
-    fail bad(word, "isn't a name: {problem.message}")
+fn Context.read_owner(edit self, word: [u8], kind: Kind, place: Place) -> Name {
+  if @scope.origin is none {
+    @implied_origin.read_owner(word, kind, place)
+  } else {
+    @read_name(word)
   }
 }
 
-fn Context.current_origin(edit self) -> Name {
-  if @scope.origin is some(origin) { return origin }
-  if @implied_origin is some(origin) { return origin }
-
-  guess = origin_from(@file_name) else fail BadField { message: "this needs an $ORIGIN above it" }
-  @remarks.push("It has no $ORIGIN, so {guess} was taken from the file's name.")
-  @implied_origin = guess
-  guess
-}
-
-// A server is told each file's origin by its configuration, but files are usually named after it.
-fn origin_from(file_name: Str) -> Name? {
-  stem = file_name.strip_suffix(".zone")
-    else file_name.strip_suffix(".db")
-    else file_name.strip_suffix(".txt")
-    else file_name.strip_prefix("db.")
-    else file_name
-
-  if stem == "root" { return names.root() }
-  names.parse(stem) catch _ { none }
+fn Context.read_name(edit self, word: [u8]) -> Name {
+  origin = @scope.origin else return @implied_origin.read_name(word)
+  fields.name_in(word, () => copy origin)
 }
 
 // `after` has every record that's been read, and no other that `before` lacked.
