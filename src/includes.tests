@@ -126,6 +126,21 @@ test "with no $ORIGIN, the SOA's name is the origin even if it's included" {
   )
 }
 
+test "a mistake that's only seen in the whole zone doesn't hide the SOA's name" {
+  write("cut", "; Transfer failed.")
+  (line, refusal) = each(
+    ("$INCLUDE cut", "2: in copy/cut: line 1: the transfer didn't finish, so names may be missing"),
+    ("$GENERATE 255-256 h$ A 192.0.2.$", `2: "192.0.2.256" isn't an IPv4 address`),
+    ("$GENERATE 0-1000000 h$ TXT a", "2: the zone has over 1,000,000 generated records"),
+  )
+
+  // The file's name is no origin, so without the SOA's the first line would be blamed.
+  expect read("www TXT a\n{line}\na.test. SOA . . 1 2 3 4 5", "a..b") fails Mistake {
+    line: at,
+    message,
+  } and "{at}: {message}" == refusal
+}
+
 test "an origin that's guessed in an included file is remarked on once" {
   write("soa", "@ SOA . . 1 2 3 4 5")
   expect read("$INCLUDE soa\nwww TXT a", "a.test.zone").remarks

@@ -1,5 +1,6 @@
 import ./helpers { dig_heading, dig_part, dig_rest, dig_soa }
 import ./model
+import ./records
 import ./scribe
 
 const head = "$ORIGIN example.\n@ SOA ns admin 1 2 3 4 5\n"
