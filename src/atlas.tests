@@ -1,13 +1,7 @@
 import random
 import tasks
 import ./helpers
-import ./model { World, dotted }
-
-fn atlas_of(world: World) -> Atlas {
-  var loader = Loader.new()
-  for apex in world.apexes { loader.add_contents("test", world.file(apex)) }
-  Atlas.new(loader)
-}
+import ./model { dotted }
 
 test "stale glue is a warning in the server's zone and in each that it serves, and no other" (
   seed: u32,
@@ -26,7 +20,7 @@ test "stale glue is a warning in the server's zone and in each that it serves, a
   }
 
   var warned = Set<Text>()
-  for apex, sentences in atlas_of(world).warnings {
+  for apex, sentences in Atlas.new(helpers.loader_in(world)).warnings {
     for sentence in sentences {
       (parent, some(rest)) = sentence.cut_text(" has the glue ") else continue
       server = (rest.cut_text(" for ").1 else "").cut(',').0
@@ -116,7 +110,7 @@ test "records that lead into any loop of DNAMEs load without delay" (seed: u32) 
 
 test "the labels beneath a name are those that lead to a record in any zone" (seed: u32) {
   world = model.random_world(seed)
-  atlas = atlas_of(world)
+  atlas = Atlas.new(helpers.loader_in(world))
   for above in model.all_names() {
     expected = ["*", "a", "b"].filter(
       label => world.facts.any(fact => fact.owner.ends_with("{label}.{above}"))

@@ -1,14 +1,13 @@
 import system { FakeDisk }
+import ./helpers { write }
 
 with Fs, Disk, FileInfo, FileControl = FakeDisk.new()
-
-fn write(path: Str, text: Str) { Fs.files["copy/{path}"] = copy text.bytes }
 
 // The tests write ' for a quote, and angle brackets for braces.
 fn spelled(text: Str) -> Text { text.replace("'", "\"").replace("<", "\{").replace(">", "}") }
 
 fn config_of(text: Str) -> Config {
-  write("main", spelled(text))
+  write("copy/main", spelled(text))
   var root = Root.open("copy") catch e { panic("{e}") }
   read(edit root, "copy/main", spelled(text))
 }
@@ -60,11 +59,14 @@ test "what's inside another statement is never followed" {
 }
 
 test "an include is followed in any block, from the directory once that's been read" {
-  write("first", spelled("zone 'a' < include 'terms'; >; options < include 'place'; >;"))
-  write("terms", spelled("type primary; file 'before';"))
-  write("place", spelled("directory 'var';"))
-  write("var/terms", spelled("type primary; file 'after';"))
-  write("var/zones", spelled("\nzone 'b' < include 'terms'; >; zone 'c' < include '/terms'; >;"))
+  write("copy/first", spelled("zone 'a' < include 'terms'; >; options < include 'place'; >;"))
+  write("copy/terms", spelled("type primary; file 'before';"))
+  write("copy/place", spelled("directory 'var';"))
+  write("copy/var/terms", spelled("type primary; file 'after';"))
+  write(
+    "copy/var/zones",
+    spelled("\nzone 'b' < include 'terms'; >; zone 'c' < include '/terms'; >;"),
+  )
 
   config = config_of("include 'first'; include 'zones'; include '../../out';")
   expect listing(config.zones) == ["a. before", "b. after", "c. before"]
@@ -73,7 +75,7 @@ test "an include is followed in any block, from the directory once that's been r
 }
 
 test "each view has its own zones, and one of another class is skipped" {
-  write("shared", spelled("zone 's' < type primary; file 's'; >;"))
+  write("copy/shared", spelled("zone 's' < type primary; file 's'; >;"))
   config = config_of("""
     view 'x' < include 'shared'; zone 'a' < type primary; file 'a'; >; >;
     view 'x' CH < zone 'bind' < type primary; file 'b'; >; >;
@@ -113,12 +115,12 @@ test "what's malformed is reported with its file and line" {
 
   expect config_of("\n{text}") fails Malformed { path: "copy/main", line: 2, .. }
 
-  write("inner", spelled("\n\n{text}"))
+  write("copy/inner", spelled("\n\n{text}"))
   expect config_of("include 'inner';") fails Malformed { path: "copy/inner", line: 3, .. }
 }
 
 test "a configuration can't include itself" {
-  write("inner", spelled("\ninclude '{each("main", "./inner")}';"))
+  write("copy/inner", spelled("\ninclude '{each("main", "./inner")}';"))
   message = "the configuration includes itself"
   expect config_of("options < directory '/'; >; include 'inner';") fails Malformed {
     path: "copy/inner",

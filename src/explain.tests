@@ -15,12 +15,12 @@ fn page_for(loaded: [Str], written: Str, kind: Kind = records.a) -> Text {
 test "the answer comes first, and then each handoff, alias and wildcard" {
   loaded: List<Str> = [
     ".|com NS ns.com.|ns.com A 192.0.2.1",
-    "com.|www.shop CNAME a.cdn|*.cdn 60 A 192.0.2.2",
+    "com.|www.shop CNAME a.cdn|*.cdn 5 A 192.0.2.2",
   ]
 
   expect page_for(loaded, "www.shop.com") == """
     ANSWER: a.cdn.com. has 1 record.
-      A     192.0.2.2  (TTL 60)
+      A     192.0.2.2  (TTL 5)
 
     Down to www.shop.com.
      In the zone . from test
@@ -40,7 +40,7 @@ test "the answer comes first, and then each handoff, alias and wildcard" {
          The wildcard *.cdn.com. stands in, and has 1 A record
 
     Listed at this name in the zone com.
-     CNAME a.cdn.com.
+     CNAME a.cdn.com.  (TTL 60)
     """
 }
 

@@ -1,17 +1,10 @@
 import ./entries { Mistake }
-import ./helpers { name }
+import ./helpers { head, name, refusal_of }
 import ./zone_file { parse }
-
-const head = "$ORIGIN a.test.\n@ 60 IN SOA ns1.example.com. h.example.com. 1 2 3 4 5\n"
 
 fn expect_same(directive: Str, written: Str) {
   (generated, plain) = (parse("any", "{head}{directive}"), parse("any", "{head}{written}"))
   expect generated.zone.nodes == plain.zone.nodes and generated.record_count == plain.record_count
-}
-
-fn refusal_of(text: Str) -> Mistake? {
-  _ = parse("any", text) catch e { return e }
-  none
 }
 
 test "a record is made for each number" {

@@ -1,42 +1,61 @@
-// Builds names and zones for the tests.
-import ./model { World, dotted }
+// Builds names, files and zones for the tests.
+import system { FakeDisk }
+import ./entries { Mistake }
+import ./includes { Files }
+import ./load { Loader }
+import ./model { World }
 import ./names { Name }
 import ./zone_file
 import ./zones { Zones }
+
+// This only says which fake `write` means. A test that calls it has to provide its own.
+with Fs, Disk, FileInfo, FileControl = FakeDisk.new()
 
 pub fn name(written: Str) -> Name {
   names.parse(written) catch e { panic("a test misspelled {written}: {e.message}") }
 }
 
-// Each zone is written as its apex, and then its records, with a bar before each.
-pub fn zones_of(written: [Str]) -> Zones {
-  var loaded = Zones.new()
-  for each in written {
+pub const soa = "@ 60 IN SOA ns1.example.com. h.example.com. 1 2 3 4 5"
+
+// The first two lines of a file for the zone a.test.
+pub const head = "$ORIGIN a.test.\n{soa}\n"
+
+pub fn write(path: Str, text: Str) { Fs.files[path] = copy text.bytes }
+
+pub fn refusal_of(text: Str, files: Files? = none) -> Mistake? {
+  _ = zone_file.parse("any", text, files) catch e { return e }
+  none
+}
+
+// Each zone is written as its apex, and then its lines after the SOA, with a bar before each.
+pub fn loader_of(written: [Str]) -> Loader {
+  load_good_files(written.map(each => {
     (apex, rest) = each.cut('|')
-    text = "$ORIGIN {apex}\n@ SOA ns admin 1 2 3 4 5\n{(rest else "").replace("|", "\n")}"
-    file = zone_file.parse("test", text) catch e { panic("a test's zone is wrong: {e.message}") }
-    loaded.put(file.zone, "test")
+    "$ORIGIN {apex}\n{soa}\n{(rest else "").replace("|", "\n")}"
+  }))
+}
+
+pub fn zones_of(written: [Str]) -> Zones { loader_of(written).zones }
+
+pub fn loader_in(world: World) -> Loader {
+  load_good_files(world.apexes.map(apex => world.file(apex)))
+}
+
+pub fn zones_in(world: World) -> Zones { loader_in(world).zones }
+
+fn load_good_files(texts: [Text]) -> Loader {
+  var loader = Loader.new()
+  for text in texts { loader.add_contents("test", text) }
+  for source in loader.sources {
+    if source.status is not :loaded(_) { panic("a test's zone is wrong: {source.status}") }
   }
 
-  loaded
+  loader
 }
 
 // Returns records by which x.{prefix}0 is rewritten `count` times, to x.{prefix}{count}.
 pub fn dname_chain(prefix: Str, count: Int) -> Text {
   List.filled_by(count, at => "{prefix}{at} DNAME {prefix}{at + 1}").join("|")
-}
-
-pub fn zones_in(world: World) -> Zones {
-  var loaded = Zones.new()
-  for apex in world.apexes {
-    file = zone_file.parse("test", world.file(apex)) catch e {
-      panic("{dotted(apex)}: {e.message}")
-    }
-
-    loaded.put(file.zone, "test")
-  }
-
-  loaded
 }
 
 // A provider's export, whose SOA's name has no last dot.

@@ -2,26 +2,27 @@ import random
 import system { FakeDisk }
 import ./assembly { ZoneFile }
 import ./entries { Mistake }
-import ./helpers { dig_heading, dig_part, dig_soa }
+import ./helpers { dig_heading, dig_part, dig_soa, head, refusal_of, write }
 import ./model
 import ./scribe
 import ./zone_file
 
 with Fs, Disk, FileInfo, FileControl = FakeDisk.new()
 
-const head = "$ORIGIN a.test.\n@ SOA . . 1 2 3 4 5\n"
-
-fn write(path: Str, text: Str) { Fs.files["copy/{path}"] = copy text.bytes }
-
-fn read(text: Str, file_name: Str = "any") -> ZoneFile {
-  write("main", text)
+// Saves the text as the file main, and fetches what it includes.
+fn files_for(text: Str) -> Files {
+  write("copy/main", text)
   root = Root.open("copy") catch e { panic("{e}") }
-  zone_file.parse(file_name, text, fetch(root, text))
+  fetch(root, text)
 }
 
-fn refusal_of(text: Str) -> Text {
-  _ = read(text) catch e { return "{e.line}: {e.message}" }
-  "accepted"
+fn read(text: Str, file_name: Str = "any") -> ZoneFile {
+  zone_file.parse(file_name, text, files_for(text))
+}
+
+fn verdict_on(text: Str) -> Text {
+  mistake = refusal_of(text, files_for(text)) else return "accepted"
+  "{mistake.line}: {mistake.message}"
 }
 
 fn expect_same(text: Str, written: Str) {
@@ -29,7 +30,7 @@ fn expect_same(text: Str, written: Str) {
 }
 
 test "an included file inherits everything, and leaves only its TTL" {
-  write("my hosts", " TXT b\npc TXT c\n$TTL 5\n$ORIGIN x\ny TXT d")
+  write("copy/my hosts", " TXT b\npc TXT c\n$TTL 5\n$ORIGIN x\ny TXT d")
   (origin, under) = each(("", ""), ("lab", ".lab"), ("lab.a.test.", ".lab"))
   expect_same(
     "{head}www 9 TXT a\n$include \"my hosts\" {origin} ; note\n TXT e\nmail TXT f",
@@ -38,8 +39,8 @@ test "an included file inherits everything, and leaves only its TTL" {
 }
 
 test "a file may be included many times, and is listed once" {
-  write("a", "$INCLUDE b\n$INCLUDE /b x")
-  write("b", "$GENERATE 1-1 h$ TXT a")
+  write("copy/a", "$INCLUDE b\n$INCLUDE /b x")
+  write("copy/b", "$GENERATE 1-1 h$ TXT a")
   text = "{head}$INCLUDE a\n$INCLUDE a y"
   expect_same(text, "{head}h1 TXT a\nh1.x TXT a\nh1.y TXT a\nh1.x.y TXT a")
   expect read(text).included == ["copy/a", "copy/b"] and read(text).remarks.is_empty()
@@ -50,84 +51,84 @@ test "a mistake in an included file is blamed on that file and line" {
     "y A 192.0.2.400",
     "y TXT (",
     "@ CNAME b",
-    "@ SOA . . 2 2 3 4 5",
+    "@ SOA ns1.example.com. h.example.com. 2 2 3 4 5",
     " key A 192.0.2.1",
     "$GENERATE 2-1 h TXT a",
     "$INCLUDE gone",
     "; Transfer failed.",
   )
 
-  write("outer", "$INCLUDE hosts")
-  write("hosts", "pc TXT a\n{line}")
-  expect refusal_of("{head}$INCLUDE {each("hosts", "outer")}")
+  write("copy/outer", "$INCLUDE hosts")
+  write("copy/hosts", "pc TXT a\n{line}")
+  expect verdict_on("{head}$INCLUDE {each("hosts", "outer")}")
     .starts_with("3: in copy/hosts: line 2: ")
 }
 
 test "a mistake after an $INCLUDE is the including file's" {
-  write("hosts", "pc TXT a")
-  expect refusal_of("{head}$INCLUDE hosts\nwww A x") == `4: "x" isn't an IPv4 address`
-  expect refusal_of("$INCLUDE hosts\n TXT a")
+  write("copy/hosts", "pc TXT a")
+  expect verdict_on("{head}$INCLUDE hosts\nwww A x") == `4: "x" isn't an IPv4 address`
+  expect verdict_on("$INCLUDE hosts\n TXT a")
     == "2: the first record is indented, so it has no name"
 }
 
 test "a directive of any other form refuses the zone" {
-  write("hosts", "pc TXT a")
+  write("copy/hosts", "pc TXT a")
   line = each("", "hosts a b", `"hosts"a`, `""`, "hosts a..b", `hosts "a"`)
   expect read("{head}$INCLUDE {line}") fails Mistake { line: 3, .. }
   expect read("{head} $INCLUDE hosts") fails Mistake { line: 3, .. }
-  expect refusal_of("{head}$INCLUDE gone") == "3: copy/gone can't be read: no such file or folder"
+  expect verdict_on("{head}$INCLUDE gone") == "3: copy/gone can't be read: no such file or folder"
 }
 
 test "a file can't include itself, however that's spelled" {
-  write("a", "$INCLUDE {each("a", "./a", "b", "main")}")
-  write("b", "$INCLUDE /./a")
-  expect refusal_of("{head}$INCLUDE a").ends_with("includes itself")
+  write("copy/a", "$INCLUDE {each("a", "./a", "b", "main")}")
+  write("copy/b", "$INCLUDE /./a")
+  expect verdict_on("{head}$INCLUDE a").ends_with("includes itself")
 }
 
 test "a zone may have 1,000 inclusions, in a row or one inside another" {
   count = each(1000, 1001)
-  for at in 1..count { write("chain{at}", "$INCLUDE chain{at + 1}") }
-  for at in 1..=count { write("row{at}", "") }
-  write("chain{count}", "")
+  for at in 1..count { write("copy/chain{at}", "$INCLUDE chain{at + 1}") }
+  for at in 1..=count { write("copy/row{at}", "") }
+  write("copy/chain{count}", "")
   text = each(
     "$INCLUDE chain1",
     "$INCLUDE row1\n".repeat(count),
     List.filled_by(count, at => "$INCLUDE row{at + 1}").join("\n"),
   )
 
-  expect refusal_of("{text}\n{head}")
+  expect verdict_on("{text}\n{head}")
     .ends_with(if count == 1000 { "accepted" } else { "the zone has over 1,000 inclusions" })
 }
 
 test "files that each include the next twice are refused without delay" {
-  for at in 0..60 { write("f{at}", "$INCLUDE f{at + 1}\n".repeat(2)) }
-  write("f60", "")
-  expect refusal_of("$INCLUDE f0\n{head}").ends_with("over 1,000 inclusions")
+  for at in 0..60 { write("copy/f{at}", "$INCLUDE f{at + 1}\n".repeat(2)) }
+  write("copy/f60", "")
+  expect verdict_on("$INCLUDE f0\n{head}").ends_with("over 1,000 inclusions")
 }
 
 test "the limit on generated records is for the whole zone" {
-  write("more", "$GENERATE 1-1000000 h$ TXT a")
-  expect refusal_of("{head}$GENERATE 1-1 h TXT a\n$INCLUDE more")
+  write("copy/more", "$GENERATE 1-1000000 h$ TXT a")
+  expect verdict_on("{head}$GENERATE 1-1 h TXT a\n$INCLUDE more")
     == "4: in copy/more: line 1: the zone has over 1,000,000 generated records"
 }
 
 test "an included record that's outside the zone gets a remark that names its file" {
-  write("hosts", "\npc TXT a")
+  write("copy/hosts", "\npc TXT a")
   expect read("{head}$INCLUDE hosts other.").remarks
     == ["Line 2 of copy/hosts is ignored, because pc.other. is outside the zone."]
 }
 
 test "with no $ORIGIN, the SOA's name is the origin even if it's included" {
-  write("soa", "a.test{each("", ".")} SOA . . 1 2 3 4 5")
-  write("hosts", "$ORIGIN x.a.test.\ny TXT b")
+  write("copy/soa", "a.test{each("", ".")} SOA . . 1 2 3 4 5")
+  write("copy/hosts", "$ORIGIN x.a.test.\ny TXT b")
   expect_same(
     "www TXT a\n$INCLUDE hosts\n$INCLUDE soa\nmail TXT c",
-    "{head}www TXT a\ny.x TXT b\nmail TXT c",
+    "a.test. SOA . . 1 2 3 4 5\nwww TXT a\ny.x TXT b\nmail TXT c",
   )
 }
 
 test "a mistake that's only seen in the whole zone doesn't hide the SOA's name" {
-  write("cut", "; Transfer failed.")
+  write("copy/cut", "; Transfer failed.")
   (line, refusal) = each(
     ("$INCLUDE cut", "2: in copy/cut: line 1: the transfer didn't finish, so names may be missing"),
     ("$GENERATE 255-256 h$ A 192.0.2.$", `2: "192.0.2.256" isn't an IPv4 address`),
@@ -142,29 +143,29 @@ test "a mistake that's only seen in the whole zone doesn't hide the SOA's name" 
 }
 
 test "an origin that's guessed in an included file is remarked on once" {
-  write("soa", "@ SOA . . 1 2 3 4 5")
+  write("copy/soa", "@ SOA . . 1 2 3 4 5")
   expect read("$INCLUDE soa\nwww TXT a", "a.test.zone").remarks
     == ["It has no $ORIGIN, so a.test. was taken from the file's name."]
 }
 
 test "an export's doubtful names are refused wherever no origin was given" {
-  write("hosts", "ftp.example.com TXT a")
-  expect refusal_of("{helpers.export}\n$INCLUDE hosts").starts_with("4: in copy/hosts: line 1:")
-  expect refusal_of("{helpers.export}\n$INCLUDE hosts @") == "accepted"
-  expect refusal_of("{helpers.export}\n$INCLUDE hosts @\nexample.com TXT a").starts_with("5:")
+  write("copy/hosts", "ftp.example.com TXT a")
+  expect verdict_on("{helpers.export}\n$INCLUDE hosts").starts_with("4: in copy/hosts: line 1:")
+  expect verdict_on("{helpers.export}\n$INCLUDE hosts @") == "accepted"
+  expect verdict_on("{helpers.export}\n$INCLUDE hosts @\nexample.com TXT a").starts_with("5:")
 }
 
 test "an included transfer has to finish by itself" {
-  write("whole", "{dig_heading}{dig_part}{dig_soa}")
-  write("cut", "{dig_heading}{dig_soa}")
-  expect refusal_of("$INCLUDE whole\nftp A 192.0.2.4") == "accepted"
-  expect refusal_of("{dig_soa}$INCLUDE cut\n{dig_soa};; XFR size: 2")
+  write("copy/whole", "{dig_heading}{dig_part}{dig_soa}")
+  write("copy/cut", "{dig_heading}{dig_soa}")
+  expect verdict_on("$INCLUDE whole\nftp A 192.0.2.4") == "accepted"
+  expect verdict_on("{dig_soa}$INCLUDE cut\n{dig_soa};; XFR size: 2")
     == "2: in copy/cut: line 1: the transfer didn't finish, so names may be missing"
 }
 
 test "an included transfer that has only an SOA refuses the zone" {
-  write("ixfr", "{dig_heading}{dig_soa};; XFR size: 1 records")
-  expect refusal_of("\n$INCLUDE ixfr\nftp A 192.0.2.4")
+  write("copy/ixfr", "{dig_heading}{dig_soa};; XFR size: 1 records")
+  expect verdict_on("\n$INCLUDE ixfr\nftp A 192.0.2.4")
     == "2: in copy/ixfr: line 1: the transfer has only an SOA, so names may be missing"
 }
 
@@ -176,7 +177,7 @@ test "a zone reads the same when its end is moved into files that include one an
     var text = ""
     for at, entry in reverse written {
       if rng.below(3) == 0 {
-        write("part{at}", text)
+        write("copy/part{at}", text)
         text = "$INCLUDE part{at}"
       }
 

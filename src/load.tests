@@ -1,14 +1,13 @@
 import random
 import sim
 import system { FakeDisk }
+import ./helpers { write }
 import ./records
 import ./view { Rig }
 
 with Fs, Disk, FileInfo, FileControl = FakeDisk.new()
 
 const zone_text = "@ SOA ns admin 1 2 3 4 5\nwww A 192.0.2.1\n"
-
-fn write(path: Str, text: Str) { Fs.files[path] = copy text.bytes }
 
 fn report(loader: Loader) -> List<Text> {
   loader.sources.map(source => match source.status {

@@ -3,7 +3,7 @@ import file_details
 import sockets { FakeSignals }
 import system { FakeDisk, FakeEnv, FakeLog, FakeStdin, FakeStdout }
 import unix { FakeTerminal }
-import ./helpers { dig_heading, dig_soa }
+import ./helpers { dig_heading, dig_soa, head, soa, write }
 import ./view { Rig }
 
 fn disk_with_zone() -> FakeDisk {
@@ -49,7 +49,7 @@ test "it says so if there's no terminal" {
 }
 
 test "if no zone can be loaded, it says why and doesn't start" {
-  Fs.files["com.zone"] = copy "www A oops".bytes
+  write("com.zone", "www A oops")
   expect main() == 1
   expect Log.lines
     == ["zones: com.zone: line 1: \"oops\" isn't an IPv4 address", "zones: no zone was loaded"]
@@ -73,7 +73,7 @@ test "it needs a path" {
 test "a file is included from beneath --root, and only with it" {
   run_as_written()
   Fs.files["com.zone"].extend("\n$INCLUDE /etc/hosts")
-  Fs.files["copy/etc/hosts"] = copy "pc A 192.0.2.3".bytes
+  write("copy/etc/hosts", "pc A 192.0.2.3")
   expect main() == 1 and Log.lines[0].contains("com.zone: line 5: \"$INCLUDE\" needs --root")
 
   Env.arguments = ["--root", "gone", "com.zone"]
@@ -85,16 +85,12 @@ test "a file is included from beneath --root, and only with it" {
   expect main() == 0 and Stdout.out.contains("copy/etc/hosts")
 }
 
-const soa = "@ 60 IN SOA ns1.example.com. h.example.com. 1 2 3 4 5"
-
-fn write(path: Str, lines: [Str]) { Fs.files[path] = copy lines.join("\n").bytes }
-
-fn write_zone(file: Str, lines: [Str]) { write("copy/var/named/{file}", lines) }
+fn write_zone(file: Str, lines: [Str]) { write("copy/var/named/{file}", lines.join("\n")) }
 
 fn primary(zone: Str, file: Str) -> Text { "zone \"{zone}\" \{ type primary; file \"{file}\"; };" }
 
 fn configure(lines: [Str], arguments: [Text] = []) {
-  write("copy/etc/named.conf", [`options { directory "/var/named"; };`, lines.join("\n")])
+  write("copy/etc/named.conf", "options \{ directory \"/var/named\"; };\n{lines.join("\n")}")
   Env.arguments = ["--root", "copy", "--config", "copy/etc/named.conf"]
   Env.arguments.extend(arguments)
 }
@@ -121,11 +117,12 @@ test "a server's zones are loaded under their names, and nothing else is" {
     `include "/etc/named.conf.local";`,
   ])
 
-  write("copy/etc/named.conf.local", [
+  local = [
     `zone "example.net" { type slave; masters { 192.0.2.53 key "x"; };`,
     `file "/var/named/net.zone"; };`,
-  ])
+  ]
 
+  write("copy/etc/named.conf.local", local.join("\n"))
   write_zone("db.192.0.2", [soa, "1 PTR www.example.net."])
   write_zone("net.zone", [soa, "www A 192.0.2.1"])
   write_zone("net.bak", [soa, "www A 192.0.2.66"])
@@ -164,7 +161,7 @@ test "one file serves many zones, and a zone that isn't loaded is listed by name
 
 test "a draft replaces the server's copy, and includes files as that would" {
   configure_parked(["draft"])
-  write("draft", ["$ORIGIN a.test.", soa, each("@ A 192.0.2.7", "$INCLUDE apex")])
+  write("draft", "{head}{each("@ A 192.0.2.7", "$INCLUDE apex")}")
   write_zone("apex", ["@ A 192.0.2.7"])
 
   var rig = start()
@@ -177,7 +174,7 @@ test "a draft replaces the server's copy, and includes files as that would" {
 
 // Writes a file for the zone a.test.
 fn write_version(path: Str, serial: Int, lines: [Str] = []) {
-  write(path, ["$ORIGIN a.test.", soa.replace(" 1 2 ", " {serial} 2 "), lines.join("\n")])
+  write(path, "{head.replace(" 1 2 ", " {serial} 2 ")}{lines.join("\n")}")
 }
 
 fn write_zone_and_backup() {
@@ -211,7 +208,7 @@ test "a backup answers if it's named before its folder" {
 
 test "a file that the zone includes doesn't answer in its place" {
   write_version("zones/a.test.head", 1)
-  write("zones/a.test.zone", ["$INCLUDE a.test.head", "www A 192.0.2.1"])
+  write("zones/a.test.zone", "$INCLUDE a.test.head\nwww A 192.0.2.1")
   if each(false, true) {
     Fs.files["zones/a.test.zz"] = copy Fs.files["zones/a.test.zone"]
   }
@@ -239,7 +236,7 @@ test "a broken file takes no zone's place, and only it is counted, and is listed
 }
 
 fn configure_draft(line: Str) {
-  write("srv/named.conf", [primary("a.test", "a.db")])
+  write("srv/named.conf", primary("a.test", "a.db"))
   write_version("srv/a.db", 1, ["www A 192.0.2.1"])
   write_version("draft/a.db", 1, [line])
   Env.arguments = ["--root", "srv", "--config", "srv/named.conf", "draft/a.db"]
@@ -329,7 +326,7 @@ test "a zone is unknown if what it includes can't be used" {
   configure([primary("a.test", "a"), primary("test", "test")])
   write_zone("test", [soa, "a NS ns.example."])
   write_including_zone("$INCLUDE hosts lab")
-  write("hosts", hosts)
+  write("hosts", hosts.join("\n"))
   reason = match each(Trouble.all) {
     :missing => "copy/var/named/hosts can't be read: no such file or folder"
     :mistaken => {
@@ -364,7 +361,7 @@ test "a key file that's taken for a zone's is refused before its secret" {
   configure([primary("a.test", "/etc/rndc.key"), primary("b.test", "b")])
   write_zone("b", [soa, "$INCLUDE /etc/rndc.key"])
   gap = each(" ", "\n\t")
-  write("copy/etc/rndc.key", ["key \"x\" \{{gap}secret \"c2VjcmV0\";{gap}};"])
+  write("copy/etc/rndc.key", "key \"x\" \{{gap}secret \"c2VjcmV0\";{gap}};")
   expect main() == 1 and Log.lines.size == 3
   expect not Log.lines.any(line => line.contains("c2VjcmV0"))
 }
@@ -402,7 +399,7 @@ test "whatever the disk does, a server's zone is loaded whole or else reported" 
 }
 
 test "a configuration that declares a zone twice uses the first, whatever its serial" {
-  write("srv/named.conf", [primary("a.test", "one"), primary("a.test", "two")])
+  write("srv/named.conf", "{primary("a.test", "one")}\n{primary("a.test", "two")}")
   write_version("srv/one", 1, ["www A 192.0.2.1"])
   write_version("srv/two", 2, ["www A 192.0.2.2"])
   Env.arguments = ["--root", "srv", "--config", "srv/named.conf"]
@@ -419,7 +416,7 @@ test "a configuration that declares a zone twice uses the first, whatever its se
 }
 
 test "if there are no views, it names the includes that could have held them" {
-  write("srv/named.conf", [`include "views.conf";`])
+  write("srv/named.conf", `include "views.conf";`)
   Env.arguments = ["--root", "srv", "--config", "srv/named.conf", "--view", "inside"]
   expect main() == 2
   expect Log.lines == [
@@ -429,7 +426,7 @@ test "if there are no views, it names the includes that could have held them" {
 
 test "a link that leads out of a folder, or to nothing, is listed as not loaded" {
   write_version("zones/a.db", 1)
-  write("outside/b.db", ["$ORIGIN b.test.", soa])
+  write("outside/b.db", "$ORIGIN b.test.\n{soa}")
   file_details.make_symlink("../outside/b.db", "zones/b.db")
   file_details.make_symlink("nothing", "zones/c.db")
   Env.arguments = ["zones"]

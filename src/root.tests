@@ -1,11 +1,12 @@
 import system { FakeDisk }
+import ./helpers
 
 with Fs, Disk, FileInfo, FileControl = FakeDisk.new()
 
 // Each file holds its own path.
 fn server() -> Root {
   for path in ["hosts", "copy2/hosts", "copy/hosts", "copy/var/hosts", "copy/var/named/hosts"] {
-    Fs.files[path] = copy path.bytes
+    helpers.write(path, path)
   }
 
   Root.open("copy")

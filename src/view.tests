@@ -1,6 +1,6 @@
 // A Session runs the view with no terminal.
 import ./faults { Filter }
-import ./helpers { dig_heading, dig_part, dig_rest, dig_soa }
+import ./helpers { dig_heading, dig_part, dig_rest, dig_soa, loader_of, soa }
 import ./load { Loader }
 import ./model { dotted }
 import ./question { Question }
@@ -119,7 +119,6 @@ test "a page warns of the faults in a zone that an alias leads into" {
 
 test "a page warns of stale glue for its zone's server, though that's named in another zone" {
   var loader = Loader.new()
-  soa = "@ SOA ns admin 1 2 3 4 5"
   loader.add_contents("com", "{soa}\na NS ns.a\nb NS ns.a\nns.a A 192.0.2.1")
   loader.add_contents("a.com", "{soa}\n@ NS ns\nns A 192.0.2.2")
   loader.add_contents(
@@ -247,7 +246,7 @@ test "an IXFR that had nothing to send leaves its zone unknown" {
 
   var loader = Loader.new()
   loader.add_contents("saved", transfer)
-  loader.add_contents("test", "$ORIGIN test.\n{soa_line}\na NS ns.example.")
+  loader.add_contents("test", "$ORIGIN test.\n{soa}\na NS ns.example.")
 
   var rig = Rig.new(loader, size: (160, 40))
   expect rig.press("/www.a.test\r").contains("UNKNOWN: the zone a.test. wasn't loaded.")
@@ -308,18 +307,7 @@ test "generated names exist, and keep a wildcard from answering" {
   expect rig.press("/m001.a.test MX\r").contains("MX    11 x0b.a.test.  (TTL 300)")
 }
 
-const soa_line = "@ 60 IN SOA ns1.example.com. h.example.com. 1 2 3 4 5"
-
-// Each file is its origin, and then its lines after the SOA, with a bar before each.
-fn rig_of(files: [Str], size: (Int, Int) = (160, 40)) -> Rig {
-  var loader = Loader.new()
-  for file in files {
-    (origin, lines) = file.cut('|')
-    loader.add_contents("any", "$ORIGIN {origin}\n{soa_line}\n{(lines else "").replace("|", "\n")}")
-  }
-
-  Rig.new(loader, size)
-}
+fn rig_of(written: [Str], size: (Int, Int) = (160, 40)) -> Rig { Rig.new(loader_of(written), size) }
 
 // Returns the lines in the list's panel that aren't blank.
 fn listed(screen: Str) -> List<Text> {
@@ -480,7 +468,7 @@ test "no keys or clicks can break the screen, at any size" (
   rows: u8,
 ) {
   var loader = sample_loader()
-  loader.add_contents("example", "{soa_line}\n@ MX 1 gone\n@ MX 2 @\nwww CNAME gone")
+  loader.add_contents("example", "{soa}\n@ MX 1 gone\n@ MX 2 @\nwww CNAME gone")
   var rig = Rig.new(if rows < 128 { sample_loader() } else { loader }, (columns, rows % 50))
   _ = rig.press("")
   for choice in choices.first_items(60) {

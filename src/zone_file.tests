@@ -1,9 +1,7 @@
-import ./helpers { dig_heading, dig_part, dig_rest, dig_soa }
+import ./helpers { dig_heading, dig_part, dig_rest, dig_soa, head, refusal_of }
 import ./model
 import ./records
 import ./scribe
-
-const head = "$ORIGIN example.\n@ SOA ns admin 1 2 3 4 5\n"
 
 fn full_listing(text: Str) -> List<Text> {
   var lines = List<Text>()
@@ -82,7 +80,7 @@ test "the SOA's name is completed if it's @ or has an $ORIGIN above it" {
 
 test "a repeated record counts once, as the SOA does at the end of a transfer" {
   text = "{head}a CNAME b\nA 9 CNAME B\n{head}"
-  expect listing(text) == ["a.example. - CNAME b.example."]
+  expect listing(text) == ["a.a.test. 60 CNAME b.a.test."]
   expect parse("any", text).record_count == 2
 }
 
@@ -124,7 +122,7 @@ test "one SOA loads if dig counted more, as it does for a whole transfer with +o
 
 test "records that differ only in a byte that isn't UTF-8 are both kept" {
   latin_1 = concat([head, "a TXT caf", [0xe9], "\na TXT caf", [0xe8], "\n"])
-  kept = parse("any", latin_1).zone.records_at(names.parse("a.example"))
+  kept = parse("any", latin_1).zone.records_at(names.parse("a.a.test"))
   expect kept.map(record => record.value()) == [`caf\233`, `caf\232`]
 }
 
@@ -137,7 +135,7 @@ test "a record outside the zone is ignored, with a remark" {
 
 test "a signed zone may sign its aliases, and its hashes aren't names" {
   text = "{head}a CNAME b\na RRSIG CNAME 13\na NSEC b\nx NSEC3 1 0 0 -\nx RRSIG NSEC3 13"
-  expect listing(text).size == 3 and listing(text).all(line => line.starts_with("a.example."))
+  expect listing(text).size == 3 and listing(text).all(line => line.starts_with("a.a.test."))
 }
 
 test "one bad line refuses the whole file" {
@@ -155,9 +153,9 @@ test "one bad line refuses the whole file" {
     " $GENERATE 1-9 h$ A 192.0.2.$",
     "$TTL",
     " $ORIGIN lab",
-    "@ SOA ns admin 2 2 3 4 5",
-    "sub SOA ns admin 1 2 3 4 5",
-    "other. SOA ns admin 1 2 3 4 5",
+    "@ SOA ns1.example.com. h.example.com. 2 2 3 4 5",
+    "sub SOA ns1.example.com. h.example.com. 1 2 3 4 5",
+    "other. SOA ns1.example.com. h.example.com. 1 2 3 4 5",
     "@ CNAME a",
     "mail CNAME a",
     "* NS ns",
@@ -334,11 +332,6 @@ fn only_soa_at(line: Int) -> Mistake {
   Mistake { line, message: "the transfer has only an SOA, so names may be missing" }
 }
 
-fn refusal_of(text: Str) -> Mistake? {
-  _ = parse("any", text) catch e { return e }
-  none
-}
-
 test "a transfer is refused at the line that says it failed, or else at its heading" (seed: u32) {
   world = model.random_world(seed)
   (top, heading) = [("", 1), ("\u{feff}", 1), ("\n", 2), ("; saved\r\n\r\n", 3)][seed % 4]
@@ -414,7 +407,7 @@ test "a backslash lets a label hold any byte" {
   // Both spellings are one name, directly beneath the apex.
   read = parse("any", text)
   expect read.record_count == 2 and read.remarks.is_empty()
-  expect read.zone.nodes.keys().map(name => name.depth()) == [1, 2]
+  expect read.zone.nodes.keys().map(name => name.depth()) == [2, 3]
 }
 
 test "a zone whose name is known has that as its origin, and its SOA has to be there" {
