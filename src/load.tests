@@ -3,7 +3,7 @@ import sim
 import system { FakeDisk }
 import ./helpers { write }
 import ./records
-import ./view { Rig }
+import ./rig { Rig }
 
 with Fs, Disk, FileInfo, FileControl = FakeDisk.new()
 

@@ -4,7 +4,7 @@ import sockets { FakeSignals }
 import system { FakeDisk, FakeEnv, FakeLog, FakeStdin, FakeStdout }
 import unix { FakeTerminal }
 import ./helpers { dig_heading, dig_soa, head, soa, write }
-import ./view { Rig }
+import ./rig { Rig, file_rows }
 
 fn disk_with_zone() -> FakeDisk {
   var disk = FakeDisk.new()
@@ -100,12 +100,6 @@ fn start() -> Rig {
   Rig.new(load_all(cli.read<Options>("zones")), size: (200, 40))
 }
 
-// Each row in the list of files takes two lines.
-fn rows_on(screen: Str) -> List<Text> {
-  cells = screen.lines().filter_map(line => line.strip_prefix("│")?.cut_text("│").0)
-  cells.filter(cell => not cell.is_blank()).chunks(2).map(row => "{row[0].trim()}: {row[1].trim()}")
-}
-
 test "a server's zones are loaded under their names, and nothing else is" {
   configure([
     `include "/etc/rndc.key";`,
@@ -130,7 +124,7 @@ test "a server's zones are loaded under their names, and nothing else is" {
   var rig = start()
   expect rig.press("/www.example.net\r").contains("A     192.0.2.1 ")
   expect rig.press("/1.2.0.192.in-addr.arpa PTR\r").contains("PTR   www.example.net. ")
-  expect rows_on(rig.press("5"))
+  expect file_rows(rig.press("5"))
     == ["rndc.key: not loaded", "db.192.0.2: 2.0.192.in-addr.arpa.", "net.zone: example.net."]
 }
 
@@ -149,7 +143,7 @@ test "one file serves many zones, and a zone that isn't loaded is listed by name
   expect rig.press("/{each("c", "d", "e")}.test\r").contains("UNKNOWN")
 
   files = rig.press("5")
-  expect rows_on(files) == [
+  expect file_rows(files) == [
     "d: d.test. not loaded",
     "named.conf: c.test. not loaded",
     "parked: a.test.",
@@ -168,7 +162,7 @@ test "a draft replaces the server's copy, and includes files as that would" {
   expect rig.press("/a.test\r").contains("A     192.0.2.7 ")
   expect rig.press("/www.a.test\r").contains("NO SUCH NAME")
   expect rig.press("/www.b.test\r").contains("A     192.0.2.9 ")
-  expect rows_on(rig.press("5")).has("parked: a.test. passed over")
+  expect file_rows(rig.press("5")).has("parked: a.test. passed over")
   expect rig.press("jj").contains("PASSED OVER: the zone a.test. comes from draft ")
 }
 
@@ -193,7 +187,7 @@ test "a backup doesn't answer in place of the zone beside it" {
   expect rig.press("/gone.a.test\r").contains("NO SUCH NAME")
 
   files = rig.press("5")
-  expect rows_on(files) == ["a.test.old: passed over", "a.test.zone: a.test."]
+  expect file_rows(files) == ["a.test.old: passed over", "a.test.zone: a.test."]
   expect files.contains("PASSED OVER: the zone a.test. comes from zones/a.test.zone ")
 }
 
@@ -218,7 +212,7 @@ test "a file that the zone includes doesn't answer in its place" {
   screen = rig.press("/www.a.test\r")
   expect screen.contains("ANSWER")
     and screen.contains("In the zone a.test. from zones/a.test.zone ")
-  expect rows_on(rig.press("5"))[0] == "a.test.head: passed over"
+  expect file_rows(rig.press("5"))[0] == "a.test.head: passed over"
 }
 
 test "a broken file takes no zone's place, and only it is counted, and is listed first" {
@@ -231,7 +225,7 @@ test "a broken file takes no zone's place, and only it is counted, and is listed
   expect screen.contains("ANSWER")
     and screen.contains("In the zone a.test. from zones/a.test.zone ")
   expect screen.contains("\n1 file couldn't be loaded.") and not screen.contains("passed over")
-  expect rows_on(rig.press("5"))
+  expect file_rows(rig.press("5"))
     == ["{broken}: not loaded", "a.test.old: passed over", "a.test.zone: a.test."]
 }
 
@@ -266,7 +260,7 @@ test "a server's copy that's broken couldn't be loaded, though a draft replaces 
   write_version("srv/a.db", 1, ["www A oops"])
   var rig = start()
   expect rig.press("").contains("\n1 file couldn't be loaded.")
-  expect rows_on(rig.press("5")) == ["a.db: a.test. not loaded", "a.db: a.test."]
+  expect file_rows(rig.press("5")) == ["a.db: a.test. not loaded", "a.db: a.test."]
 }
 
 fn configure_views(arguments: [Text]) {
@@ -411,7 +405,7 @@ test "a configuration that declares a zone twice uses the first, whatever its se
   expect screen.contains("\n1 file was passed over.")
 
   files = rig.press("5")
-  expect rows_on(files) == ["two: a.test. passed over", "one: a.test."]
+  expect file_rows(files) == ["two: a.test. passed over", "one: a.test."]
   expect rig.press("\r") == files
 }
 
@@ -433,7 +427,7 @@ test "a link that leads out of a folder, or to nothing, is listed as not loaded"
 
   var rig = start()
   expect rig.press("").contains("\n2 files couldn't be loaded.")
-  expect rows_on(rig.press("5")) == ["b.db: not loaded", "c.db: not loaded", "a.db: a.test."]
+  expect file_rows(rig.press("5")) == ["b.db: not loaded", "c.db: not loaded", "a.db: a.test."]
 
   page = rig.press("j")
   expect page.contains("╭ zones/c.db ") and page.contains("NOT LOADED: no such file or folder ")
@@ -446,7 +440,7 @@ test "a file's row points to its remarks, and its page gives them" {
   Env.arguments = ["a.db"]
   var rig = start()
   screen = rig.press("5")
-  expect rows_on(screen) == ["a.db: a.test. (see remarks)"]
+  expect file_rows(screen) == ["a.db: a.test. (see remarks)"]
   expect screen.contains("LOADED: 1 record of the zone a.test. ")
   expect screen.contains("Line 3 is ignored, because www.other. is outside the zone. ")
 }
@@ -462,6 +456,6 @@ test "the sample server answers as README.md says" {
   var rig = start()
   expect rig.press("/www.ofice.test\r").contains("A     {address} ")
   expect rig.press("/pc07.lab.office.test\r").contains(lab)
-  expect rows_on(rig.press("5")).filter(row => row.contains("not loaded"))
+  expect file_rows(rig.press("5")).filter(row => row.contains("not loaded"))
     == ["rndc.key: not loaded"]
 }

@@ -1,34 +1,10 @@
-// A Session runs the view with no terminal.
 import ./faults { Filter }
-import ./helpers { dig_heading, dig_part, dig_rest, dig_soa, loader_of, soa }
+import ./helpers { dig_heading, dig_part, dig_rest, dig_soa, soa }
 import ./load { Loader }
 import ./model { dotted }
 import ./question { Question }
 import ./records
-
-const sample = embed "../sample/"
-
-fn sample_loader() -> Loader {
-  var loader = Loader.new()
-  for (file_name, bytes) in sample { loader.add_contents(file_name, bytes) }
-  loader
-}
-
-pub type Rig { atlas: Atlas, app: App, session: ui.Session }
-
-pub fn Rig.new(take loader: Loader = sample_loader(), size: (Int, Int) = (120, 40)) -> Rig {
-  atlas = Atlas.new(loader)
-  app = App.new(atlas)
-  Rig { atlas, app, session: ui.Session.new(size) }
-}
-
-// Returns the text on the screen after these keys are typed.
-pub fn Rig.press(edit self, keys: Str) -> Text {
-  @session.send_keys(keys)
-  frame =
-    @session.render((edit provider) => with ui.View = edit provider { show(@atlas, edit @app) })
-  frame.text()
-}
+import ./rig { Rig, listed, rig_of, sample_loader, top_line }
 
 const down = "\x1b[B"
 const right = "\x1b[C"
@@ -138,8 +114,6 @@ test "an empty filter says so" {
   var rig = Rig.new(loader)
   expect rig.press("2jk\r").contains("None were found")
 }
-
-fn top_line(screen: Str) -> Str { screen.lines()[0].trim() }
 
 test "the top line shortens its longest titles to fit, and keeps each key and count" {
   (columns, expected) = each(
@@ -305,15 +279,6 @@ test "generated names exist, and keep a wildcard from answering" {
   expect rig.press("/lab.a.test\r").contains("NO SUCH TYPE")
   expect rig.press("/m002.a.test\r").contains("A     192.0.2.99 ")
   expect rig.press("/m001.a.test MX\r").contains("MX    11 x0b.a.test.  (TTL 300)")
-}
-
-fn rig_of(written: [Str], size: (Int, Int) = (160, 40)) -> Rig { Rig.new(loader_of(written), size) }
-
-// Returns the lines in the list's panel that aren't blank.
-fn listed(screen: Str) -> List<Text> {
-  bordered = screen.replace("┃", "│")  // The scroll bar is drawn on the border.
-  cells = bordered.lines().filter_map(line => line.strip_prefix("│"))
-  cells.map(line => "{line.cut_text("│").0.trim()}").filter(line => not line.is_empty())
 }
 
 test "a missing last dot is a dead end, whose page explains the target" {
