@@ -64,12 +64,3 @@ pub const export = """
   www.example.com. 60 IN A 192.0.2.3
   mail 60 IN A 192.0.2.2
   """
-
-// The pieces of a transfer of example.com., as dig prints it.
-pub const dig_heading = "; <<>> DiG 9.18.24 <<>> @ns1.example.com example.com AXFR\n"
-pub const dig_soa = "example.com. 3600 IN SOA ns1.example.com. h.example.com. 1 2 3 4 5\n"
-
-pub const dig_part =
-  "{dig_soa}example.com. 3600 IN NS ns1.example.com.\nmail.example.com. 3600 IN A 192.0.2.2\n"
-
-pub const dig_rest = "ns1.example.com. 3600 IN A 192.0.2.1\nwww.example.com. 3600 IN A 192.0.2.3\n"

@@ -2,7 +2,7 @@ import random
 import system { FakeDisk }
 import ./assembly { ZoneFile }
 import ./entries { Mistake }
-import ./helpers { dig_heading, dig_part, dig_soa, head, refusal_of, write }
+import ./helpers { head, refusal_of, write }
 import ./model
 import ./scribe
 import ./zone_file
@@ -20,7 +20,8 @@ fn read(text: Str, file_name: Str = "any") -> ZoneFile {
   zone_file.parse(file_name, text, files_for(text))
 }
 
-fn verdict_on(text: Str) -> Text {
+// Returns "accepted", or else the line that's blamed and why.
+pub fn verdict_on(text: Str) -> Text {
   mistake = refusal_of(text, files_for(text)) else return "accepted"
   "{mistake.line}: {mistake.message}"
 }
@@ -153,20 +154,6 @@ test "an export's doubtful names are refused wherever no origin was given" {
   expect verdict_on("{helpers.export}\n$INCLUDE hosts").starts_with("4: in copy/hosts: line 1:")
   expect verdict_on("{helpers.export}\n$INCLUDE hosts @") == "accepted"
   expect verdict_on("{helpers.export}\n$INCLUDE hosts @\nexample.com TXT a").starts_with("5:")
-}
-
-test "an included transfer has to finish by itself" {
-  write("copy/whole", "{dig_heading}{dig_part}{dig_soa}")
-  write("copy/cut", "{dig_heading}{dig_soa}")
-  expect verdict_on("$INCLUDE whole\nftp A 192.0.2.4") == "accepted"
-  expect verdict_on("{dig_soa}$INCLUDE cut\n{dig_soa};; XFR size: 2")
-    == "2: in copy/cut: line 1: the transfer didn't finish, so names may be missing"
-}
-
-test "an included transfer that has only an SOA refuses the zone" {
-  write("copy/ixfr", "{dig_heading}{dig_soa};; XFR size: 1 records")
-  expect verdict_on("\n$INCLUDE ixfr\nftp A 192.0.2.4")
-    == "2: in copy/ixfr: line 1: the transfer has only an SOA, so names may be missing"
 }
 
 test "a zone reads the same when its end is moved into files that include one another" (seed: u32) {

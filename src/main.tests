@@ -3,8 +3,9 @@ import file_details
 import sockets { FakeSignals }
 import system { FakeDisk, FakeEnv, FakeLog, FakeStdin, FakeStdout }
 import unix { FakeTerminal }
-import ./helpers { dig_heading, dig_soa, head, soa, write }
+import ./helpers { head, soa, write }
 import ./rig { Rig, file_rows }
+import ./transfers { dig_heading, dig_soa }
 
 fn disk_with_zone() -> FakeDisk {
   var disk = FakeDisk.new()

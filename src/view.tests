@@ -1,5 +1,5 @@
 import ./faults { Filter }
-import ./helpers { dig_heading, dig_part, dig_rest, dig_soa, soa }
+import ./helpers { soa }
 import ./load { Loader }
 import ./model { dotted }
 import ./question { Question }
@@ -195,49 +195,6 @@ test "every zone on every way down is named with its own file" (seed: u32) {
   said = pages.flat_map(page => page.lines.map(line => line.text))
   true_lines = world.apexes.map(apex => "In the zone {dotted(apex)} from saved/{apex}db")
   for line in said.filter(each => each.starts_with("In the zone")) { expect true_lines.has(line) }
-}
-
-test "a transfer that failed leaves its zone unknown, and no server is blamed" {
-  (heading, line) = each((dig_heading, 5), ("", 4))
-  var loader = Loader.new()
-  loader.add_contents("saved", "{heading}{dig_part}; Transfer failed.\n")
-  loader.add_contents("com", "@ SOA . . 1 2 3 4 5\nexample NS ns1.example\nns1.example A 192.0.2.1")
-
-  var rig = Rig.new(loader, size: (160, 40))
-  screen = rig.press("/{each("www", "mail")}.example.com\r")
-  expect screen.contains("UNKNOWN: the zone example.com. wasn't loaded.")
-  expect screen.contains("2 Loops (0)  3 Addresses (0)  4 Disagreements (0)")
-  expect rig.press("5")
-    .contains("NOT LOADED: line {line}: the transfer didn't finish, so names may be missing")
-}
-
-test "an IXFR that had nothing to send leaves its zone unknown" {
-  transfer = """
-    ; <<>> DiG 9.18.24 <<>> @ns1.example.com a.test IXFR=1
-    a.test. 60 IN SOA ns1.example.com. h.example.com. 1 2 3 4 5
-    ;; XFR size: 1 records (messages 1, bytes 90)
-    """
-
-  var loader = Loader.new()
-  loader.add_contents("saved", transfer)
-  loader.add_contents("test", "$ORIGIN test.\n{soa}\na NS ns.example.")
-
-  var rig = Rig.new(loader, size: (160, 40))
-  expect rig.press("/www.a.test\r").contains("UNKNOWN: the zone a.test. wasn't loaded.")
-  expect rig.press("5")
-    .contains("NOT LOADED: line 1: the transfer has only an SOA, so names may be missing")
-}
-
-test "a transfer that broke off doesn't keep out a complete one" {
-  var loader = Loader.new()
-  loader.add_contents("1", "{dig_heading}{dig_part}")
-  loader.add_contents("2", "{dig_heading}{dig_part}{dig_rest}{dig_soa}")
-
-  var rig = Rig.new(loader)
-  expect rig.press("5").contains("NOT LOADED: line 1: the transfer didn't finish")
-  expect rig.press("j").contains("LOADED: 5 records")
-  screen = rig.press("/www.example.com\r")
-  expect screen.contains("ANSWER: www.example.com. has 1 record.") and screen.contains("192.0.2.3")
 }
 
 test "a loaded file shows what was guessed, and Enter goes to its zone" {

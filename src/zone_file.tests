@@ -1,4 +1,4 @@
-import ./helpers { dig_heading, dig_part, dig_rest, dig_soa, head, refusal_of }
+import ./helpers { head, refusal_of }
 import ./model
 import ./records
 import ./scribe
@@ -16,7 +16,7 @@ fn full_listing(text: Str) -> List<Text> {
 }
 
 // Lists every record but the SOA.
-fn listing(text: Str) -> List<Text> {
+pub fn listing(text: Str) -> List<Text> {
   full_listing(text).filter(line => not line.contains(" SOA "))
 }
 
@@ -82,42 +82,6 @@ test "a repeated record counts once, as the SOA does at the end of a transfer" {
   text = "{head}a CNAME b\nA 9 CNAME B\n{head}"
   expect listing(text) == ["a.a.test. 60 CNAME b.a.test."]
   expect parse("any", text).record_count == 2
-}
-
-test "a transfer that was signed with a key loads as dig prints it" {
-  text = """
-    ; <<>> DiG 9.18.24 <<>> -k transfer.key @192.0.2.1 example. AXFR
-    ;; global options: +cmd
-    example.  3600 IN SOA ns.example. admin.example. 1 2 3 4 5
-    example.  3600 IN NS ns.example.
-    transfer. 0 ANY TSIG hmac-sha256. 1799500000 300 32 q83vEjRWeJCrze8SNFZ4kA== 4711 NOERROR 0
-    ns.example. 3600 IN A 192.0.2.1
-    example.  3600 IN SOA ns.example. admin.example. 1 2 3 4 5
-    transfer. 0 ANY TSIG hmac-sha256. 1799500000 300 32 kKvN7xI0VniQq83vEjRWeA== 4711 NOERROR 0
-    ;; XFR size: 4 records (messages 2, bytes 350)
-    """
-
-  expect listing(text) == ["example. 3600 NS ns.example.", "ns.example. 3600 A 192.0.2.1"]
-  expect parse("any", text).remarks.is_empty()
-}
-
-test "a file needs no closing SOA if dig gave its size, or if it isn't dig's" {
-  size = ";; XFR size: 6 records (messages 1, bytes 200)"
-  expect parse("any", "{dig_heading}{dig_part}{dig_rest}{size}").record_count == 5
-  expect parse("any", dig_part).record_count == 3
-}
-
-const size_of_one = ";; XFR size: 1 records (messages 1, bytes 90)\n"
-
-test "one SOA loads if it's repeated, has another record after it, or has no heading" {
-  expect parse("any", "{dig_heading}{dig_soa}{dig_soa}{size_of_one}").record_count == 1
-  expect parse("any", "{dig_heading}{dig_soa}www 60 IN A 192.0.2.1\n{size_of_one}").record_count
-    == 2
-  expect parse("any", "{dig_soa}{size_of_one}").record_count == 1
-}
-
-test "one SOA loads if dig counted more, as it does for a whole transfer with +onesoa" {
-  expect parse("any", "{dig_heading}{dig_soa};; XFR size: {each(2, 10)} records").record_count == 1
 }
 
 test "records that differ only in a byte that isn't UTF-8 are both kept" {
@@ -299,71 +263,6 @@ test "a second SOA with no last dot is blamed itself, and not the names above it
 test "a file of 100,000 SOAs with no last dot is refused without delay" {
   text = List.filled_by(100_000, at => "z{at.zero_pad(6)} SOA . . 1 2 3 4 5").join("\n")
   expect refusal_of(text)?.line == 2
-}
-
-test "a complete transfer loads, whichever of its SOA lines lack the dot" {
-  (first, last) = each(("", ""), (".", ""), ("", "."))
-  soa = "SOA ns admin 1 2 3 4 5"
-  (top, bottom) = ("{dig_heading}a.test{first} {soa}\n", "a.test{last} {soa}")
-  read = parse("any", "{top}www A 192.0.2.3\n{bottom}")
-  expect read.record_count == 2
-  expect read.remarks == ["The SOA's name has no last dot, so it was taken as a.test."]
-  expect refusal_of("{top}www.a.test A 192.0.2.3\n{bottom}")?.line == 3
-}
-
-test "wherever a transfer is cut, the file is refused or has every record" (seed: u32) {
-  world = model.random_world(seed)
-  for apex in world.apexes {
-    text = scribe.transfer_of(world, apex, seed).join("")
-    count = world.facts.count(fact => fact.apex == apex)
-    expect parse("any", text).record_count == count
-    for size in 0..text.size {
-      read = parse("any", text[..size]) catch _ { continue }
-      expect read.record_count == count
-    }
-  }
-}
-
-fn unfinished_at(line: Int) -> Mistake {
-  Mistake { line, message: "the transfer didn't finish, so names may be missing" }
-}
-
-fn only_soa_at(line: Int) -> Mistake {
-  Mistake { line, message: "the transfer has only an SOA, so names may be missing" }
-}
-
-test "a transfer is refused at the line that says it failed, or else at its heading" (seed: u32) {
-  world = model.random_world(seed)
-  (top, heading) = [("", 1), ("\u{feff}", 1), ("\n", 2), ("; saved\r\n\r\n", 3)][seed % 4]
-  failure = "; Transfer failed.\n"
-  size = ";; XFR size: 1 records\n"
-  for apex in world.apexes {
-    lines = scribe.transfer_of(world, apex, seed)
-    for at in 1..=lines.size {
-      (before, after) = ("{top}{lines[..at].join("")}", lines[at..].join(""))
-      expect refusal_of("{before}{failure}{after}{failure}{size}") == unfinished_at(heading + at)
-
-      soa_count = before.count("SOA")
-      expect refusal_of(before) == if soa_count == 2 { none } else { unfinished_at(heading) }
-      if soa_count == 0 { continue }
-
-      has_only_soa = before.count("\tIN\t") == 1
-      expect refusal_of("{before}{size}") == if has_only_soa { only_soa_at(heading) } else { none }
-    }
-  }
-}
-
-test "a closing SOA has to be the last record, and the same SOA" {
-  last = each("ftp A 192.0.2.4", "example.com. NS ns1", "other. A 192.0.2.4", "x NSEC3 1 0 0 -")
-  expect refusal_of("{dig_heading}{dig_part}{dig_soa}{last}") == unfinished_at(1)
-  expect refusal_of("{dig_heading}{dig_part}@ SOA ns1 h 2 2 3 4 5") is not none
-  expect refusal_of("{dig_heading}{dig_part}@ 9 SOA NS1 h 1 2 3 4 5\n$TTL 1\n; end") is none
-}
-
-test "dig's words count only at the start of a line" {
-  before = each(" ", ";", "a TXT b ")
-  expect refusal_of("{dig_part}{before}{each("; Transfer failed.", dig_heading)}") is none
-  expect refusal_of("{dig_heading}{dig_part}{before};; XFR size: 3") == unfinished_at(1)
 }
 
 test "a bad line anywhere refuses the file, and is the one that's blamed" (seed: u32) {
