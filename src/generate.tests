@@ -1,6 +1,11 @@
+import system { FakeDisk }
 import ./entries { Mistake }
-import ./helpers { head, name, refusal_of }
+import ./helpers { head, name, refusal_of, write }
+import ./includes { verdict_on }
+import ./rig { rig_of }
 import ./zone_file { parse }
+
+with Fs, Disk, FileInfo, FileControl = FakeDisk.new()
 
 fn expect_same(directive: Str, written: Str) {
   (generated, plain) = (parse("any", "{head}{directive}"), parse("any", "{head}{written}"))
@@ -143,4 +148,32 @@ test "no name or data can crash it" (choices: List<u8>, split: u8) {
   _ = parse("any", concat([head, "$GENERATE 0-2 h", text[..at], " TXT ", text[at..]])) catch _ {
     return
   }
+}
+
+test "the limit on generated records is for the whole zone" {
+  write("copy/more", "$GENERATE 1-1000000 h$ TXT a")
+  expect verdict_on("{head}$GENERATE 1-1 h TXT a\n$INCLUDE more")
+    == "4: in copy/more: line 1: the zone has over 1,000,000 generated records"
+}
+
+test "generated names exist, and keep a wildcard from answering" {
+  zone = [
+    "a.test.",
+    "* A 192.0.2.99",
+    "$GENERATE 1-10/4 h$.lab A 192.0.2.$",
+    `$GENERATE 10-11 m${-10,3} 300 IN MX "$ x${0,2,x}"`,
+  ]
+
+  var rig = rig_of([zone.join("|")])
+  expect rig.press("5").contains("LOADED: 7 records")
+  expect rig.press("/h9.lab.a.test\r").contains("A     192.0.2.9 ")
+  expect rig.press("/h10.lab.a.test\r").contains("NO SUCH NAME")
+  expect rig.press("/lab.a.test\r").contains("NO SUCH TYPE")
+  expect rig.press("/m002.a.test\r").contains("A     192.0.2.99 ")
+  expect rig.press("/m001.a.test MX\r").contains("MX    11 x0b.a.test.  (TTL 300)")
+}
+
+test "two dollar signs in a $GENERATE are shown as one" {
+  var rig = rig_of(["a.test.|$GENERATE 1-1 h$ TXT a$$b$"])
+  expect rig.press("/h1.a.test TXT\r").contains("TXT   a$b1 ")
 }

@@ -107,12 +107,6 @@ test "files that each include the next twice are refused without delay" {
   expect verdict_on("$INCLUDE f0\n{head}").ends_with("over 1,000 inclusions")
 }
 
-test "the limit on generated records is for the whole zone" {
-  write("copy/more", "$GENERATE 1-1000000 h$ TXT a")
-  expect verdict_on("{head}$GENERATE 1-1 h TXT a\n$INCLUDE more")
-    == "4: in copy/more: line 1: the zone has over 1,000,000 generated records"
-}
-
 test "an included record that's outside the zone gets a remark that names its file" {
   write("copy/hosts", "\npc TXT a")
   expect read("{head}$INCLUDE hosts other.").remarks

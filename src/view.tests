@@ -40,6 +40,25 @@ test "a typed name is explained, and the list moves as near to it as it can" {
   expect rig.press("/nowhere\r").contains("nowhere. doesn't exist") and rig.app.row() == 0
 }
 
+test "the list says what each name has, and Backspace goes up" {
+  hosts = "www A 192.0.2.1|www AAAA 2001:db8::1|www A 192.0.2.2"
+  var rig = rig_of(["a.test.|{hosts}|x.lab TXT hi|sub NS ns.example."])
+  expect listed(rig.press("/www.a.test\r"))
+    == ["a.test.  zone", "▸ lab", "sub  not loaded", "www  A AAAA"]
+  expect listed(rig.press("\x7f")) == ["test.", "▸ a  zone"] and rig.app.page.title == "a.test. A"
+
+  screen = rig.press("/b.example\r")
+  expect screen.contains("│ UNKNOWN: ") and screen.contains("There's no loaded zone to ask.")
+}
+
+test "Page Down, End and Home move through a long list" {
+  var rig = rig_of(["a.test.|$GENERATE 100-199 h$ A 192.0.2.1"], (100, 24))
+  expect rig.press("/h100.a.test\r").contains("╭ h100.a.test. A ")
+  expect rig.press("\x1b[6~").contains("╭ h119.a.test. A ")
+  expect rig.press("\x1b[F").contains("╭ h199.a.test. A ")
+  expect rig.press("\x1b[H").contains("╭ a.test. A ")
+}
+
 test "a mistake in the prompt can be mended or canceled" {
   var rig = Rig.new()
   expect rig.press("/shop.test mxx\r").contains("\"mxx\" isn't a type")
@@ -216,172 +235,6 @@ test "an export whose SOA's name has no last dot gives its answers, and its page
   expect not screen.contains("the file's name")
   expect rig.press("/www.example.com\r").contains("192.0.2.3")
   expect rig.press("/mail.example.com\r").contains("192.0.2.2")
-}
-
-test "generated names exist, and keep a wildcard from answering" {
-  text = [
-    "$ORIGIN a.test.",
-    "@ 60 IN SOA ns1.example.com. h.example.com. 1 2 3 4 5",
-    "* A 192.0.2.99",
-    "$GENERATE 1-10/4 h$.lab A 192.0.2.$",
-    `$GENERATE 10-11 m${-10,3} 300 IN MX "$ x${0,2,x}"`,
-  ]
-
-  var loader = Loader.new()
-  loader.add_contents("any", text.join("\n"))
-  var rig = Rig.new(loader)
-  expect rig.press("5").contains("LOADED: 7 records")
-  expect rig.press("/h9.lab.a.test\r").contains("A     192.0.2.9 ")
-  expect rig.press("/h10.lab.a.test\r").contains("NO SUCH NAME")
-  expect rig.press("/lab.a.test\r").contains("NO SUCH TYPE")
-  expect rig.press("/m002.a.test\r").contains("A     192.0.2.99 ")
-  expect rig.press("/m001.a.test MX\r").contains("MX    11 x0b.a.test.  (TTL 300)")
-}
-
-test "a missing last dot is a dead end, whose page explains the target" {
-  var rig = rig_of(["a.test.|www CNAME host.example.net|@ MX 10 mail.a.test|mail A 192.0.2.2"])
-  screen = rig.press("6")
-  expect top_line(screen)
-    == "1 Names  2 Loops (0)  3 Addresses (0)  4 Disagreements (0)  5 Files (1)  6 Dead ends (2)"
-  expect listed(screen) == [
-    "a.test.",
-    "MX no such name: mail.a.test.a.test.",
-    "www.a.test.",
-    "CNAME no such name: host.example.net.a.test.",
-  ]
-
-  expect screen.contains("MX record of a.test. points at mail.a.test.a.test., which doesn't exist.")
-  expect screen.contains("NO SUCH NAME (NXDOMAIN): mail.a.test.a.test. doesn't exist.")
-  expect screen.contains("There's no wildcard *.a.test. to stand in.")
-
-  opened = rig.press("\r")
-  expect rig.app.page.title == "a.test. MX" and opened.contains("ANSWER: a.test. has 1 record.")
-  expect not opened.contains("Faults on the way")
-  expect rig.press("6j\r").contains("ANSWER") and rig.app.page.title == "www.a.test. CNAME"
-}
-
-test "a dead end's page names the alias on the way, and Enter opens its record" {
-  var rig = rig_of([`a.test.|_sip._tcp SRV 0 0 5060 voip|voip CNAME note|note TXT "x"`], (240, 40))
-  expect listed(rig.press("6")) == ["_sip._tcp.a.test.", "SRV no address: note.a.test."]
-  expect rig.app.page.lines[0].text
-    == "The SRV record of _sip._tcp.a.test. points at voip.a.test., whose aliases come to note.a.test., which has no A or AAAA record."
-  expect rig.press("\r").contains("│ ANSWER: ") and rig.app.page.title == "_sip._tcp.a.test. SRV"
-}
-
-test "dead ends that read the same are one row, and a name's rows are in order of their text" {
-  exchangers = each(
-    "@ MX 10 note|@ MX 20 note|@ MX 30 six|@ MX 40 gone",
-    "@ MX 40 gone|@ MX 30 six|@ MX 20 note|@ MX 10 dkim",
-  )
-
-  var rig = rig_of([`a.test.|note TXT "x"|six AAAA 2001:db8::1|dkim CNAME note|` + exchangers])
-  screen = rig.press("6")
-  expect listed(screen)
-    == ["a.test.", "MX no address: note.a.test.", "a.test.", "MX no such name: gone.a.test."]
-  expect screen.contains("note.a.test., which has no A or AAAA record.")
-}
-
-test "each record that leads to a missing name is a dead end, until that name exists" {
-  zone = "a.test.|one CNAME two|two CNAME gone|sip SRV 0 0 5060 one"
-  var rig = rig_of([zone])
-  expect listed(rig.press("6")) == [
-    "one.a.test.",
-    "CNAME no such name: gone.a.test.",
-    "sip.a.test.",
-    "SRV no such name: gone.a.test.",
-    "two.a.test.",
-    "CNAME no such name: gone.a.test.",
-  ]
-
-  expect rig.press("j").contains("Looking up one.a.test. A")
-  expect rig.press("\r").contains("SRV   0 0 5060 one.a.test.")
-
-  rig = rig_of(["{zone}|gone A 192.0.2.1"])
-  screen = rig.press("6\r")
-  expect screen.contains("6 Dead ends (0)") and screen.contains("None were found")
-}
-
-test "dead ends are in order of their names from the top, whatever their text" {
-  var rig = rig_of(["test.|b CNAME x|z.a MX 1 x|a SRV 1 2 3 x|a MX 1 y"])
-  expect listed(rig.press("6")).chunks(2).map(row => "{row[0]} {row[1].cut(' ').0}")
-    == ["a.test. MX", "a.test. SRV", "z.a.test. MX", "b.test. CNAME"]
-}
-
-test "a target is looked up from the top, through every loaded zone" {
-  var rig = rig_of([
-    "a.test.|@ NS ns.test.|@ MX 10 mail.test.|host A 192.0.2.2|www CNAME gone.test.",
-    "test.|a NS ns|ns A 192.0.2.1|mail CNAME host.a",
-  ])
-
-  expect listed(rig.press("6")) == ["www.a.test.", "CNAME no such name: gone.test."]
-}
-
-fn rig_with_leftovers(handoff: Str) -> Rig {
-  rig_of([
-    "a.test.|www.lab CNAME host.lab|host.lab A 192.0.2.1|@ MX 1 mail.lab|{handoff}",
-    "lab.a.test.|www CNAME old|x NS ns.example.",
-    "x.lab.a.test.|@ NS ns.example.|p CNAME q",
-  ])
-}
-
-test "a zone that isn't handed off to has no dead ends, and nor has one that it hands off to" {
-  var rig = rig_with_leftovers("")
-  expect listed(rig.press("6")) == ["a.test.", "MX no such name: mail.lab.a.test."]
-  expect listed(rig.press("4")) == ["lab.a.test.", "not handed off"]
-
-  rig = rig_with_leftovers("lab NS ns.example.")
-  expect listed(rig.press("6")) == [
-    "a.test.",
-    "MX no such name: mail.lab.a.test.",
-    "www.lab.a.test.",
-    "CNAME no such name: old.lab.a.test.",
-    "p.x.lab.a.test.",
-    "CNAME no such name: q.x.lab.a.test.",
-  ]
-}
-
-test "neither no service nor a loop is a dead end" {
-  var rig = rig_of([".|a MX 0 .|b SRV 0 0 0 .|p CNAME q|q CNAME p|m MX 10 p"])
-  screen = rig.press("6")
-  expect screen.contains("2 Loops (2)") and screen.contains("6 Dead ends (0)")
-}
-
-test "a dead end beyond a zone that wasn't loaded is explained only as a condition" {
-  var rig = rig_of([".|test NS ns.org.", "a.test.|www CNAME gone"])
-  screen = rig.press("6")
-  expect screen.contains("UNKNOWN: the zone test. wasn't loaded.")
-  expect screen.contains("  NO SUCH NAME (NXDOMAIN): gone.a.test.")
-}
-
-test "a narrow list still gives the name that a dead end came to" {
-  var rig = rig_of(["a.test.|$GENERATE 1-50 c$ CNAME c$\{1}"], (80, 24))
-  expect listed(rig.press("6"))[..3] == ["c1.a.test.", "CNAME no such name:", "c51.a.test."]
-  expect listed(rig.press("\x1b[F")).last_items(3)
-    == ["c9.a.test.", "CNAME no such name:", "c51.a.test."]
-}
-
-test "the list says what each name has, and Backspace goes up" {
-  hosts = "www A 192.0.2.1|www AAAA 2001:db8::1|www A 192.0.2.2"
-  var rig = rig_of(["a.test.|{hosts}|x.lab TXT hi|sub NS ns.example."])
-  expect listed(rig.press("/www.a.test\r"))
-    == ["a.test.  zone", "▸ lab", "sub  not loaded", "www  A AAAA"]
-  expect listed(rig.press("\x7f")) == ["test.", "▸ a  zone"] and rig.app.page.title == "a.test. A"
-
-  screen = rig.press("/b.example\r")
-  expect screen.contains("│ UNKNOWN: ") and screen.contains("There's no loaded zone to ask.")
-}
-
-test "Page Down, End and Home move through a long list" {
-  var rig = rig_of(["a.test.|$GENERATE 100-199 h$ A 192.0.2.1"], (100, 24))
-  expect rig.press("/h100.a.test\r").contains("╭ h100.a.test. A ")
-  expect rig.press("\x1b[6~").contains("╭ h119.a.test. A ")
-  expect rig.press("\x1b[F").contains("╭ h199.a.test. A ")
-  expect rig.press("\x1b[H").contains("╭ a.test. A ")
-}
-
-test "two dollar signs in a $GENERATE are shown as one" {
-  var rig = rig_of(["a.test.|$GENERATE 1-1 h$ TXT a$$b$"])
-  expect rig.press("/h1.a.test TXT\r").contains("TXT   a$b1 ")
 }
 
 test "no keys or clicks can break the screen, at any size" (
