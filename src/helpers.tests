@@ -22,6 +22,16 @@ pub const head = "$ORIGIN a.test.\n{soa}\n"
 
 pub fn write(path: Str, text: Str) { Fs.files[path] = copy text.bytes }
 
+// Writes a file for the zone a.test.
+pub fn write_version(path: Str, serial: Int, lines: [Str] = []) {
+  write(path, "{head.replace(" 1 2 ", " {serial} 2 ")}{lines.join("\n")}")
+}
+
+// Declares a zone, as a configuration would.
+pub fn primary(zone: Str, file: Str) -> Text {
+  "zone \"{zone}\" \{ type primary; file \"{file}\"; };"
+}
+
 pub fn refusal_of(text: Str, files: Files? = none) -> Mistake? {
   _ = zone_file.parse("any", text, files) catch e { return e }
   none

@@ -3,7 +3,7 @@ import file_details
 import sockets { FakeSignals }
 import system { FakeDisk, FakeEnv, FakeLog, FakeStdin, FakeStdout }
 import unix { FakeTerminal }
-import ./helpers { head, soa, write }
+import ./helpers { head, primary, soa, write }
 import ./rig { Rig, file_rows }
 import ./transfers { dig_heading, dig_soa }
 
@@ -88,8 +88,6 @@ test "a file is included from beneath --root, and only with it" {
 
 fn write_zone(file: Str, lines: [Str]) { write("copy/var/named/{file}", lines.join("\n")) }
 
-fn primary(zone: Str, file: Str) -> Text { "zone \"{zone}\" \{ type primary; file \"{file}\"; };" }
-
 fn configure(lines: [Str], arguments: [Text] = []) {
   write("copy/etc/named.conf", "options \{ directory \"/var/named\"; };\n{lines.join("\n")}")
   Env.arguments = ["--root", "copy", "--config", "copy/etc/named.conf"]
@@ -97,7 +95,7 @@ fn configure(lines: [Str], arguments: [Text] = []) {
 }
 
 // Loads what the arguments name, as main does, and gives a screen that can be read back.
-fn start() -> Rig {
+pub fn start() -> Rig {
   Rig.new(load_all(cli.read<Options>("zones")), size: (200, 40))
 }
 
@@ -167,103 +165,6 @@ test "a draft replaces the server's copy, and includes files as that would" {
   expect rig.press("jj").contains("PASSED OVER: the zone a.test. comes from draft ")
 }
 
-// Writes a file for the zone a.test.
-fn write_version(path: Str, serial: Int, lines: [Str] = []) {
-  write(path, "{head.replace(" 1 2 ", " {serial} 2 ")}{lines.join("\n")}")
-}
-
-fn write_zone_and_backup() {
-  write_version("zones/a.test.old", 9, ["www A 192.0.2.1", "gone A 192.0.2.9"])
-  write_version("zones/a.test.zone", 10, ["new A 192.0.2.2"])
-  Env.arguments = ["zones"]
-}
-
-test "a backup doesn't answer in place of the zone beside it" {
-  write_zone_and_backup()
-  var rig = start()
-  screen = rig.press("/new.a.test\r")
-  expect screen.contains("ANSWER")
-    and screen.contains("In the zone a.test. from zones/a.test.zone ")
-  expect screen.contains("\n1 file was passed over. Press 5 to see why.")
-  expect rig.press("/gone.a.test\r").contains("NO SUCH NAME")
-
-  files = rig.press("5")
-  expect file_rows(files) == ["a.test.old: passed over", "a.test.zone: a.test."]
-  expect files.contains("PASSED OVER: the zone a.test. comes from zones/a.test.zone ")
-}
-
-test "a backup answers if it's named before its folder" {
-  write_zone_and_backup()
-  Env.arguments = ["zones/a.test.old", "zones"]
-  var rig = start()
-  screen = rig.press("/gone.a.test\r")
-  expect screen.contains("ANSWER") and screen.contains("In the zone a.test. from zones/a.test.old ")
-  expect screen.contains("\n2 files were passed over. Press 5 to see why.")
-}
-
-test "a file that the zone includes doesn't answer in its place" {
-  write_version("zones/a.test.head", 1)
-  write("zones/a.test.zone", "$INCLUDE a.test.head\nwww A 192.0.2.1")
-  if each(false, true) {
-    Fs.files["zones/a.test.zz"] = copy Fs.files["zones/a.test.zone"]
-  }
-
-  Env.arguments = ["--root", "zones", "zones"]
-  var rig = start()
-  screen = rig.press("/www.a.test\r")
-  expect screen.contains("ANSWER")
-    and screen.contains("In the zone a.test. from zones/a.test.zone ")
-  expect file_rows(rig.press("5"))[0] == "a.test.head: passed over"
-}
-
-test "a broken file takes no zone's place, and only it is counted, and is listed first" {
-  write_zone_and_backup()
-  broken = each("a.test.new", "a.test.zz")
-  write_version("zones/{broken}", 11, ["www A oops"])
-
-  var rig = start()
-  screen = rig.press("/new.a.test\r")
-  expect screen.contains("ANSWER")
-    and screen.contains("In the zone a.test. from zones/a.test.zone ")
-  expect screen.contains("\n1 file couldn't be loaded.") and not screen.contains("passed over")
-  expect file_rows(rig.press("5"))
-    == ["{broken}: not loaded", "a.test.old: passed over", "a.test.zone: a.test."]
-}
-
-fn configure_draft(line: Str) {
-  write("srv/named.conf", primary("a.test", "a.db"))
-  write_version("srv/a.db", 1, ["www A 192.0.2.1"])
-  write_version("draft/a.db", 1, [line])
-  Env.arguments = ["--root", "srv", "--config", "srv/named.conf", "draft/a.db"]
-}
-
-test "a good draft answers, and nothing is said to have failed" {
-  configure_draft("www A 192.0.2.2")
-  var rig = start()
-  screen = rig.press("/www.a.test\r")
-  expect screen.contains("A     192.0.2.2 ")
-    and screen.contains("In the zone a.test. from draft/a.db ")
-  expect screen.contains("\n1 file was passed over.") and not screen.contains("couldn't be loaded")
-}
-
-test "if a draft is broken, the answer names the server's copy" {
-  configure_draft("www A 192.0.2.222.2")
-  var rig = start()
-  screen = rig.press("/www.a.test\r")
-  expect screen.contains("A     192.0.2.1 ")
-    and screen.contains("In the zone a.test. from srv/a.db ")
-  expect screen.contains("\n1 file couldn't be loaded.")
-  expect rig.press("5j").contains("a.test. in srv/a.db ")
-}
-
-test "a server's copy that's broken couldn't be loaded, though a draft replaces it" {
-  configure_draft("www A 192.0.2.2")
-  write_version("srv/a.db", 1, ["www A oops"])
-  var rig = start()
-  expect rig.press("").contains("\n1 file couldn't be loaded.")
-  expect file_rows(rig.press("5")) == ["a.db: a.test. not loaded", "a.db: a.test."]
-}
-
 fn configure_views(arguments: [Text]) {
   inside = [primary("a.test", "a.in"), primary("b.test", "bare"), primary("c.test", "bare")]
   outside = [primary("a.test", "a.out"), `zone "b.test" { in-view "inside"; };`]
@@ -292,6 +193,15 @@ test "if no view is picked, it prints their names" {
   configure_views(if each(true, false) { ["--view", "lab"] } else { [] })
   expect main() == 2
   expect Log.lines == ["zones: --view has to name one of these views: inside, outside"]
+}
+
+test "if there are no views, it names the includes that could have held them" {
+  write("srv/named.conf", `include "views.conf";`)
+  Env.arguments = ["--root", "srv", "--config", "srv/named.conf", "--view", "inside"]
+  expect main() == 2
+  expect Log.lines == [
+    "zones: --view was given, but the configuration has no views; srv/views.conf wasn't read: no such file or folder",
+  ]
 }
 
 const hosts: List<Str> = ["pc A 192.0.2.3", "$ORIGIN x.a.test.", "y A 192.0.2.4"]
@@ -391,59 +301,6 @@ test "whatever the disk does, a server's zone is loaded whole or else reported" 
       :refused(_) => expect loader.zones.by_apex.is_empty()
     }
   })
-}
-
-test "a configuration that declares a zone twice uses the first, whatever its serial" {
-  write("srv/named.conf", "{primary("a.test", "one")}\n{primary("a.test", "two")}")
-  write_version("srv/one", 1, ["www A 192.0.2.1"])
-  write_version("srv/two", 2, ["www A 192.0.2.2"])
-  Env.arguments = ["--root", "srv", "--config", "srv/named.conf"]
-
-  var rig = start()
-  screen = rig.press("/www.a.test\r")
-  expect screen.contains("A     192.0.2.1 ")
-    and screen.contains("In the zone a.test. from srv/one ")
-  expect screen.contains("\n1 file was passed over.")
-
-  files = rig.press("5")
-  expect file_rows(files) == ["two: a.test. passed over", "one: a.test."]
-  expect rig.press("\r") == files
-}
-
-test "if there are no views, it names the includes that could have held them" {
-  write("srv/named.conf", `include "views.conf";`)
-  Env.arguments = ["--root", "srv", "--config", "srv/named.conf", "--view", "inside"]
-  expect main() == 2
-  expect Log.lines == [
-    "zones: --view was given, but the configuration has no views; srv/views.conf wasn't read: no such file or folder",
-  ]
-}
-
-test "a link that leads out of a folder, or to nothing, is listed as not loaded" {
-  write_version("zones/a.db", 1)
-  write("outside/b.db", "$ORIGIN b.test.\n{soa}")
-  file_details.make_symlink("../outside/b.db", "zones/b.db")
-  file_details.make_symlink("nothing", "zones/c.db")
-  Env.arguments = ["zones"]
-
-  var rig = start()
-  expect rig.press("").contains("\n2 files couldn't be loaded.")
-  expect file_rows(rig.press("5")) == ["b.db: not loaded", "c.db: not loaded", "a.db: a.test."]
-
-  page = rig.press("j")
-  expect page.contains("╭ zones/c.db ") and page.contains("NOT LOADED: no such file or folder ")
-  expect page.contains("Nothing in this file is used for any answer. ")
-  expect rig.press("/b.test\r").contains("UNKNOWN")
-}
-
-test "a file's row points to its remarks, and its page gives them" {
-  write_version("a.db", 1, ["www.other. A 192.0.2.1"])
-  Env.arguments = ["a.db"]
-  var rig = start()
-  screen = rig.press("5")
-  expect file_rows(screen) == ["a.db: a.test. (see remarks)"]
-  expect screen.contains("LOADED: 1 record of the zone a.test. ")
-  expect screen.contains("Line 3 is ignored, because www.other. is outside the zone. ")
 }
 
 const sample_server = embed "../sample_server/"
