@@ -4,12 +4,21 @@ import io
 import ./assembly { ZoneFile }
 import ./includes
 import ./names { Name }
+import ./precedence { Candidate }
 import ./root { Root }
 import ./views { Wanted }
 import ./zone_file
 import ./zones { Zones }
 
-pub data Summary { apex: Name, record_count: Int, remarks: List<Text>, included: List<Text> }
+// `turn` is when the file was loaded, as `precedence` counts.
+pub data Summary {
+  apex: Name,
+  turn: Int,
+  serial: u64,
+  record_count: Int,
+  remarks: List<Text>,
+  included: List<Text>,
+}
 
 pub type Status =
   | loaded(Summary)
@@ -24,22 +33,18 @@ pub fn Source.title(self) -> Text {
   if @configured_as is some(zone) { "{zone} in {@path}" } else { @path }
 }
 
-// A zone's serial, and then its count of records. Within a folder, the greatest is used.
-type Rank = (u64, Int)
-
-// The file that a zone is loaded from. `row` is its place among the sources.
-data Holder { row: Size, rank: Rank }
-
 pub type Loader {
   pub readonly zones: Zones = Zones.new(),
   pub readonly sources: List<Source> = [],
-  holders: Map<Name, Holder> = Map(),
+  // For each zone, the place among the sources of the file that it's loaded from.
+  holders: Map<Name, Size> = Map(),
+  turn: Int = 0,
 }
   claim every apex: Name { @holders.has(apex) == @zones.by_apex.has(apex) }
 
   // Each zone has one file that's listed as loaded, and that's the path that its answers give.
-  claim every apex, holder in @holders {
-    @sources.get(holder.row) is some(source)
+  claim every apex, row in @holders {
+    @sources.get(row) is some(source)
       and source.status is :loaded(summary)
       and summary.apex == apex
       and @zones.paths.get(apex) == source.path
@@ -47,7 +52,7 @@ pub type Loader {
 
   claim every at, source in @sources {
     match source.status {
-      :loaded(summary) => @holders.get(summary.apex)?.row == at
+      :loaded(summary) => @holders.get(summary.apex) == at and summary.turn <= @turn
       :passed_over(apex) => @holders.has(apex)
       :refused(_) => true
     }
@@ -57,11 +62,14 @@ pub fn Loader.new() -> Loader { Loader {} }
 
 // Loads a file, or each file that's directly in a folder and isn't hidden.
 pub fn Loader.add_path(edit self, path: Path, root: read Root? = none) {
+  // It takes no zone from an earlier PATH.
+  claim (old @sources).is_prefix_of(@sources)
+
+  @turn += 1
   details = io.stat(path) catch e { return @refuse(path.display(), "{e.reason}") }
   if details?.kind != :folder { return @add_file(path, root) }
 
   listed = io.list_names(path) catch e { return @refuse(path.display(), "{e.reason}") }
-  folder_row = @sources.size
   for file_name in listed {
     if file_name.starts_with(".") { continue }
 
@@ -72,28 +80,22 @@ pub fn Loader.add_path(edit self, path: Path, root: read Root? = none) {
     }
 
     // A broken link is tried too, so that it's reported.
-    if found?.kind is none | some(:file) { @add_file(inner, root, folder_row) }
+    if found?.kind is none | some(:file) { @add_file(inner, root) }
   }
 }
 
-fn Loader.add_file(edit self, path: Path, root: read Root?, folder_row: Size? = none) {
+fn Loader.add_file(edit self, path: Path, root: read Root?) {
   bytes = io.read(path) catch e { return @refuse(path.display(), "{e.reason}") }
-  @add_contents(path.display(), bytes, root.map(found => includes.fetch(found, bytes)), folder_row)
+  @add_contents(path.display(), bytes, root.map(found => includes.fetch(found, bytes)))
 }
 
-// If the file is in a folder, `folder_row` is where that folder's files begin among the sources.
-pub fn Loader.add_contents(
-  edit self,
-  path: Str,
-  bytes: [u8],
-  files: includes.Files? = none,
-  folder_row: Size? = none,
-) {
+// Adds a file to the current turn.
+pub fn Loader.add_contents(edit self, path: Str, bytes: [u8], files: includes.Files? = none) {
   // The file is listed. If it's the best so far for its zone, all of it is used, and otherwise
   // nothing is.
   claim @sources.size == (old @sources).size + 1
   claim if zone_file.parse(file_name_in(path), bytes, files) returns file
-      and (old self).prefers(file, folder_row) {
+      and (old self).prefers(path, file) {
     @sources[@sources.size - 1].status is :loaded(_)
       and @zones.by_apex.get(file.zone.apex) is some(added)
       and identical(added, file.zone)
@@ -113,8 +115,8 @@ pub fn Loader.add_contents(
   // No earlier row changes, but for that of a file in the same folder whose place this one takes.
   claim every at, earlier in old @sources {
     @sources[at] == earlier
-      or (folder_row is some(first)
-        and at >= first
+      or (earlier.status is :loaded(displaced)
+        and displaced.turn == @turn
         and @sources[@sources.size - 1].status is :loaded(summary)
         and @sources[at] == Source { ..earlier, status: :passed_over(summary.apex) })
   }
@@ -123,7 +125,7 @@ pub fn Loader.add_contents(
     return @refuse(path, "line {e.line}: {e.message}")
   }
 
-  @add_zone(path, none, file, folder_row)
+  @add_zone(path, none, file)
 }
 
 // Loads a zone of a configuration's, or lists it with the reason that it can't be.
@@ -152,6 +154,7 @@ pub fn Loader.add_wanted(edit self, root: Root, wanted: Wanted) {
     @zones.by_apex.has(wanted.name) and @sources[@sources.size - 1].status is not :refused(_)
   }
 
+  @turn += 1
   name = wanted.name
   written = match wanted.source {
     :file(found) => found
@@ -167,36 +170,41 @@ pub fn Loader.add_wanted(edit self, root: Root, wanted: Wanted) {
   @add_zone(path, name, file)
 }
 
-// An earlier file keeps its zone, unless it's in the same folder and has a lower rank.
-fn Loader.prefers(self, file: ZoneFile, folder_row: Size?) -> Bool {
-  holder = @holders.get(file.zone.apex) else return true
-  folder_row is some(first) and holder.row >= first and holder.rank < rank_of(file)
+// Returns whether this file beats the one that its zone is loaded from, if there is one.
+fn Loader.prefers(self, path: Str, file: ZoneFile) -> Bool {
+  holder = @sources[@holders.get(file.zone.apex) else return true]
+  :loaded(held) = holder.status else panic("a zone's holder is listed as loaded")
+  Candidate {
+    turn: @turn,
+    serial: file.zone.serial(),
+    record_count: file.record_count,
+    path,
+  }.beats(Candidate {
+    turn: held.turn,
+    serial: held.serial,
+    record_count: held.record_count,
+    path: holder.path,
+  })
 }
 
-fn rank_of(file: ZoneFile) -> Rank { (file.zone.serial(), file.record_count) }
-
-fn Loader.add_zone(
-  edit self,
-  path: Str,
-  take configured_as: Name?,
-  take file: ZoneFile,
-  folder_row: Size? = none,
-) {
+fn Loader.add_zone(edit self, path: Str, take configured_as: Name?, take file: ZoneFile) {
   apex = file.zone.apex
-  if not @prefers(file, folder_row) {
+  if not @prefers(path, file) {
     return @sources.push(Source { path, configured_as, status: :passed_over(apex) })
   }
 
-  if @holders.get(apex) is some(holder) { @sources[holder.row].status = :passed_over(apex) }
+  if @holders.get(apex) is some(row) { @sources[row].status = :passed_over(apex) }
 
   summary = Summary {
     apex,
+    turn: @turn,
+    serial: file.zone.serial(),
     record_count: file.record_count,
     remarks: file.remarks,
     included: file.included,
   }
 
-  @holders[apex] = Holder { row: @sources.size, rank: rank_of(file) }
+  @holders[apex] = @sources.size
   @sources.push(Source { path, configured_as, status: :loaded(summary) })
   @zones.put(take file.zone, path)
 }

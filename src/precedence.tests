@@ -10,6 +10,16 @@ import ./rig { Rig, file_rows }
 
 with Env = FakeEnv { vars: Map(), arguments: [] }, Fs, Disk, FileInfo, FileControl = FakeDisk.new()
 
+test "on a tie the first by name is used, whichever was read first" {
+  var loader = Loader.new()
+  for file_name in each(["a", "B", "c"], ["c", "a", "B"], ["B", "c", "a"]) {
+    loader.add_contents("zones/{file_name}", helpers.head)
+  }
+
+  expect loader.sources.filter(source => source.status is :loaded(_)).map(source => source.path)
+    == ["zones/B"]
+}
+
 fn write_zone_and_backup() {
   write_version("zones/a.test.old", 9, ["www A 192.0.2.1", "gone A 192.0.2.9"])
   write_version("zones/a.test.zone", 10, ["new A 192.0.2.2"])
