@@ -2,7 +2,7 @@
 import ./atlas { Atlas }
 import ./explain { Page }
 import ./faults { Filter }
-import ./load { Source }
+import ./ledger { Source }
 import ./lookup
 import ./names { Name }
 import ./question { Question }
@@ -28,7 +28,7 @@ pub type App {
 }
 
 pub fn App.new(atlas: Atlas) -> App {
-  require not atlas.sources.is_empty()
+  require atlas.file_count() > 0
 
   var app = App {}
   app.refresh(atlas)
@@ -41,7 +41,7 @@ pub fn App.row_count(self, atlas: Atlas) -> Size {
   match @tab {
     :names => atlas.labels_beneath(@place).size + 1
     :filter(filter) => atlas.faults_in(filter).size
-    :files => atlas.sources.size
+    :files => atlas.file_count()
   }
 }
 
@@ -78,7 +78,7 @@ pub fn App.enter(edit self, atlas: Atlas) {
       })
     }
     :files => {
-      :loaded(summary) = atlas.sources[@row()].status else return
+      :loaded(summary) = atlas.file_in_row(@row()).status else return
       @open(atlas, Question { name: summary.apex, kind: @kind })
     }
   }
@@ -127,7 +127,7 @@ fn App.refresh(edit self, atlas: Atlas) {
   @page = Frozen.of(match @tab {
     :names => name_page(atlas, @asked, @kind)
     :filter(filter) => fault_page(atlas, filter, @row())
-    :files => file_page(atlas, atlas.sources[@row()])
+    :files => file_page(atlas, atlas.file_in_row(@row()))
   })
 }
 
@@ -137,7 +137,7 @@ fn name_page(atlas: Atlas, name: Name, kind: Kind) -> Page {
   claim explain.warns_of(result.lines, lookup.look_up(atlas.zones, name, kind), atlas.warnings)
 
   var page = Page.new("{name} {kind.mnemonic()}")
-  page.explain(atlas.zones, name, kind, atlas.warnings)
+  page.explain(atlas.zones, atlas.ledger, name, kind, atlas.warnings)
   page
 }
 
@@ -153,7 +153,7 @@ fn fault_page(atlas: Atlas, filter: Filter, row: Size) -> Page {
   var page = Page.new("{row + 1} of {found.size}: {fault.subject}")
   page.say(0, :bad, fault.sentence)
   page.begin_section("Looking up {fault.evidence.name} {fault.evidence.kind.mnemonic()}")
-  page.explain(atlas.zones, fault.evidence.name, fault.evidence.kind)
+  page.explain(atlas.zones, atlas.ledger, fault.evidence.name, fault.evidence.kind)
   page
 }
 
@@ -168,7 +168,7 @@ fn file_page(atlas: Atlas, source: Source) -> Page {
       for path in summary.included { page.say(1, :plain, path) }
     }
     :passed_over(apex) => {
-      page.say(0, :unsure, "PASSED OVER: the zone {apex} comes from {atlas.zones.paths[apex]}")
+      page.say(0, :unsure, "PASSED OVER: the zone {apex} comes from {atlas.ledger.path_of(apex)}")
       page.say(0, :plain, "An earlier PATH wins over a later one, and over the configuration.")
       page.say(0, :plain, "A folder's files go by largest serial, then most records, then name.")
     }

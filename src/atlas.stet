@@ -4,7 +4,8 @@ import ./alias_loops
 import ./dead_ends
 import ./disagreements
 import ./faults { Fault, Filter }
-import ./load { Loader, Source }
+import ./ledger { Ledger, Source }
+import ./load { Loader }
 import ./name_tree { NameTree }
 import ./names { Name }
 import ./records { Kind }
@@ -13,12 +14,13 @@ import ./zones { Zones }
 
 pub type Atlas {
   pub readonly zones: Zones,
-  // The files that were refused come first, and then those that were passed over.
-  pub readonly sources: List<Source>,
+  pub readonly ledger: Ledger,
   // The types to step through: the common ones, and then any others that the zones have.
   pub readonly kinds: List<Kind>,
   // The faults in each zone's servers or its handoff, by its apex.
   pub readonly warnings: Map<Name, List<Text>>,
+  // Places in the ledger: first the files that were refused, and then those that were passed over.
+  file_order: List<Size>,
   children: Children,
   faults: Map<Filter, List<Fault>>,
 }
@@ -51,13 +53,22 @@ pub fn Atlas.new(take loader: Loader) -> Atlas {
   add_warnings(edit warnings, faults[:disagreements])
   add_warnings(edit warnings, disagreements.misled_zones(loader.zones))
 
-  sources = loader.sources.sorted_by(source => match source.status {
+  var file_order: List<Size> = List.filled_by(loader.ledger.sources.size, at => at)
+  file_order.sort_by(at => match loader.ledger.sources[at].status {
     :refused(_) => 0
     :passed_over(_) => 1
     :loaded(_) => 2
   })
 
-  Atlas { zones: loader.zones, sources, kinds, warnings, children, faults }
+  Atlas {
+    zones: loader.zones,
+    ledger: loader.ledger,
+    kinds,
+    warnings,
+    file_order,
+    children,
+    faults,
+  }
 }
 
 fn find(loaded: Zones, filter: Filter) -> List<Fault> {
@@ -135,10 +146,20 @@ fn children_in(loaded: Zones) -> Children {
   Children { parents, labels }
 }
 
-pub fn Atlas.refused_count(self) -> Size { @sources.count(source => source.status is :refused(_)) }
+pub fn Atlas.file_count(self) -> Size { @file_order.size }
+
+pub fn Atlas.file_in_row(self, row: Size) -> read Source {
+  from self
+
+  @ledger.sources[@file_order[row]]
+}
+
+pub fn Atlas.refused_count(self) -> Size {
+  @ledger.sources.count(source => source.status is :refused(_))
+}
 
 pub fn Atlas.passed_over_count(self) -> Size {
-  @sources.count(source => source.status is :passed_over(_))
+  @ledger.sources.count(source => source.status is :passed_over(_))
 }
 
 pub fn Atlas.labels_beneath(self, name: Name) -> [Text] {

@@ -1,4 +1,5 @@
 // Puts a lookup into words: the answer first, and then the way to it.
+import ./ledger { Ledger }
 import ./lookup { Outcome, Trace }
 import ./names { Name }
 import ./records { Kind, Record }
@@ -27,6 +28,7 @@ pub fn Page.begin_section(edit self, take title: Text) {
 pub fn Page.explain(
   edit self,
   loaded: Zones,
+  ledger: Ledger,
   name: Name,
   kind: Kind,
   warnings: Map<Name, List<Text>> = Map(),
@@ -45,7 +47,7 @@ pub fn Page.explain(
   @add_warnings(trace, warnings)
   for at, descent in trace.descents {
     @begin_section("{if at == 0 { "Down to" } else { "Then from the top to" }} {descent.name}")
-    @add_descent(loaded, descent, kind)
+    @add_descent(loaded, ledger, descent, kind)
   }
 
   @add_published(loaded, name)
@@ -159,7 +161,7 @@ spec fn has_warning(lines: [Line], sentence: Text) -> Bool {
   any line in lines { line.text == "! {sentence}" }
 }
 
-fn Page.add_descent(edit self, loaded: Zones, descent: Descent, kind: Kind) {
+fn Page.add_descent(edit self, loaded: Zones, ledger: Ledger, descent: Descent, kind: Kind) {
   first = descent.visits.first() else return @say(1, :unsure, "There's no loaded zone to ask.")
   if first.apex != names.root() {
     @say(1, :muted, "No zone above {first.apex} was loaded, so the way to it is taken on trust.")
@@ -167,7 +169,7 @@ fn Page.add_descent(edit self, loaded: Zones, descent: Descent, kind: Kind) {
 
   for visit in descent.visits {
     asked = loaded.loaded(visit.apex)
-    @say(1, :plain, "In the zone {visit.apex} from {loaded.paths[visit.apex]}")
+    @say(1, :plain, "In the zone {visit.apex} from {ledger.path_of(visit.apex)}")
     @add_reply(asked, descent.name, kind, visit.reply)
     if visit.reply is :handoff(cut) and not loaded.by_apex.has(cut) {
       @say(1, :unsure, "The zone {cut} wasn't loaded.")

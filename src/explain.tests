@@ -1,14 +1,15 @@
-import ./helpers { dname_chain, name, zones_in, zones_of }
+import ./helpers { dname_chain, name, loader_in, loader_of }
+import ./load { Loader }
 import ./model
 
-fn explain(loaded: Zones, asked: Name, kind: Kind) -> Page {
+fn explain(loader: Loader, asked: Name, kind: Kind) -> Page {
   var page = Page.new("")
-  page.explain(loaded, asked, kind)
+  page.explain(loader.zones, loader.ledger, asked, kind)
   page
 }
 
 fn page_for(loaded: [Str], written: Str, kind: Kind = records.a) -> Text {
-  page = explain(zones_of(loaded), name(written), kind)
+  page = explain(loader_of(loaded), name(written), kind)
   page.lines.map(line => "{" ".repeat(line.indent)}{line.text}").join("\n")
 }
 
@@ -114,11 +115,11 @@ table first_words(outcome: Str) -> Str {
 test "the headline is the plain resolver's answer" (seed: u32) {
   set_time_limit(120s)
   world = model.random_world(seed)
-  loaded = zones_in(world)
+  loader = loader_in(world)
   for written in model.all_names() {
     for kind in [records.a, records.ds] {
       expected = world.resolve(written, kind.mnemonic(), false)
-      page = explain(loaded, name(model.dotted(written)), kind)
+      page = explain(loader, name(model.dotted(written)), kind)
       expect page.lines[0].text.starts_with(first_words(expected.cut(' ').0))
       if expected.strip_prefix("unknown ") is some(gap) {
         expect page.lines[0].text == "UNKNOWN: the zone {gap} wasn't loaded."
@@ -130,11 +131,11 @@ test "the headline is the plain resolver's answer" (seed: u32) {
 test "a page warns of each zone above any name on its way, once, and of no other" (seed: u32) {
   set_time_limit(120s)
   world = model.random_world(seed)
-  loaded = zones_in(world)
+  loader = loader_in(world)
   warnings = Map.of(world.apexes, apex => (name(model.dotted(apex)), List.filled(1, "at {apex}")))
   for written in model.all_names() {
     var page = Page.new("")
-    page.explain(loaded, name(model.dotted(written)), records.a, warnings)
+    page.explain(loader.zones, loader.ledger, name(model.dotted(written)), records.a, warnings)
 
     passed = world.follow(written, "A", true).names
     expected = world.apexes.filter(apex => passed.any(each => each.ends_with(apex)))
@@ -148,12 +149,12 @@ test "the verdict has the plain resolver's last name and records, if only as a c
 ) {
   set_time_limit(120s)
   world = model.random_world(seed)
-  loaded = zones_in(world)
+  loader = loader_in(world)
   for written in model.all_names() {
     way = world.follow(written, "A", true)
     if way.answer.cut(' ').0 is not "records" | "no_type" | "no_name" { continue }
 
-    lines = explain(loaded, name(model.dotted(written)), records.a).lines.map(line => line.text)
+    lines = explain(loader, name(model.dotted(written)), records.a).lines.map(line => line.text)
     verdict = lines[
       if world.resolve(written, "A", false) == way.answer { 0 } else { 2 }..lines.find("") else 0
     ]

@@ -56,7 +56,7 @@ pub fn zones_in(world: World) -> Zones { loader_in(world).zones }
 fn load_good_files(texts: [Text]) -> Loader {
   var loader = Loader.new()
   for text in texts { loader.add_contents("test", text) }
-  for source in loader.sources {
+  for source in loader.ledger.sources {
     if source.status is not :loaded(_) { panic("a test's zone is wrong: {source.status}") }
   }
 

@@ -10,7 +10,7 @@ with Env = FakeEnv { vars: Map(), arguments: [] }, Fs, Disk, FileInfo, FileContr
 const zone_text = "@ SOA ns admin 1 2 3 4 5\nwww A 192.0.2.1\n"
 
 fn report(loader: Loader) -> List<Text> {
-  loader.sources.map(source => match source.status {
+  loader.ledger.sources.map(source => match source.status {
     :loaded(summary) => "{source.path}: {summary.apex} {summary.record_count}"
     :passed_over(apex) => "{source.path}: passed over for {apex}"
     :refused(reason) => "{source.path}: {reason}"
@@ -54,7 +54,7 @@ test "whatever the disk does, a file is loaded whole or else reported" {
   simulate(() => loader.add_path("saved"))
 
   for apex in ["a", "b"] {
-    is_reported = loader.sources.any(
+    is_reported = loader.ledger.sources.any(
       source => source.status is :refused(_)
         and (source.path == "saved" or source.path == "saved/{apex}.zone")
     )

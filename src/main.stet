@@ -55,7 +55,7 @@ fn load_all(options: Options) -> Loader {
   claim if succeeds {
     every views.wanted_zones returned all {
       every zone in all {
-        any source in result.sources { source.configured_as == zone.name }
+        any source in result.ledger.sources { source.configured_as == zone.name }
       }
     }
   }
@@ -81,7 +81,7 @@ fn load_all(options: Options) -> Loader {
   for unread in found.unread { loader.refuse(unread.path, unread.reason) }
   for at, zone in wanted {
     invariant every done in wanted[..at] {
-      any source in loader.sources { source.configured_as == done.name }
+      any source in loader.ledger.sources { source.configured_as == done.name }
     }
 
     loader.add_wanted(root, zone)
@@ -116,7 +116,7 @@ fn main() -> u8 {
   }
 
   if loader.zones.by_apex.is_empty() {
-    for source in loader.sources {
+    for source in loader.ledger.sources {
       :refused(reason) = source.status else continue
       Log.line("zones: {system.unquoted_line("{source.title()}: {reason}")}")
     }

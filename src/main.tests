@@ -294,7 +294,7 @@ test "whatever the disk does, a server's zone is loaded whole or else reported" 
   options = cli.read<Options>("zones")
   simulate(() => {
     loader = load_all(options) catch _ { return }
-    [source] = loader.sources else panic("the zone or its include has one row")
+    [source] = loader.ledger.sources else panic("the zone or its include has one row")
     match source.status {
       :loaded(summary) => expect summary.record_count == 6
       :passed_over(_) => panic("the zone has only one file")

@@ -16,7 +16,9 @@ test "on a tie the first by name is used, whichever was read first" {
     loader.add_contents("zones/{file_name}", helpers.head)
   }
 
-  expect loader.sources.filter(source => source.status is :loaded(_)).map(source => source.path)
+  expect loader.ledger.sources
+      .filter(source => source.status is :loaded(_))
+      .map(source => source.path)
     == ["zones/B"]
 }
 

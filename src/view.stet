@@ -4,7 +4,7 @@ import extra/tui { Style }
 import ./app { App, Prompt, Tab }
 import ./atlas { Atlas }
 import ./explain { Line, Tone }
-import ./load { Source }
+import ./ledger { Source }
 
 const muted = Style { dim: true }
 
@@ -63,7 +63,7 @@ fn heading_of(atlas: Atlas, tab: Tab) -> Heading {
     }
     :files => Heading {
       title: "Files",
-      count: atlas.sources.size,
+      count: atlas.file_count(),
       is_alarming: atlas.refused_count() > 0,
     }
   }
@@ -139,7 +139,7 @@ fn list_panel(atlas: Atlas, edit app: App) {
           ui.label("  {fault.label}", style: muted)
         }
       }
-      :files => file_row(atlas.sources[at])
+      :files => file_row(atlas.file_in_row(at))
     })
 
     if row != app.row() { app.select(atlas, row) }

@@ -255,7 +255,9 @@ test "no keys or clicks can break the screen, at any size" (
     // No key leaves the answer to an earlier question on the screen.
     if rig.app.tab is :names {
       var fresh = explain.Page.new("{rig.app.asked} {rig.app.kind.mnemonic()}")
-      fresh.explain(rig.atlas.zones, rig.app.asked, rig.app.kind, rig.atlas.warnings)
+      fresh.explain(
+        rig.atlas.zones, rig.atlas.ledger, rig.app.asked, rig.app.kind, rig.atlas.warnings,
+      )
       expect rig.app.page.title == fresh.title and rig.app.page.lines == fresh.lines
     }
   }

@@ -4,19 +4,14 @@ import ./records { Kind }
 import ./replies { Reply }
 import ./zone { Zone, is_under }
 
-pub type Zones {
-  pub readonly by_apex: Map<Name, Zone> = Map(),
-  // The file that each came from, as the user would type it.
-  pub readonly paths: Map<Name, Text> = Map(),
-}
+pub type Zones { pub readonly by_apex: Map<Name, Zone> = Map() }
   claim every apex, zone in @by_apex { zone.apex == apex }
 
 pub fn Zones.new() -> Zones { Zones {} }
 
 // Replaces any zone of the same name.
-pub fn Zones.put(edit self, take zone: Zone, take path: Text) {
+pub fn Zones.put(edit self, take zone: Zone) {
   apex = zone.apex
-  @paths[apex] = path
   @by_apex[apex] = zone
 }
 
