@@ -82,7 +82,7 @@ fn legible(word: [u8]) -> Text {
       text.push_char(char)
       at += size
     } else {
-      text.add("\\{Int(word[at]).zero_pad(3)}")
+      text.add(names.escape(word[at]))
       at += 1
     }
   }

@@ -115,18 +115,40 @@ pub fn parse(written: [u8]) -> Name { parse_with(written, () => root()) }
 fn read_label(written: [u8], edit at: Int) -> Text {
   var label = ""
   while at < written.size and written[at] != '.' {
-    byte = read_byte(written, edit at).lower_ascii()
-    if byte is '!'..='~' and not special.has(byte) {
-      label.push(byte)
-    } else {
-      label.add("\\{Int(byte).zero_pad(3)}")
-    }
+    add_byte(edit label, read_byte(written, edit at))
   }
 
   if label.is_empty() { fail BadName.empty_label }
   if byte_count(label) > max_label_bytes { fail BadName.long_label }
   label
 }
+
+// Reads a name as it's sent: each label after its length, and then a zero. Returns none if the
+// bytes are anything else.
+pub fn decode(sent: [u8]) -> Name? {
+  var labels = List<Text>(), at = 0
+  while sent.get(at) is some(size) and 0 < size <= max_label_bytes {
+    var label = ""
+    for byte in try sent.slice(at + 1, at + 1 + size) { add_byte(edit label, byte) }
+    labels.push(label)
+    at += 1 + size
+  }
+
+  name = Name { labels: labels.reversed() }
+  if sent[at..] == [0] and name.fits() { name } else { none }
+}
+
+fn add_byte(edit label: Text, byte: u8) {
+  lower = byte.lower_ascii()
+  if lower is '!'..='~' and not special.has(lower) {
+    label.push(lower)
+  } else {
+    label.add(escape(lower))
+  }
+}
+
+// Writes a byte as \DDD, which stands for it anywhere in a zone file.
+pub fn escape(byte: u8) -> Text { "\\{Int(byte).zero_pad(3)}" }
 
 const special = ascii_set(".\\\"();@$")
 

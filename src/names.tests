@@ -30,6 +30,15 @@ test "the limits count bytes, and not the characters that spell them" {
   expect parse("{three}{"b".repeat(62)}") fails :long_name
 }
 
+test "a name is decoded only if it's whole, and within the limits" {
+  expect decode("\x03WwW\x01.\0") == parse(`www.\046`) and decode("\0") == root()
+  expect decode(each("", "\x01a", "\x02a\0", "\0\0", "\x40{"a".repeat(64)}\0")) is none
+
+  three = "\x3f{"a".repeat(63)}".repeat(3)
+  expect decode("{three}\x3d{"b".repeat(61)}\0")?.depth() == 4
+  expect decode("{three}\x3e{"b".repeat(62)}\0") is none
+}
+
 test "a name is within another only by whole labels" {
   expect parse("www.example.com").is_within(parse(each("www.example.com", "example.com", ".")))
   expect not parse(each("badexample.com", "com")).is_within(parse("example.com"))

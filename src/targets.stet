@@ -27,18 +27,5 @@ fn name_after(number_count: Size, text: Str) -> Name? {
   (size, digits) = generic.trim().cut(' ')
   bytes = try codec.from_hex((try digits).replace(" ", ""))
   if size.parse_digits(10) != bytes.size { return none }
-  name_sent_as(try bytes.slice(2 * number_count, bytes.size))
-}
-
-// Each label is sent after its length, and a zero ends the name.
-fn name_sent_as(bytes: [u8]) -> Name? {
-  var labels = List<Text>(), at = 0
-  while bytes.get(at) is some(size) and size > 0 {
-    label = try bytes.slice(at + 1, at + 1 + size)
-    labels.push(label.map(byte => "\\{Int(byte).zero_pad(3)}").join(""))
-    at += 1 + size
-  }
-
-  if at != bytes.size - 1 { return none }
-  names.parse("{labels.join(".")}.") catch _ { none }
+  names.decode(try bytes.slice(2 * number_count, bytes.size))
 }
