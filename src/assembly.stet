@@ -83,9 +83,8 @@ fn is_hashed(record: Record) -> Bool {
     record.kind() == records.nsec3 or record.kind() == records.rrsig
   }
 
-  :other(kind, text) = record.data else return false
-  kind == records.nsec3
-    or (kind == records.rrsig and records.parse_kind(text.cut(' ').0) == records.nsec3)
+  record.kind() == records.nsec3
+    or (record.data is :signature(covered, _) and covered == records.nsec3)
 }
 
 // Says why a name server would refuse to add this record to the zone.
@@ -97,7 +96,7 @@ fn conflict(zone: Zone, row: Row) -> Text? {
     :redirect(_) if held.any(record => record.data is :redirect(_) | :alias(_)) =>
       "{row.owner} has a DNAME record, so it can't have another alias"
     :server(_) if row.owner.is_wildcard() => "a wildcard can't have an NS record"
-    :other(kind, _) if kind == records.soa => "a zone can't have a second SOA record"
+    _ if row.is_soa() => "a zone can't have a second SOA record"
     else => none
   }
 }

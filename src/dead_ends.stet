@@ -7,7 +7,6 @@ import ./names { Name }
 import ./question { Question }
 import ./records { Kind, Record }
 import ./replies
-import ./targets
 import ./zone { Zone, held_by }
 import ./zones { Zones }
 
@@ -117,7 +116,7 @@ fn all_at(loaded: Zones, owner: Name, held: [Record], edit known: Known) -> List
         == (dead.owner == owner and is_among(held[..at], dead) and leads_nowhere(loaded, dead))
     }
 
-    target = targets.target_of(record) else continue
+    target = record.target() else continue
     last = alias_ends.end_of(loaded, target, edit known) else continue
     lack = last.lack else continue
 
@@ -156,7 +155,7 @@ spec fn is_in(loaded: Zones, zone: Zone, dead: DeadEnd) -> Bool {
 
 spec fn is_among(held: [Record], dead: DeadEnd) -> Bool {
   any record in held {
-    record.kind() == dead.kind and targets.target_of(record) == dead.target
+    record.kind() == dead.kind and record.target() == dead.target
   }
 }
 

@@ -1,7 +1,8 @@
 // Reads the words that follow a record's type.
 import addr
+import codec
 import ./names { Name }
-import ./records { Data, Kind }
+import ./records { Data, Kind, Pointer }
 
 pub data BadField { message: Text }
 
@@ -44,27 +45,78 @@ pub fn read_data(kind: Kind, words: [[u8]], read_name: fn([u8]) -> Name fails Ba
     fail BadField { message: "the {kind.mnemonic()} record has no data" }
   }
 
-  is_generic = words[0] == `\#`
   if kind == records.a or kind == records.aaaa { return read_address(kind, only_word(kind, words)) }
   if kind == records.ns { return :server(read_name(only_word(kind, words))) }
   if kind == records.cname { return :alias(read_name(only_word(kind, words))) }
   if kind == records.dname { return :redirect(read_name(only_word(kind, words))) }
-  if is_generic { return :other(kind, as_written(words)) }
+  if kind == records.rrsig {
+    return :signature(records.parse_kind(words[0]), as_written(words))
+  }
 
   layout = layout_of(kind) else return :other(kind, as_written(words))
+  Reading { text, serial, name } = if is_generic(words) {
+    read_generic(layout, words)
+  } else {
+    read_fields(kind, layout, words, read_name)
+  }
+
+  if kind == records.soa { return :authority(serial, text) }
+  if kind == records.mx { return :exchange(Frozen.of(Pointer { target: name, text })) }
+  if kind == records.srv { return :service(Frozen.of(Pointer { target: name, text })) }
+  :other(kind, text)
+}
+
+// The data as it's shown, with its serial and its last name, if it has those.
+data Reading { text: Text, serial: u32 = 0, name: Name? = none }
+
+fn read_fields(
+  kind: Kind,
+  layout: [Field],
+  words: [[u8]],
+  read_name: fn([u8]) -> Name fails BadField,
+) -> Reading {
   check_count(kind, words, layout)
-  var values = List<Text>()
+  var reading = Reading { text: "" }
   for at, word in words {
-    values.push(match layout[min(at, layout.size - 1)] {
-      :name => "{read_name(word)}"
+    if at > 0 { reading.text.push(' ') }
+    reading.text.add(match layout[min(at, layout.size - 1)] {
+      :name => {
+        name = read_name(word)
+        shown = "{name}"
+        reading.name = name
+        shown
+      }
       :number => "{u16.of(read_number(word)) else fail bad(word, "is more than 65535")}"
-      :serial => "{u32.of(read_number(word)) else fail bad(word, "doesn't fit in 32 bits")}"
+      :serial => {
+        reading.serial = u32.of(read_number(word)) else fail bad(word, "doesn't fit in 32 bits")
+        "{reading.serial}"
+      }
       :period => "{read_period(word)}"
       :text | :rest => legible(word)
     })
   }
 
-  :other(kind, values.join(" "))
+  reading
+}
+
+// Any type's data may be written as \#, its size and then its bytes in hex (RFC 3597, 5).
+fn is_generic(words: [[u8]]) -> Bool { words[0] == `\#` }
+
+// This form is shown as written, and isn't checked. An SOA's serial isn't read from it, so that
+// counts as 0.
+fn read_generic(layout: [Field], words: [[u8]]) -> Reading {
+  Reading { text: as_written(words), name: generic_name(layout, words) }
+}
+
+// Returns the name in well-formed data that has only 16-bit numbers before it, and nothing after.
+fn generic_name(layout: [Field], words: [[u8]]) -> Name? {
+  number_count = layout.count(field => field is :number)
+  if layout[number_count..] != [Field.name] { return none }
+
+  size = try (try words.get(1)).parse_digits(10)
+  bytes = try codec.from_hex(words[2..].flat_map(word => copy word))
+  if bytes.size != size { return none }
+  names.decode(try bytes.slice(2 * number_count, bytes.size))
 }
 
 fn as_written(words: [[u8]]) -> Text { words.map(word => legible(word)).join(" ") }
@@ -91,7 +143,7 @@ fn legible(word: [u8]) -> Text {
 }
 
 fn only_word(kind: Kind, words: [[u8]]) -> [u8] {
-  if words[0] == `\#` {
+  if is_generic(words) {
     fail bad(words[0], "data isn't supported for {kind.mnemonic()} records")
   }
 

@@ -6,7 +6,7 @@ import ./precedence { Candidate }
 pub data Summary {
   apex: Name,
   turn: Int,
-  serial: u64,
+  serial: u32,
   record_count: Int,
   remarks: List<Text>,
   included: List<Text>,

@@ -2,7 +2,7 @@
 
 // A file that has no mistake. Each PATH is loaded in a turn of its own, and then each of the
 // configuration's zones is. So two files have the same turn only if they're in the same folder.
-pub data Candidate { turn: Int, serial: u64, record_count: Int, path: Str }
+pub data Candidate { turn: Int, serial: u32, record_count: Int, path: Str }
 
 pub fn Candidate.beats(self, other: Candidate) -> Bool {
   if @turn != other.turn { return @turn < other.turn }

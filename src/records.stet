@@ -105,13 +105,23 @@ pub fn Kind.mnemonic(self) -> Text {
   entry.0
 }
 
-// The types that steer a lookup have cases of their own. The rest are only ever shown.
+// The types that steer a lookup are kept as an address or a name. The rest are kept as the text
+// that's shown, beside any field that the program needs, so that nothing has to read that text
+// again.
 pub type Data =
-  | address(Addr)   // A or AAAA
-  | server(Name)    // NS
-  | alias(Name)     // CNAME
-  | redirect(Name)  // DNAME, which is an alias for every name beneath its owner
+  | address(Addr)              // A or AAAA
+  | server(Name)               // NS
+  | alias(Name)                // CNAME
+  | redirect(Name)             // DNAME, which is an alias for every name beneath its owner
+  | authority(u32, Text)       // SOA, with its serial
+  | exchange(Frozen<Pointer>)  // MX
+  | service(Frozen<Pointer>)   // SRV
+  | signature(Kind?, Text)     // RRSIG, with the type that it covers if it names one
   | other(Kind, Text)
+
+// `target` is none if the data is in the \# form, and malformed. Data keeps this behind a Frozen,
+// so that it doesn't make every other record larger.
+pub data Pointer { target: Name?, text: Text }
 
 // `ttl` is none if the file gave none.
 pub data Record { data: Data, ttl: u32? = none }
@@ -123,6 +133,10 @@ pub fn Record.kind(self) -> Kind {
     :server(_) => ns
     :alias(_) => cname
     :redirect(_) => dname
+    :authority(_, _) => soa
+    :exchange(_) => mx
+    :service(_) => srv
+    :signature(_, _) => rrsig
     :other(kind, _) => kind
   }
 }
@@ -131,7 +145,20 @@ pub fn Record.value(self) -> Text {
   match @data {
     :address(address) => "{address}"
     :server(name) | :alias(name) | :redirect(name) => "{name}"
-    :other(_, text) => text
+    :exchange(pointer) | :service(pointer) => pointer.text
+    :authority(_, text) | :signature(_, text) | :other(_, text) => text
+  }
+}
+
+// Returns the name that a CNAME, MX or SRV record points at.
+pub fn Record.target(self) -> Name? {
+  claim if @data is :alias(target) { result == target }
+  claim if result is not none { [cname, mx, srv].has(@kind()) }
+
+  match @data {
+    :alias(target) => target
+    :exchange(pointer) | :service(pointer) => pointer.target
+    else => none
   }
 }
 

@@ -4,7 +4,7 @@ const note = Record { data: :other(records.txt, "hello") }
 
 // This has the names of the example in RFC 4592, 2.2.1, and some aliases.
 fn example() -> Zone {
-  var zone = Zone.new(name("example"), Record { data: :other(records.soa, "") })
+  var zone = Zone.new(name("example"), Record { data: :authority(1, "") })
   for owner in ["*", "sub.*", "host1", "_ssh._tcp.host1", "_ssh._tcp.host2", "glue.subdel"] {
     zone.add(name("{owner}.example"), note)
   }

@@ -65,12 +65,12 @@ pub fn Zone.records_of(self, name: Name, kind: Kind) -> List<Record> {
   @records_at(name).filter(record => record.kind() == kind)
 }
 
-// An SOA in the \# form counts as 0.
-pub fn Zone.serial(self) -> u64 {
-  soa = @records_of(@apex, records.soa).first()?.value() else panic("a zone has an SOA")
-  if soa.starts_with(`\#`) { return 0 }
+pub fn Zone.serial(self) -> u32 {
+  for record in @records_at(@apex) {
+    if record.data is :authority(serial, _) { return serial }
+  }
 
-  soa.words().get(2)?.to_u64() else panic("an SOA's fields were checked as it was read")
+  panic("a zone has an SOA")
 }
 
 // Returns the names in the NS records at this name.

@@ -1,5 +1,5 @@
 test "a record makes its name exist, and the names above it" {
-  var zone = Zone.new(names.parse("test"), Record { data: :other(records.soa, "") })
+  var zone = Zone.new(names.parse("test"), Record { data: :authority(1, "") })
   record = Record { data: :alias(names.parse("elsewhere")) }
   zone.add(names.parse("a.b.test"), record)
 
