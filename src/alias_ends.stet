@@ -1,15 +1,11 @@
 // Finds the name that a name's aliases come to, for the filters that have to follow many.
 import ./chains { comes_to, ends_at, is_answered }
+import ./faults { Lack }
 import ./lookup
 import ./names { Name }
 import ./records
 import ./rewrites { Traps }
 import ./zones { Zones }
-
-pub table Lack | label: Str     | predicate: Str {
-  no_name      | "no such name" | "doesn't exist"
-  no_address   | "no address"   | "has no A or AAAA record"
-}
 
 // The last name of a lookup for an A record, and what a loaded zone says that it lacks.
 pub data Last { name: Name, lack: Lack? }
@@ -37,24 +33,24 @@ pub spec fn expected_lack(loaded: Zones, last: Name) -> Lack? {
   }
 }
 
-pub spec fn are_true(loaded: Zones, known: Known) -> Bool {
-  rewrites.are_true(loaded, known.traps)
+pub spec fn agrees_with_lookups(loaded: Zones, known: Known) -> Bool {
+  rewrites.traps_are_real(loaded, known.traps)
     and every name, end in known.ends { is_end(loaded, name, end) }
 }
 
 // Calling `look_up` for each alias would take quadratic time on a long chain, so this remembers the
 // end for every name on the way.
 pub fn end_of(loaded: Zones, start: Name, edit known: Known) -> End {
-  proved require are_true(loaded, known)
+  proved require agrees_with_lookups(loaded, known)
 
-  claim is_end(loaded, start, result) and are_true(loaded, known)
+  claim is_end(loaded, start, result) and agrees_with_lookups(loaded, known)
 
   var path = List<Name>(), current = start, end: End = none
   loop {
     // Each name after the first is a CNAME's target, and isn't known until it has been passed.
     decreases unknown_count(lookup.alias_targets(loaded), known.ends) + Int(path.is_empty())
 
-    invariant rewrites.are_true(loaded, known.traps)
+    invariant rewrites.traps_are_real(loaded, known.traps)
     invariant path.is_empty() or lookup.alias_targets(loaded).has(current)
     invariant end is none and if path.is_empty() { current == start } else { path.has(start) }
     invariant every name in path { comes_to(loaded, name, current, records.a, 0) }

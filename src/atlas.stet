@@ -179,7 +179,7 @@ pub fn Atlas.position(self, name: Name) -> Size? {
 pub fn Atlas.badge(self, name: Name) -> Text {
   if @zones.by_apex.has(name) { return "zone" }
 
-  held =
-    @zones.around(name).flat_map(apex => records.mnemonics_of(@zones.loaded(apex).records_at(name)))
+  held = @zones.around(name)
+    .flat_map(apex => records.mnemonics_of(@zones.zone_at(apex).records_at(name)))
   if held.has("NS") { "not loaded" } else { Set.of(held).keys().join(" ") }
 }

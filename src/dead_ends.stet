@@ -1,7 +1,7 @@
 // Finds the CNAME, MX and SRV records that point at nothing.
-import ./alias_ends { Known, Lack }
+import ./alias_ends { Known }
 import ./chains { ends_at }
-import ./faults { Fault }
+import ./faults { Fault, Lack }
 import ./lookup
 import ./names { Name }
 import ./question { Question }
@@ -79,14 +79,14 @@ fn all_in(loaded: Zones) -> List<DeadEnd> {
 
 fn all_in_zone(loaded: Zones, zone: Zone, edit known: Known) -> List<DeadEnd> {
   proved require identical(loaded.by_apex.get(zone.apex), zone)
-  proved require alias_ends.are_true(loaded, known)
+  proved require alias_ends.agrees_with_lookups(loaded, known)
 
-  claim alias_ends.are_true(loaded, known)
+  claim alias_ends.agrees_with_lookups(loaded, known)
   claim every dead: DeadEnd { result.has(dead) == is_in(loaded, zone, dead) }
 
   var found = List<DeadEnd>()
   for owner, held in zone.nodes {
-    invariant alias_ends.are_true(loaded, known)
+    invariant alias_ends.agrees_with_lookups(loaded, known)
     invariant every dead: DeadEnd {
       found.has(dead) == (not _rest.has(dead.owner) and is_in(loaded, zone, dead))
     }
@@ -101,9 +101,9 @@ fn all_in_zone(loaded: Zones, zone: Zone, edit known: Known) -> List<DeadEnd> {
 }
 
 fn all_at(loaded: Zones, owner: Name, held: [Record], edit known: Known) -> List<DeadEnd> {
-  proved require alias_ends.are_true(loaded, known)
+  proved require alias_ends.agrees_with_lookups(loaded, known)
 
-  claim alias_ends.are_true(loaded, known)
+  claim alias_ends.agrees_with_lookups(loaded, known)
   claim every dead: DeadEnd {
     result.has(dead)
       == (dead.owner == owner and is_among(held, dead) and leads_nowhere(loaded, dead))

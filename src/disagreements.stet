@@ -142,17 +142,17 @@ fn check_handoff(loaded: Zones, child: Name) -> List<Disagreement> {
           and is_real(loaded, each))
     }
 
-    parent = loaded.loaded(apex)
+    parent = loaded.zone_at(apex)
     :handoff(cut) = replies.reply(parent, child, records.ns) else continue
     if cut != child { continue }
 
     is_handed_off = true
-    if not has_same_servers(parent, loaded.loaded(child)) { found.push(:servers(apex, cut)) }
+    if not has_same_servers(parent, loaded.zone_at(child)) { found.push(:servers(apex, cut)) }
   }
 
   // If the nearest zone hands off to another, the real parent lies between the two.
   if not is_handed_off
-      and replies.reply(loaded.loaded(nearest), child, records.ns) is not :handoff(_) {
+      and replies.reply(loaded.zone_at(nearest), child, records.ns) is not :handoff(_) {
     found.push(:no_handoff(nearest, child))
   }
 
@@ -172,7 +172,7 @@ fn check_glue(loaded: Zones, apex: Name) -> List<Disagreement> {
       == (each is :glue(_, _, _) and checked_at(each) == apex and is_real(loaded, each))
   }
 
-  parent = loaded.loaded(apex)
+  parent = loaded.zone_at(apex)
   var found = List<Disagreement>()
   servers = servers_in(parent)
   for server in servers {
@@ -215,7 +215,7 @@ fn stale_glue_for(loaded: Zones, parent: Zone, server: Name) -> Name? {
 
   home = try home_of(loaded, parent.apex, server)
   if home == parent.apex
-      or Set.of(glue) == Set.of(published_addresses(loaded.loaded(home), server)) {
+      or Set.of(glue) == Set.of(published_addresses(loaded.zone_at(home), server)) {
     return none
   }
 
@@ -227,7 +227,7 @@ fn home_of(loaded: Zones, start: Name, name: Name) -> Name? {
   claim result == end_of_handoffs(loaded, start, name)
 
   var apex = start
-  while replies.reply(loaded.loaded(apex), name, records.a) is :handoff(cut) {
+  while replies.reply(loaded.zone_at(apex), name, records.a) is :handoff(cut) {
     decreases max(name.labels.size - apex.labels.size, 0)
     invariant end_of_handoffs(loaded, apex, name) == end_of_handoffs(loaded, start, name)
 
@@ -250,7 +250,7 @@ fn fault_for(loaded: Zones, disagreement: Disagreement) -> Fault {
     :servers(parent, child) => Fault {
       subject: child,
       label: "servers differ",
-      sentence: "{parent} and {child} disagree on name servers: {extra_servers(loaded.loaded(parent), loaded.loaded(child))}",
+      sentence: "{parent} and {child} disagree on name servers: {extra_servers(loaded.zone_at(parent), loaded.zone_at(child))}",
       evidence: Question { name: child, kind: records.ns },
     }
     :no_handoff(parent, child) => Fault {
@@ -260,8 +260,8 @@ fn fault_for(loaded: Zones, disagreement: Disagreement) -> Fault {
       evidence: Question { name: child, kind: records.ns },
     }
     :glue(parent, child, server) => {
-      glue = loaded.loaded(parent).addresses_at(server)
-      published = published_addresses(loaded.loaded(child), server)
+      glue = loaded.zone_at(parent).addresses_at(server)
+      published = published_addresses(loaded.zone_at(child), server)
       Fault {
         subject: child,
         label: "glue differs: {server}",

@@ -168,7 +168,7 @@ fn Page.add_descent(edit self, loaded: Zones, ledger: Ledger, descent: Descent, 
   }
 
   for visit in descent.visits {
-    asked = loaded.loaded(visit.apex)
+    asked = loaded.zone_at(visit.apex)
     @say(1, :plain, "In the zone {visit.apex} from {ledger.path_of(visit.apex)}")
     @add_reply(asked, descent.name, kind, visit.reply)
     if visit.reply is :handoff(cut) and not loaded.by_apex.has(cut) {
@@ -251,7 +251,7 @@ fn blocked_wildcard(asked: Zone, encloser: Name) -> Name? {
 // Lists what every file has at this name, whether or not a lookup would get there.
 fn Page.add_published(edit self, loaded: Zones, name: Name) {
   for apex in loaded.around(name) {
-    held = loaded.loaded(apex).records_at(name)
+    held = loaded.zone_at(apex).records_at(name)
     if held.is_empty() { continue }
 
     @begin_section("Listed at this name in the zone {apex}")

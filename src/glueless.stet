@@ -10,10 +10,10 @@ type Tries = List<(Handoff, Name)>
 
 // Returns those of `handoffs` that have no server whose address can be fetched. The `unusable`
 // servers have none to fetch. A zone that wasn't loaded is given the benefit of the doubt.
-pub fn dead_ends(loaded: Zones, handoffs: [Handoff], unusable: Set<Name>) -> Set<Handoff> {
+pub fn stuck_handoffs(loaded: Zones, handoffs: [Handoff], unusable: Set<Name>) -> Set<Handoff> {
   // There's no way into those that it returns, and it leaves out none that has no way in.
-  claim is_trap(loaded, handoffs, unusable, result)
-  claim holds_every_trap(loaded, handoffs, unusable, result)
+  claim is_deadlock(loaded, handoffs, unusable, result)
+  claim holds_every_deadlock(loaded, handoffs, unusable, result)
 
   var stuck = without_glue(loaded, handoffs), to_try = tries_for(loaded, stuck, unusable)
 
@@ -22,7 +22,7 @@ pub fn dead_ends(loaded: Zones, handoffs: [Handoff], unusable: Set<Name>) -> Set
   while to_try.pop() is some((handoff, server)) {
     decreases (stuck.size, to_try.size)
     invariant every each in stuck { handoffs.has(each) and not has_glue(loaded, each) }
-    invariant holds_every_trap(loaded, handoffs, unusable, stuck)
+    invariant holds_every_deadlock(loaded, handoffs, unusable, stuck)
     invariant every attempt in to_try { is_worth_trying(loaded, unusable, attempt.0, attempt.1) }
     invariant every obstacle, held_up in waiting {
       stuck.has(obstacle) and every attempt in held_up {
@@ -60,7 +60,7 @@ fn without_glue(loaded: Zones, handoffs: [Handoff]) -> Set<Handoff> {
 
   var found = Set<Handoff>()
   for handoff in handoffs {
-    parent = loaded.loaded(handoff.parent)
+    parent = loaded.zone_at(handoff.parent)
     if parent.servers_at(handoff.cut).all(server => parent.addresses_at(server).is_empty()) {
       found.add(handoff)
     }
@@ -79,7 +79,7 @@ fn tries_for(loaded: Zones, handoffs: Set<Handoff>, unusable: Set<Name>) -> Trie
 
   var tries = Tries()
   for handoff in handoffs {
-    servers = loaded.loaded(handoff.parent).servers_at(handoff.cut)
+    servers = loaded.zone_at(handoff.parent).servers_at(handoff.cut)
     tries.append(
       servers.filter(server => not unusable.has(server)).map(server => (handoff, server))
     )
@@ -120,30 +120,30 @@ fn obstacle_to(loaded: Zones, server: Name, stuck: Set<Handoff>) -> Handoff? {
   none
 }
 
-// None of these handoffs has glue, and each of their servers is unusable or lies behind one of
-// them.
-pub spec fn is_trap(
+// A deadlock is a set of handoffs that have no glue, each of whose servers is unusable or lies
+// behind one of them.
+pub spec fn is_deadlock(
   loaded: Zones,
   handoffs: [Handoff],
   unusable: Set<Name>,
-  trap: Set<Handoff>,
+  deadlock: Set<Handoff>,
 ) -> Bool {
-  every handoff in trap {
+  every handoff in deadlock {
     handoffs.has(handoff) and not has_glue(loaded, handoff) and every server: Name {
-      if is_worth_trying(loaded, unusable, handoff, server) { is_behind(loaded, server, trap) }
+      if is_worth_trying(loaded, unusable, handoff, server) { is_behind(loaded, server, deadlock) }
     }
   }
 }
 
-pub spec fn holds_every_trap(
+pub spec fn holds_every_deadlock(
   loaded: Zones,
   handoffs: [Handoff],
   unusable: Set<Name>,
   stuck: Set<Handoff>,
 ) -> Bool {
-  every trap: Set<Handoff> {
-    if is_trap(loaded, handoffs, unusable, trap) {
-      every handoff in trap { stuck.has(handoff) }
+  every deadlock: Set<Handoff> {
+    if is_deadlock(loaded, handoffs, unusable, deadlock) {
+      every handoff in deadlock { stuck.has(handoff) }
     }
   }
 }

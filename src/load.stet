@@ -121,7 +121,7 @@ pub fn Loader.add_wanted(edit self, root: Root, wanted: Wanted) {
 
   @turn += 1
   name = wanted.name
-  written = match wanted.source {
+  written = match wanted.location {
     :file(found) => found
     :lacking(unread) => return @refuse(unread.path, unread.reason, name)
   }

@@ -4,7 +4,7 @@ import ./helpers { name, zones_of }
 // Reads a type and its data, with test. as the origin.
 fn target_in(written: Str) -> Name? {
   loaded = zones_of(["test.|host {written}"])
-  loaded.loaded(name("test")).records_at(name("host.test"))[0].target()
+  loaded.zone_at(name("test")).records_at(name("host.test"))[0].target()
 }
 
 test "a target is the name that was read, however it was spelled" {

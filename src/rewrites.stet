@@ -12,7 +12,8 @@ import ./replies
 import ./zone { Zone, is_under }
 import ./zones { Descent, Zones, is_descent }
 
-// For each DNAME's owner that has been tried, whether the * beneath it never gets out.
+// A trap is a DNAME that the * beneath it never gets out of. This says, for each DNAME's owner that
+// has been tried, whether it's one.
 pub type Traps = Map<Name, Bool>
 
 // The first name that isn't rewritten, and the step from it.
@@ -21,7 +22,7 @@ pub data Exit { name: Name, step: Step }
 // `owners` has each DNAME that was used, in order.
 data Run { exit: Exit?, owners: List<Name> }
 
-pub spec fn are_true(loaded: Zones, traps: Traps) -> Bool {
+pub spec fn traps_are_real(loaded: Zones, traps: Traps) -> Bool {
   every owner, is_trap in traps {
     if is_trap { is_hopeless(loaded, owner.wildcard(), 0) }
   }
@@ -31,7 +32,7 @@ pub spec fn are_true(loaded: Zones, traps: Traps) -> Bool {
 spec fn is_hopeless(loaded: Zones, first: Name, rewrites: Int) -> Bool {
   every other: Name {
     every steps: Steps {
-      if is_stood_for(other, first) and rewrites <= steps.count <= 256 {
+      if is_stand_in_for(first, other) and rewrites <= steps.count <= 256 {
         not is_answered(loaded, other, records.a, steps.count)
       }
     }
@@ -52,9 +53,9 @@ spec fn is_exit(loaded: Zones, name: Name, exit: Exit) -> Bool {
 
 // Returns none if the name grows too long, or is rewritten more often than a lookup allows.
 pub fn exit_of(loaded: Zones, name: Name, edit traps: Traps) -> Exit? {
-  proved require are_true(loaded, traps)
+  proved require traps_are_real(loaded, traps)
 
-  claim are_true(loaded, traps)
+  claim traps_are_real(loaded, traps)
   claim match result {
     some(exit) => is_exit(loaded, name, exit)
     none => not is_answered(loaded, name, records.a, 0)
@@ -64,7 +65,7 @@ pub fn exit_of(loaded: Zones, name: Name, edit traps: Traps) -> Exit? {
   if run.exit is none {
     // With the last tried first, each of the others soon comes to one that's known.
     for owner in reverse run.owners {
-      invariant are_true(loaded, traps)
+      invariant traps_are_real(loaded, traps)
 
       if traps.has(owner) { continue }
 
@@ -77,7 +78,7 @@ pub fn exit_of(loaded: Zones, name: Name, edit traps: Traps) -> Exit? {
 }
 
 fn follow(loaded: Zones, start: Name, traps: Traps) -> Run {
-  proved require are_true(loaded, traps)
+  proved require traps_are_real(loaded, traps)
 
   claim match result.exit {
     some(exit) => is_exit(loaded, start, exit)
@@ -128,14 +129,14 @@ fn follow(loaded: Zones, start: Name, traps: Traps) -> Run {
 
 // Each DNAME that rewrites `first` then rewrites `other` too, which grows too long no later.
 fn stands_for(first: Name, other: Name) -> Bool {
-  claim result == is_stood_for(other, first)
+  claim result == is_stand_in_for(first, other)
 
   0 < first.depth() <= other.depth()
     and other.labels[..first.depth() - 1] == first.labels[..first.depth() - 1]
     and first.label_bytes() <= other.label_bytes()
 }
 
-spec fn is_stood_for(other: Name, first: Name) -> Bool {
+spec fn is_stand_in_for(first: Name, other: Name) -> Bool {
   0 < first.labels.size <= other.labels.size
     and other.labels[..first.labels.size - 1] == first.labels[..first.labels.size - 1]
     and names.bytes_sent(first.labels) <= names.bytes_sent(other.labels)

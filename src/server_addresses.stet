@@ -1,5 +1,5 @@
 // Finds the name servers whose addresses a resolver couldn't get.
-import ./faults { Fault }
+import ./faults { Fault, Lack }
 import ./glueless { Handoff }
 import ./lookup
 import ./names { Name }
@@ -9,16 +9,17 @@ import ./replies
 import ./zone { Zone, held_by, is_under }
 import ./zones { Zones }
 
-table Lack   | label: Str     | predicate: Str {
-  no_glue    | "no glue"      | "lies inside that zone, and the parent has no address (glue) for it"
-  no_name    | "no such name" | "doesn't exist"
-  no_address | "no address"   | "has no A or AAAA record"
-  alias      | "an alias"     | "is an alias, which resolvers don't follow for a server"
-  cut_off    | "out of reach" | "has no glue, and lies in a zone whose own servers can't be reached"
+// Why a resolver can't get a server's address.
+table Defect | label: Str            | predicate: Str {
+  no_glue    | "no glue"             | "lies inside that zone, and the parent has no address (glue) for it"
+  no_name    | Lack.no_name.label    | Lack.no_name.predicate
+  no_address | Lack.no_address.label | Lack.no_address.predicate
+  alias      | "an alias"            | "is an alias, which resolvers don't follow for a server"
+  cut_off    | "out of reach"        | "has no glue, and lies in a zone whose own servers can't be reached"
 }
 
 // `server` is a name server for `owner`.
-data Missing { owner: Name, server: Name, lack: Lack }
+data Missing { owner: Name, server: Name, defect: Defect }
 
 pub fn find(loaded: Zones) -> List<Fault> {
   claim terminates
@@ -37,8 +38,8 @@ pub fn find(loaded: Zones) -> List<Fault> {
 fn fault_for(missing: Missing) -> Fault {
   Fault {
     subject: missing.owner,
-    label: "{missing.lack.label}: {missing.server}",
-    sentence: "{missing.server}, a name server for {missing.owner}, {missing.lack.predicate}.",
+    label: "{missing.defect.label}: {missing.server}",
+    sentence: "{missing.server}, a name server for {missing.owner}, {missing.defect.predicate}.",
     evidence: Question { name: missing.server, kind: records.a },
   }
 }
@@ -49,8 +50,8 @@ fn missing_addresses(loaded: Zones) -> Set<Missing> {
   // Many zones share a server, so each is looked up once.
   handoffs = handoffs_in(loaded)
   servers = servers_of(loaded, handoffs)
-  lacks = lacks_of(loaded, servers)
-  unusable = Set.of(lacks.keys())
+  defects = defects_of(loaded, servers)
+  unusable = Set.of(defects.keys())
   prove every server in servers { unusable.has(server) == is_unusable(loaded, server) }
   cut_off = out_of_reach(loaded, handoffs, servers, unusable)
 
@@ -62,7 +63,7 @@ fn missing_addresses(loaded: Zones) -> Set<Missing> {
         == any done in handoffs[..at] { is_missing_at(loaded, done.parent, done.cut, missing) }
     }
 
-    here = missing_at(loaded.loaded(handoff.parent), handoff.cut, lacks, cut_off)
+    here = missing_at(loaded.zone_at(handoff.parent), handoff.cut, defects, cut_off)
     prove every missing: Missing {
       here.has(missing) == is_missing_at(loaded, handoff.parent, handoff.cut, missing)
     }
@@ -79,7 +80,7 @@ fn missing_addresses(loaded: Zones) -> Set<Missing> {
             and is_missing_at(loaded, missing.owner, missing.owner, missing)))
     }
 
-    here = missing_at(zone, apex, lacks, cut_off)
+    here = missing_at(zone, apex, defects, cut_off)
     prove every missing: Missing {
       here.has(missing) == is_missing_at(loaded, apex, apex, missing)
     }
@@ -109,11 +110,11 @@ fn out_of_reach(
     result.has(server) == (servers.has(server) and is_out_of_reach(loaded, server))
   }
 
-  prove every trap: Set<Handoff> {
-    has_no_way_in(loaded, trap) == glueless.is_trap(loaded, handoffs, unusable, trap)
+  prove every deadlock: Set<Handoff> {
+    has_no_way_in(loaded, deadlock) == glueless.is_deadlock(loaded, handoffs, unusable, deadlock)
   }
 
-  stuck = glueless.dead_ends(loaded, handoffs, unusable)
+  stuck = glueless.stuck_handoffs(loaded, handoffs, unusable)
   glueless.servers_behind(loaded, servers, stuck)
 }
 
@@ -122,42 +123,42 @@ fn missing_for(
   zone: Zone,
   owner: Name,
   server: Name,
-  lack: Lack?,
+  defect: Defect?,
   is_cut_off: Bool,
 ) -> List<Missing> {
   claim every missing: Missing {
     result.has(missing)
       == (missing.owner == owner
         and missing.server == server
-        and (lack == missing.lack or lacks_glue(zone, missing, is_cut_off)))
+        and (defect == missing.defect or lacks_glue(zone, missing, is_cut_off)))
   }
 
   var found = List<Missing>()
   is_inside = server.is_within(owner)
   if owner != zone.apex and (is_inside or is_cut_off) and zone.addresses_at(server).is_empty() {
-    found.push(Missing { owner, server, lack: if is_inside { :no_glue } else { :cut_off } })
+    found.push(Missing { owner, server, defect: if is_inside { :no_glue } else { :cut_off } })
   }
 
-  if lack is some(own) { found.push(Missing { owner, server, lack: own }) }
+  if defect is some(own) { found.push(Missing { owner, server, defect: own }) }
   found
 }
 
 fn missing_at(
   zone: Zone,
   owner: Name,
-  lacks: Map<Name, Lack>,
+  defects: Map<Name, Defect>,
   cut_off: Set<Name>,
 ) -> List<Missing> {
   claim every missing: Missing {
     result.has(missing)
       == (missing.owner == owner
         and zone.lists_server(owner, missing.server)
-        and (lacks.get(missing.server) == missing.lack
+        and (defects.get(missing.server) == missing.defect
           or lacks_glue(zone, missing, cut_off.has(missing.server))))
   }
 
   zone.servers_at(owner)
-    .flat_map(server => missing_for(zone, owner, server, lacks.get(server), cut_off.has(server)))
+    .flat_map(server => missing_for(zone, owner, server, defects.get(server), cut_off.has(server)))
 }
 
 fn handoffs_in(loaded: Zones) -> List<Handoff> {
@@ -203,27 +204,27 @@ fn servers_of(loaded: Zones, handoffs: [Handoff]) -> Set<Name> {
 
   var servers = Set<Name>()
   for handoff in handoffs {
-    servers.extend(loaded.loaded(handoff.parent).servers_at(handoff.cut))
+    servers.extend(loaded.zone_at(handoff.parent).servers_at(handoff.cut))
   }
 
   for apex, zone in loaded.by_apex { servers.extend(zone.servers_at(apex)) }
   servers
 }
 
-fn lacks_of(loaded: Zones, servers: Set<Name>) -> Map<Name, Lack> {
-  claim every server in servers { result.get(server) == expected_lack(loaded, server) }
+fn defects_of(loaded: Zones, servers: Set<Name>) -> Map<Name, Defect> {
+  claim every server in servers { result.get(server) == expected_defect(loaded, server) }
 
-  var lacks = Map<Name, Lack>()
+  var defects = Map<Name, Defect>()
   for server in servers {
-    if lack_of(loaded, server) is some(lack) { lacks[server] = lack }
+    if defect_of(loaded, server) is some(defect) { defects[server] = defect }
   }
 
-  lacks
+  defects
 }
 
 // Returns none if the server has an address, or may have one in a zone that wasn't loaded.
-fn lack_of(loaded: Zones, server: Name) -> Lack? {
-  claim result == expected_lack(loaded, server)
+fn defect_of(loaded: Zones, server: Name) -> Defect? {
+  claim result == expected_defect(loaded, server)
 
   // Only what a loaded zone says of the server can count against it.
   claim if result is not none {
@@ -244,7 +245,7 @@ fn lack_of(loaded: Zones, server: Name) -> Lack? {
   :no_address
 }
 
-// A loaded zone uses the server, and it has this lack.
+// A loaded zone uses the server, and it has this defect.
 spec fn is_missing(loaded: Zones, missing: Missing) -> Bool {
   is_missing_at(loaded, missing.owner, missing.owner, missing) or any handoff: Handoff {
     is_handoff(loaded, handoff) and is_missing_at(loaded, handoff.parent, handoff.cut, missing)
@@ -257,19 +258,19 @@ spec fn is_missing_at(loaded: Zones, apex: Name, owner: Name, missing: Missing) 
   loaded.by_apex.get(apex) is some(zone)
     and missing.owner == owner
     and zone.lists_server(owner, missing.server)
-    and (expected_lack(loaded, missing.server) == missing.lack
+    and (expected_defect(loaded, missing.server) == missing.defect
       or lacks_glue(zone, missing, is_out_of_reach(loaded, missing.server)))
 }
 
 spec fn lacks_glue(parent: Zone, missing: Missing, is_cut_off: Bool) -> Bool {
-  missing.owner != parent.apex and not parent.has_address(missing.server) and match missing.lack {
+  missing.owner != parent.apex and not parent.has_address(missing.server) and match missing.defect {
     :no_glue => is_under(missing.server, missing.owner)
     :cut_off => not is_under(missing.server, missing.owner) and is_cut_off
     else => false
   }
 }
 
-spec fn expected_lack(loaded: Zones, server: Name) -> Lack? {
+spec fn expected_defect(loaded: Zones, server: Name) -> Defect? {
   opaque
   for_v4 = lookup.step_from(loaded, server, records.a)
   match if for_v4 is :done(:no_type) {
@@ -285,23 +286,23 @@ spec fn expected_lack(loaded: Zones, server: Name) -> Lack? {
 }
 
 spec fn is_unusable(loaded: Zones, server: Name) -> Bool {
-  expected_lack(loaded, server) is not none
+  expected_defect(loaded, server) is not none
 }
 
 spec fn is_out_of_reach(loaded: Zones, server: Name) -> Bool {
   opaque
-  any trap: Set<Handoff> {
-    has_no_way_in(loaded, trap) and glueless.is_behind(loaded, server, trap)
+  any deadlock: Set<Handoff> {
+    has_no_way_in(loaded, deadlock) and glueless.is_behind(loaded, server, deadlock)
   }
 }
 
 // None of these handoffs has glue, and each of their servers has no address or lies behind one of
 // them.
-spec fn has_no_way_in(loaded: Zones, trap: Set<Handoff>) -> Bool {
-  every handoff in trap {
+spec fn has_no_way_in(loaded: Zones, deadlock: Set<Handoff>) -> Bool {
+  every handoff in deadlock {
     is_handoff(loaded, handoff) and not glueless.has_glue(loaded, handoff) and every server: Name {
       if glueless.is_served_by(loaded, handoff, server) {
-        is_unusable(loaded, server) or glueless.is_behind(loaded, server, trap)
+        is_unusable(loaded, server) or glueless.is_behind(loaded, server, deadlock)
       }
     }
   }

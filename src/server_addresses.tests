@@ -117,5 +117,7 @@ test "the served worlds have plenty of each fault" {
   listed = List
     .filled_by(50, seed => seed)
     .flat_map(seed => listing(zones_in(model.served_world(u32(seed)))))
-  for lack in Lack.all { expect listed.count(line => line.contains(lack.label)) >= 10 }
+  for defect in Defect.all {
+    expect listed.count(line => line.contains(defect.label)) >= 10
+  }
 }

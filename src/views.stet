@@ -3,8 +3,8 @@ import ./config { Config, Declaration, Supply, Unread }
 import ./names { Name }
 
 // A zone that has to be loaded, or else listed with the reason that it isn't.
-pub data Wanted { name: Name, source: Source }
-pub type Source = file(Text) | lacking(Unread)
+pub data Wanted { name: Name, location: Location }
+pub type Location = file(Text) | lacking(Unread)
 
 pub data NoViewChosen {}
 
@@ -18,7 +18,7 @@ pub fn wanted_zones(config: Config, view: Str?) -> List<Wanted> {
   claim if succeeds {
     every zone in declared_in(config, view) {
       match zone.supply {
-        :file(file) => result.has(Wanted { name: zone.name, source: :file(file) })
+        :file(file) => result.has(Wanted { name: zone.name, location: :file(file) })
         :lacking(_) => any wanted in result { wanted.name == zone.name }
         :in_view(_) | :other_type => true
       }
@@ -68,7 +68,7 @@ fn wanted_for(zone: Declaration, supplies: Supplies) -> Wanted? {
     invariant supply == zone.supply or zone.supply is :in_view(_)
 
     match supply {
-      :file(file) => return Wanted { name: zone.name, source: :file(file) }
+      :file(file) => return Wanted { name: zone.name, location: :file(file) }
       :lacking(reason) => return lacking(zone, reason)
       :other_type => return none
       :in_view(view) => {
@@ -82,8 +82,8 @@ fn wanted_for(zone: Declaration, supplies: Supplies) -> Wanted? {
 
 spec fn is_wanted_for(wanted: Wanted, zone: Declaration) -> Bool {
   wanted.name == zone.name and match zone.supply {
-    :file(file) => wanted.source == :file(file)
-    :lacking(_) => wanted.source is :lacking(_)
+    :file(file) => wanted.location == :file(file)
+    :lacking(_) => wanted.location is :lacking(_)
     :in_view(_) => true
     :other_type => false
   }
@@ -91,5 +91,5 @@ spec fn is_wanted_for(wanted: Wanted, zone: Declaration) -> Bool {
 
 fn lacking(zone: Declaration, reason: Str) -> Wanted {
   unread = Unread { path: zone.path, reason: "line {zone.line}: {reason}" }
-  Wanted { name: zone.name, source: :lacking(unread) }
+  Wanted { name: zone.name, location: :lacking(unread) }
 }

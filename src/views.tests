@@ -5,7 +5,7 @@ fn zone(written: Str, take supply: Supply) -> Declaration {
 }
 
 fn listing(config: Config, view: Str?) -> List<Text> {
-  wanted_zones(config, view).map(wanted => match wanted.source {
+  wanted_zones(config, view).map(wanted => match wanted.location {
     :file(file) => "{wanted.name} {file}"
     :lacking(unread) => "{wanted.name} {unread.path}: {unread.reason}"
   })

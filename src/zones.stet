@@ -16,7 +16,7 @@ pub fn Zones.put(edit self, take zone: Zone) {
 }
 
 // Returns a zone that's known to be loaded, such as one that a descent visited.
-pub fn Zones.loaded(self, apex: Name) -> read Zone {
+pub fn Zones.zone_at(self, apex: Name) -> read Zone {
   from self
 
   @by_apex.get(apex) else panic("the zone is loaded")

@@ -15,7 +15,7 @@ proof fn is_hopeless_itself(loaded: Zones, name: Name, steps: Steps) {
 }
 
 proof fn shares_fate(loaded: Zones, first: Name, other: Name, rewrites: Int) {
-  require is_hopeless(loaded, first, 0) and is_stood_for(other, first) and rewrites >= 0
+  require is_hopeless(loaded, first, 0) and is_stand_in_for(first, other) and rewrites >= 0
 
   claim is_hopeless(loaded, other, rewrites)
 }
@@ -49,7 +49,7 @@ proof fn step_back(loaded: Zones, name: Name, rewrites: Int) {
   prove every other: Name {
     every steps: Steps {
       if leads_to_no_hope(loaded, step, rewrites)
-          and is_stood_for(other, name)
+          and is_stand_in_for(name, other)
           and rewrites <= steps.count <= 256 {
         not is_answered(loaded, other, records.a, steps.count)
       }
@@ -65,18 +65,20 @@ spec fn leads_to_no_hope(loaded: Zones, step: Step, rewrites: Int) -> Bool {
 
 proof fn step_back_for(loaded: Zones, name: Name, other: Name, rewrites: Int, after: Steps) {
   claim if leads_to_no_hope(loaded, lookup.step_from(loaded, name, records.a), rewrites)
-      and is_stood_for(other, name)
+      and is_stand_in_for(name, other)
       and rewrites < after.count {
     not is_answered(loaded, other, records.a, after.count - 1)
   }
 
-  if is_stood_for(other, name) and lookup.step_from(loaded, other, records.a) returns _ {
+  if is_stand_in_for(name, other) and lookup.step_from(loaded, other, records.a) returns _ {
     steps_alike(loaded, name, other)
   }
 }
 
 proof fn goes_round(loaded: Zones, first: Name, later: Name, period: Int, steps: Steps) {
-  require period > 0 and passes_fate_to(loaded, first, later, period) and is_stood_for(later, first)
+  require period > 0
+    and passes_fate_to(loaded, first, later, period)
+    and is_stand_in_for(first, later)
   decreases max(257 - steps.count, 0)
 
   claim is_hopeless(loaded, first, steps.count)
@@ -87,13 +89,13 @@ proof fn goes_round(loaded: Zones, first: Name, later: Name, period: Int, steps:
 }
 
 proof fn steps_alike(loaded: Zones, first: Name, other: Name) {
-  require is_stood_for(other, first)
+  require is_stand_in_for(first, other)
 
   claim match (
     lookup.step_from(loaded, first, records.a),
     lookup.step_from(loaded, other, records.a),
   ) {
-    (:rewrite(next), :rewrite(other_next)) => is_stood_for(other_next, next)
+    (:rewrite(next), :rewrite(other_next)) => is_stand_in_for(next, other_next)
     (:rewrite(_) | :done(:too_long), step) => step is :done(:too_long)
     else => true
   }
