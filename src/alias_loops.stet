@@ -24,6 +24,7 @@ pub fn find(loaded: Zones) -> List<Fault> {
 
     found.push(Fault {
       subject: start,
+      kind: records.a,
       // This has to be true of a chain that's given up on too, which may have an end.
       label: "no answer",
       sentence: "A lookup can't follow the aliases from {start} to an answer.",

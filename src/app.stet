@@ -72,10 +72,7 @@ pub fn App.enter(edit self, atlas: Atlas) {
     }
     :filter(filter) => {
       fault = atlas.faults_in(filter).get(@row()) else return
-      @open(atlas, Question {
-        name: fault.subject,
-        kind: fault.record_kind else fault.evidence.kind,
-      })
+      @open(atlas, Question { name: fault.subject, kind: fault.kind })
     }
     :files => {
       :loaded(summary) = atlas.file_in_row(@row()).status else return

@@ -85,9 +85,10 @@ fn gather(loaded: Zones, filter: Filter) -> List<Fault> {
 
   var found = find(loaded, filter)
 
-  // The next sort is stable, so one name's dead ends stay in order of their text.
-  if filter is :dead_ends {
-    found.sort_with((first, second) => first.label < second.label)
+  // The sort by subject is stable, so it leaves ties in this order.
+  match filter.ties {
+    :as_found => {}
+    :by_label => found.sort_with((first, second) => first.label < second.label)
   }
 
   found.sort_with((first, second) => first.subject < second.subject)

@@ -54,10 +54,10 @@ fn fault_for(dead: DeadEnd) -> Fault {
   onward = if dead.last == dead.target { "" } else { ", whose aliases come to {dead.last}" }
   Fault {
     subject: dead.owner,
+    kind: dead.kind,
     label: "{kind} {dead.lack.label}: {dead.last}",
     sentence: "The {kind} record of {dead.owner} points at {dead.target}{onward}, which {dead.lack.predicate}.",
     evidence: Question { name: dead.target, kind: records.a },
-    record_kind: dead.kind,
   }
 }
 
@@ -178,6 +178,9 @@ spec fn leads_nowhere(loaded: Zones, dead: DeadEnd) -> Bool {
 
 // The filter and a lookup of the target, which the row's page shows, come to the same name and the
 // same verdict. So a record that works is never listed.
+//
+// This stands alone: no code or proof calls it, but `stet prove` checks it, and it's what ties the
+// claims of `find` to the lookup that a user sees.
 pub proof fn lookup_agrees(loaded: Zones, target: Name, last: Name) {
   claim if ends_at(loaded, target, records.a, 0, last) {
     lookup.look_up(loaded, target, records.a).last_name() == last

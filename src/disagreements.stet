@@ -249,12 +249,14 @@ fn fault_for(loaded: Zones, disagreement: Disagreement) -> Fault {
   match disagreement {
     :servers(parent, child) => Fault {
       subject: child,
+      kind: records.ns,
       label: "servers differ",
       sentence: "{parent} and {child} disagree on name servers: {extra_servers(loaded.zone_at(parent), loaded.zone_at(child))}",
       evidence: Question { name: child, kind: records.ns },
     }
     :no_handoff(parent, child) => Fault {
       subject: child,
+      kind: records.ns,
       label: "not handed off",
       sentence: "The zone {child} is loaded, but {parent} doesn't hand off to it.",
       evidence: Question { name: child, kind: records.ns },
@@ -264,6 +266,7 @@ fn fault_for(loaded: Zones, disagreement: Disagreement) -> Fault {
       published = published_addresses(loaded.zone_at(child), server)
       Fault {
         subject: child,
+        kind: records.a,
         label: "glue differs: {server}",
         sentence: "{parent} has the glue {list(glue)} for {server}, but {child} has {list(published)}.",
         evidence: Question { name: server, kind: records.a },

@@ -38,6 +38,7 @@ pub fn find(loaded: Zones) -> List<Fault> {
 fn fault_for(missing: Missing) -> Fault {
   Fault {
     subject: missing.owner,
+    kind: records.a,
     label: "{missing.defect.label}: {missing.server}",
     sentence: "{missing.server}, a name server for {missing.owner}, {missing.defect.predicate}.",
     evidence: Question { name: missing.server, kind: records.a },

@@ -4,6 +4,7 @@ import extra/tui { Style }
 import ./app { App, Prompt, Tab }
 import ./atlas { Atlas }
 import ./explain { Line, Tone }
+import ./faults { Fault, Filter }
 import ./ledger { Source }
 
 const muted = Style { dim: true }
@@ -129,16 +130,7 @@ fn list_panel(atlas: Atlas, edit app: App) {
   ui.panel(title, width: :percent(35), height: :fill, () => {
     row = selectable_list(app.row_count(atlas), app.row(), at => match app.tab {
       :names => name_row(atlas, app, at)
-      :filter(filter) => {
-        fault = atlas.faults_in(filter)[at]
-        ui.label("{fault.subject}")
-        if filter is :dead_ends {
-          // This wraps, since the name at its end is what shows the slip.
-          page_line(Line { indent: 2, tone: :muted, text: fault.label })
-        } else {
-          ui.label("  {fault.label}", style: muted)
-        }
-      }
+      :filter(filter) => fault_row(filter, atlas.faults_in(filter)[at])
       :files => file_row(atlas.file_in_row(at))
     })
 
@@ -173,6 +165,14 @@ fn name_row(atlas: Atlas, app: App, row: Size) {
     ],
     wraps: false,
   )
+}
+
+fn fault_row(filter: Filter, fault: Fault) {
+  ui.label("{fault.subject}")
+  match filter.long_label {
+    :clipped => ui.label("  {fault.label}", style: muted)
+    :wrapped => page_line(Line { indent: 2, tone: :muted, text: fault.label })
+  }
 }
 
 fn file_row(source: Source) {

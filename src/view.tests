@@ -1,4 +1,3 @@
-import ./faults { Filter }
 import ./helpers { soa }
 import ./load { Loader }
 import ./model { dotted }
@@ -81,6 +80,19 @@ test "a filter lists its faults, and Enter goes to one" {
   expect rig.press("1").contains("▸ test  zone")
   expect rig.press("2\r").contains("ALIAS LOOP") and rig.app.tab == :names
   expect "{rig.app.name_in_row(rig.atlas, rig.app.row())}" == "support.shop.test."
+}
+
+test "Enter on a fault asks for the type that it's about" {
+  (keys, title) = each(
+    ("2", "help.shop.test. A"),
+    ("3", "bakery.test. A"),
+    ("4", "shop.test. NS"),
+    ("4j", "shop.test. A"),
+  )
+
+  var rig = Rig.new()
+  _ = rig.press("/test TXT\r{keys}\r")
+  expect rig.app.page.title == title
 }
 
 test "missing addresses have a filter, which looks the server up" {
