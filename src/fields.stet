@@ -2,12 +2,15 @@
 import addr
 import codec
 import ./names { Name }
-import ./records { Data, Kind, Pointer }
+import ./records { Data, Generic, Kind }
 
 pub data BadField { message: Text }
 
 // `rest` comes last, and stands for any number of words.
 type Field = name | number | serial | period | text | rest
+
+// A field that's been read.
+type Value = name(Name) | number(u16) | serial(u32) | period(u32) | text(Text)
 
 // The fields of the types that have names in them, which have to be completed by the origin. Other
 // types are kept as they're written.
@@ -37,7 +40,7 @@ pub fn read_data(kind: Kind, words: [[u8]], read_name: fn([u8]) -> Name fails Ba
   // The data has the type that was written. A lookup would overlook a handoff or an alias that was
   // only kept as text.
   claim if succeeds { records.Record { data: result }.kind() == kind }
-  claim if succeeds and result is :other(_, _) {
+  claim if succeeds and result is :other(_, _) | :generic(_, _) {
     not [records.a, records.aaaa, records.ns, records.cname, records.dname].has(kind)
   }
 
@@ -54,49 +57,53 @@ pub fn read_data(kind: Kind, words: [[u8]], read_name: fn([u8]) -> Name fails Ba
   }
 
   layout = layout_of(kind) else return :other(kind, as_written(words))
-  Reading { text, serial, name } = if is_generic(words) {
-    read_generic(layout, words)
-  } else {
-    read_fields(kind, layout, words, read_name)
-  }
+  if is_generic(words) { return read_generic(kind, layout, words) }
 
-  if kind == records.soa { return :authority(serial, text) }
-  if kind == records.mx { return :exchange(Frozen.of(Pointer { target: name, text })) }
-  if kind == records.srv { return :service(Frozen.of(Pointer { target: name, text })) }
-  :other(kind, text)
+  values = read_values(kind, layout, words, read_name)
+  match values {
+    [:number(preference), :name(target)] if kind == records.mx =>
+      :exchange(preference, target.packed())
+    [:number(priority), :number(weight), :number(port), :name(target)] if kind == records.srv =>
+      :service(priority, weight, port, target.packed())
+    [_, _, :serial(serial), ..] if kind == records.soa => :authority(serial, as_shown(values))
+    else => :other(kind, as_shown(values))
+  }
 }
 
-// The data as it's shown, with its serial and its last name, if it has those.
-data Reading { text: Text, serial: u32 = 0, name: Name? = none }
-
-fn read_fields(
+fn read_values(
   kind: Kind,
   layout: [Field],
   words: [[u8]],
   read_name: fn([u8]) -> Name fails BadField,
-) -> Reading {
+) -> List<Value> {
   check_count(kind, words, layout)
-  var reading = Reading { text: "" }
+  var values = List<Value>()
   for at, word in words {
-    if at > 0 { reading.text.push(' ') }
-    reading.text.add(match layout[min(at, layout.size - 1)] {
-      :name => {
-        name = read_name(word)
-        shown = "{name}"
-        reading.name = name
-        shown
-      }
-      :number => "{u16.of(read_number(word)) else fail bad(word, "is more than 65535")}"
-      :serial => {
-        reading.serial = u32.of(read_number(word)) else fail bad(word, "doesn't fit in 32 bits")
-        "{reading.serial}"
-      }
-      :period => "{read_period(word)}"
-      :text | :rest => legible(word)
+    values.push(match layout[min(at, layout.size - 1)] {
+      :name => :name(read_name(word))
+      :number => :number(u16.of(read_number(word)) else fail bad(word, "is more than 65535"))
+      :serial => :serial(u32.of(read_number(word)) else fail bad(word, "doesn't fit in 32 bits"))
+      :period => :period(read_period(word))
+      :text | :rest => :text(legible(word))
     })
   }
 
-  reading
+  values
+}
+
+fn as_shown(values: [Value]) -> Text {
+  var shown = ""
+  for at, value in values {
+    if at > 0 { shown.push(' ') }
+    match value {
+      :name(name) => shown.add("{name}")
+      :number(number) => shown.add_int(number)
+      :serial(number) | :period(number) => shown.add_int(number)
+      :text(text) => shown.add(text)
+    }
+  }
+
+  shown
 }
 
 // Any type's data may be written as \#, its size and then its bytes in hex (RFC 3597, 5).
@@ -104,15 +111,17 @@ fn is_generic(words: [[u8]]) -> Bool { words[0] == `\#` }
 
 // This form is shown as written, and isn't checked. An SOA's serial isn't read from it, so that
 // counts as 0.
-fn read_generic(layout: [Field], words: [[u8]]) -> Reading {
-  Reading { text: as_written(words), name: generic_name(layout, words) }
+fn read_generic(kind: Kind, layout: [Field], words: [[u8]]) -> Data {
+  text = as_written(words)
+  if kind == records.soa { return :authority(0, text) }
+  if kind != records.mx and kind != records.srv { return :other(kind, text) }
+
+  number_count = layout.count(field => field is :number)
+  :generic(kind, Box.of(Generic { target: generic_target(words, number_count), text }))
 }
 
-// Returns the name in well-formed data that has only 16-bit numbers before it, and nothing after.
-fn generic_name(layout: [Field], words: [[u8]]) -> Name? {
-  number_count = layout.count(field => field is :number)
-  if layout[number_count..] != [Field.name] { return none }
-
+// The data is some 16-bit numbers and then a name. Returns none if it's malformed.
+fn generic_target(words: [[u8]], number_count: Size) -> Name? {
   size = try (try words.get(1)).parse_digits(10)
   bytes = try codec.from_hex(words[2..].flat_map(word => copy word))
   if bytes.size != size { return none }

@@ -15,6 +15,20 @@ pub Name is Shown {
   fn text(self) -> Text { "{@labels.reversed().join(".")}." }
 }
 
+// A name in one allocation, where a Name takes one for each label. No label has a bare dot, so that
+// can stand between them.
+pub type Packed { labels: Text }
+
+pub fn Name.packed(self) -> Packed { Packed { labels: @labels.join(".") } }
+
+pub fn Packed.unpacked(self) -> Name {
+  if @labels.is_empty() {
+    root()
+  } else {
+    Name { labels: @labels.split('.').map(label => copy label) }
+  }
+}
+
 pub table BadName | message: Str {
   empty_label     | "it has an empty label"
   long_label      | "a label is longer than 63 bytes"

@@ -53,3 +53,9 @@ test "a name that's printed reads back the same" (written: List<u8>) {
   name = parse(written) catch _ { return }
   expect parse("{name}") == name
 }
+
+test "a name that's packed unpacks the same" (written: List<u8>) {
+  for name in [root(), parse(`a\.b.c`), parse(written) catch _ { root() }] {
+    expect name.packed().unpacked() == name
+  }
+}

@@ -1,6 +1,6 @@
 // Records and their types.
 import addr { Addr }
-import ./names { Name }
+import ./names { Name, Packed }
 
 // A record's type, by its number.
 pub type Kind = distinct u16
@@ -105,23 +105,22 @@ pub fn Kind.mnemonic(self) -> Text {
   entry.0
 }
 
-// The types that steer a lookup are kept as an address or a name. The rest are kept as the text
-// that's shown, beside any field that the program needs, so that nothing has to read that text
-// again.
+// Each field that the program needs is kept as it was read, so that nothing has to be picked out of
+// text. A Text here is all of the data, and is only ever shown or compared.
 pub type Data =
-  | address(Addr)              // A or AAAA
-  | server(Name)               // NS
-  | alias(Name)                // CNAME
-  | redirect(Name)             // DNAME, which is an alias for every name beneath its owner
-  | authority(u32, Text)       // SOA, with its serial
-  | exchange(Frozen<Pointer>)  // MX
-  | service(Frozen<Pointer>)   // SRV
-  | signature(Kind?, Text)     // RRSIG, with the type that it covers if it names one
+  | address(Addr)                   // A or AAAA
+  | server(Name)                    // NS
+  | alias(Name)                     // CNAME
+  | redirect(Name)                  // DNAME, which is an alias for every name beneath its owner
+  | exchange(u16, Packed)           // MX
+  | service(u16, u16, u16, Packed)  // SRV
+  | authority(u32, Text)            // SOA, with its serial
+  | signature(Kind?, Text)          // RRSIG, with the type that it covers if it names one
+  | generic(Kind, Box<Generic>)     // MX or SRV in the \# form, boxed to keep the other cases small
   | other(Kind, Text)
 
-// `target` is none if the data is in the \# form, and malformed. Data keeps this behind a Frozen,
-// so that it doesn't make every other record larger.
-pub data Pointer { target: Name?, text: Text }
+// `target` is none if the data is malformed.
+pub data Generic { target: Name?, text: Text }
 
 // `ttl` is none if the file gave none.
 pub data Record { data: Data, ttl: u32? = none }
@@ -133,11 +132,11 @@ pub fn Record.kind(self) -> Kind {
     :server(_) => ns
     :alias(_) => cname
     :redirect(_) => dname
+    :exchange(_, _) => mx
+    :service(_, _, _, _) => srv
     :authority(_, _) => soa
-    :exchange(_) => mx
-    :service(_) => srv
     :signature(_, _) => rrsig
-    :other(kind, _) => kind
+    :generic(kind, _) | :other(kind, _) => kind
   }
 }
 
@@ -145,7 +144,9 @@ pub fn Record.value(self) -> Text {
   match @data {
     :address(address) => "{address}"
     :server(name) | :alias(name) | :redirect(name) => "{name}"
-    :exchange(pointer) | :service(pointer) => pointer.text
+    :exchange(preference, target) => "{preference} {target.unpacked()}"
+    :service(priority, weight, port, target) => "{priority} {weight} {port} {target.unpacked()}"
+    :generic(_, generic) => generic.text
     :authority(_, text) | :signature(_, text) | :other(_, text) => text
   }
 }
@@ -157,7 +158,8 @@ pub fn Record.target(self) -> Name? {
 
   match @data {
     :alias(target) => target
-    :exchange(pointer) | :service(pointer) => pointer.target
+    :exchange(_, target) | :service(_, _, _, target) => target.unpacked()
+    :generic(kind, generic) if kind == mx or kind == srv => generic.target
     else => none
   }
 }
