@@ -32,6 +32,7 @@ type Children { parents: NameTree, labels: List<List<Text>> }
 pub fn Atlas.new(take loader: Loader) -> Atlas {
   // Each filter's list has all that it found, and each fault of a zone is among its warnings.
   claim identical(result.zones, (old loader).zones)
+    and identical(result.ledger, (old loader).ledger)
   claim every filter: Filter {
     is_permutation(result.faults_in(filter), find(result.zones, filter))
   }

@@ -43,10 +43,24 @@ pub fn stuck_handoffs(loaded: Zones, handoffs: [Handoff], unusable: Set<Name>) -
     if not stuck.has(handoff) { continue }
 
     if obstacle_to(loaded, server, stuck) is some(obstacle) {
+      spec before = waiting
       waiting.get_or_insert(obstacle, []).push((handoff, server))
+      prove every each: Handoff {
+        every name: Name {
+          if is_waiting(before, each, name) { is_waiting(waiting, each, name) }
+        }
+      }
     } else {
       _ = stuck.swap_remove(handoff)
+      spec before = waiting
       to_try.append(waiting.swap_remove(handoff) else [])
+      prove every each: Handoff {
+        every name: Name {
+          if is_waiting(before, each, name) {
+            to_try.has((each, name)) or is_waiting(waiting, each, name)
+          }
+        }
+      }
     }
   }
 
