@@ -4,7 +4,7 @@ import sockets { FakeSignals }
 import system { FakeDisk, FakeEnv, FakeLog, FakeStdin, FakeStdout }
 import unix { FakeTerminal }
 import ./helpers { head, primary, soa, write }
-import ./rig { Rig, file_rows }
+import ./rig { Rig, file_rows, sample }
 import ./transfers { dig_heading, dig_soa }
 
 fn disk_with_zone() -> FakeDisk {
@@ -95,8 +95,8 @@ fn configure(lines: [Str], arguments: [Text] = []) {
 }
 
 // Loads what the arguments name, as main does, and gives a screen that can be read back.
-pub fn start() -> Rig {
-  Rig.new(load_all(cli.read<Options>("zones")), size: (200, 40))
+pub fn start(size: (Int, Int) = (200, 40)) -> Rig {
+  Rig.new(load_all(cli.read<Options>("zones")), size)
 }
 
 test "a server's zones are loaded under their names, and nothing else is" {
@@ -301,6 +301,18 @@ test "whatever the disk does, a server's zone is loaded whole or else reported" 
       :refused(_) => expect loader.zones.by_apex.is_empty()
     }
   })
+}
+
+const readme: [u8] = embed "../README.md"
+
+test "the sample brings up the page that README.md shows" {
+  for (path, bytes) in sample { Fs.files["sample/{path}"] = copy bytes }
+
+  Env.arguments = ["sample"]
+  var rig = start(size: (120, 50))
+  cells = rig.press("/www.shop.test\r").lines().filter_map(line => line.cut_text("││").1)
+  page = cells.map(cell => "{"   {cell.trim_suffix("│")}".trim_end()}").join("\n").trim_end()
+  expect page.starts_with("    ANSWER") and readme.contains("\n\n{page}\n\nThe answer comes first.")
 }
 
 const sample_server = embed "../sample_server/"

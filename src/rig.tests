@@ -6,7 +6,7 @@ import ./helpers { loader_of }
 import ./load { Loader }
 import ./view
 
-const sample = embed "../sample/"
+pub const sample = embed "../sample/"
 
 pub fn sample_loader() -> Loader {
   var loader = Loader.new()
