@@ -122,8 +122,8 @@ that the server's copy answered.
 
 **A transfer that didn't finish is refused.** That's a file with a line that begins `; Transfer failed`, or
 one that has dig's heading but neither the closing SOA nor the `;; XFR size:` line. An IXFR that had
-nothing to send is refused too. It has dig's heading, one SOA and `;; XFR size: 1 records`. A lone SOA
-loads if dig counted more than 1 record.
+nothing to send is refused too. It has dig's heading, no record but one SOA, and
+`;; XFR size: 1 records`. A lone SOA loads if dig counted more than 1 record.
 
 ## Loading a server's zones
 To see what a BIND server loads, copy its files into a folder, laid out as they are on the server.
